@@ -1,0 +1,60 @@
+// The commands that people and scripts run. Each makes one request of the daemon.
+import csv
+import io
+import json
+import net
+import streams
+import system
+import tasks
+import ./address_book { Recipient }
+import ./protocol { Reply, Request }
+
+const reply_timeout = 5m
+
+// Why a command didn't succeed.
+pub data Failure { outcome: Outcome, message: Text }
+
+pub table Outcome | exit_code: u8 {
+  refused         | 1
+  not_asked       | 2
+  uncertain       | 3
+}
+
+fn failure(outcome: Outcome, message: Str) -> Failure { Failure { outcome, message } }
+
+pub fn approve_addresses(socket: Path, file: Path) {
+  approved = read_csv<Recipient>(file)
+  print(ask(socket, :addresses(protocol.Addresses { approved })))
+}
+
+fn read_csv<T: csv.Csv + Owned>(file: Path) -> List<T> {
+  text = io.read_text(file) catch e { fail failure(:not_asked, "{e}") }
+  csv.decode<T>(text, ',') catch e { fail failure(:not_asked, "{file.display()}: {e}") }
+}
+
+fn ask(socket: Path, request: Request) -> Reply {
+  connection = net.connect_at(socket) catch e {
+    fail failure(:not_asked, "can't reach the daemon: {e}")
+  }
+
+  connection.add("{json.encode(request)}\n") catch _ {}  // A refusal may still have arrived.
+  read_reply(connection)
+}
+
+fn read_reply(connection: net.Conn) -> Reply {
+  var lines = streams.LineReader.new(system.no_limit)
+  has_line = tasks.limit_waits(reply_timeout, () => connection.next_line(edit lines)) catch e {
+    fail failure(:uncertain, "the daemon didn't reply: {e}")
+  }
+
+  if not has_line { fail failure(:uncertain, "the daemon didn't reply") }
+  json.decode<Reply>(lines.line()) catch e { fail failure(:uncertain, "bad reply: {e}") }
+}
+
+fn print(reply: Reply) {
+  match reply {
+    :done(done) => Console.print(done.message)
+    :refused(refused) => fail failure(:refused, refused.message)
+    :uncertain(uncertain) => fail failure(:uncertain, uncertain.message)
+  }
+}

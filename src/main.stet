@@ -1,0 +1,36 @@
+// mailroom --socket PATH COMMAND
+//
+// `serve` is the daemon, and the other commands are its clients.
+import cli
+import io
+import system
+import ./client
+import ./daemon
+
+// Holds outgoing statements for a cooling-off period, and freezes suspicious batches.
+data Mailroom {
+  socket: cli.File,  // the daemon's Unix socket
+  command: Command,
+}
+
+Mailroom is cli.Cli { socket as "--socket PATH", command as "COMMAND" }
+
+type Command =
+  | serve(daemon.Options)      // run the daemon
+  | addresses(file: cli.File)  // replace the approved addresses with those in a CSV file
+
+fn run(socket: Path, command: Command) {
+  match command {
+    :serve(options) => daemon.serve(socket, options)
+    :addresses(file) => client.approve_addresses(socket, file.path())
+  }
+}
+
+fn main() -> u8 {
+  mailroom = cli.read<Mailroom>("mailroom") catch e { return cli.report(e) }
+  run(mailroom.socket.path(), mailroom.command) catch client.Failure(failure) {
+    return io.report(failure.outcome.exit_code, "mailroom: {system.unquoted_line(failure.message)}")
+  }
+
+  0
+}

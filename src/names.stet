@@ -1,0 +1,44 @@
+// The texts that callers choose. Each is checked once, where it comes in, and is then safe to print
+// and to pass to the sending command.
+
+const name_bytes = ascii_set_where(c => c.is_letter() or c.is_digit() or c is '-' | '_' | '.')
+const mailbox_bytes = ascii_set_where(c => name_bytes.has(c) or c is '+' | '=' | '\'')
+
+// The name of a client or a batch.
+pub type Name = Text where is_name(it), "must be 1 to 64 letters, digits, dots, - or _"
+pub type Address = Text where is_address(it), "must be one e-mail address"
+
+// A name can't begin with a dash, which the sending command could take for an option.
+fn is_name(text: Str) -> Bool {
+  1 <= text.size <= 64 and not text.starts_with("-") and text.bytes.all(c => name_bytes.has(c))
+}
+
+// This leaves out commas, spaces and brackets, which could hide a second recipient.
+fn is_address(text: Str) -> Bool {
+  (mailbox, some(domain)) = text.cut('@') else return false
+  text.size <= 254
+    and not mailbox.is_empty()
+    and not mailbox.starts_with("-")
+    and mailbox.bytes.all(c => mailbox_bytes.has(c))
+    and not domain.is_empty()
+    and domain.bytes.all(c => name_bytes.has(c))
+}
+
+// Returns the spelling that addresses are compared by. The part before the @ keeps its case, since
+// a mail server may treat two spellings as two people.
+pub fn canonical(address: Address) -> Address {
+  (mailbox, some(domain)) = address.cut('@') else panic("an address has an @")
+  Address.of("{mailbox}@{domain.lower_ascii()}") else panic("case doesn't make an address invalid")
+}
+
+expect canonical("Ann@Example.CH") == "Ann@example.ch"
+
+test "an address names exactly one recipient" {
+  expect is_address("ann.o'neil+tax@mail.example.ch")
+  expect not is_address(each("", "ann", "@x.ch", "ann@", "-f@x.ch", "a@x.ch,b@x.ch", "a@x.ch\n"))
+}
+
+test "a name is one plain word" {
+  expect is_name("2026-Q4_eu.1")
+  expect not is_name(each("", "-a", "a b", "a/b", "é"))
+}

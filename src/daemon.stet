@@ -1,33 +1,55 @@
 // Opens the store and the socket, and serves until SIGTERM.
 import cli
+import error
 import net
+import sockets
 import system
+import unix
 import server/listener
 import server/saved_state
+import ./access { Roles, UserId }
 import ./session
 import ./state { database }
 
 pub data Options {
-  data: cli.File,  // the folder for the daemon's records
+  data: cli.File,                 // the folder for the daemon's records
+  submitters: List<UserId> = [],  // a user who may submit batches (by default, the daemon's own)
+  reviewers: List<UserId> = [],   // a user who may approve (by default, the daemon's own)
 }
 
-pub Options is cli.Cli { data as "--data FOLDER" }
+pub Options is cli.Cli {
+  data as "--data FOLDER"
+  submitters as "--submitter UID"
+  reviewers as "--reviewer UID"
+}
 
 const listener_options = listener.Options { shutdown_timeout: 10s }
 
 pub fn serve(socket_path: Path, options: Options) {
   system.private_file_modes()
   folder = options.data.path()
+  roles = Roles(options.submitters, options.reviewers, Process.user())
   with saved_state.Store = database.open_in("{folder}/store") {
-    socket = net.listen_at(socket_path)
+    socket = listen(socket_path, roles)
     database.upkeep().run(
       () => listener.serve_on(
         socket,
         listener_options,
         () => Net.accept(socket),
-        connection => session.serve(edit connection),
+        connection => session.serve(edit connection, roles),
         session.say_goodbye,
       )
     )
   }
+}
+
+// If other users have roles, anyone may connect, and each session checks who has.
+fn listen(path: Path, roles: Roles) -> net.Conn {
+  socket = net.listen_at(path)
+  mode = if roles.belong_only_to(Process.user()) { 0o600 } else { 0o666 }
+  if Sockets.set_permissions(socket, mode, none, none) is :failed(cause) {
+    fail error.other("can't set the socket's permissions: {cause}")
+  }
+
+  socket
 }

@@ -10,9 +10,9 @@ const approved_addresses = """
   cy,cy@example.ch
   """
 
-fn with_daemon(scene: fn()) {
+fn with_daemon(options: Str = "", scene: fn()) {
   scenarios.run(main, autostart: false, files: [("addresses.csv", approved_addresses)], () => {
-    main_host().start_service("--socket mail.sock serve --data data")
+    main_host().start_service("--socket mail.sock serve --data data {options}")
     wait(1s)
     scene()
   })
@@ -40,5 +40,20 @@ test "a command says when there's no daemon" {
   with_daemon(() => {
     result = run_command("--socket other.sock addresses addresses.csv")
     expect result.exit_code == 2 and result.stderr.contains("can't reach the daemon")
+  })
+}
+
+// Every process of the simulated machine belongs to user 0.
+test "only a reviewer can approve addresses" {
+  with_daemon("--reviewer 7", () => {
+    expect mailroom("addresses addresses.csv")
+      == CommandResult { exit_code: 1, stderr: "mailroom: user 0 isn't allowed to do that\n" }
+  })
+}
+
+test "a user who has no role is turned away" {
+  with_daemon("--submitter 6 --reviewer 7", () => {
+    expect mailroom("addresses addresses.csv")
+      == CommandResult { exit_code: 1, stderr: "mailroom: user 0 has no role here\n" }
   })
 }

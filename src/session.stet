@@ -2,17 +2,18 @@
 import error
 import json
 import net
+import sockets
 import server/listener
 import server/rules
+import ./access { Roles, UserId }
 import ./protocol { Message, Refusal, refusal, Reply, Request }
 import ./state { database, State }
 
 // A connection carries one request.
-pub fn serve(edit connection: listener.Connection) {
-  connection.mark_idle()
-  line = connection.read_line(protocol.max_request_bytes)
-  reply = respond(line) catch e {
+pub fn serve(edit connection: listener.Connection, roles: Roles) {
+  reply = respond(edit connection, roles) catch e {
     match e {
+      listener.EndReason(reason) => fail reason
       Refusal { message } => Reply.refused(Message { message })
       error.Error(failure) => reply_to_failure(failure)
     }
@@ -36,8 +37,16 @@ fn reply_to_failure(failure: error.Error) -> Reply {
   }
 }
 
-fn respond(line: [u8]) -> Reply {
+fn respond(edit connection: listener.Connection, roles: Roles) -> Reply {
+  // A stranger is turned away before the daemon reads anything.
+  user = user_at(connection) else fail refusal("the daemon can't tell who you are")
+  if not roles.knows(user) { fail refusal("user {user} has no role here") }
+
+  connection.mark_idle()
+  line = connection.read_line(protocol.max_request_bytes)
   request = json.decode_strict<Request>(line) catch e { fail refusal("bad request: {e}") }
+  if not roles.allow(user, request) { fail refusal("user {user} isn't allowed to do that") }
+
   match request {
     :addresses(addresses) => {
       count = change(state => {
@@ -48,6 +57,11 @@ fn respond(line: [u8]) -> Reply {
       :done(Message { message: "{count.with_noun("address", "addresses")} approved" })
     }
   }
+}
+
+fn user_at(connection: listener.Connection) -> UserId? {
+  :known(peer) = Sockets.peer_credentials(connection.socket) else return none
+  UserId.of(peer.user)
 }
 
 fn change<T: Copy + Owned>(apply: pure fn(edit State) -> T fails Refusal uses nothing) -> T {

@@ -22,5 +22,7 @@ pub fn Roles.belong_only_to(self, owner: UserId) -> Bool {
 pub fn Roles.allow(self, user: UserId, request: Request) -> Bool {
   match request {
     :addresses(_) => @reviewers.has(user)
+    :submit(_) => @submitters.has(user)
+    :overview | :list(_) => @knows(user)
   }
 }

@@ -7,7 +7,9 @@ import streams
 import system
 import tasks
 import ./address_book { Recipient }
-import ./protocol { Reply, Request }
+import ./display
+import ./names { Name }
+import ./protocol { Entry, Reply, Request, Submit }
 
 const reply_timeout = 5m
 
@@ -27,18 +29,47 @@ pub fn approve_addresses(socket: Path, file: Path) {
   print(ask(socket, :addresses(protocol.Addresses { approved })))
 }
 
+// The folder has the documents, and lists their recipients in manifest.csv.
+pub fn submit(socket: Path, batch: Name, folder: Path) {
+  items = read_csv<Entry>("{folder}/manifest.csv")
+  if not 1 <= items.size <= protocol.max_batch_items {
+    fail failure(:not_asked, "a batch must have from 1 to 50,000 items")
+  }
+
+  request = Submit { batch, items }
+  connection = send(socket, :submit(request))
+  for file_name in request.documents() {
+    contents = io.read("{folder}/{file_name}", protocol.max_document_bytes) catch e {
+      fail failure(:not_asked, "{e}")  // The daemon drops a batch that ends early.
+    }
+
+    // The reply says why.
+    connection.add(concat(["{contents.size}\n", contents])) catch _ { break }
+  }
+
+  print(read_reply(connection))
+}
+
+pub fn status(socket: Path, batch: Name?) {
+  print(
+    ask(socket, if batch is some(name) { :list(protocol.Batch { batch: name }) } else { :overview })
+  )
+}
+
 fn read_csv<T: csv.Csv + Owned>(file: Path) -> List<T> {
   text = io.read_text(file) catch e { fail failure(:not_asked, "{e}") }
   csv.decode<T>(text, ',') catch e { fail failure(:not_asked, "{file.display()}: {e}") }
 }
 
-fn ask(socket: Path, request: Request) -> Reply {
+fn ask(socket: Path, request: Request) -> Reply { read_reply(send(socket, request)) }
+
+fn send(socket: Path, request: Request) -> net.Conn {
   connection = net.connect_at(socket) catch e {
     fail failure(:not_asked, "can't reach the daemon: {e}")
   }
 
   connection.add("{json.encode(request)}\n") catch _ {}  // A refusal may still have arrived.
-  read_reply(connection)
+  connection
 }
 
 fn read_reply(connection: net.Conn) -> Reply {
@@ -54,6 +85,9 @@ fn read_reply(connection: net.Conn) -> Reply {
 fn print(reply: Reply) {
   match reply {
     :done(done) => Console.print(done.message)
+    :accepted(summary) => Console.print(display.summary(summary))
+    :overview(overview) => Console.print(display.overview(overview))
+    :listing(listing) => Console.print(display.listing(listing))
     :refused(refused) => fail failure(:refused, refused.message)
     :uncertain(uncertain) => fail failure(:uncertain, uncertain.message)
   }

@@ -8,20 +8,27 @@ import unix
 import server/listener
 import server/saved_state
 import ./access { Roles, UserId }
+import ./hold_clock { HoldClock }
+import ./requests { Desk }
 import ./session
+import ./spool { Spool }
 import ./state { database }
 
 pub data Options {
   data: cli.File,                 // the folder for the daemon's records
+  hold: Hold = 30m,               // how long each item waits, so that it can be recalled
   submitters: List<UserId> = [],  // a user who may submit batches (by default, the daemon's own)
   reviewers: List<UserId> = [],   // a user who may approve (by default, the daemon's own)
 }
 
 pub Options is cli.Cli {
   data as "--data FOLDER"
+  hold as "--hold DURATION"
   submitters as "--submitter UID"
   reviewers as "--reviewer UID"
 }
+
+type Hold = Duration where 1s <= it <= 8760h, "must be from a second to a year"
 
 const listener_options = listener.Options { shutdown_timeout: 10s }
 
@@ -30,13 +37,19 @@ pub fn serve(socket_path: Path, options: Options) {
   folder = options.data.path()
   roles = Roles(options.submitters, options.reviewers, Process.user())
   with saved_state.Store = database.open_in("{folder}/store") {
+    desk = Desk {
+      spool: Spool.open("{folder}/spool"),
+      clock: HoldClock.resume(database.state().uptime),
+      hold: options.hold,
+    }
+
     socket = listen(socket_path, roles)
     database.upkeep().run(
       () => listener.serve_on(
         socket,
         listener_options,
         () => Net.accept(socket),
-        connection => session.serve(edit connection, roles),
+        connection => session.serve(edit connection, roles, desk),
         session.say_goodbye,
       )
     )

@@ -6,6 +6,7 @@ import io
 import system
 import ./client
 import ./daemon
+import ./names { Name }
 
 // Holds outgoing statements for a cooling-off period, and freezes suspicious batches.
 data Mailroom {
@@ -16,13 +17,17 @@ data Mailroom {
 Mailroom is cli.Cli { socket as "--socket PATH", command as "COMMAND" }
 
 type Command =
-  | serve(daemon.Options)      // run the daemon
+  | serve(daemon.Options)  // run the daemon
   | addresses(file: cli.File)  // replace the approved addresses with those in a CSV file
+  | submit(batch: Name, folder: cli.File)  // submit the documents that FOLDER/manifest.csv lists
+  | status(batch: Name?)  // list the unfinished batches, or the items of one batch
 
 fn run(socket: Path, command: Command) {
   match command {
     :serve(options) => daemon.serve(socket, options)
     :addresses(file) => client.approve_addresses(socket, file.path())
+    :submit(batch, folder) => client.submit(socket, batch, folder.path())
+    :status(batch) => client.status(socket, batch)
   }
 }
 

@@ -7,6 +7,7 @@ const mailbox_bytes = ascii_set_where(c => name_bytes.has(c) or c is '+' | '=' |
 // The name of a client or a batch.
 pub type Name = Text where is_name(it), "must be 1 to 64 letters, digits, dots, - or _"
 pub type Address = Text where is_address(it), "must be one e-mail address"
+pub type FileName = Text where is_file_name(it), "must be a file's name, without a folder"
 
 // A name can't begin with a dash, which the sending command could take for an option.
 fn is_name(text: Str) -> Bool {
@@ -22,6 +23,13 @@ fn is_address(text: Str) -> Bool {
     and mailbox.bytes.all(c => mailbox_bytes.has(c))
     and not domain.is_empty()
     and domain.bytes.all(c => name_bytes.has(c))
+}
+
+fn is_file_name(text: Str) -> Bool {
+  1 <= text.size <= 255
+    and not text.starts_with(".")
+    and not text.starts_with("-")
+    and text.char_list().all(c => c != '/' and not c.is_unsafe_to_print())
 }
 
 // Returns the spelling that addresses are compared by. The part before the @ keeps its case, since
@@ -41,4 +49,9 @@ test "an address names exactly one recipient" {
 test "a name is one plain word" {
   expect is_name("2026-Q4_eu.1")
   expect not is_name(each("", "-a", "a b", "a/b", "é"))
+}
+
+test "a file's name can't leave its folder or forge a line of a review" {
+  expect is_file_name("Müller Q4.pdf")
+  expect not is_file_name(each("", "..", "a/b", "a\nb", "a\u{1b}[2J", "a\u{202e}b"))
 }

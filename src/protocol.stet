@@ -1,19 +1,61 @@
 // What's said on the socket: a request is one line of JSON, and so is its reply.
+import csv
 import json { Json }
 import ./address_book { Recipient }
+import ./names { Address, FileName, Name }
 
 pub const max_request_bytes = 64 << 20
+pub const max_batch_items = 50_000
+pub const max_document_bytes = 64 << 20
 
-pub type Request = addresses(Addresses)
+pub type Request = addresses(Addresses) | submit(Submit) | overview | list(Batch)
 pub Request is Json { tag = :member("request") }
 
 pub data Addresses { approved: List<Recipient> }
+pub data Batch { batch: Name }
+
+// The documents follow the request. Each is a line with its size, and then that many bytes.
+pub data Submit { batch: Name, items: List<Entry> }
+  where 1 <= items.size <= max_batch_items, "a batch must have from 1 to 50,000 items"
+
+// An entry is also a row of a manifest.
+pub data Entry { client: Name, address: Address, document: FileName, public: Bool? = none }
+pub Entry is csv.Csv
+
+// Returns the documents in the order in which they're sent. One that several items name goes once.
+pub fn Submit.documents(self) -> List<FileName> { Set.of(@items.map(item => item.document)).keys() }
 
 // After `refused` nothing has changed. After `uncertain` the request may have taken effect.
-pub type Reply = done(Message) | refused(Message) | uncertain(Message)
+pub type Reply =
+  | done(Message)
+  | accepted(Summary)
+  | overview(Overview)
+  | listing(Listing)
+  | refused(Message)
+  | uncertain(Message)
+
 pub Reply is Json { tag = :member("reply") }
 
 pub data Message { message: Text }
+
+pub data Overview { batches: List<Summary> }
+
+// `counts` has the number of items of each status.
+pub data Summary { batch: Name, counts: Map<Text, Int> }
+
+pub data Listing { batch: Name, items: List<ItemView> }
+
+pub data ItemView {
+  number: Int,
+  status: Status,
+  seconds_left: Int,  // of the holding period
+  client: Name,
+  address: Address,
+  document: FileName,
+  public: Bool,
+}
+
+pub type Status = cooling
 
 pub data Refusal { message: Text }
 

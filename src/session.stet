@@ -1,21 +1,25 @@
-// Serves one connection. A request that changes something gets its reply once that's on disk.
+// Serves one connection: finds out who is calling, reads the request and sends the reply.
 import error
+import io
 import json
 import net
 import sockets
 import server/listener
-import server/rules
 import ./access { Roles, UserId }
 import ./protocol { Message, Refusal, refusal, Reply, Request }
-import ./state { database, State }
+import ./requests { Desk }
 
 // A connection carries one request.
-pub fn serve(edit connection: listener.Connection, roles: Roles) {
-  reply = respond(edit connection, roles) catch e {
+pub fn serve(edit connection: listener.Connection, roles: Roles, desk: Desk) {
+  reply = respond(edit connection, roles, desk) catch e {
     match e {
       listener.EndReason(reason) => fail reason
       Refusal { message } => Reply.refused(Message { message })
       error.Error(failure) => reply_to_failure(failure)
+      io.Error(failure) => {
+        Log.line("can't use the spool: {failure}")
+        Reply.refused(Message { message: "the daemon can't use its folder of documents" })
+      }
     }
   }
 
@@ -37,7 +41,7 @@ fn reply_to_failure(failure: error.Error) -> Reply {
   }
 }
 
-fn respond(edit connection: listener.Connection, roles: Roles) -> Reply {
+fn respond(edit connection: listener.Connection, roles: Roles, desk: Desk) -> Reply {
   // A stranger is turned away before the daemon reads anything.
   user = user_at(connection) else fail refusal("the daemon can't tell who you are")
   if not roles.knows(user) { fail refusal("user {user} has no role here") }
@@ -47,23 +51,10 @@ fn respond(edit connection: listener.Connection, roles: Roles) -> Reply {
   request = json.decode_strict<Request>(line) catch e { fail refusal("bad request: {e}") }
   if not roles.allow(user, request) { fail refusal("user {user} isn't allowed to do that") }
 
-  match request {
-    :addresses(addresses) => {
-      count = change(state => {
-        state.book.replace_approved(addresses.approved)
-        state.book.size()
-      })
-
-      :done(Message { message: "{count.with_noun("address", "addresses")} approved" })
-    }
-  }
+  desk.carry_out(edit connection, user, request)
 }
 
 fn user_at(connection: listener.Connection) -> UserId? {
   :known(peer) = Sockets.peer_credentials(connection.socket) else return none
   UserId.of(peer.user)
-}
-
-fn change<T: Copy + Owned>(apply: pure fn(edit State) -> T fails Refusal uses nothing) -> T {
-  database.change(rules.no_caller(), (state, _) => apply(edit state))
 }

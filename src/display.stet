@@ -1,0 +1,26 @@
+// The daemon's replies, as text for people.
+import ./protocol { ItemView, Listing, Overview, Summary }
+
+pub fn overview(shown: Overview) -> Text {
+  if shown.batches.is_empty() { return "nothing is waiting" }
+  shown.batches.map(batch => summary(batch)).join("\n")
+}
+
+pub fn summary(shown: Summary) -> Text {
+  "{shown.batch}: {shown.counts.map((status, count) => "{count} {status}").join(", ")}"
+}
+
+pub fn listing(shown: Listing) -> Text {
+  shown.items.map(item => item_lines(shown.batch, item)).join("\n")
+}
+
+fn item_lines(batch: Str, item: ItemView) -> Text {
+  var text = "{batch}/{item.number} {item.status.name}: {item.document}"
+  if item.public { text.add(" (public)") }
+  text.add(" for {item.client} at {item.address}")
+  if item.seconds_left > 0 { text.add(", {minutes(item.seconds_left)} left") }
+
+  text
+}
+
+fn minutes(seconds: Int) -> Text { "{seconds / 60}m{(seconds % 60).zero_pad(2)}s" }

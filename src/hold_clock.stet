@@ -1,0 +1,16 @@
+// The clock that holding periods run on. It counts only the time for which the daemon has been
+// running, since nobody can recall an item while it's down. It never reads the date, so setting
+// that has no effect on it.
+
+// Milliseconds, added up over all of the daemon's runs.
+pub type Uptime = Int
+
+pub type HoldClock { saved: Uptime, started: MonotonicTime }
+
+// Carries on from the last reading that was saved. Any time that the previous run counted after
+// that is lost, which can only make a holding period longer.
+pub fn HoldClock.resume(saved: Uptime) -> HoldClock {
+  HoldClock { saved, started: Clock.monotonic() }
+}
+
+pub fn HoldClock.now(self) -> Uptime { @saved + (Clock.monotonic() - @started).ms() }

@@ -1,0 +1,79 @@
+// Carries out requests. One that changes something gets its reply once that's on disk.
+import server/listener
+import server/rules
+import ./access { UserId }
+import ./hold_clock { HoldClock }
+import ./item { Digest, Letter }
+import ./names
+import ./protocol { Addresses, Message, Refusal, refusal, Reply, Request, Submit }
+import ./spool { Spool, UploadId }
+import ./state { Batch, database, State }
+import ./views
+
+const max_size_digits = 20
+
+pub data Desk { spool: Spool, clock: HoldClock, hold: Duration }
+
+pub fn Desk.carry_out(
+  self,
+  edit connection: listener.Connection,
+  user: UserId,
+  request: Request,
+) -> Reply {
+  match request {
+    :addresses(addresses) => approve_addresses(addresses)
+    :submit(submit) => @submit(edit connection, user, submit)
+    :overview => :overview(views.overview(database.state()))
+    :list(list) => :listing(views.listing(database.state(), list.batch, @clock.now()))
+  }
+}
+
+fn approve_addresses(addresses: Addresses) -> Reply {
+  count = change(state => {
+    state.book.replace_approved(addresses.approved)
+    state.book.size()
+  })
+
+  :done(Message { message: "{count.with_noun("address", "addresses")} approved" })
+}
+
+fn Desk.submit(self, edit connection: listener.Connection, user: UserId, submit: Submit) -> Reply {
+  upload = @spool.begin_upload()
+  letters = @receive_letters(edit connection, submit, upload)
+  now = @clock.now()
+  :accepted(change(state => {
+    state.advance_to(now)
+    state.submit(submit.batch, Batch { submitter: user, upload }, letters, @hold)
+    views.summary(state, submit.batch)
+  }))
+}
+
+fn Desk.receive_letters(
+  self,
+  edit connection: listener.Connection,
+  submit: Submit,
+  upload: UploadId,
+) -> List<Letter> {
+  var digests = Map<Text, Digest>()
+  for file_name in submit.documents() {
+    size = connection.read_line(max_size_digits).to_int() else fail refusal("expected a size")
+    if not 1 <= size <= protocol.max_document_bytes {
+      fail refusal("{file_name} must have from 1 byte to 64 MiB")
+    }
+
+    digests[file_name] = @spool.add(upload, connection.read_exact(size))
+  }
+
+  @spool.finish_upload(upload)
+  submit.items.map(item => Letter {
+    client: item.client,
+    address: names.canonical(item.address),
+    file_name: item.document,
+    document: digests[item.document],
+    is_public: item.public == true,
+  })
+}
+
+fn change<T: Copy + Owned>(apply: pure fn(edit State) -> T fails Refusal uses nothing) -> T {
+  database.change(rules.no_caller(), (state, _) => apply(edit state))
+}

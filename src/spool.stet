@@ -1,0 +1,34 @@
+// The documents that are waiting to be sent. Each upload has a folder of its own, where a file is
+// named by its digest.
+import codec
+import io
+import sha256
+import ./item { Digest }
+
+pub type UploadId = Text
+
+pub type Spool { top: Path }
+
+pub fn Spool.open(top: Path) -> Spool {
+  io.make_folders(top)
+  Spool { top }
+}
+
+pub fn Spool.begin_upload(self) -> UploadId {
+  upload = codec.hex(Random.bytes(16))
+  io.make_folders("{@top}/{upload}")
+  upload
+}
+
+// The document isn't sure to survive a power failure until `finish_upload` returns.
+pub fn Spool.add(self, upload: UploadId, contents: [u8]) -> Digest {
+  digest = digest_of(contents)
+  io.save(@file(upload, digest), contents, durable: false)
+  digest
+}
+
+pub fn Spool.finish_upload(self, upload: UploadId) { io.sync_tree("{@top}/{upload}") }
+
+pub fn Spool.file(self, upload: UploadId, document: Digest) -> Path { "{@top}/{upload}/{document}" }
+
+fn digest_of(contents: [u8]) -> Digest { codec.hex(sha256.sha256(contents)) }

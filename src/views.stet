@@ -1,0 +1,41 @@
+// Turns saved items into what callers are shown.
+import ./hold_clock { Uptime }
+import ./item { Item, ItemId }
+import ./names { Name }
+import ./protocol { ItemView, Listing, Overview, Status, Summary }
+import ./state { State }
+
+pub fn overview(state: State) -> Overview {
+  var batches = state.items.all_by(it => it.unfinished).keys().map(id => id.batch)
+  batches.dedup()
+  Overview { batches: batches.map(batch => summary(state, batch)) }
+}
+
+pub fn summary(state: State, batch: Name) -> Summary {
+  var counts = Map<Text, Int>()
+  for (_, item) in state.items_in(batch) { counts.increment(status(item).name) }
+  Summary { batch, counts }
+}
+
+pub fn listing(state: State, batch: Name, now: Uptime) -> Listing {
+  _ = state.batch(batch)
+  Listing { batch, items: state.items_in(batch).map(((id, item)) => view(id, item, now)) }
+}
+
+fn view(id: ItemId, item: Item, now: Uptime) -> ItemView {
+  ItemView {
+    number: id.number,
+    status: status(item),
+    seconds_left: max(item.held_until - now, 0).ceil_div(1000),
+    client: item.letter.client,
+    address: item.letter.address,
+    document: item.letter.file_name,
+    public: item.letter.is_public,
+  }
+}
+
+fn status(item: Item) -> Status {
+  match item.stage {
+    :waiting => :cooling
+  }
+}

@@ -6,3 +6,5 @@ limits src/main.stet
   may connect to $--socket
   may listen on $--socket
   may edit $--data
+  may run $--send *
+  only src/sender may use programs

@@ -8,27 +8,34 @@ import unix
 import server/listener
 import server/saved_state
 import ./access { Roles, UserId }
+import ./dispatch { Dispatcher }
 import ./hold_clock { HoldClock }
 import ./requests { Desk }
+import ./sender { Sender }
 import ./session
 import ./spool { Spool }
 import ./state { database }
 
 pub data Options {
-  data: cli.File,                 // the folder for the daemon's records
-  hold: Hold = 30m,               // how long each item waits, so that it can be recalled
-  submitters: List<UserId> = [],  // a user who may submit batches (by default, the daemon's own)
-  reviewers: List<UserId> = [],   // a user who may approve (by default, the daemon's own)
+  data: cli.File,                  // the folder for the daemon's records
+  send: cli.Setting,               // the sending command, which gets a document as its input
+  send_timeout: SendTimeout = 1m,  // how long that may take for one item
+  hold: Hold = 30m,                // how long each item waits, so that it can be recalled
+  submitters: List<UserId> = [],   // a user who may submit batches (by default, the daemon's own)
+  reviewers: List<UserId> = [],    // a user who may approve (by default, the daemon's own)
 }
 
 pub Options is cli.Cli {
   data as "--data FOLDER"
+  send as "--send PROGRAM"
+  send_timeout as "--send-timeout DURATION"
   hold as "--hold DURATION"
   submitters as "--submitter UID"
   reviewers as "--reviewer UID"
 }
 
 type Hold = Duration where 1s <= it <= 8760h, "must be from a second to a year"
+type SendTimeout = Duration where it >= 1s, "must be at least a second"
 
 const listener_options = listener.Options { shutdown_timeout: 10s }
 
@@ -43,6 +50,8 @@ pub fn serve(socket_path: Path, options: Options) {
       hold: options.hold,
     }
 
+    sender = Sender { program: options.send, timeout: options.send_timeout }
+    dispatcher = Dispatcher { spool: desk.spool, clock: desk.clock, sender }
     socket = listen(socket_path, roles)
     database.upkeep().run(
       () => listener.serve_on(
@@ -51,6 +60,7 @@ pub fn serve(socket_path: Path, options: Options) {
         () => Net.accept(socket),
         connection => session.serve(edit connection, roles, desk),
         session.say_goodbye,
+        background: () => dispatcher.run(),
       )
     )
   }

@@ -21,7 +21,16 @@ pub data Letter {
   is_public: Bool,
 }
 
-pub type Stage = waiting
+pub type Stage =
+  | waiting
+  | sending  // The sending command has it, or is about to.
+  | sent
+  | unconfirmed  // The command failed or was interrupted, so it may or may not have been sent.
+
+// What came of a run of the sending command.
+pub type Outcome = sent | not_sent | unknown
+
+const retry_delay = 1m
 
 pub type Item {
   pub readonly letter: Letter,
@@ -32,3 +41,24 @@ pub type Item {
 pub Item is store.Row
 
 pub fn Item.new(take letter: Letter, held_until: Uptime) -> Item { Item { letter, held_until } }
+
+// Whether the item may yet be passed to the sending command.
+pub fn Item.is_open(self) -> Bool { @stage is :waiting | :sending }
+
+pub fn Item.start_sending(edit self, now: Uptime) -> Bool {
+  if @stage is not :waiting or now < @held_until { return false }
+  @stage = :sending
+  true
+}
+
+pub fn Item.finish_sending(edit self, outcome: Outcome, now: Uptime) {
+  if @stage is not :sending { return }
+  match outcome {
+    :sent => @stage = :sent
+    :unknown => @stage = :unconfirmed
+    :not_sent => {
+      @stage = :waiting
+      @held_until = max(@held_until, now + retry_delay.ms())  // Other items go first.
+    }
+  }
+}

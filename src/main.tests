@@ -1,7 +1,40 @@
 // These tests run the real daemon and its commands on a simulated machine.
-import server/scenarios { CommandResult, main_host, remove_file, run_command, wait, write_file }
+import io
+import tasks
+import server/scenarios {
+  CommandResult, main_host, remove_file, run_command, start_command, wait, write_file,
+}
 
-with scenarios
+// What the sending command has sent, and how its next runs will go.
+shared port Post = PostOffice { next_run, plan, deliver, delivered }
+
+type PostOffice { runs: Deque<Run> = Deque(), letters: List<Text> = [] }
+data Run { takes: Duration = 0s, delivers: Bool = true, exit_code: u8 = 0 }
+
+fn PostOffice.plan(edit self, run: Run) { @runs.push_back(run) }
+fn PostOffice.next_run(edit self) -> Run { @runs.pop_front() else Run {} }
+fn PostOffice.deliver(edit self, letter: Text) { @letters.push(letter) }
+fn PostOffice.delivered(self) -> List<Text> { @letters }
+
+with scenarios, Post = PostOffice {}
+
+fn sending_command() -> u8 {
+  run = Post.next_run()
+  contents = io.read_stdin() catch _ { return 75 }
+  fields = [
+    Env.get("MAILROOM_ITEM"),
+    Env.get("MAILROOM_CLIENT"),
+    Env.get("MAILROOM_ADDRESS"),
+    Env.get("MAILROOM_FILE_NAME"),
+  ]
+  envelope = fields.map(field => "{field else panic("the variable is set")}").join(" ")
+  if run.delivers { Post.deliver("{envelope}: {contents.utf8_lossy()}") }
+  _ = tasks.sleep(run.takes)
+  run.exit_code
+}
+
+// Returns the items that have been sent, such as "q4/1 q4/2".
+fn sent() -> Text { Post.delivered().map(letter => letter.cut(' ').0).join(" ") }
 
 const approved_addresses = """
   client,address
@@ -11,8 +44,10 @@ const approved_addresses = """
   """
 
 fn with_daemon(options: Str = "", scene: fn()) {
-  scenarios.run(main, autostart: false, files: [("addresses.csv", approved_addresses)], () => {
-    main_host().start_service("--socket mail.sock serve --data data {options}")
+  scenarios.run(main, autostart: false, other_programs: _ => sending_command(), () => {
+    write_file("addresses.csv", approved_addresses)
+    main_host()
+      .start_service("--socket mail.sock serve --data data --send ./send --hold 1m {options}")
     wait(1s)
     scene()
   })
@@ -98,8 +133,8 @@ test "a submitted batch is listed" {
     expect submit("q4", ["ann ann a", "bo bo news public"]) == "q4: 2 cooling"
     expect output("status") == "q4: 2 cooling"
     expect output("status q4") == """
-      q4/1 cooling: a.pdf for ann at ann@example.ch, 30m00s left
-      q4/2 cooling: news.pdf (public) for bo at bo@example.ch, 30m00s left
+      q4/1 cooling: a.pdf for ann at ann@example.ch, 1m00s left
+      q4/2 cooling: news.pdf (public) for bo at bo@example.ch, 1m00s left
       """
     expect mailroom("status q3") == refused("there's no batch named q3")
   })
@@ -121,5 +156,100 @@ test "a batch with a missing or empty document is dropped as a whole" {
     remove_file("q4/b.pdf")
     expect mailroom("submit q4 q4").exit_code == 2
     expect output("status") == "nothing is waiting"
+  })
+}
+
+// ## Sending
+
+test "an ordinary batch is sent once its holding period is over" {
+  with_daemon(() => {
+    _ = submit("q4", ["ann ann a", "bo bo b"])
+    wait(59s)
+    expect sent() == ""
+    wait(3s)
+    expect Post.delivered() == [
+      "q4/1 ann ann@example.ch a.pdf: contents of a",
+      "q4/2 bo bo@example.ch b.pdf: contents of b",
+    ]
+    expect output("status") == "nothing is waiting"
+  })
+}
+
+test "no restart or change of the date shortens a holding period" {
+  with_daemon(() => {
+    _ = submit("q4", ["ann ann a"])
+    wait(25s)
+    match each(0..3) {
+      0 => main_host().kill()
+      1 => main_host().power_loss()
+      else => main_host().send_sigterm()
+    }
+
+    wait(5m)
+    main_host().move_clock(each(-48h, 48h))
+    main_host().start()
+    wait(34s)
+    expect sent() == ""
+    wait(12s)
+    expect sent() == "q4/1"
+  })
+}
+
+test "a restart with a shorter --hold only affects new batches" {
+  with_daemon(() => {
+    _ = submit("first", ["ann ann a"])
+    main_host().kill()
+    _ = start_command("--socket mail.sock serve --data data --send ./send --hold 1s")
+    wait(1s)
+    _ = submit("second", ["bo bo b"])
+    wait(55s)
+    expect sent() == "second/1"
+  })
+}
+
+test "an item that the command puts off is tried again after the others" {
+  with_daemon(() => {
+    Post.plan(Run { delivers: false, exit_code: 75 })
+    _ = submit("q4", ["ann ann a", "bo bo b"])
+    wait(130s)
+    expect sent() == "q4/2 q4/1"
+  })
+}
+
+test "an item isn't sent again after the command fails or hangs" {
+  with_daemon("--send-timeout 5s", () => {
+    Post.plan(each(Run { exit_code: 1 }, Run { takes: 1h }))
+    _ = submit("q4", ["ann ann a", "bo bo b"])
+    wait(3m)
+    expect sent() == "q4/1 q4/2" and output("status") == "q4: 1 unconfirmed, 1 sent"
+  })
+}
+
+test "an item isn't sent again after a crash in the middle of sending it" {
+  with_daemon(() => {
+    Post.plan(Run { takes: 30s })
+    _ = submit("q4", ["ann ann a"])
+    wait(70s)
+    main_host().power_loss()
+    main_host().start()
+    wait(2m)
+    expect sent() == "q4/1" and output("status") == "q4: 1 unconfirmed"
+  })
+}
+
+test "SIGTERM lets the item that's being sent finish, and starts no other" {
+  with_daemon(() => {
+    Post.plan(Run { takes: 30s })
+    _ = submit("q4", ["ann ann a", "bo bo b"])
+
+    // The machine's own `send_sigterm` would signal the sending command as well.
+    main_host().kill()
+    daemon = start_command("--socket mail.sock serve --data data --send ./send")
+    wait(70s)
+    daemon.signal(:term)
+    expect daemon.wait_for_exit(1m) == 0 and sent() == "q4/1"
+    main_host().start()
+    wait(5s)
+    expect sent() == "q4/1 q4/2" and output("status") == "nothing is waiting"
   })
 }

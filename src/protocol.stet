@@ -55,7 +55,7 @@ pub data ItemView {
   public: Bool,
 }
 
-pub type Status = cooling
+pub type Status = cooling | sending | sent | unconfirmed
 
 pub data Refusal { message: Text }
 

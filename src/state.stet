@@ -1,10 +1,11 @@
 // The saved data, and the rules that every change to it has to follow.
+import server/rules
 import server/saved_state
 import server/store
 import ./access { UserId }
 import ./address_book { AddressBook }
 import ./hold_clock { Uptime }
-import ./item { Item, ItemId, Letter }
+import ./item { Item, ItemId, Letter, Outcome, Stage }
 import ./names { Name }
 import ./protocol { refusal }
 import ./spool { UploadId }
@@ -13,10 +14,18 @@ pub data Batch { submitter: UserId, upload: UploadId }
 
 pub data ItemIndexes {
   unfinished: store.Index<Name>,  // by batch
+  open: store.Index<Uptime>,      // by the end of the holding period
+  sendable: store.Index<Uptime>,  // the same, for those that need nothing but time
+  being_sent: store.Index<Name>,  // by batch
 }
 
 pub ItemIndexes is store.Indexes<ItemId, Item> {
-  fn add_keys(edit self, id: ItemId, _item: Item) { @unfinished.add(id.batch) }
+  fn add_keys(edit self, id: ItemId, item: Item) {
+    if item.is_open() or item.stage is :unconfirmed { @unfinished.add(id.batch) }
+    if item.is_open() { @open.add(item.held_until) }
+    if item.stage is :waiting { @sendable.add(item.held_until) }
+    if item.stage is :sending { @being_sent.add(id.batch) }
+  }
 }
 
 pub type State {
@@ -31,7 +40,46 @@ pub State is store.Tables
 pub const database = saved_state.Database<State>.new()
 
 pub State is saved_state.Stored {
-  fn rules(_before: State, _after: State, edit _tx: saved_state.Tx) {}
+  fn rules(before: State, after: State, edit tx: saved_state.Tx) {
+    tx.guard_rule("the holding clock never goes back", after.uptime >= before.uptime)
+
+    items_are_kept = after.items.all_changes(before.items, (_, was, now) => match (was, now) {
+      (none, some(added)) => added.stage is :waiting
+      (some(first), some(second)) =>
+        first.letter == second.letter and may_follow(first.stage, second.stage)
+      (_, none) => false
+    })
+
+    tx.guard_rule("an item keeps its letter, and goes through its stages in order", items_are_kept)
+
+    holds_are_served = after.items.all_changes(before.items, (_, was, now) => match (was, now) {
+      (some(first), some(second)) => second.held_until >= first.held_until
+        and (not is_leaving(first, second) or second.held_until <= after.uptime)
+      else => true
+    })
+
+    tx.guard_rule("no holding period is cut short", holds_are_served)
+  }
+}
+
+table may_follow(was: Stage, now: Stage) -> Bool {
+  :waiting     | :waiting or :sending => true
+  :sending     | _                    => true
+  :sent        | :sent                => true
+  :unconfirmed | :unconfirmed         => true
+  _            | _                    => false
+}
+
+fn is_leaving(was: Item, now: Item) -> Bool { was.stage is not :sending and now.stage is :sending }
+
+// Makes a small change that has to be saved even if the disk or the memory is nearly full.
+pub fn urgent_change<T: Copy + Owned, E: Copy + Owned>(
+  apply: pure fn(edit State) -> T fails E uses nothing,
+) -> T {
+  database.change(rules.no_caller(), (state, tx) => {
+    tx.allow_when_full()
+    apply(edit state)
+  })
 }
 
 // Changes may be saved in another order than they read the clock in.
@@ -57,4 +105,33 @@ pub fn State.submit(edit self, name: Name, batch: Batch, letters: [Letter], hold
   for index, letter in letters {
     @items.insert(ItemId { batch: name, number: index + 1 }, Item(letter, @uptime + hold.ms()))
   }
+}
+
+// ## Sending
+
+// What the sending command needs.
+pub data Parcel { letter: Letter, upload: UploadId }
+
+pub fn State.has_unexpired_hold(self) -> Bool {
+  @items.all_by(it => it.open).after(@uptime).count() > 0
+}
+
+pub fn State.being_sent(self) -> List<ItemId> { @items.all_by(it => it.being_sent).keys() }
+
+pub fn State.next_due(self, now: Uptime) -> ItemId? {
+  copy @items.all_by(it => it.sendable).through(now).limit(1).keys().first()
+}
+
+// Returns none if the item can't go, as when something has happened to it since it was chosen.
+pub fn State.start_sending(edit self, id: ItemId) -> Parcel? {
+  var item = try @items.get(id)
+  if not item.start_sending(@uptime) { return none }
+  batch = @batches.get(id.batch) else panic("every item has a batch")
+  @items.put(id, item)
+  Parcel { letter: item.letter, upload: batch.upload }
+}
+
+pub fn State.finish_sending(edit self, id: ItemId, outcome: Outcome) {
+  now = @uptime
+  _ = @items.update(id, item => item.finish_sending(outcome, now))
 }

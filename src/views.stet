@@ -26,7 +26,7 @@ fn view(id: ItemId, item: Item, now: Uptime) -> ItemView {
   ItemView {
     number: id.number,
     status: status(item),
-    seconds_left: max(item.held_until - now, 0).ceil_div(1000),
+    seconds_left: if item.is_open() { max(item.held_until - now, 0).ceil_div(1000) } else { 0 },
     client: item.letter.client,
     address: item.letter.address,
     document: item.letter.file_name,
@@ -37,5 +37,8 @@ fn view(id: ItemId, item: Item, now: Uptime) -> ItemView {
 fn status(item: Item) -> Status {
   match item.stage {
     :waiting => :cooling
+    :sending => :sending
+    :sent => :sent
+    :unconfirmed => :unconfirmed
   }
 }

@@ -1,0 +1,75 @@
+// Passes items to the sending command once they're due, one at a time.
+import backoff
+import tasks
+import ./hold_clock { HoldClock }
+import ./item { ItemId, Outcome }
+import ./sender { Sender }
+import ./spool { Spool }
+import ./state { database, urgent_change }
+
+const poll_interval = 1s
+
+// A restart makes a holding period longer by up to this much, on top of the downtime.
+const clock_save_interval = 10s
+
+pub data Dispatcher { spool: Spool, clock: HoldClock, sender: Sender }
+
+type Round = idle | progress | trouble
+
+// Runs until the task is canceled.
+pub fn Dispatcher.run(self) {
+  tasks.all(() => @send_due_items(), () => @keep_clock_saved())
+}
+
+fn Dispatcher.keep_clock_saved(self) {
+  while tasks.sleep(clock_save_interval) is :woke {
+    if not database.state().has_unexpired_hold() { continue }
+    now = @clock.now()
+    urgent_change(state => state.advance_to(now)) catch e { Log.line("can't save the time: {e}") }
+  }
+}
+
+fn Dispatcher.send_due_items(self) {
+  // Without a pause, a broken command would soon leave every item unconfirmed.
+  var pause = backoff.Backoff.new(max_attempts: Int.max_value(), first_delay: 2s, max_delay: 5m)
+  while not tasks.is_canceled() {
+    // A shutdown waits for the item that's being sent, which the command's own timeout limits.
+    round = tasks.uncanceled(forever, () => @send_next()) catch e {
+      Log.line("can't send now: {e}")
+      Round.trouble
+    }
+
+    match round {
+      :idle => _ = tasks.sleep(poll_interval)
+      :progress => pause.reset()
+      :trouble => _ = pause.wait()
+    }
+  }
+}
+
+fn Dispatcher.send_next(self) -> Round {
+  // Only this task sends, so these were interrupted by a crash or a failure to save.
+  for id in database.state().being_sent() { record(id, :unknown) }
+
+  now = @clock.now()
+  id = database.state().next_due(now) else return :idle
+
+  // From the moment that this is saved, a recall is too late.
+  parcel = urgent_change(state => {
+    state.advance_to(now)
+    state.start_sending(id)
+  }) else return :idle
+
+  outcome = @sender.send(id, parcel.letter, @spool.file(parcel.upload, parcel.letter.document))
+  record(id, outcome)
+  if outcome is :sent { :progress } else { :trouble }
+}
+
+fn record(id: ItemId, outcome: Outcome) {
+  backoff.retry_any_failure(() => urgent_change(state => state.finish_sending(id, outcome)))
+  match outcome {
+    :sent => Log.line("{id.label()}: sent")
+    :not_sent => Log.line("{id.label()}: not sent, and will be tried again")
+    :unknown => Log.line("{id.label()}: may have been sent, and won't be tried again")
+  }
+}

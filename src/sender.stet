@@ -1,0 +1,46 @@
+// Runs the operator's sending command on one item.
+import cli
+import exec
+import ./item { ItemId, Letter, Outcome }
+
+// With this exit code (EX_TEMPFAIL), the command promises that it has sent nothing.
+const try_again_later = 75
+
+pub data Sender { program: cli.Setting, timeout: Duration }
+
+// The recipient goes in variables, since every user can read a process's arguments. The input is
+// the file itself, so the command can't get half of a document if the daemon is killed.
+pub fn Sender.send(self, id: ItemId, letter: Letter, document: Path) -> Outcome {
+  options = exec.Start {
+    input: :file(document, :read),
+    input_permit: exec.any_input(),
+    output: :inherit,
+    error: :inherit,
+    group: :tree_until_exit,  // A mailer may exit, and leave a process to finish the delivery.
+    settings: [
+      exec.any_env("MAILROOM_ITEM", id.label()),
+      exec.any_env("MAILROOM_CLIENT", letter.client),
+      exec.any_env("MAILROOM_ADDRESS", letter.address),
+      exec.any_env("MAILROOM_FILE_NAME", letter.file_name),
+    ],
+  }
+
+  program = @program.setting()
+  status = exec.run("{program}", options, timeout: @timeout).status catch e { e.result.status }
+  if status is not :exited(0) {
+    Log.line("{id.label()}: the sending command ended as {status}")
+  }
+
+  outcome_of(status)
+}
+
+table outcome_of(status: exec.ExitStatus) -> Outcome {
+  :exited(0)                      => :sent
+  :exited(sender.try_again_later) => :not_sent
+  :not_runnable or :failed(:missing) or :failed(:denied) => :not_sent
+  else                            => :unknown
+}
+
+expect outcome_of(:exited(0)) == :sent
+expect outcome_of(each(:exited(75), :not_runnable, :failed(:missing))) == :not_sent
+expect outcome_of(each(:exited(1), :killed(9), :timed_out, :failed(:busy))) == :unknown

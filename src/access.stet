@@ -23,6 +23,6 @@ pub fn Roles.allow(self, user: UserId, request: Request) -> Bool {
   match request {
     :addresses(_) => @reviewers.has(user)
     :submit(_) => @submitters.has(user)
-    :overview | :list(_) => @knows(user)
+    :overview | :list(_) | :recall(_) => @knows(user)
   }
 }

@@ -26,7 +26,7 @@ fn failure(outcome: Outcome, message: Str) -> Failure { Failure { outcome, messa
 
 pub fn approve_addresses(socket: Path, file: Path) {
   approved = read_csv<Recipient>(file)
-  print(ask(socket, :addresses(protocol.Addresses { approved })))
+  ask(socket, :addresses(protocol.Addresses { approved }))
 }
 
 // The folder has the documents, and lists their recipients in manifest.csv.
@@ -36,9 +36,9 @@ pub fn submit(socket: Path, batch: Name, folder: Path) {
     fail failure(:not_asked, "a batch must have from 1 to 50,000 items")
   }
 
-  request = Submit { batch, items }
-  connection = send(socket, :submit(request))
-  for file_name in request.documents() {
+  submission = Submit { batch, items }
+  connection = send(socket, :submit(submission))
+  for file_name in submission.documents() {
     contents = io.read("{folder}/{file_name}", protocol.max_document_bytes) catch e {
       fail failure(:not_asked, "{e}")  // The daemon drops a batch that ends early.
     }
@@ -50,18 +50,12 @@ pub fn submit(socket: Path, batch: Name, folder: Path) {
   print(read_reply(connection))
 }
 
-pub fn status(socket: Path, batch: Name?) {
-  print(
-    ask(socket, if batch is some(name) { :list(protocol.Batch { batch: name }) } else { :overview })
-  )
-}
+pub fn ask(socket: Path, request: Request) { print(read_reply(send(socket, request))) }
 
 fn read_csv<T: csv.Csv + Owned>(file: Path) -> List<T> {
   text = io.read_text(file) catch e { fail failure(:not_asked, "{e}") }
   csv.decode<T>(text, ',') catch e { fail failure(:not_asked, "{file.display()}: {e}") }
 }
-
-fn ask(socket: Path, request: Request) -> Reply { read_reply(send(socket, request)) }
 
 fn send(socket: Path, request: Request) -> net.Conn {
   connection = net.connect_at(socket) catch e {
@@ -88,6 +82,10 @@ fn print(reply: Reply) {
     :accepted(summary) => Console.print(display.summary(summary))
     :overview(overview) => Console.print(display.overview(overview))
     :listing(listing) => Console.print(display.listing(listing))
+    :recalled(result) => {
+      for number in result.recalled { Console.print("{result.batch}/{number} recalled") }
+      if not result.too_late.is_empty() { fail failure(:refused, display.too_late(result)) }
+    }
     :refused(refused) => fail failure(:refused, refused.message)
     :uncertain(uncertain) => fail failure(:uncertain, uncertain.message)
   }

@@ -1,5 +1,5 @@
 // The daemon's replies, as text for people.
-import ./protocol { ItemView, Listing, Overview, Summary }
+import ./protocol { ItemView, Listing, Overview, Recalled, Summary }
 
 pub fn overview(shown: Overview) -> Text {
   if shown.batches.is_empty() { return "nothing is waiting" }
@@ -12,6 +12,10 @@ pub fn summary(shown: Summary) -> Text {
 
 pub fn listing(shown: Listing) -> Text {
   shown.items.map(item => item_lines(shown.batch, item)).join("\n")
+}
+
+pub fn too_late(shown: Recalled) -> Text {
+  "too late to recall {shown.too_late.map(number => "{shown.batch}/{number}").join(", ")}"
 }
 
 fn item_lines(batch: Str, item: ItemView) -> Text {

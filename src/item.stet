@@ -1,5 +1,6 @@
 // One document on its way to one recipient.
 import server/store
+import ./access { UserId }
 import ./hold_clock { Uptime }
 import ./names { Address, FileName, Name }
 
@@ -26,6 +27,7 @@ pub type Stage =
   | sending  // The sending command has it, or is about to.
   | sent
   | unconfirmed  // The command failed or was interrupted, so it may or may not have been sent.
+  | recalled(by: UserId)
 
 // What came of a run of the sending command.
 pub type Outcome = sent | not_sent | unknown
@@ -44,6 +46,12 @@ pub fn Item.new(take letter: Letter, held_until: Uptime) -> Item { Item { letter
 
 // Whether the item may yet be passed to the sending command.
 pub fn Item.is_open(self) -> Bool { @stage is :waiting | :sending }
+
+// Returns true if the item will never be sent, which includes one that was recalled before.
+pub fn Item.recall(edit self, user: UserId) -> Bool {
+  if @stage is :waiting { @stage = :recalled(user) }
+  @stage is :recalled(_)
+}
 
 pub fn Item.start_sending(edit self, now: Uptime) -> Bool {
   if @stage is not :waiting or now < @held_until { return false }

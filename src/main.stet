@@ -7,6 +7,7 @@ import system
 import ./client
 import ./daemon
 import ./names { Name }
+import ./protocol { Selection }
 
 // Holds outgoing statements for a cooling-off period, and freezes suspicious batches.
 data Mailroom {
@@ -21,13 +22,16 @@ type Command =
   | addresses(file: cli.File)  // replace the approved addresses with those in a CSV file
   | submit(batch: Name, folder: cli.File)  // submit the documents that FOLDER/manifest.csv lists
   | status(batch: Name?)  // list the unfinished batches, or the items of one batch
+  | recall(batch: Name, items: List<Int>)  // stop those items, or else the whole batch
 
 fn run(socket: Path, command: Command) {
   match command {
     :serve(options) => daemon.serve(socket, options)
     :addresses(file) => client.approve_addresses(socket, file.path())
     :submit(batch, folder) => client.submit(socket, batch, folder.path())
-    :status(batch) => client.status(socket, batch)
+    :status(none) => client.ask(socket, :overview)
+    :status(some(batch)) => client.ask(socket, :list(Selection { batch }))
+    :recall(batch, items) => client.ask(socket, :recall(Selection { batch, items }))
   }
 }
 

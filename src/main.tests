@@ -253,3 +253,46 @@ test "SIGTERM lets the item that's being sent finish, and starts no other" {
     expect sent() == "q4/1 q4/2" and output("status") == "nothing is waiting"
   })
 }
+
+// ## Recalling
+
+test "a recalled item is never sent, and the rest of its batch is" {
+  with_daemon(() => {
+    _ = submit("q4", ["ann ann a", "bo bo b", "cy cy c"])
+    expect output("recall q4 1 3") == "q4/1 recalled\nq4/3 recalled"
+    main_host().power_loss()
+    main_host().start()
+    wait(2m)
+    expect sent() == "q4/2"
+  })
+}
+
+test "repeating a submission doesn't undo its recall" {
+  with_daemon(() => {
+    _ = submit("q4", ["ann ann a"])
+    for _ in 0..2 { expect output("recall q4") == "q4/1 recalled" }
+    expect submit("q4", ["ann ann a"]) == "q4: 1 recalled"
+  })
+}
+
+test "a recall stops what it can, and says which items it was too late for" {
+  with_daemon(() => {
+    Post.plan(Run {})
+    Post.plan(Run { takes: 30s })
+    _ = submit("q4", ["ann ann a", "bo bo b", "cy cy c"])
+    wait(70s)
+    expect mailroom("recall q4")
+      == CommandResult { ..refused("too late to recall q4/1, q4/2"), stdout: "q4/3 recalled\n" }
+    wait(1m)
+    expect sent() == "q4/1 q4/2"
+  })
+}
+
+test "a recall of something that isn't there changes nothing" {
+  with_daemon(() => {
+    _ = submit("q4", ["ann ann a"])
+    expect mailroom("recall q3") == refused("there's no batch named q3")
+    expect mailroom("recall q4 1 2") == refused("there's no item q4/2")
+    expect output("status") == "q4: 1 cooling"
+  })
+}

@@ -8,11 +8,19 @@ pub const max_request_bytes = 64 << 20
 pub const max_batch_items = 50_000
 pub const max_document_bytes = 64 << 20
 
-pub type Request = addresses(Addresses) | submit(Submit) | overview | list(Batch)
+pub type Request =
+  | addresses(Addresses)
+  | submit(Submit)
+  | overview
+  | list(Selection)
+  | recall(Selection)
+
 pub Request is Json { tag = :member("request") }
 
 pub data Addresses { approved: List<Recipient> }
-pub data Batch { batch: Name }
+
+// Some items of a batch, or all of them if `items` is empty.
+pub data Selection { batch: Name, items: List<Int> = [] }
 
 // The documents follow the request. Each is a line with its size, and then that many bytes.
 pub data Submit { batch: Name, items: List<Entry> }
@@ -31,6 +39,7 @@ pub type Reply =
   | accepted(Summary)
   | overview(Overview)
   | listing(Listing)
+  | recalled(Recalled)
   | refused(Message)
   | uncertain(Message)
 
@@ -42,6 +51,9 @@ pub data Overview { batches: List<Summary> }
 
 // `counts` has the number of items of each status.
 pub data Summary { batch: Name, counts: Map<Text, Int> }
+
+// The items in `recalled` will never be sent. The others have reached the sending command.
+pub data Recalled { batch: Name, recalled: List<Int>, too_late: List<Int> }
 
 pub data Listing { batch: Name, items: List<ItemView> }
 
@@ -55,7 +67,7 @@ pub data ItemView {
   public: Bool,
 }
 
-pub type Status = cooling | sending | sent | unconfirmed
+pub type Status = cooling | sending | sent | unconfirmed | recalled
 
 pub data Refusal { message: Text }
 

@@ -5,9 +5,9 @@ import ./access { UserId }
 import ./hold_clock { HoldClock }
 import ./item { Digest, Letter }
 import ./names
-import ./protocol { Addresses, Message, Refusal, refusal, Reply, Request, Submit }
+import ./protocol { Addresses, Message, Refusal, refusal, Reply, Request, Selection, Submit }
 import ./spool { Spool, UploadId }
-import ./state { Batch, database, State }
+import ./state { Batch, database, State, urgent_change }
 import ./views
 
 const max_size_digits = 20
@@ -24,7 +24,8 @@ pub fn Desk.carry_out(
     :addresses(addresses) => approve_addresses(addresses)
     :submit(submit) => @submit(edit connection, user, submit)
     :overview => :overview(views.overview(database.state()))
-    :list(list) => :listing(views.listing(database.state(), list.batch, @clock.now()))
+    :list(selection) => @list(selection)
+    :recall(selection) => recall(user, selection)
   }
 }
 
@@ -72,6 +73,17 @@ fn Desk.receive_letters(
     document: digests[item.document],
     is_public: item.public == true,
   })
+}
+
+fn Desk.list(self, selection: Selection) -> Reply {
+  state = database.state()
+  :listing(views.listing(state, selection.batch, state.select(selection), @clock.now()))
+}
+
+fn recall(user: UserId, selection: Selection) -> Reply {
+  result = urgent_change(state => state.recall(selection.batch, state.select(selection), user))
+  Log.line("{result.batch}: user {user} recalled {result.recalled.size.with_noun("item", "items")}")
+  :recalled(result)
 }
 
 fn change<T: Copy + Owned>(apply: pure fn(edit State) -> T fails Refusal uses nothing) -> T {

@@ -7,7 +7,7 @@ import ./address_book { AddressBook }
 import ./hold_clock { Uptime }
 import ./item { Item, ItemId, Letter, Outcome, Stage }
 import ./names { Name }
-import ./protocol { refusal }
+import ./protocol { Recalled, refusal, Selection }
 import ./spool { UploadId }
 
 pub data Batch { submitter: UserId, upload: UploadId }
@@ -62,12 +62,12 @@ pub State is saved_state.Stored {
   }
 }
 
-table may_follow(was: Stage, now: Stage) -> Bool {
-  :waiting     | :waiting or :sending => true
-  :sending     | _                    => true
-  :sent        | :sent                => true
-  :unconfirmed | :unconfirmed         => true
-  _            | _                    => false
+fn may_follow(was: Stage, now: Stage) -> Bool {
+  match was {
+    :waiting => now is :waiting | :sending | :recalled(_)
+    :sending => now is :sending | :waiting | :sent | :unconfirmed
+    :sent | :unconfirmed | :recalled(_) => now == was
+  }
 }
 
 fn is_leaving(was: Item, now: Item) -> Bool { was.stage is not :sending and now.stage is :sending }
@@ -89,9 +89,25 @@ pub fn State.batch(self, name: Name) -> Batch {
   @batches.get(name) else fail refusal("there's no batch named {name}")
 }
 
+pub fn State.item(self, id: ItemId) -> Item { @items.get(id) else panic("no item is ever removed") }
+
 pub fn State.items_in(self, batch: Name) -> List<(ItemId, Item)> {
   (first, last) = (ItemId { batch, number: 1 }, ItemId { batch, number: Int.max_value() })
   @items.all().from(first).through(last).to_list()
+}
+
+// Returns the items that a request names, each once.
+pub fn State.select(self, selection: Selection) -> List<ItemId> {
+  Selection { batch, items: numbers } = selection
+  _ = @batch(batch)
+  if numbers.is_empty() { return @items_in(batch).map(((id, _)) => id) }
+
+  ids = Set.of(numbers).keys().map(number => ItemId { batch, number })
+  if ids.first_where(id => not @items.has(id)) is some(missing) {
+    fail refusal("there's no item {missing.label()}")
+  }
+
+  ids
 }
 
 // Adds a batch, unless it's here already because its script is trying again.
@@ -105,6 +121,19 @@ pub fn State.submit(edit self, name: Name, batch: Batch, letters: [Letter], hold
   for index, letter in letters {
     @items.insert(ItemId { batch: name, number: index + 1 }, Item(letter, @uptime + hold.ms()))
   }
+}
+
+// ## Recalling
+
+pub fn State.recall(edit self, batch: Name, ids: [ItemId], user: UserId) -> Recalled {
+  var recalled = List<Int>(), too_late = List<Int>()
+  for id in ids {
+    var item = @item(id)
+    if item.recall(user) { recalled.push(id.number) } else { too_late.push(id.number) }
+    @items.put(id, item)
+  }
+
+  Recalled { batch, recalled, too_late }
 }
 
 // ## Sending

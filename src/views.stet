@@ -17,9 +17,8 @@ pub fn summary(state: State, batch: Name) -> Summary {
   Summary { batch, counts }
 }
 
-pub fn listing(state: State, batch: Name, now: Uptime) -> Listing {
-  _ = state.batch(batch)
-  Listing { batch, items: state.items_in(batch).map(((id, item)) => view(id, item, now)) }
+pub fn listing(state: State, batch: Name, ids: [ItemId], now: Uptime) -> Listing {
+  Listing { batch, items: ids.map(id => view(id, state.item(id), now)) }
 }
 
 fn view(id: ItemId, item: Item, now: Uptime) -> ItemView {
@@ -40,5 +39,6 @@ fn status(item: Item) -> Status {
     :sending => :sending
     :sent => :sent
     :unconfirmed => :unconfirmed
+    :recalled(_) => :recalled
   }
 }

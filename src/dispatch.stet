@@ -69,7 +69,7 @@ fn record(id: ItemId, outcome: Outcome) {
   backoff.retry_any_failure(() => urgent_change(state => state.finish_sending(id, outcome)))
   match outcome {
     :sent => Log.line("{id.label()}: sent")
-    :not_sent => Log.line("{id.label()}: not sent, and will be tried again")
+    :not_sent => Log.line("{id.label()}: not sent this time")
     :unknown => Log.line("{id.label()}: may have been sent, and won't be tried again")
   }
 }

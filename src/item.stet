@@ -38,6 +38,8 @@ pub type Item {
   pub readonly letter: Letter,
   pub readonly held_until: Uptime,
   pub readonly stage: Stage = :waiting,
+  // Who asked for a recall while the sending command had the item.
+  late_recall: UserId? = none,
 }
 
 pub Item is store.Row
@@ -50,6 +52,7 @@ pub fn Item.is_open(self) -> Bool { @stage is :waiting | :sending }
 // Returns true if the item will never be sent, which includes one that was recalled before.
 pub fn Item.recall(edit self, user: UserId) -> Bool {
   if @stage is :waiting { @stage = :recalled(user) }
+  if @stage is :sending { @late_recall = user }
   @stage is :recalled(_)
 }
 
@@ -65,7 +68,7 @@ pub fn Item.finish_sending(edit self, outcome: Outcome, now: Uptime) {
     :sent => @stage = :sent
     :unknown => @stage = :unconfirmed
     :not_sent => {
-      @stage = :waiting
+      @stage = if @late_recall is some(user) { :recalled(user) } else { :waiting }
       @held_until = max(@held_until, now + retry_delay.ms())  // Other items go first.
     }
   }

@@ -296,3 +296,14 @@ test "a recall of something that isn't there changes nothing" {
     expect output("status") == "q4: 1 cooling"
   })
 }
+
+test "a recall that came too late still stops the item if the command puts it off" {
+  with_daemon(() => {
+    Post.plan(Run { takes: 30s, delivers: false, exit_code: 75 })
+    _ = submit("q4", ["ann ann a"])
+    wait(70s)
+    expect mailroom("recall q4") == refused("too late to recall q4/1")
+    wait(3m)
+    expect sent() == "" and output("status q4").starts_with("q4/1 recalled")
+  })
+}

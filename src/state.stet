@@ -65,7 +65,7 @@ pub State is saved_state.Stored {
 fn may_follow(was: Stage, now: Stage) -> Bool {
   match was {
     :waiting => now is :waiting | :sending | :recalled(_)
-    :sending => now is :sending | :waiting | :sent | :unconfirmed
+    :sending => true
     :sent | :unconfirmed | :recalled(_) => now == was
   }
 }

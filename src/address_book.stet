@@ -11,13 +11,35 @@ pub Recipient is csv.Csv
 // The key of a row says all that there is to say.
 data Listed {}
 
+data ListedIndexes { address: store.Index<Address> }
+
+ListedIndexes is store.Indexes<(Name, Address), Listed> {
+  fn add_keys(edit self, pair: (Name, Address), _row: Listed) { @address.add(pair.1) }
+}
+
+type Pairs = store.Table<(Name, Address), Listed, store.InMemory, ListedIndexes>
+
 // A client may have several addresses, and several clients may share one.
-pub type AddressBook { approved: store.Table<(Name, Address), Listed> = store.Table() }
+pub type AddressBook { approved: Pairs = store.Table() }
 pub AddressBook is store.Tables
 
 pub fn AddressBook.new() -> AddressBook { AddressBook {} }
 
 pub fn AddressBook.size(self) -> Size { @approved.size() }
+
+pub fn AddressBook.is_approved(self, client: Name, address: Address) -> Bool {
+  @approved.has((client, address))
+}
+
+pub fn AddressBook.has_client(self, client: Name) -> Bool { @approved.count_under(client) > 0 }
+
+// Returns one of the clients for which the address is approved.
+pub fn AddressBook.approved_owner(self, address: Address) -> Name? { client_at(@approved, address) }
+
+fn client_at(pairs: Pairs, address: Address) -> Name? {
+  (client, _) = try pairs.all_with_key(it => it.address, address).limit(1).keys().pop()
+  client
+}
 
 pub fn AddressBook.replace_approved(edit self, recipients: [Recipient]) {
   @approved.clear()

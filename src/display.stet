@@ -24,6 +24,7 @@ fn item_lines(batch: Str, item: ItemView) -> Text {
   text.add(" for {item.client} at {item.address}")
   if item.seconds_left > 0 { text.add(", {minutes(item.seconds_left)} left") }
 
+  for finding in item.findings { text.add("\n  {finding.concern.name}: {finding.detail}") }
   text
 }
 

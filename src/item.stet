@@ -1,6 +1,7 @@
 // One document on its way to one recipient.
 import server/store
 import ./access { UserId }
+import ./findings { Finding }
 import ./hold_clock { Uptime }
 import ./names { Address, FileName, Name }
 
@@ -29,6 +30,8 @@ pub type Stage =
   | unconfirmed  // The command failed or was interrupted, so it may or may not have been sent.
   | recalled(by: UserId)
 
+pub type Clearance = ordinary | frozen
+
 // What came of a run of the sending command.
 pub type Outcome = sent | not_sent | unknown
 
@@ -38,6 +41,8 @@ pub type Item {
   pub readonly letter: Letter,
   pub readonly held_until: Uptime,
   pub readonly stage: Stage = :waiting,
+  pub readonly clearance: Clearance = :ordinary,
+  pub readonly findings: List<Finding> = [],  // the latest one of each concern
   // Who asked for a recall while the sending command had the item.
   late_recall: UserId? = none,
 }
@@ -49,6 +54,20 @@ pub fn Item.new(take letter: Letter, held_until: Uptime) -> Item { Item { letter
 // Whether the item may yet be passed to the sending command.
 pub fn Item.is_open(self) -> Bool { @stage is :waiting | :sending }
 
+pub fn Item.is_frozen(self) -> Bool { @clearance is :frozen }
+
+// An item that's being sent is frozen too, in case the command puts it off.
+pub fn Item.freeze(edit self) {
+  if @is_open() { @clearance = :frozen }
+}
+
+pub fn Item.flag(edit self, take finding: Finding) {
+  if not @is_open() { return }
+  @findings.retain(earlier => earlier.concern != finding.concern)
+  @findings.push(finding)
+  @freeze()
+}
+
 // Returns true if the item will never be sent, which includes one that was recalled before.
 pub fn Item.recall(edit self, user: UserId) -> Bool {
   if @stage is :waiting { @stage = :recalled(user) }
@@ -57,7 +76,7 @@ pub fn Item.recall(edit self, user: UserId) -> Bool {
 }
 
 pub fn Item.start_sending(edit self, now: Uptime) -> Bool {
-  if @stage is not :waiting or now < @held_until { return false }
+  if @stage is not :waiting or @is_frozen() or now < @held_until { return false }
   @stage = :sending
   true
 }

@@ -49,6 +49,7 @@ fn with_daemon(options: Str = "", scene: fn()) {
     main_host()
       .start_service("--socket mail.sock serve --data data --send ./send --hold 1m {options}")
     wait(1s)
+    _ = mailroom("addresses addresses.csv")  // The tests of roles look at whether this works.
     scene()
   })
 }
@@ -305,5 +306,20 @@ test "a recall that came too late still stops the item if the command puts it of
     expect mailroom("recall q4") == refused("too late to recall q4/1")
     wait(3m)
     expect sent() == "" and output("status q4").starts_with("q4/1 recalled")
+  })
+}
+
+// ## Freezing
+
+test "a batch with an unapproved address is frozen, and its listing says why" {
+  with_daemon(() => {
+    expect submit("q4", ["ann ann a", "bo cy b"]) == "q4: 2 frozen"
+    wait(2m)
+    expect sent() == ""
+    expect output("status q4") == """
+      q4/1 frozen: a.pdf for ann at ann@example.ch
+      q4/2 frozen: b.pdf for bo at cy@example.ch
+        unapproved_address: cy@example.ch is approved for cy, and not for bo
+      """
   })
 }

@@ -2,6 +2,7 @@
 import csv
 import json { Json }
 import ./address_book { Recipient }
+import ./findings { Finding }
 import ./names { Address, FileName, Name }
 
 pub const max_request_bytes = 64 << 20
@@ -65,9 +66,10 @@ pub data ItemView {
   address: Address,
   document: FileName,
   public: Bool,
+  findings: List<Finding>,
 }
 
-pub type Status = cooling | sending | sent | unconfirmed | recalled
+pub type Status = cooling | frozen | sending | sent | unconfirmed | recalled
 
 pub data Refusal { message: Text }
 

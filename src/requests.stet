@@ -1,7 +1,9 @@
 // Carries out requests. One that changes something gets its reply once that's on disk.
+import system
 import server/listener
 import server/rules
 import ./access { UserId }
+import ./display
 import ./hold_clock { HoldClock }
 import ./item { Digest, Letter }
 import ./names
@@ -31,7 +33,7 @@ pub fn Desk.carry_out(
 
 fn approve_addresses(addresses: Addresses) -> Reply {
   count = change(state => {
-    state.book.replace_approved(addresses.approved)
+    state.approve_addresses(addresses.approved)
     state.book.size()
   })
 
@@ -42,11 +44,14 @@ fn Desk.submit(self, edit connection: listener.Connection, user: UserId, submit:
   upload = @spool.begin_upload()
   letters = @receive_letters(edit connection, submit, upload)
   now = @clock.now()
-  :accepted(change(state => {
+  summary = change(state => {
     state.advance_to(now)
     state.submit(submit.batch, Batch { submitter: user, upload }, letters, @hold)
     views.summary(state, submit.batch)
-  }))
+  })
+
+  Log.line("user {user} submitted {system.unquoted_line(display.summary(summary))}")
+  :accepted(summary)
 }
 
 fn Desk.receive_letters(

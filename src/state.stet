@@ -3,11 +3,13 @@ import server/rules
 import server/saved_state
 import server/store
 import ./access { UserId }
-import ./address_book { AddressBook }
+import ./address_book { AddressBook, Recipient }
+import ./findings { Flag }
 import ./hold_clock { Uptime }
 import ./item { Item, ItemId, Letter, Outcome, Stage }
 import ./names { Name }
 import ./protocol { Recalled, refusal, Selection }
+import ./screening
 import ./spool { UploadId }
 
 pub data Batch { submitter: UserId, upload: UploadId }
@@ -17,25 +19,29 @@ pub data ItemIndexes {
   open: store.Index<Uptime>,      // by the end of the holding period
   sendable: store.Index<Uptime>,  // the same, for those that need nothing but time
   being_sent: store.Index<Name>,  // by batch
+  cleared: store.Index<Name>,     // by batch, for those that are open and aren't frozen
 }
 
 pub ItemIndexes is store.Indexes<ItemId, Item> {
   fn add_keys(edit self, id: ItemId, item: Item) {
     if item.is_open() or item.stage is :unconfirmed { @unfinished.add(id.batch) }
     if item.is_open() { @open.add(item.held_until) }
-    if item.stage is :waiting { @sendable.add(item.held_until) }
+    if item.is_open() and not item.is_frozen() { @cleared.add(id.batch) }
+    if item.stage is :waiting and not item.is_frozen() { @sendable.add(item.held_until) }
     if item.stage is :sending { @being_sent.add(id.batch) }
   }
 }
 
 pub type State {
   pub readonly uptime: Uptime = 0,
-  pub book: AddressBook = AddressBook(),
+  pub readonly book: AddressBook = AddressBook(),
   pub readonly batches: store.Table<Name, Batch> = store.Table(),
   pub readonly items: store.Table<ItemId, Item, store.InMemory, ItemIndexes> = store.Table(),
 }
 
 pub State is store.Tables
+
+pub fn State.new() -> State { State {} }
 
 pub const database = saved_state.Database<State>.new()
 
@@ -59,6 +65,20 @@ pub State is saved_state.Stored {
     })
 
     tx.guard_rule("no holding period is cut short", holds_are_served)
+
+    frozen_items_stay = after.items.all_changes(before.items, (_, was, now) => match (was, now) {
+      (some(first), some(second)) => not (first.is_frozen() and is_leaving(first, second))
+      else => true
+    })
+
+    tx.guard_rule("a frozen item isn't sent", frozen_items_stay)
+
+    findings_freeze = after.items.all_changes(before.items, (id, was, now) => {
+      (was?.findings else []) == (now?.findings else [])
+        or after.items.count_by(it => it.cleared, id.batch) == 0
+    })
+
+    tx.guard_rule("a new finding freezes all that's left of its batch", findings_freeze)
   }
 }
 
@@ -96,6 +116,8 @@ pub fn State.items_in(self, batch: Name) -> List<(ItemId, Item)> {
   @items.all().from(first).through(last).to_list()
 }
 
+pub fn State.open_items(self) -> List<(ItemId, Item)> { @items.all_by(it => it.open).to_list() }
+
 // Returns the items that a request names, each once.
 pub fn State.select(self, selection: Selection) -> List<ItemId> {
   Selection { batch, items: numbers } = selection
@@ -120,6 +142,30 @@ pub fn State.submit(edit self, name: Name, batch: Batch, letters: [Letter], hold
   @batches.insert(name, batch)
   for index, letter in letters {
     @items.insert(ItemId { batch: name, number: index + 1 }, Item(letter, @uptime + hold.ms()))
+  }
+
+  @raise(screening.screen(self, name))
+}
+
+pub fn State.approve_addresses(edit self, recipients: [Recipient]) {
+  earlier = copy @book
+  @book.replace_approved(recipients)
+  @raise(screening.withdrawn_addresses(self, earlier))
+}
+
+// Records findings about open items, and freezes their batches.
+fn State.raise(edit self, flags: [Flag]) {
+  var batches = Set<Name>()
+  for Flag { id, finding } in flags {
+    if not @item(id).is_open() { continue }
+    _ = @items.update(id, item => item.flag(finding))
+    batches.add(id.batch)
+  }
+
+  for batch in batches {
+    for id in @items.all_with_key(it => it.unfinished, batch).keys() {
+      _ = @items.update(id, item => item.freeze())
+    }
   }
 }
 

@@ -30,12 +30,13 @@ fn view(id: ItemId, item: Item, now: Uptime) -> ItemView {
     address: item.letter.address,
     document: item.letter.file_name,
     public: item.letter.is_public,
+    findings: item.findings,
   }
 }
 
 fn status(item: Item) -> Status {
   match item.stage {
-    :waiting => :cooling
+    :waiting => if item.is_frozen() { :frozen } else { :cooling }
     :sending => :sending
     :sent => :sent
     :unconfirmed => :unconfirmed

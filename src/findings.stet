@@ -1,0 +1,13 @@
+// The reasons for which a batch is frozen.
+import ./item { ItemId }
+
+pub type Concern = unapproved_address
+
+// `detail` is a sentence for the reviewer.
+pub data Finding { concern: Concern, detail: Text }
+
+pub data Flag { id: ItemId, finding: Finding }
+
+pub fn Flag.new(id: ItemId, concern: Concern, detail: Str) -> Flag {
+  Flag { id, finding: Finding { concern, detail } }
+}

@@ -11,7 +11,12 @@ pub fn summary(shown: Summary) -> Text {
 }
 
 pub fn listing(shown: Listing) -> Text {
-  shown.items.map(item => item_lines(shown.batch, item)).join("\n")
+  var lines = shown.items.map(item => item_lines(shown.batch, item))
+  if shown.code is some(code) {
+    lines.push("to release the frozen items above: approve {shown.batch} {code}")
+  }
+
+  lines.join("\n")
 }
 
 pub fn too_late(shown: Recalled) -> Text {
@@ -24,6 +29,8 @@ fn item_lines(batch: Str, item: ItemView) -> Text {
   text.add(" for {item.client} at {item.address}")
   if item.seconds_left > 0 { text.add(", {minutes(item.seconds_left)} left") }
 
+  if item.approved_by is some(user) { text.add(", approved by user {user}") }
+  if item.recalled_by is some(user) { text.add(", recalled by user {user}") }
   for finding in item.findings { text.add("\n  {finding.concern.name}: {finding.detail}") }
   text
 }

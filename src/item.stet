@@ -30,7 +30,13 @@ pub type Stage =
   | unconfirmed  // The command failed or was interrupted, so it may or may not have been sent.
   | recalled(by: UserId)
 
-pub type Clearance = ordinary | frozen
+// Says that a reviewer was shown an item, in the review that ended with this code.
+pub data Sighting { reviewer: UserId, code: Text }
+
+pub type Clearance =
+  | ordinary
+  | frozen(List<Sighting>)  // each reviewer's latest, since the item was last frozen
+  | approved(by: UserId)
 
 // What came of a run of the sending command.
 pub type Outcome = sent | not_sent | unknown
@@ -54,11 +60,12 @@ pub fn Item.new(take letter: Letter, held_until: Uptime) -> Item { Item { letter
 // Whether the item may yet be passed to the sending command.
 pub fn Item.is_open(self) -> Bool { @stage is :waiting | :sending }
 
-pub fn Item.is_frozen(self) -> Bool { @clearance is :frozen }
+pub fn Item.is_frozen(self) -> Bool { @clearance is :frozen(_) }
 
-// An item that's being sent is frozen too, in case the command puts it off.
+// This voids any earlier review or approval. An item that's being sent is frozen too, in case the
+// command puts it off.
 pub fn Item.freeze(edit self) {
-  if @is_open() { @clearance = :frozen }
+  if @is_open() { @clearance = :frozen([]) }
 }
 
 pub fn Item.flag(edit self, take finding: Finding) {
@@ -66,6 +73,21 @@ pub fn Item.flag(edit self, take finding: Finding) {
   @findings.retain(earlier => earlier.concern != finding.concern)
   @findings.push(finding)
   @freeze()
+}
+
+pub fn Item.show(edit self, take sighting: Sighting) {
+  if @is_open() and @clearance is :frozen(sightings) {
+    @clearance =
+      :frozen(sightings.filter(other => other.reviewer != sighting.reviewer) + [sighting])
+  }
+}
+
+pub fn Item.awaits_approval(self, sighting: Sighting) -> Bool {
+  @is_open() and @clearance is :frozen(sightings) and sightings.has(sighting)
+}
+
+pub fn Item.approve(edit self, sighting: Sighting) {
+  if @awaits_approval(sighting) { @clearance = :approved(sighting.reviewer) }
 }
 
 // Returns true if the item will never be sent, which includes one that was recalled before.

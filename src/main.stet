@@ -7,7 +7,7 @@ import system
 import ./client
 import ./daemon
 import ./names { Name }
-import ./protocol { Selection }
+import ./protocol { Approve, Selection }
 
 // Holds outgoing statements for a cooling-off period, and freezes suspicious batches.
 data Mailroom {
@@ -23,6 +23,8 @@ type Command =
   | submit(batch: Name, folder: cli.File)  // submit the documents that FOLDER/manifest.csv lists
   | status(batch: Name?)  // list the unfinished batches, or the items of one batch
   | recall(batch: Name, items: List<Int>)  // stop those items, or else the whole batch
+  | review(batch: Name, items: List<Int>)  // show items, and a code with which to approve them
+  | approve(batch: Name, code: Text, items: List<Int>)  // release items that a review showed
 
 fn run(socket: Path, command: Command) {
   match command {
@@ -32,6 +34,8 @@ fn run(socket: Path, command: Command) {
     :status(none) => client.ask(socket, :overview)
     :status(some(batch)) => client.ask(socket, :list(Selection { batch }))
     :recall(batch, items) => client.ask(socket, :recall(Selection { batch, items }))
+    :review(batch, items) => client.ask(socket, :review(Selection { batch, items }))
+    :approve(batch, code, items) => client.ask(socket, :approve(Approve { batch, code, items }))
   }
 }
 

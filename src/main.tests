@@ -323,3 +323,42 @@ test "a batch with an unapproved address is frozen, and its listing says why" {
       """
   })
 }
+
+// Returns the code at the end of a review.
+fn review(arguments: Str) -> Text {
+  output("review {arguments}").words().last() else panic("a review prints something")
+}
+
+test "an approved batch is sent, but not before its holding period is over" {
+  with_daemon(() => {
+    _ = submit("q4", ["ann ann a", "bo cy b"])
+    expect output("approve q4 {review("q4")}") == "2 items approved"
+    wait(59s)
+    expect sent() == ""
+    wait(3s)
+    expect sent() == "q4/1 q4/2"
+    expect output("status q4")
+      .starts_with("q4/1 sent: a.pdf for ann at ann@example.ch, approved by user 0")
+  })
+}
+
+test "an approval leaves frozen what its review didn't show" {
+  with_daemon(() => {
+    _ = submit("q4", ["ann ann a", "bo cy b"])
+    code = review("q4 1")
+    expect mailroom("approve q4 {code} 2")
+      == refused("that review doesn't cover those items as they are now, so review them again")
+    expect output("approve q4 {code}") == "1 item approved"
+    wait(2m)
+    expect sent() == "q4/1" and output("status") == "q4: 1 sent, 1 frozen"
+  })
+}
+
+test "a script can recall its batch, but can't review or approve it" {
+  with_daemon("--reviewer 7", () => {
+    expect submit("q4", ["ann ann a"]) == "q4: 1 frozen"
+    expect mailroom(each("review q4", "approve q4 abc"))
+      == refused("user 0 isn't allowed to do that")
+    expect output("recall q4") == "q4/1 recalled"
+  })
+}

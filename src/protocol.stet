@@ -15,6 +15,8 @@ pub type Request =
   | overview
   | list(Selection)
   | recall(Selection)
+  | review(Selection)
+  | approve(Approve)
 
 pub Request is Json { tag = :member("request") }
 
@@ -22,6 +24,9 @@ pub data Addresses { approved: List<Recipient> }
 
 // Some items of a batch, or all of them if `items` is empty.
 pub data Selection { batch: Name, items: List<Int> = [] }
+
+// If `items` is empty, this approves all that the review showed.
+pub data Approve { batch: Name, code: Text, items: List<Int> = [] }
 
 // The documents follow the request. Each is a line with its size, and then that many bytes.
 pub data Submit { batch: Name, items: List<Entry> }
@@ -56,7 +61,8 @@ pub data Summary { batch: Name, counts: Map<Text, Int> }
 // The items in `recalled` will never be sent. The others have reached the sending command.
 pub data Recalled { batch: Name, recalled: List<Int>, too_late: List<Int> }
 
-pub data Listing { batch: Name, items: List<ItemView> }
+// A review that shows frozen items has a code, which approving them takes.
+pub data Listing { batch: Name, items: List<ItemView>, code: Text? = none }
 
 pub data ItemView {
   number: Int,
@@ -67,6 +73,8 @@ pub data ItemView {
   document: FileName,
   public: Bool,
   findings: List<Finding>,
+  approved_by: Int?,
+  recalled_by: Int?,
 }
 
 pub type Status = cooling | frozen | sending | sent | unconfirmed | recalled

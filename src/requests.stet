@@ -1,13 +1,16 @@
 // Carries out requests. One that changes something gets its reply once that's on disk.
+import codec
 import system
 import server/listener
 import server/rules
 import ./access { UserId }
 import ./display
 import ./hold_clock { HoldClock }
-import ./item { Digest, Letter }
+import ./item { Digest, Letter, Sighting }
 import ./names
-import ./protocol { Addresses, Message, Refusal, refusal, Reply, Request, Selection, Submit }
+import ./protocol {
+  Addresses, Approve, Message, Refusal, refusal, Reply, Request, Selection, Submit,
+}
 import ./spool { Spool, UploadId }
 import ./state { Batch, database, State, urgent_change }
 import ./views
@@ -28,6 +31,8 @@ pub fn Desk.carry_out(
     :overview => :overview(views.overview(database.state()))
     :list(selection) => @list(selection)
     :recall(selection) => recall(user, selection)
+    :review(selection) => @review(user, selection)
+    :approve(approval) => approve(user, approval)
   }
 }
 
@@ -89,6 +94,28 @@ fn recall(user: UserId, selection: Selection) -> Reply {
   result = urgent_change(state => state.recall(selection.batch, state.select(selection), user))
   Log.line("{result.batch}: user {user} recalled {result.recalled.size.with_noun("item", "items")}")
   :recalled(result)
+}
+
+// The listing is made in the change that records it, so it's exactly what the code will cover.
+fn Desk.review(self, user: UserId, selection: Selection) -> Reply {
+  sighting = Sighting { reviewer: user, code: codec.hex(Random.bytes(6)) }
+  now = @clock.now()
+  var listing = change(state => {
+    ids = state.select(selection)
+    state.show(ids, sighting)
+    views.listing(state, selection.batch, ids, now)
+  })
+
+  if listing.items.any(item => item.status is :frozen) { listing.code = sighting.code }
+  :listing(listing)
+}
+
+fn approve(user: UserId, approval: Approve) -> Reply {
+  Approve { batch, code, items } = approval
+  count =
+    change(state => state.approve(Selection { batch, items }, Sighting { reviewer: user, code }))
+  Log.line("{batch}: user {user} approved {count.with_noun("item", "items")}")
+  :done(Message { message: "{count.with_noun("item", "items")} approved" })
 }
 
 fn change<T: Copy + Owned>(apply: pure fn(edit State) -> T fails Refusal uses nothing) -> T {

@@ -6,7 +6,7 @@ import ./access { UserId }
 import ./address_book { AddressBook, Recipient }
 import ./findings { Flag }
 import ./hold_clock { Uptime }
-import ./item { Item, ItemId, Letter, Outcome, Stage }
+import ./item { Item, ItemId, Letter, Outcome, Sighting, Stage }
 import ./names { Name }
 import ./protocol { Recalled, refusal, Selection }
 import ./screening
@@ -79,6 +79,14 @@ pub State is saved_state.Stored {
     })
 
     tx.guard_rule("a new finding freezes all that's left of its batch", findings_freeze)
+
+    approvals_were_seen = after.items.all_changes(before.items, (_, was, now) => match (was, now) {
+      (some(first), some(second)) => is_fairly_cleared(first, second)
+      (none, some(added)) => added.clearance is not :approved(_)
+      (_, none) => true
+    })
+
+    tx.guard_rule("only a reviewer who was shown an item can unfreeze it", approvals_were_seen)
   }
 }
 
@@ -87,6 +95,15 @@ fn may_follow(was: Stage, now: Stage) -> Bool {
     :waiting => now is :waiting | :sending | :recalled(_)
     :sending => true
     :sent | :unconfirmed | :recalled(_) => now == was
+  }
+}
+
+fn is_fairly_cleared(was: Item, now: Item) -> Bool {
+  if now.findings != was.findings { return now.clearance == :frozen([]) }
+  match (was.clearance, now.clearance) {
+    (_, :frozen(_)) => true
+    (:frozen(sightings), :approved(user)) => sightings.any(sighting => sighting.reviewer == user)
+    (first, second) => first == second
   }
 }
 
@@ -167,6 +184,24 @@ fn State.raise(edit self, flags: [Flag]) {
       _ = @items.update(id, item => item.freeze())
     }
   }
+}
+
+// ## Reviewing
+
+pub fn State.show(edit self, ids: [ItemId], sighting: Sighting) {
+  for id in ids { _ = @items.update(id, item => item.show(sighting)) }
+}
+
+// Approves the selected items that a review showed, and returns how many there were.
+pub fn State.approve(edit self, selection: Selection, sighting: Sighting) -> Size {
+  selected = @select(selection)
+  seen = selected.filter(id => @item(id).awaits_approval(sighting))
+  if seen.is_empty() or (not selection.items.is_empty() and seen.size < selected.size) {
+    fail refusal("that review doesn't cover those items as they are now, so review them again")
+  }
+
+  for id in seen { _ = @items.update(id, item => item.approve(sighting)) }
+  seen.size
 }
 
 // ## Recalling

@@ -31,6 +31,8 @@ fn view(id: ItemId, item: Item, now: Uptime) -> ItemView {
     document: item.letter.file_name,
     public: item.letter.is_public,
     findings: item.findings,
+    approved_by: if item.clearance is :approved(user) { user } else { none },
+    recalled_by: if item.stage is :recalled(user) { user } else { none },
   }
 }
 

@@ -362,3 +362,13 @@ test "a script can recall its batch, but can't review or approve it" {
     expect output("recall q4") == "q4/1 recalled"
   })
 }
+
+test "documents are compared by their contents, and not by their names" {
+  with_daemon(() => {
+    _ = submit("first", ["ann ann a"])
+    prepare("second", ["bo bo b"])
+    write_file("second/b.pdf", "contents of a")
+    _ = output("submit second second")
+    expect output("status") == "first: 1 frozen\nsecond: 1 frozen"
+  })
+}

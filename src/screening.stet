@@ -2,14 +2,17 @@
 // find.
 import ./address_book { AddressBook }
 import ./findings { Flag }
-import ./item { ItemId, Letter }
+import ./item { Digest, ItemId, Letter }
 import ./names { Name }
 import ./state { State }
 
 // Screens a batch that has just been added to the state.
 pub fn screen(state: State, batch: Name) -> List<Flag> {
   items = state.items_in(batch)
+  documents = Set.of(items.map(((_, item)) => item.letter.document)).keys()
   items.filter_map(((id, item)) => unapproved_address(state.book, id, item.letter))
+    + items.filter_map(((id, item)) => duplicate(state, id, item.letter))
+    + documents.flat_map(document => shared_document(state, batch, document))
 }
 
 // Flags the open items whose addresses were approved, and no longer are.
@@ -31,4 +34,32 @@ fn unapproved_address(book: AddressBook, id: ItemId, letter: Letter) -> Flag? {
   }
 
   Flag(id, :unapproved_address, detail)
+}
+
+fn duplicate(state: State, id: ItemId, letter: Letter) -> Flag? {
+  delivery = (letter.document, letter.client, letter.address)
+  same = state.items.all_with_key(it => it.delivery, delivery).limit(2).keys()
+  other = try same.first_where(each => each != id)
+  Flag(id, :duplicate, "{other.label()} is the same document, for the same client and address")
+}
+
+// Flags every copy of a private document that's addressed to more than one client, including those
+// of earlier batches. A document is private if any of its copies is.
+fn shared_document(state: State, batch: Name, document: Digest) -> List<Flag> {
+  if state.items.count_by(it => it.private_document, document) == 0 { return [] }
+  copies = state.items.all_with_key(it => it.document, document).to_list()
+  (new_id, new) =
+    copies.first_where(((id, _)) => id.batch == batch) else panic("the batch has a copy")
+  (other_id, other) =
+    copies.first_where(((_, item)) => item.letter.client != new.letter.client) else return []
+
+  copies.map(((id, item)) => {
+    (twin, client) = if item.letter.client == new.letter.client {
+      (other_id, other.letter.client)
+    } else {
+      (new_id, new.letter.client)
+    }
+
+    Flag(id, :shared_document, "{twin.label()} addresses the same private document to {client}")
+  })
 }

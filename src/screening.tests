@@ -1,4 +1,6 @@
 import ./fixtures { reasons, recipient, send_all, state_with, submit }
+import ./item { Sighting }
+import ./protocol { Selection }
 
 test "one unapproved address freezes its whole batch, and no other" {
   var state = state_with(["ann", "bo", "cy"])
@@ -40,4 +42,85 @@ test "a batch stays frozen when its address is approved afterward" {
   submit(edit state, "q4", ["ann ann a"])
   state.approve_addresses([recipient("ann", "ann")])
   expect send_all(edit state) == ""
+}
+
+// ## Identical documents
+
+fn approve_all(edit state: State, batch: Str) {
+  (selection, sighting) = (Selection { batch }, Sighting { reviewer: 7, code: "code" })
+  state.show(state.select(selection), sighting)
+  _ = state.approve(selection, sighting)
+}
+
+fn recall_all(edit state: State, batch: Str) {
+  _ = state.recall(batch, state.select(Selection { batch }), 1)
+}
+
+test "a private document for two clients is held" {
+  var state = state_with(["ann", "bo"])
+  submit(edit state, "q4", ["ann ann a", "bo bo a"])
+  expect reasons(state, "q4") == [
+    "1: q4/2 addresses the same private document to bo",
+    "2: q4/1 addresses the same private document to ann",
+  ]
+  expect send_all(edit state) == ""
+}
+
+test "a second copy freezes the first one's batch too, whichever is marked public" {
+  var state = state_with(["ann", "bo", "cy"])
+  (first, second) = each(("", ""), (" public", ""), ("", " public"))
+  submit(edit state, "first", ["ann ann a{first}", "cy cy c"])
+  submit(edit state, "second", ["bo bo a{second}"])
+  expect send_all(edit state) == ""
+}
+
+test "a copy is held even if the first was sent or recalled" {
+  var state = state_with(["ann", "bo"])
+  submit(edit state, "first", ["ann ann a"])
+  if each(true, false) { _ = send_all(edit state) } else { recall_all(edit state, "first") }
+  submit(edit state, "second", ["bo bo a"])
+  expect reasons(state, "second") == ["1: first/1 addresses the same private document to ann"]
+}
+
+test "a third copy voids the approval of the first two" {
+  var state = state_with(["ann", "bo", "cy"])
+  submit(edit state, "first", ["ann ann a", "bo bo a"])
+  approve_all(edit state, "first")
+  submit(edit state, "second", ["cy cy a"])
+  expect reasons(state, "first")[0] == "1: second/1 addresses the same private document to cy"
+  expect send_all(edit state) == ""
+}
+
+test "an item is held if a copy arrives while the sending command is putting it off" {
+  var state = state_with(["ann", "bo"])
+  submit(edit state, "first", ["ann ann a"])
+  state.advance_to(fixtures.hold.ms())
+  id = ItemId { batch: "first", number: 1 }
+  expect state.start_sending(id) is not none
+  submit(edit state, "second", ["bo bo a"])
+  state.finish_sending(id, :not_sent)
+  expect send_all(edit state) == ""
+}
+
+test "a public document may go to everyone" {
+  var state = state_with(["ann", "bo"])
+  submit(edit state, "news", ["ann ann n public", "bo bo n public"])
+  expect send_all(edit state) == "news/1 news/2"
+}
+
+test "a batch that's run twice is held as a duplicate, unless the first was recalled" {
+  var state = state_with(["ann"])
+  submit(edit state, "first", ["ann ann a"])
+  recall_all(edit state, "first")
+  submit(edit state, "second", ["ann ann a"])
+  expect send_all(edit state) == "second/1"
+  submit(edit state, "third", ["ann ann a"])
+  expect reasons(state, "third")
+    == ["1: second/1 is the same document, for the same client and address"]
+}
+
+test "a row that's listed twice is a duplicate" {
+  var state = state_with(["ann"])
+  submit(edit state, "q4", ["ann ann a", "ann ann a"])
+  expect reasons(state, "q4").size == 2 and send_all(edit state) == ""
 }

@@ -6,8 +6,8 @@ import ./access { UserId }
 import ./address_book { AddressBook, Recipient }
 import ./findings { Flag }
 import ./hold_clock { Uptime }
-import ./item { Item, ItemId, Letter, Outcome, Sighting, Stage }
-import ./names { Name }
+import ./item { Digest, Item, ItemId, Letter, Outcome, Sighting, Stage }
+import ./names { Address, Name }
 import ./protocol { Recalled, refusal, Selection }
 import ./screening
 import ./spool { UploadId }
@@ -20,6 +20,9 @@ pub data ItemIndexes {
   sendable: store.Index<Uptime>,  // the same, for those that need nothing but time
   being_sent: store.Index<Name>,  // by batch
   cleared: store.Index<Name>,     // by batch, for those that are open and aren't frozen
+  document: store.Index<Digest>,
+  private_document: store.Index<Digest>,
+  delivery: store.Index<(Digest, Name, Address)>,  // for those that weren't recalled
 }
 
 pub ItemIndexes is store.Indexes<ItemId, Item> {
@@ -29,6 +32,11 @@ pub ItemIndexes is store.Indexes<ItemId, Item> {
     if item.is_open() and not item.is_frozen() { @cleared.add(id.batch) }
     if item.stage is :waiting and not item.is_frozen() { @sendable.add(item.held_until) }
     if item.stage is :sending { @being_sent.add(id.batch) }
+
+    Letter { document, client, address, is_public, .. } = item.letter
+    @document.add(document)
+    if not is_public { @private_document.add(document) }
+    if item.stage is not :recalled(_) { @delivery.add((document, client, address)) }
   }
 }
 

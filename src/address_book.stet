@@ -1,4 +1,4 @@
-// The addresses that a reviewer has approved for each client.
+// The addresses that a reviewer has approved for each client, and those that mail has gone to.
 import csv
 import json { Json }
 import server/store
@@ -20,7 +20,7 @@ ListedIndexes is store.Indexes<(Name, Address), Listed> {
 type Pairs = store.Table<(Name, Address), Listed, store.InMemory, ListedIndexes>
 
 // A client may have several addresses, and several clients may share one.
-pub type AddressBook { approved: Pairs = store.Table() }
+pub type AddressBook { approved: Pairs = store.Table(), used: Pairs = store.Table() }
 pub AddressBook is store.Tables
 
 pub fn AddressBook.new() -> AddressBook { AddressBook {} }
@@ -36,6 +36,19 @@ pub fn AddressBook.has_client(self, client: Name) -> Bool { @approved.count_unde
 // Returns one of the clients for which the address is approved.
 pub fn AddressBook.approved_owner(self, address: Address) -> Name? { client_at(@approved, address) }
 
+pub fn AddressBook.was_used(self, client: Name, address: Address) -> Bool {
+  @used.has((client, address))
+}
+
+// Returns one of the clients whose mail has gone to the address.
+pub fn AddressBook.earlier_owner(self, address: Address) -> Name? { client_at(@used, address) }
+
+// Returns one of the addresses that the client's mail has gone to.
+pub fn AddressBook.earlier_address(self, client: Name) -> Address? {
+  (_, address) = try @used.all().under(client).limit(1).keys().pop()
+  address
+}
+
 fn client_at(pairs: Pairs, address: Address) -> Name? {
   (client, _) = try pairs.all_with_key(it => it.address, address).limit(1).keys().pop()
   client
@@ -46,4 +59,8 @@ pub fn AddressBook.replace_approved(edit self, recipients: [Recipient]) {
   for Recipient { client, address } in recipients {
     @approved.put((client, names.canonical(address)), Listed {})
   }
+}
+
+pub fn AddressBook.record_use(edit self, client: Name, address: Address) {
+  @used.put((client, address), Listed {})
 }

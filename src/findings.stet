@@ -1,7 +1,7 @@
 // The reasons for which a batch is frozen.
 import ./item { ItemId }
 
-pub type Concern = unapproved_address | shared_document | duplicate
+pub type Concern = unapproved_address | changed_address | shifted_list | shared_document | duplicate
 
 // `detail` is a sentence for the reviewer.
 pub data Finding { concern: Concern, detail: Text }

@@ -1,6 +1,7 @@
 // Helpers for the tests that work on a State directly.
 import ./address_book { Recipient }
-import ./item { Letter }
+import ./item { Letter, Sighting }
+import ./protocol { Selection }
 import ./state { Batch, State }
 
 pub const hold = 1m
@@ -45,4 +46,14 @@ pub fn send_all(edit state: State) -> Text {
   }
 
   sent.join(" ")
+}
+
+pub fn approve_all(edit state: State, batch: Str) {
+  (selection, sighting) = (Selection { batch }, Sighting { reviewer: 7, code: "code" })
+  state.show(state.select(selection), sighting)
+  _ = state.approve(selection, sighting)
+}
+
+pub fn recall_all(edit state: State, batch: Str) {
+  _ = state.recall(batch, state.select(Selection { batch }), 1)
 }

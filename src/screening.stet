@@ -2,8 +2,9 @@
 // find.
 import ./address_book { AddressBook }
 import ./findings { Flag }
-import ./item { Digest, ItemId, Letter }
+import ./item { Digest, Item, ItemId, Letter }
 import ./names { Name }
+import ./shifts
 import ./state { State }
 
 // Screens a batch that has just been added to the state.
@@ -11,6 +12,8 @@ pub fn screen(state: State, batch: Name) -> List<Flag> {
   items = state.items_in(batch)
   documents = Set.of(items.map(((_, item)) => item.letter.document)).keys()
   items.filter_map(((id, item)) => unapproved_address(state.book, id, item.letter))
+    + items.filter_map(((id, item)) => changed_address(state.book, id, item.letter))
+    + shifted_list(state.book, items)
     + items.filter_map(((id, item)) => duplicate(state, id, item.letter))
     + documents.flat_map(document => shared_document(state, batch, document))
 }
@@ -34,6 +37,44 @@ fn unapproved_address(book: AddressBook, id: ItemId, letter: Letter) -> Flag? {
   }
 
   Flag(id, :unapproved_address, detail)
+}
+
+// This catches a mistake in the approved list itself. A new client at a new address is ordinary.
+fn changed_address(book: AddressBook, id: ItemId, letter: Letter) -> Flag? {
+  Letter { client, address, .. } = letter
+  if not book.is_approved(client, address) or book.was_used(client, address) { return none }
+  detail = if book.earlier_owner(address) is some(owner) {
+    "{address} has had mail for {owner}, and never for {client}"
+  } else {
+    "{client}'s mail has gone to {try book.earlier_address(client)}, and never to {address}"
+  }
+
+  Flag(id, :changed_address, detail)
+}
+
+fn shifted_list(book: AddressBook, items: [(ItemId, Item)]) -> List<Flag> {
+  rows = items.map(((_, item)) => shifts.Row {
+    client: item.letter.client,
+    owner: other_owner(book, item.letter),
+  })
+
+  shifts.find(rows).map(shift => {
+    direction = if shift.distance > 0 { "below" } else { "above" }
+    rows_away = "{shift.distance.abs().with_noun("row", "rows")} {direction}"
+    Flag(
+      items[shift.index].0,
+      :shifted_list,
+      "several addresses, like this one, belong to the client {rows_away}",
+    )
+  })
+}
+
+// Returns another client whose address this seems to be.
+fn other_owner(book: AddressBook, letter: Letter) -> Name? {
+  Letter { client, address, .. } = letter
+  approved = if book.is_approved(client, address) { none } else { book.approved_owner(address) }
+  earlier = if book.was_used(client, address) { none } else { book.earlier_owner(address) }
+  approved else earlier
 }
 
 fn duplicate(state: State, id: ItemId, letter: Letter) -> Flag? {

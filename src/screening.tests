@@ -1,6 +1,4 @@
-import ./fixtures { reasons, recipient, send_all, state_with, submit }
-import ./item { Sighting }
-import ./protocol { Selection }
+import ./fixtures { approve_all, reasons, recall_all, recipient, send_all, state_with, submit }
 
 test "one unapproved address freezes its whole batch, and no other" {
   var state = state_with(["ann", "bo", "cy"])
@@ -44,17 +42,48 @@ test "a batch stays frozen when its address is approved afterward" {
   expect send_all(edit state) == ""
 }
 
+// ## Earlier mailings
+
+test "a client's new address is held until mail has gone to it" {
+  var state = state_with(["ann"])
+  submit(edit state, "q1", ["ann ann a1"])
+  _ = send_all(edit state)
+  state.approve_addresses([recipient("ann", "new")])
+  submit(edit state, "q2", ["ann new a2"])
+  expect reasons(state, "q2") == ["1: ann's mail has gone to ann@x.ch, and never to new@x.ch"]
+
+  approve_all(edit state, "q2")
+  expect send_all(edit state) == "q2/1"
+  submit(edit state, "q3", ["ann new a3"])
+  expect send_all(edit state) == "q3/1"
+}
+
+test "a shifted list is named as one" {
+  var state = state_with(["ann", "bo", "cy"])
+  submit(edit state, "q4", ["ann bo a", "bo cy b", "cy ann c"])
+  expect reasons(state, "q4") == [
+    "1: bo@x.ch is approved for bo, and not for ann",
+    "1: several addresses, like this one, belong to the client 1 row below",
+    "2: cy@x.ch is approved for cy, and not for bo",
+    "2: several addresses, like this one, belong to the client 1 row below",
+    "3: ann@x.ch is approved for ann, and not for cy",
+  ]
+}
+
+test "earlier mailings give a shift away even if the approved list has it too" {
+  var state = state_with(["ann", "bo", "cy"])
+  submit(edit state, "q1", ["ann ann a1", "bo bo b1", "cy cy c1"])
+  _ = send_all(edit state)
+  state.approve_addresses([recipient("ann", "cy"), recipient("bo", "ann"), recipient("cy", "bo")])
+  submit(edit state, "q2", ["ann cy a2", "bo ann b2", "cy bo c2"])
+  expect reasons(state, "q2").last_items(2) == [
+    "3: bo@x.ch has had mail for bo, and never for cy",
+    "3: several addresses, like this one, belong to the client 1 row above",
+  ]
+  expect send_all(edit state) == ""
+}
+
 // ## Identical documents
-
-fn approve_all(edit state: State, batch: Str) {
-  (selection, sighting) = (Selection { batch }, Sighting { reviewer: 7, code: "code" })
-  state.show(state.select(selection), sighting)
-  _ = state.approve(selection, sighting)
-}
-
-fn recall_all(edit state: State, batch: Str) {
-  _ = state.recall(batch, state.select(Selection { batch }), 1)
-}
 
 test "a private document for two clients is held" {
   var state = state_with(["ann", "bo"])

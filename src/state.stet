@@ -250,6 +250,9 @@ pub fn State.start_sending(edit self, id: ItemId) -> Parcel? {
 }
 
 pub fn State.finish_sending(edit self, id: ItemId, outcome: Outcome) {
-  now = @uptime
-  _ = @items.update(id, item => item.finish_sending(outcome, now))
+  var item = @item(id)
+  if item.stage is not :sending { return }  // An earlier try was saved after all.
+  item.finish_sending(outcome, @uptime)
+  if outcome is :sent { @book.record_use(item.letter.client, item.letter.address) }
+  @items.put(id, item)
 }

@@ -14,13 +14,14 @@ import ./requests { Desk }
 import ./sender { Sender }
 import ./session
 import ./spool { Spool }
-import ./state { database }
+import ./state { database, Policy }
 
 pub data Options {
   data: cli.File,                  // the folder for the daemon's records
   send: cli.Setting,               // the sending command, which gets a document as its input
   send_timeout: SendTimeout = 1m,  // how long that may take for one item
   hold: Hold = 30m,                // how long each item waits, so that it can be recalled
+  flood_floor: Size = 100,         // this many items in a day are never a flood
   submitters: List<UserId> = [],   // a user who may submit batches (by default, the daemon's own)
   reviewers: List<UserId> = [],    // a user who may approve (by default, the daemon's own)
 }
@@ -30,6 +31,7 @@ pub Options is cli.Cli {
   send as "--send PROGRAM"
   send_timeout as "--send-timeout DURATION"
   hold as "--hold DURATION"
+  flood_floor as "--flood-floor N"
   submitters as "--submitter UID"
   reviewers as "--reviewer UID"
 }
@@ -47,7 +49,7 @@ pub fn serve(socket_path: Path, options: Options) {
     desk = Desk {
       spool: Spool.open("{folder}/spool"),
       clock: HoldClock.resume(database.state().uptime),
-      hold: options.hold,
+      policy: Policy { hold: options.hold, flood_floor: options.flood_floor },
     }
 
     sender = Sender { program: options.send, timeout: options.send_timeout }

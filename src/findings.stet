@@ -1,7 +1,14 @@
 // The reasons for which a batch is frozen.
 import ./item { ItemId }
 
-pub type Concern = unapproved_address | changed_address | shifted_list | shared_document | duplicate
+pub type Concern =
+  | unapproved_address
+  | changed_address
+  | shifted_list
+  | shared_document
+  | duplicate
+  | flood
+  | client_flood
 
 // `detail` is a sentence for the reviewer.
 pub data Finding { concern: Concern, detail: Text }

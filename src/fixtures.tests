@@ -2,7 +2,7 @@
 import ./address_book { Recipient }
 import ./item { Letter, Sighting }
 import ./protocol { Selection }
-import ./state { Batch, State }
+import ./state { Batch, Policy, State }
 
 pub const hold = 1m
 
@@ -25,8 +25,9 @@ pub fn letter(row: Str) -> Letter {
   Letter { client, address: "{mailbox}@x.ch", file_name: document, document, is_public }
 }
 
-pub fn submit(edit state: State, batch: Str, rows: [Str]) {
-  state.submit(batch, Batch { submitter: 1, upload: batch }, rows.map(row => letter(row)), hold)
+pub fn submit(edit state: State, batch: Str, rows: [Str], day: Int = 0) {
+  details = Batch { submitter: 1, submitted_at: Moment.epoch() + 24h * day, upload: batch }
+  state.submit(batch, details, rows.map(row => letter(row)), Policy { hold, flood_floor: 8 })
 }
 
 // Returns a line for each finding in the batch, such as "2: …".

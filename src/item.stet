@@ -45,6 +45,7 @@ const retry_delay = 1m
 
 pub type Item {
   pub readonly letter: Letter,
+  pub readonly submitted_at: Moment,
   pub readonly held_until: Uptime,
   pub readonly stage: Stage = :waiting,
   pub readonly clearance: Clearance = :ordinary,
@@ -55,7 +56,9 @@ pub type Item {
 
 pub Item is store.Row
 
-pub fn Item.new(take letter: Letter, held_until: Uptime) -> Item { Item { letter, held_until } }
+pub fn Item.new(take letter: Letter, submitted_at: Moment, held_until: Uptime) -> Item {
+  Item { letter, submitted_at, held_until }
+}
 
 // Whether the item may yet be passed to the sending command.
 pub fn Item.is_open(self) -> Bool { @stage is :waiting | :sending }

@@ -372,3 +372,12 @@ test "documents are compared by their contents, and not by their names" {
     expect output("status") == "first: 1 frozen\nsecond: 1 frozen"
   })
 }
+
+test "the operator sets how many items are never a flood" {
+  with_daemon("--flood-floor 2", () => {
+    expect submit("first", ["ann ann a", "bo bo b"]) == "first: 2 cooling"
+    expect submit("second", ["cy cy c"]) == "second: 1 frozen"
+    main_host().move_clock(25h)
+    expect submit("third", ["cy cy d"]) == "third: 1 cooling"
+  })
+}

@@ -12,12 +12,12 @@ import ./protocol {
   Addresses, Approve, Message, Refusal, refusal, Reply, Request, Selection, Submit,
 }
 import ./spool { Spool, UploadId }
-import ./state { Batch, database, State, urgent_change }
+import ./state { Batch, database, Policy, State, urgent_change }
 import ./views
 
 const max_size_digits = 20
 
-pub data Desk { spool: Spool, clock: HoldClock, hold: Duration }
+pub data Desk { spool: Spool, clock: HoldClock, policy: Policy }
 
 pub fn Desk.carry_out(
   self,
@@ -48,10 +48,11 @@ fn approve_addresses(addresses: Addresses) -> Reply {
 fn Desk.submit(self, edit connection: listener.Connection, user: UserId, submit: Submit) -> Reply {
   upload = @spool.begin_upload()
   letters = @receive_letters(edit connection, submit, upload)
+  batch = Batch { submitter: user, submitted_at: Clock.now(), upload }
   now = @clock.now()
   summary = change(state => {
     state.advance_to(now)
-    state.submit(submit.batch, Batch { submitter: user, upload }, letters, @hold)
+    state.submit(submit.batch, batch, letters, @policy)
     views.summary(state, submit.batch)
   })
 

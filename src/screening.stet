@@ -2,13 +2,14 @@
 // find.
 import ./address_book { AddressBook }
 import ./findings { Flag }
+import ./floods { Scope }
 import ./item { Digest, Item, ItemId, Letter }
 import ./names { Name }
 import ./shifts
 import ./state { State }
 
 // Screens a batch that has just been added to the state.
-pub fn screen(state: State, batch: Name) -> List<Flag> {
+pub fn screen(state: State, batch: Name, now: Moment, flood_floor: Int) -> List<Flag> {
   items = state.items_in(batch)
   documents = Set.of(items.map(((_, item)) => item.letter.document)).keys()
   items.filter_map(((id, item)) => unapproved_address(state.book, id, item.letter))
@@ -16,6 +17,8 @@ pub fn screen(state: State, batch: Name) -> List<Flag> {
     + shifted_list(state.book, items)
     + items.filter_map(((id, item)) => duplicate(state, id, item.letter))
     + documents.flat_map(document => shared_document(state, batch, document))
+    + flood(state, items, now, flood_floor)
+    + client_floods(state, items, now)
 }
 
 // Flags the open items whose addresses were approved, and no longer are.
@@ -103,4 +106,30 @@ fn shared_document(state: State, batch: Name, document: Digest) -> List<Flag> {
 
     Flag(id, :shared_document, "{twin.label()} addresses the same private document to {client}")
   })
+}
+
+fn flood(state: State, items: [(ItemId, Item)], now: Moment, floor: Int) -> List<Flag> {
+  detail = describe_flood(state, floods.everyone, now, floor) else return []
+  items.map(((id, _)) => Flag(id, :flood, detail))
+}
+
+fn client_floods(state: State, items: [(ItemId, Item)], now: Moment) -> List<Flag> {
+  var flags = List<Flag>()
+  for client, theirs in items.group_by(((_, item)) => item.letter.client) {
+    detail = describe_flood(state, client, now, floods.client_floor) else continue
+    for (id, _) in theirs { flags.push(Flag(id, :client_flood, detail)) }
+  }
+
+  flags
+}
+
+// The window reaches ahead too, in case the date has been set back a little.
+fn describe_flood(state: State, scope: Scope, now: Moment, floor: Int) -> Text? {
+  (start, end) = (now - floods.window, now + floods.window)
+  recent =
+    state.items.all_by(it => it.unreviewed).after((scope, start)).through((scope, end)).count()
+  busiest = state.volumes.busiest_day(scope, now)
+  if not floods.is_flood(recent, busiest, floor) { return none }
+  whose = if scope == floods.everyone { "" } else { " for {scope}" }
+  "{recent} items{whose} within a day, where the busiest earlier day had {busiest}"
 }

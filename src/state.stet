@@ -5,6 +5,7 @@ import server/store
 import ./access { UserId }
 import ./address_book { AddressBook, Recipient }
 import ./findings { Flag }
+import ./floods { Scope, Volumes }
 import ./hold_clock { Uptime }
 import ./item { Digest, Item, ItemId, Letter, Outcome, Sighting, Stage }
 import ./names { Address, Name }
@@ -12,7 +13,10 @@ import ./protocol { Recalled, refusal, Selection }
 import ./screening
 import ./spool { UploadId }
 
-pub data Batch { submitter: UserId, upload: UploadId }
+pub data Batch { submitter: UserId, submitted_at: Moment, upload: UploadId }
+
+// The operator's settings for new batches.
+pub data Policy { hold: Duration, flood_floor: Int }
 
 pub data ItemIndexes {
   unfinished: store.Index<Name>,  // by batch
@@ -23,6 +27,7 @@ pub data ItemIndexes {
   document: store.Index<Digest>,
   private_document: store.Index<Digest>,
   delivery: store.Index<(Digest, Name, Address)>,  // for those that weren't recalled
+  unreviewed: store.Index<(Scope, Moment)>,        // for those that weren't recalled or approved
 }
 
 pub ItemIndexes is store.Indexes<ItemId, Item> {
@@ -37,12 +42,17 @@ pub ItemIndexes is store.Indexes<ItemId, Item> {
     @document.add(document)
     if not is_public { @private_document.add(document) }
     if item.stage is not :recalled(_) { @delivery.add((document, client, address)) }
+    if item.stage is not :recalled(_) and item.clearance is not :approved(_) {
+      @unreviewed.add((floods.everyone, item.submitted_at))
+      @unreviewed.add((client, item.submitted_at))
+    }
   }
 }
 
 pub type State {
   pub readonly uptime: Uptime = 0,
   pub readonly book: AddressBook = AddressBook(),
+  pub readonly volumes: Volumes = Volumes(),
   pub readonly batches: store.Table<Name, Batch> = store.Table(),
   pub readonly items: store.Table<ItemId, Item, store.InMemory, ItemIndexes> = store.Table(),
 }
@@ -158,18 +168,22 @@ pub fn State.select(self, selection: Selection) -> List<ItemId> {
 }
 
 // Adds a batch, unless it's here already because its script is trying again.
-pub fn State.submit(edit self, name: Name, batch: Batch, letters: [Letter], hold: Duration) {
+pub fn State.submit(edit self, name: Name, batch: Batch, letters: [Letter], policy: Policy) {
   if @batches.has(name) {
     if @items_in(name).map(((_, item)) => item.letter) == letters { return }
     fail refusal("a different batch is already named {name}")
   }
 
+  held_until = @uptime + policy.hold.ms()
   @batches.insert(name, batch)
   for index, letter in letters {
-    @items.insert(ItemId { batch: name, number: index + 1 }, Item(letter, @uptime + hold.ms()))
+    @items.insert(
+      ItemId { batch: name, number: index + 1 },
+      Item(letter, batch.submitted_at, held_until),
+    )
   }
 
-  @raise(screening.screen(self, name))
+  @raise(screening.screen(self, name, batch.submitted_at, policy.flood_floor))
 }
 
 pub fn State.approve_addresses(edit self, recipients: [Recipient]) {
@@ -253,6 +267,10 @@ pub fn State.finish_sending(edit self, id: ItemId, outcome: Outcome) {
   var item = @item(id)
   if item.stage is not :sending { return }  // An earlier try was saved after all.
   item.finish_sending(outcome, @uptime)
-  if outcome is :sent { @book.record_use(item.letter.client, item.letter.address) }
+  if outcome is :sent {
+    @book.record_use(item.letter.client, item.letter.address)
+    @volumes.record_sent(item.letter.client, item.submitted_at)
+  }
+
   @items.put(id, item)
 }

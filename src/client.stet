@@ -18,7 +18,7 @@ pub data Failure { outcome: Outcome, message: Text }
 
 pub table Outcome | exit_code: u8 {
   refused         | 1
-  not_asked       | 2
+  failed          | 2
   uncertain       | 3
 }
 
@@ -33,14 +33,14 @@ pub fn approve_addresses(socket: Path, file: Path) {
 pub fn submit(socket: Path, batch: Name, folder: Path) {
   items = read_csv<Entry>("{folder}/manifest.csv")
   if not 1 <= items.size <= protocol.max_batch_items {
-    fail failure(:not_asked, "a batch must have from 1 to 50,000 items")
+    fail failure(:failed, "a batch must have from 1 to 50,000 items")
   }
 
   submission = Submit { batch, items }
   connection = send(socket, :submit(submission))
   for file_name in submission.documents() {
     contents = io.read("{folder}/{file_name}", protocol.max_document_bytes) catch e {
-      fail failure(:not_asked, "{e}")  // The daemon drops a batch that ends early.
+      fail failure(:failed, "{e}")  // The daemon drops a batch that ends early.
     }
 
     // The reply says why.
@@ -53,13 +53,13 @@ pub fn submit(socket: Path, batch: Name, folder: Path) {
 pub fn ask(socket: Path, request: Request) { print(read_reply(send(socket, request))) }
 
 fn read_csv<T: csv.Csv + Owned>(file: Path) -> List<T> {
-  text = io.read_text(file) catch e { fail failure(:not_asked, "{e}") }
-  csv.decode<T>(text, ',') catch e { fail failure(:not_asked, "{file.display()}: {e}") }
+  text = io.read_text(file) catch e { fail failure(:failed, "{e}") }
+  csv.decode<T>(text, ',') catch e { fail failure(:failed, "{file.display()}: {e}") }
 }
 
 fn send(socket: Path, request: Request) -> net.Conn {
   connection = net.connect_at(socket) catch e {
-    fail failure(:not_asked, "can't reach the daemon: {e}")
+    fail failure(:failed, "can't reach the daemon: {e}")
   }
 
   connection.add("{json.encode(request)}\n") catch _ {}  // A refusal may still have arrived.
@@ -85,6 +85,9 @@ fn print(reply: Reply) {
     :recalled(result) => {
       for number in result.recalled { Console.print("{result.batch}/{number} recalled") }
       if not result.too_late.is_empty() { fail failure(:refused, display.too_late(result)) }
+    }
+    :document(document) => io.write_stdout(document.contents) catch e {
+      fail failure(:failed, "{e}")
     }
     :refused(refused) => fail failure(:refused, refused.message)
     :uncertain(uncertain) => fail failure(:uncertain, uncertain.message)

@@ -1,6 +1,7 @@
 // Passes items to the sending command once they're due, one at a time.
 import backoff
 import tasks
+import ./findings { Flag }
 import ./hold_clock { HoldClock }
 import ./item { ItemId, Outcome }
 import ./sender { Sender }
@@ -53,6 +54,11 @@ fn Dispatcher.send_next(self) -> Round {
 
   now = @clock.now()
   id = database.state().next_due(now) else return :idle
+  if @damage_to(id) is some(detail) {
+    Log.line("{id.label()}: frozen, since its document can't be used")
+    urgent_change(state => state.raise([Flag(id, :damaged_document, detail)]))
+    return :idle
+  }
 
   // From the moment that this is saved, a recall is too late.
   parcel = urgent_change(state => {
@@ -63,6 +69,15 @@ fn Dispatcher.send_next(self) -> Round {
   outcome = @sender.send(id, parcel.letter, @spool.file(parcel.upload, parcel.letter.document))
   record(id, outcome)
   if outcome is :sent { :progress } else { :trouble }
+}
+
+fn Dispatcher.damage_to(self, id: ItemId) -> Text? {
+  state = database.state()
+  contents = @spool.read(state.upload_of(id.batch), state.item(id).letter.document) catch e {
+    return "the stored document can't be read: {e.reason}"
+  }
+
+  if contents is none { "the stored document is missing, or has been changed" } else { none }
 }
 
 fn record(id: ItemId, outcome: Outcome) {

@@ -9,6 +9,7 @@ pub type Concern =
   | duplicate
   | flood
   | client_flood
+  | damaged_document
 
 // `detail` is a sentence for the reviewer.
 pub data Finding { concern: Concern, detail: Text }

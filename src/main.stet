@@ -7,7 +7,7 @@ import system
 import ./client
 import ./daemon
 import ./names { Name }
-import ./protocol { Approve, Selection }
+import ./protocol { Approve, OneItem, Selection }
 
 // Holds outgoing statements for a cooling-off period, and freezes suspicious batches.
 data Mailroom {
@@ -25,6 +25,7 @@ type Command =
   | recall(batch: Name, items: List<Int>)  // stop those items, or else the whole batch
   | review(batch: Name, items: List<Int>)  // show items, and a code with which to approve them
   | approve(batch: Name, code: Text, items: List<Int>)  // release items that a review showed
+  | document(batch: Name, item: Int)  // write an item's document to standard output
 
 fn run(socket: Path, command: Command) {
   match command {
@@ -36,6 +37,7 @@ fn run(socket: Path, command: Command) {
     :recall(batch, items) => client.ask(socket, :recall(Selection { batch, items }))
     :review(batch, items) => client.ask(socket, :review(Selection { batch, items }))
     :approve(batch, code, items) => client.ask(socket, :approve(Approve { batch, code, items }))
+    :document(batch, item) => client.ask(socket, :document(OneItem { batch, item }))
   }
 }
 

@@ -381,3 +381,30 @@ test "the operator sets how many items are never a flood" {
     expect submit("third", ["cy cy d"]) == "third: 1 cooling"
   })
 }
+
+// ## Stored documents
+
+fn spooled_files() -> List<Text> {
+  main_host().edit_disk(disk => disk.files.keys().filter(path => path.contains("data/spool/")))
+}
+
+test "the reviewer and the client get the document as it was submitted" {
+  with_daemon(() => {
+    _ = submit("q4", ["ann ann a"])
+    write_file("q4/a.pdf", "overwritten by the next run")
+    expect mailroom("document q4 1") == CommandResult { stdout: "contents of a" }
+    expect mailroom("document q4 2") == refused("there's no item q4/2")
+    wait(62s)
+    expect Post.delivered() == ["q4/1 ann ann@example.ch a.pdf: contents of a"]
+  })
+}
+
+test "a stored document that's been changed or removed freezes its batch" {
+  with_daemon(() => {
+    _ = submit("q4", ["ann ann a"])
+    [path] = spooled_files() else panic("there's one document")
+    if each(true, false) { write_file(path, "someone else's") } else { remove_file(path) }
+    wait(62s)
+    expect sent() == "" and output("status q4").contains("damaged_document")
+  })
+}

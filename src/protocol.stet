@@ -17,6 +17,7 @@ pub type Request =
   | recall(Selection)
   | review(Selection)
   | approve(Approve)
+  | document(OneItem)
 
 pub Request is Json { tag = :member("request") }
 
@@ -24,6 +25,8 @@ pub data Addresses { approved: List<Recipient> }
 
 // Some items of a batch, or all of them if `items` is empty.
 pub data Selection { batch: Name, items: List<Int> = [] }
+
+pub data OneItem { batch: Name, item: Int }
 
 // If `items` is empty, this approves all that the review showed.
 pub data Approve { batch: Name, code: Text, items: List<Int> = [] }
@@ -46,12 +49,15 @@ pub type Reply =
   | overview(Overview)
   | listing(Listing)
   | recalled(Recalled)
+  | document(Document)
   | refused(Message)
   | uncertain(Message)
 
 pub Reply is Json { tag = :member("reply") }
 
 pub data Message { message: Text }
+
+pub data Document { contents: List<u8> }
 
 pub data Overview { batches: List<Summary> }
 

@@ -6,7 +6,7 @@ import server/rules
 import ./access { UserId }
 import ./display
 import ./hold_clock { HoldClock }
-import ./item { Digest, Letter, Sighting }
+import ./item { Digest, ItemId, Letter, Sighting }
 import ./names
 import ./protocol {
   Addresses, Approve, Message, Refusal, refusal, Reply, Request, Selection, Submit,
@@ -33,6 +33,7 @@ pub fn Desk.carry_out(
     :recall(selection) => recall(user, selection)
     :review(selection) => @review(user, selection)
     :approve(approval) => approve(user, approval)
+    :document(wanted) => @document(ItemId { batch: wanted.batch, number: wanted.item })
   }
 }
 
@@ -117,6 +118,14 @@ fn approve(user: UserId, approval: Approve) -> Reply {
     change(state => state.approve(Selection { batch, items }, Sighting { reviewer: user, code }))
   Log.line("{batch}: user {user} approved {count.with_noun("item", "items")}")
   :done(Message { message: "{count.with_noun("item", "items")} approved" })
+}
+
+fn Desk.document(self, id: ItemId) -> Reply {
+  state = database.state()
+  item = state.items.get(id) else fail refusal("there's no item {id.label()}")
+  contents = @spool.read(state.upload_of(id.batch), item.letter.document)
+    else fail refusal("the daemon no longer has that document")
+  :document(protocol.Document { contents })
 }
 
 fn change<T: Copy + Owned>(apply: pure fn(edit State) -> T fails Refusal uses nothing) -> T {

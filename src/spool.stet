@@ -31,4 +31,13 @@ pub fn Spool.finish_upload(self, upload: UploadId) { io.sync_tree("{@top}/{uploa
 
 pub fn Spool.file(self, upload: UploadId, document: Digest) -> Path { "{@top}/{upload}/{document}" }
 
+// Returns none if the file is gone, or isn't the document that was screened.
+pub fn Spool.read(self, upload: UploadId, document: Digest) -> List<u8>? {
+  contents = io.read(@file(upload, document)) catch io.Error { reason: :missing, .. } {
+    return none
+  }
+
+  if digest_of(contents) == document { contents } else { none }
+}
+
 fn digest_of(contents: [u8]) -> Digest { codec.hex(sha256.sha256(contents)) }

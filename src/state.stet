@@ -140,8 +140,8 @@ pub fn urgent_change<T: Copy + Owned, E: Copy + Owned>(
 // Changes may be saved in another order than they read the clock in.
 pub fn State.advance_to(edit self, now: Uptime) { @uptime = max(@uptime, now) }
 
-pub fn State.batch(self, name: Name) -> Batch {
-  @batches.get(name) else fail refusal("there's no batch named {name}")
+pub fn State.upload_of(self, batch: Name) -> UploadId {
+  @batches.get(batch)?.upload else panic("no batch is ever removed")
 }
 
 pub fn State.item(self, id: ItemId) -> Item { @items.get(id) else panic("no item is ever removed") }
@@ -156,7 +156,7 @@ pub fn State.open_items(self) -> List<(ItemId, Item)> { @items.all_by(it => it.o
 // Returns the items that a request names, each once.
 pub fn State.select(self, selection: Selection) -> List<ItemId> {
   Selection { batch, items: numbers } = selection
-  _ = @batch(batch)
+  if not @batches.has(batch) { fail refusal("there's no batch named {batch}") }
   if numbers.is_empty() { return @items_in(batch).map(((id, _)) => id) }
 
   ids = Set.of(numbers).keys().map(number => ItemId { batch, number })
@@ -193,7 +193,7 @@ pub fn State.approve_addresses(edit self, recipients: [Recipient]) {
 }
 
 // Records findings about open items, and freezes their batches.
-fn State.raise(edit self, flags: [Flag]) {
+pub fn State.raise(edit self, flags: [Flag]) {
   var batches = Set<Name>()
   for Flag { id, finding } in flags {
     if not @item(id).is_open() { continue }
@@ -258,9 +258,8 @@ pub fn State.next_due(self, now: Uptime) -> ItemId? {
 pub fn State.start_sending(edit self, id: ItemId) -> Parcel? {
   var item = try @items.get(id)
   if not item.start_sending(@uptime) { return none }
-  batch = @batches.get(id.batch) else panic("every item has a batch")
   @items.put(id, item)
-  Parcel { letter: item.letter, upload: batch.upload }
+  Parcel { letter: item.letter, upload: @upload_of(id.batch) }
 }
 
 pub fn State.finish_sending(edit self, id: ItemId, outcome: Outcome) {

@@ -47,7 +47,7 @@ pub fn serve(socket_path: Path, options: Options) {
   roles = Roles(options.submitters, options.reviewers, Process.user())
   with saved_state.Store = database.open_in("{folder}/store") {
     desk = Desk {
-      spool: Spool.open("{folder}/spool"),
+      spool: open_spool("{folder}/spool"),
       clock: HoldClock.resume(database.state().uptime),
       policy: Policy { hold: options.hold, flood_floor: options.flood_floor },
     }
@@ -66,6 +66,16 @@ pub fn serve(socket_path: Path, options: Options) {
       )
     )
   }
+}
+
+// Removes the uploads that an earlier run was in the middle of.
+fn open_spool(folder: Path) -> Spool {
+  spool = Spool.open(folder)
+  for upload in spool.uploads() {
+    if database.state().batch_with(upload) is none { spool.discard(upload) }
+  }
+
+  spool
 }
 
 // If other users have roles, anyone may connect, and each session checks who has.

@@ -1,4 +1,5 @@
-// Passes items to the sending command once they're due, one at a time.
+// Passes items to the sending command once they're due, one at a time, and does the other
+// work that goes on between requests.
 import backoff
 import tasks
 import ./findings { Flag }
@@ -13,13 +14,15 @@ const poll_interval = 1s
 // A restart makes a holding period longer by up to this much, on top of the downtime.
 const clock_save_interval = 10s
 
+const discard_interval = 1m
+
 pub data Dispatcher { spool: Spool, clock: HoldClock, sender: Sender }
 
 type Round = idle | progress | trouble
 
 // Runs until the task is canceled.
 pub fn Dispatcher.run(self) {
-  tasks.all(() => @send_due_items(), () => @keep_clock_saved())
+  tasks.all(() => @send_due_items(), () => @keep_clock_saved(), () => @discard_old_documents())
 }
 
 fn Dispatcher.keep_clock_saved(self) {
@@ -27,6 +30,23 @@ fn Dispatcher.keep_clock_saved(self) {
     if not database.state().has_unexpired_hold() { continue }
     now = @clock.now()
     urgent_change(state => state.advance_to(now)) catch e { Log.line("can't save the time: {e}") }
+  }
+}
+
+// An upload that has no batch may still be arriving, so it's left alone.
+fn Dispatcher.discard_old_documents(self) {
+  while tasks.sleep(discard_interval) is :woke {
+    uploads = @spool.uploads() catch e {
+      Log.line("can't list the documents: {e}")
+      continue
+    }
+
+    for upload in uploads {
+      state = database.state()
+      if state.batch_with(upload) is some(batch) and state.is_finished(batch) {
+        @spool.discard(upload)
+      }
+    }
   }
 }
 

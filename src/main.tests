@@ -408,3 +408,39 @@ test "a stored document that's been changed or removed freezes its batch" {
     expect sent() == "" and output("status q4").contains("damaged_document")
   })
 }
+
+test "a batch's documents are removed once it's finished, and not before" {
+  with_daemon(() => {
+    _ = submit("sent", ["ann ann a"])
+    _ = submit("frozen", ["bo cy b"])
+    wait(3m)
+    expect spooled_files().size == 1 and output("document frozen 1") == "contents of b"
+    _ = output("recall frozen")
+    wait(61s)
+    expect spooled_files() == []
+    expect mailroom("document frozen 1") == refused("the daemon no longer has that document")
+  })
+}
+
+test "a repeated, refused or broken submission leaves no documents behind" {
+  with_daemon(() => {
+    for _ in 0..2 { _ = submit("q4", ["ann ann a"]) }
+    prepare("other", ["bo bo b", "cy cy c"])
+    expect mailroom("submit q4 other").exit_code == 1
+    remove_file("other/c.pdf")
+    expect mailroom("submit other other").exit_code == 2
+    wait(1s)
+    expect spooled_files().size == 1
+  })
+}
+
+test "a restart removes an upload that a crash interrupted" {
+  with_daemon(() => {
+    _ = submit("q4", ["ann ann a"])
+    main_host().kill()
+    write_file("data/spool/interrupted/document", "private")
+    main_host().start()
+    wait(1s)
+    expect spooled_files().size == 1 and output("document q4 1") == "contents of a"
+  })
+}

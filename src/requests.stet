@@ -1,5 +1,6 @@
 // Carries out requests. One that changes something gets its reply once that's on disk.
 import codec
+import error
 import system
 import server/listener
 import server/rules
@@ -7,9 +8,9 @@ import ./access { UserId }
 import ./display
 import ./hold_clock { HoldClock }
 import ./item { Digest, ItemId, Letter, Sighting }
-import ./names
+import ./names { Name }
 import ./protocol {
-  Addresses, Approve, Message, Refusal, refusal, Reply, Request, Selection, Submit,
+  Addresses, Approve, Message, Refusal, refusal, Reply, Request, Selection, Submit, Summary,
 }
 import ./spool { Spool, UploadId }
 import ./state { Batch, database, Policy, State, urgent_change }
@@ -48,17 +49,31 @@ fn approve_addresses(addresses: Addresses) -> Reply {
 
 fn Desk.submit(self, edit connection: listener.Connection, user: UserId, submit: Submit) -> Reply {
   upload = @spool.begin_upload()
-  letters = @receive_letters(edit connection, submit, upload)
-  batch = Batch { submitter: user, submitted_at: Clock.now(), upload }
-  now = @clock.now()
-  summary = change(state => {
-    state.advance_to(now)
-    state.submit(submit.batch, batch, letters, @policy)
-    views.summary(state, submit.batch)
-  })
+  summary = @add_batch(
+    user,
+    submit.batch,
+    upload,
+    @receive_letters(edit connection, submit, upload),
+  ) catch e {
+    may_be_saved = e is error.Error(failure) and not failure.had_no_effect()
+    if not may_be_saved { @spool.discard(upload) }
+    fail e
+  }
+
+  // A repeated submission goes on using the first one's documents.
+  if database.state().upload_of(submit.batch) != upload { @spool.discard(upload) }
 
   Log.line("user {user} submitted {system.unquoted_line(display.summary(summary))}")
   :accepted(summary)
+}
+
+fn Desk.add_batch(self, user: UserId, name: Name, upload: UploadId, letters: [Letter]) -> Summary {
+  batch = Batch { submitter: user, submitted_at: Clock.now(), upload }
+  database.change(rules.no_caller(), (state, _) => {
+    state.advance_to(@clock.now())  // Time spent waiting for other changes mustn't count as held.
+    state.submit(name, batch, letters, @policy)
+    views.summary(state, name)
+  })
 }
 
 fn Desk.receive_letters(

@@ -40,4 +40,11 @@ pub fn Spool.read(self, upload: UploadId, document: Digest) -> List<u8>? {
   if digest_of(contents) == document { contents } else { none }
 }
 
+pub fn Spool.uploads(self) -> List<UploadId> { io.list_names(@top) }
+
+// A folder that can't be removed now is found again when the daemon next starts.
+pub fn Spool.discard(self, upload: UploadId) {
+  io.remove_tree("{@top}/{upload}") catch e { Log.line("can't remove old documents: {e}") }
+}
+
 fn digest_of(contents: [u8]) -> Digest { codec.hex(sha256.sha256(contents)) }

@@ -18,6 +18,12 @@ pub data Batch { submitter: UserId, submitted_at: Moment, upload: UploadId }
 // The operator's settings for new batches.
 pub data Policy { hold: Duration, flood_floor: Int }
 
+pub data BatchIndexes { upload: store.Index<UploadId> }
+
+pub BatchIndexes is store.Indexes<Name, Batch> {
+  fn add_keys(edit self, _name: Name, batch: Batch) { @upload.add_unique(batch.upload) }
+}
+
 pub data ItemIndexes {
   unfinished: store.Index<Name>,  // by batch
   open: store.Index<Uptime>,      // by the end of the holding period
@@ -53,7 +59,7 @@ pub type State {
   pub readonly uptime: Uptime = 0,
   pub readonly book: AddressBook = AddressBook(),
   pub readonly volumes: Volumes = Volumes(),
-  pub readonly batches: store.Table<Name, Batch> = store.Table(),
+  pub readonly batches: store.Table<Name, Batch, store.InMemory, BatchIndexes> = store.Table(),
   pub readonly items: store.Table<ItemId, Item, store.InMemory, ItemIndexes> = store.Table(),
 }
 
@@ -152,6 +158,15 @@ pub fn State.items_in(self, batch: Name) -> List<(ItemId, Item)> {
 }
 
 pub fn State.open_items(self) -> List<(ItemId, Item)> { @items.all_by(it => it.open).to_list() }
+
+pub fn State.batch_with(self, upload: UploadId) -> Name? {
+  (batch, _) = try @batches.find(it => it.upload, upload)
+  batch
+}
+
+pub fn State.is_finished(self, batch: Name) -> Bool {
+  @items.count_by(it => it.unfinished, batch) == 0
+}
 
 // Returns the items that a request names, each once.
 pub fn State.select(self, selection: Selection) -> List<ItemId> {

@@ -28,6 +28,7 @@ pub type Stage =
   | sending  // The sending command has it, or is about to.
   | sent
   | unconfirmed  // The command failed or was interrupted, so it may or may not have been sent.
+  | settled(by: UserId)  // It was unconfirmed, and a reviewer has followed that up.
   | recalled(by: UserId)
 
 // Says that a reviewer was shown an item, in the review that ended with this code.
@@ -116,4 +117,10 @@ pub fn Item.finish_sending(edit self, outcome: Outcome, now: Uptime) {
       @held_until = max(@held_until, now + retry_delay.ms())  // Other items go first.
     }
   }
+}
+
+// Returns true if the item is settled, which includes one that was settled before.
+pub fn Item.settle(edit self, user: UserId) -> Bool {
+  if @stage is :unconfirmed { @stage = :settled(user) }
+  @stage is :settled(_)
 }

@@ -26,6 +26,7 @@ type Command =
   | review(batch: Name, items: List<Int>)  // show items, and a code with which to approve them
   | approve(batch: Name, code: Text, items: List<Int>)  // release items that a review showed
   | document(batch: Name, item: Int)  // write an item's document to standard output
+  | settle(batch: Name, item: Int)  // mark an unconfirmed item as followed up
 
 fn run(socket: Path, command: Command) {
   match command {
@@ -38,6 +39,7 @@ fn run(socket: Path, command: Command) {
     :review(batch, items) => client.ask(socket, :review(Selection { batch, items }))
     :approve(batch, code, items) => client.ask(socket, :approve(Approve { batch, code, items }))
     :document(batch, item) => client.ask(socket, :document(OneItem { batch, item }))
+    :settle(batch, item) => client.ask(socket, :settle(OneItem { batch, item }))
   }
 }
 

@@ -238,6 +238,18 @@ test "an item isn't sent again after a crash in the middle of sending it" {
   })
 }
 
+test "an unconfirmed item can't be recalled, and is listed until a reviewer settles it" {
+  with_daemon(() => {
+    Post.plan(Run { exit_code: 1 })
+    _ = submit("q4", ["ann ann a"])
+    expect mailroom("settle q4 1") == refused("q4/1 isn't unconfirmed")
+    wait(3m)
+    expect mailroom("recall q4") == refused("too late to recall q4/1")
+    expect output("settle q4 1") == "q4/1 settled" and output("status") == "nothing is waiting"
+    expect submit("again", ["ann ann a"]) == "again: 1 frozen"
+  })
+}
+
 test "SIGTERM lets the item that's being sent finish, and starts no other" {
   with_daemon(() => {
     Post.plan(Run { takes: 30s })

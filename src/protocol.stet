@@ -3,6 +3,7 @@ import csv
 import json { Json }
 import ./address_book { Recipient }
 import ./findings { Finding }
+import ./item { ItemId }
 import ./names { Address, FileName, Name }
 
 pub const max_request_bytes = 64 << 20
@@ -18,6 +19,7 @@ pub type Request =
   | review(Selection)
   | approve(Approve)
   | document(OneItem)
+  | settle(OneItem)
 
 pub Request is Json { tag = :member("request") }
 
@@ -27,6 +29,8 @@ pub data Addresses { approved: List<Recipient> }
 pub data Selection { batch: Name, items: List<Int> = [] }
 
 pub data OneItem { batch: Name, item: Int }
+
+pub fn OneItem.id(self) -> ItemId { ItemId { batch: @batch, number: @item } }
 
 // If `items` is empty, this approves all that the review showed.
 pub data Approve { batch: Name, code: Text, items: List<Int> = [] }
@@ -83,7 +87,7 @@ pub data ItemView {
   recalled_by: Int?,
 }
 
-pub type Status = cooling | frozen | sending | sent | unconfirmed | recalled
+pub type Status = cooling | frozen | sending | sent | unconfirmed | settled | recalled
 
 pub data Refusal { message: Text }
 

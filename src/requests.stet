@@ -34,7 +34,8 @@ pub fn Desk.carry_out(
     :recall(selection) => recall(user, selection)
     :review(selection) => @review(user, selection)
     :approve(approval) => approve(user, approval)
-    :document(wanted) => @document(ItemId { batch: wanted.batch, number: wanted.item })
+    :document(wanted) => @document(wanted.id())
+    :settle(wanted) => settle(user, wanted.id())
   }
 }
 
@@ -141,6 +142,12 @@ fn Desk.document(self, id: ItemId) -> Reply {
   contents = @spool.read(state.upload_of(id.batch), item.letter.document)
     else fail refusal("the daemon no longer has that document")
   :document(protocol.Document { contents })
+}
+
+fn settle(user: UserId, id: ItemId) -> Reply {
+  change(state => state.settle(id, user))
+  Log.line("{id.label()}: settled by user {user}")
+  :done(Message { message: "{id.label()} settled" })
 }
 
 fn change<T: Copy + Owned>(apply: pure fn(edit State) -> T fails Refusal uses nothing) -> T {

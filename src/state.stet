@@ -117,8 +117,9 @@ pub State is saved_state.Stored {
 fn may_follow(was: Stage, now: Stage) -> Bool {
   match was {
     :waiting => now is :waiting | :sending | :recalled(_)
-    :sending => true
-    :sent | :unconfirmed | :recalled(_) => now == was
+    :sending => now is not :settled(_)
+    :unconfirmed => now is :unconfirmed | :settled(_)
+    :sent | :settled(_) | :recalled(_) => now == was
   }
 }
 
@@ -286,5 +287,11 @@ pub fn State.finish_sending(edit self, id: ItemId, outcome: Outcome) {
     @volumes.record_sent(item.letter.client, item.submitted_at)
   }
 
+  @items.put(id, item)
+}
+
+pub fn State.settle(edit self, id: ItemId, user: UserId) {
+  var item = @items.get(id) else fail refusal("there's no item {id.label()}")
+  if not item.settle(user) { fail refusal("{id.label()} isn't unconfirmed") }
   @items.put(id, item)
 }

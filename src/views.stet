@@ -42,6 +42,7 @@ fn status(item: Item) -> Status {
     :sending => :sending
     :sent => :sent
     :unconfirmed => :unconfirmed
+    :settled(_) => :settled
     :recalled(_) => :recalled
   }
 }

@@ -3,7 +3,7 @@
 import backoff
 import tasks
 import ./findings { Flag }
-import ./hold_clock { HoldClock }
+import ./hold_clock { HoldClock, Uptime }
 import ./item { ItemId, Outcome }
 import ./sender { Sender }
 import ./spool { Spool }
@@ -74,11 +74,7 @@ fn Dispatcher.send_next(self) -> Round {
 
   now = @clock.now()
   id = database.state().next_due(now) else return :idle
-  if @damage_to(id) is some(detail) {
-    Log.line("{id.label()}: frozen, since its document can't be used")
-    urgent_change(state => state.raise([Flag(id, :damaged_document, detail)]))
-    return :idle
-  }
+  if not @check_document(id, now) { return :idle }
 
   // From the moment that this is saved, a recall is too late.
   parcel = urgent_change(state => {
@@ -91,13 +87,20 @@ fn Dispatcher.send_next(self) -> Round {
   if outcome is :sent { :progress } else { :trouble }
 }
 
-fn Dispatcher.damage_to(self, id: ItemId) -> Text? {
+// Damage freezes the batch. A disk that's failing doesn't, since that may pass.
+fn Dispatcher.check_document(self, id: ItemId, now: Uptime) -> Bool {
   state = database.state()
   contents = @spool.read(state.upload_of(id.batch), state.item(id).letter.document) catch e {
-    return "the stored document can't be read: {e.reason}"
+    Log.line("{id.label()}: can't read its document: {e}")
+    urgent_change(draft => draft.put_off(id, now))
+    return false
   }
 
-  if contents is none { "the stored document is missing, or has been changed" } else { none }
+  if contents is not none { return true }
+  Log.line("{id.label()}: frozen, since its document is damaged")
+  flag = Flag(id, :damaged_document, "the stored document is missing, or has been changed")
+  urgent_change(draft => draft.raise([flag]))
+  false
 }
 
 fn record(id: ItemId, outcome: Outcome) {

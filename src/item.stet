@@ -107,6 +107,11 @@ pub fn Item.start_sending(edit self, now: Uptime) -> Bool {
   true
 }
 
+// Lets other items go first.
+pub fn Item.put_off(edit self, now: Uptime) {
+  @held_until = max(@held_until, now + retry_delay.ms())
+}
+
 pub fn Item.finish_sending(edit self, outcome: Outcome, now: Uptime) {
   if @stage is not :sending { return }
   match outcome {
@@ -114,7 +119,7 @@ pub fn Item.finish_sending(edit self, outcome: Outcome, now: Uptime) {
     :unknown => @stage = :unconfirmed
     :not_sent => {
       @stage = if @late_recall is some(user) { :recalled(user) } else { :waiting }
-      @held_until = max(@held_until, now + retry_delay.ms())  // Other items go first.
+      @put_off(now)
     }
   }
 }

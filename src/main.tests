@@ -1,5 +1,6 @@
 // These tests run the real daemon and its commands on a simulated machine.
 import io
+import sim
 import tasks
 import server/scenarios {
   CommandResult, main_host, remove_file, run_command, start_command, wait, write_file,
@@ -43,11 +44,11 @@ const approved_addresses = """
   cy,cy@example.ch
   """
 
-fn with_daemon(options: Str = "", scene: fn()) {
+fn with_daemon(options: Str = "", hold: Duration = 1m, scene: fn()) {
   scenarios.run(main, autostart: false, other_programs: _ => sending_command(), () => {
     write_file("addresses.csv", approved_addresses)
     main_host()
-      .start_service("--socket mail.sock serve --data data --send ./send --hold 1m {options}")
+      .start_service("--socket mail.sock serve --data data --send ./send --hold {hold} {options}")
     wait(1s)
     _ = mailroom("addresses addresses.csv")  // The tests of roles look at whether this works.
     scene()
@@ -454,5 +455,103 @@ test "a restart removes an upload that a crash interrupted" {
     main_host().start()
     wait(1s)
     expect spooled_files().size == 1 and output("document q4 1") == "contents of a"
+  })
+}
+
+// ## Races and failures
+
+test "a recall that races with the sending command is acknowledged only for what stays unsent" {
+  with_daemon(() => {
+    _ = submit("q4", ["ann ann a", "bo bo b", "cy cy c"])
+    wait(59s)
+    results = simulate(only: [], () => tasks.map_index(3, index => {
+      _ = tasks.sleep(Duration.from_ms(900 + Sim.below(1200)))
+      mailroom("recall q4 {index + 1}")
+    }))
+
+    wait(10s)
+    for index, result in results {
+      expect (result.exit_code == 0) != sent().contains("q4/{index + 1}")
+    }
+  })
+}
+
+test "two scripts that submit the same private document at once are both frozen" {
+  with_daemon(() => {
+    prepare("first", ["ann ann a"])
+    prepare("second", ["bo bo a"])
+    _ = simulate(
+      only: [],
+      () => tasks.map(["first", "second"], name => mailroom("submit {name} {name}")),
+    )
+    expect output("status") == "first: 1 frozen\nsecond: 1 frozen"
+  })
+}
+
+test "an approval that races with a new copy of the document never releases it" {
+  with_daemon(() => {
+    _ = submit("first", ["ann other a"])
+    code = review("first")
+    prepare("second", ["bo bo a"])
+    _ = simulate(
+      only: [],
+      () => tasks.all(
+        () => mailroom("approve first {code}"),
+        () => mailroom("submit second second"),
+      ),
+    )
+    expect output("status") == "first: 1 frozen\nsecond: 1 frozen"
+  })
+}
+
+// A simulation may let a minute pass after its fault, so these tests need a longer holding period.
+test "whatever fails, an accepted batch is whole, is held and is then sent once" {
+  with_daemon(hold: 3m, () => {
+    prepare("q4", ["ann ann a", "bo bo b"])
+    started = Clock.monotonic()
+    first_try = simulate(() => mailroom("submit q4 q4"))
+    wait(1s)
+    main_host().power_loss()
+    main_host().start()
+    wait(1s)
+
+    // Only the script whose batch wasn't accepted tries again.
+    if first_try.exit_code != 0 { expect output("submit q4 q4") == "q4: 2 cooling" }
+    wait(started + 179s - Clock.monotonic())
+    expect sent() == ""
+    wait(3m)
+    expect sent() == "q4/1 q4/2"
+  })
+}
+
+test "whatever fails, an acknowledged recall stands" {
+  with_daemon(hold: 3m, () => {
+    _ = submit("q4", ["ann ann a", "bo bo b"])
+    first_try = simulate(() => mailroom("recall q4 1"))
+    wait(1s)
+    main_host().power_loss()
+    main_host().start()
+    wait(1s)
+    if first_try.exit_code != 0 { expect output("recall q4 1") == "q4/1 recalled" }
+    wait(4m)
+    expect sent() == "q4/2"
+  })
+}
+
+test "whatever fails while sending, an item is sent once or is listed as unconfirmed" {
+  with_daemon(() => {
+    _ = submit("q4", ["ann ann a", "bo bo b"])
+    wait(59s)
+    simulate(() => wait(3s))
+    wait(4m)
+    for line in output("status q4").lines() {
+      [label, status, ..] = line.words().list() else panic("each line is an item")
+      times_sent = sent().count(label)
+      expect if status == "sent:" {
+        times_sent == 1
+      } else {
+        status == "unconfirmed:" and times_sent <= 1
+      }
+    }
   })
 }

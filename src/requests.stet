@@ -110,7 +110,7 @@ fn Desk.list(self, selection: Selection) -> Reply {
 
 fn recall(user: UserId, selection: Selection) -> Reply {
   result = urgent_change(state => state.recall(selection.batch, state.select(selection), user))
-  Log.line("{result.batch}: user {user} recalled {result.recalled.size.with_noun("item", "items")}")
+  Log.line("{result.batch}: user {user} recalled {result.recalled.size} of its items")
   :recalled(result)
 }
 
@@ -132,7 +132,7 @@ fn approve(user: UserId, approval: Approve) -> Reply {
   Approve { batch, code, items } = approval
   count =
     change(state => state.approve(Selection { batch, items }, Sighting { reviewer: user, code }))
-  Log.line("{batch}: user {user} approved {count.with_noun("item", "items")}")
+  Log.line("{batch}: user {user} approved {count} of its items")
   :done(Message { message: "{count.with_noun("item", "items")} approved" })
 }
 

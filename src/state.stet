@@ -278,6 +278,10 @@ pub fn State.start_sending(edit self, id: ItemId) -> Parcel? {
   Parcel { letter: item.letter, upload: @upload_of(id.batch) }
 }
 
+pub fn State.put_off(edit self, id: ItemId, now: Uptime) {
+  _ = @items.update(id, item => item.put_off(now))
+}
+
 pub fn State.finish_sending(edit self, id: ItemId, outcome: Outcome) {
   var item = @item(id)
   if item.stage is not :sending { return }  // An earlier try was saved after all.

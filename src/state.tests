@@ -63,3 +63,57 @@ test "an approval doesn't undo a recall" {
   expect approve(edit state, [], ann) == 2
   expect send_all(edit state) == "q4/2 q4/3"
 }
+
+// ## The rules, broken on purpose
+
+const first = ItemId { batch: "q4", number: 1 }
+
+fn is_allowed(before: State, make_edit: fn(edit State)) -> Bool {
+  var after = copy before, tx = saved_state.fake_tx("", Moment.epoch())
+  make_edit(edit after)
+  saved_state.run_rules(before, after, edit tx)
+  tx.broken_rule is none
+}
+
+test "the rules refuse to revive or remove a recalled item" {
+  var state = state_with(["ann"])
+  submit(edit state, "q4", ["ann ann a"])
+  fresh = state.item(first)
+  expect is_allowed(state, after => { _ = after.recall("q4", [first], 1) })
+  _ = state.recall("q4", [first], 1)
+  expect not is_allowed(state, after => after.items.put(first, fresh))
+  expect not is_allowed(state, after => after.items.remove(first))
+}
+
+test "the rules refuse to send an item early, or to turn the clock back" {
+  var state = state_with(["ann"])
+  submit(edit state, "q4", ["ann ann a"])
+  var leaving = state.item(first)
+  expect leaving.start_sending(fixtures.hold.ms())
+  expect not is_allowed(state, after => after.items.put(first, leaving))
+  expect not is_allowed(
+    state,
+    after => after.items.put(first, Item(leaving.letter, Moment.epoch(), 0)),
+  )
+
+  state.advance_to(fixtures.hold.ms())
+  expect is_allowed(state, after => after.items.put(first, leaving))
+  expect not is_allowed(state, after => { after.uptime = 0 })
+}
+
+test "the rules refuse an approval without a review, or a finding that leaves its batch free" {
+  var state = frozen_batch()
+  var approved = state.item(first)
+  approved.show(ann)
+  approved.approve(ann)
+  expect not is_allowed(state, after => after.items.put(first, approved))
+  show(edit state, [], ann)
+  expect is_allowed(state, after => after.items.put(first, approved))
+
+  _ = approve(edit state, [], ann)
+  flag = Flag(first, :flood, "too many")
+  expect is_allowed(state, after => after.raise([flag]))
+  expect not is_allowed(state, after => {
+    _ = after.items.update(first, item => item.flag(flag.finding))
+  })
+}

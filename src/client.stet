@@ -31,7 +31,7 @@ pub fn approve_addresses(socket: Path, file: Path) {
 
 // The folder has the documents, and lists their recipients in manifest.csv.
 pub fn submit(socket: Path, batch: Name, folder: Path) {
-  items = read_csv<Entry>("{folder}/manifest.csv")
+  items = read_csv<Entry>("{folder}/manifest.csv", ["public"])
   if not 1 <= items.size <= protocol.max_batch_items {
     fail failure(:failed, "a batch must have from 1 to 50,000 items")
   }
@@ -52,9 +52,10 @@ pub fn submit(socket: Path, batch: Name, folder: Path) {
 
 pub fn ask(socket: Path, request: Request) { print(read_reply(send(socket, request))) }
 
-fn read_csv<T: csv.Csv + Owned>(file: Path) -> List<T> {
+fn read_csv<T: csv.Csv + Owned>(file: Path, optional_columns: [Str] = []) -> List<T> {
   text = io.read_text(file) catch e { fail failure(:failed, "{e}") }
-  csv.decode<T>(text, ',') catch e { fail failure(:failed, "{file.display()}: {e}") }
+  options = csv.RecordOptions { allow_missing: optional_columns }
+  csv.decode<T>(text, ',', options) catch e { fail failure(:failed, "{file.display()}: {e}") }
 }
 
 fn send(socket: Path, request: Request) -> net.Conn {

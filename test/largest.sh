@@ -1,0 +1,34 @@
+#!/bin/sh
+set -eu
+# Runs the largest batch and the largest document through the built program.
+. "$(dirname "$0")/helpers.sh"
+
+items=50000
+mkdir shifted large
+
+# Every row has the next client's address, and the same private document.
+awk -v n=$items 'BEGIN { print "client,address"; for (i = 0; i < n; i++) print "c" i ",c" i "@example.ch" }' > addresses.csv
+awk -v n=$items 'BEGIN { print "client,address,document"; for (i = 0; i < n; i++) print "c" i ",c" i + 1 "@example.ch,a.pdf" }' > shifted/manifest.csv
+echo statement > shifted/a.pdf
+
+start_daemon --hold 1h
+prints '50,000 addresses approved' addresses addresses.csv
+prints "shifted: $items frozen" submit shifted shifted
+mailroom review shifted > review
+[ "$(grep -c shared_document review)" = $items ]
+[ "$(grep -c shifted_list review)" = $((items - 1)) ]
+prints '50,000 items approved' approve shifted "$(awk 'END { print $NF }' review)"
+[ "$(mailroom recall shifted | wc -l)" = $items ]
+stop_daemon
+
+start_daemon --hold 1s
+printf '%s\n' client,address,document c0,c0@example.ch,large.pdf > large/manifest.csv
+head -c $((64 * 1024 * 1024)) /dev/urandom > large/large.pdf
+prints 'large: 1 cooling' submit large large
+wait_for prints 'nothing is waiting' status
+[ "$(ls outbox)" = c0@example.ch ]
+cmp large/large.pdf outbox/c0@example.ch
+
+echo >> large/large.pdf
+if mailroom submit larger large 2> /dev/null; then exit 1; fi
+stop_daemon

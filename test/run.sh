@@ -1,0 +1,58 @@
+#!/bin/sh
+set -eu
+# Tests the built program with a real socket, sending command and signals.
+. "$(dirname "$0")/helpers.sh"
+
+# batch NAME ROW...: makes a batch's folder. Each document holds its own name.
+batch() {
+  name=$1
+  shift
+  mkdir "$name"
+  printf '%s\n' client,address,document "$@" > "$name/manifest.csv"
+  for row in "$@"; do echo "${row##*,}" > "$name/${row##*,}"; done
+}
+
+printf '%s\n' client,address ann,ann@example.ch bo,bo@example.ch cy,cy@example.ch > addresses.csv
+batch q4 ann,ann@example.ch,a.pdf bo,bo@example.ch,b.pdf
+batch odd cy,new@example.ch,c.pdf
+
+# The first run's batch has an hour to wait, so the recall can't be too late on a slow machine.
+start_daemon --hold 1h
+prints '3 addresses approved' addresses addresses.csv
+prints 'q4: 2 cooling' submit q4 q4
+prints 'q4/2 recalled' recall q4 2
+
+[ "$(stat -c %a mail.sock)" = 600 ]
+[ -z "$(find data -perm /077)" ]
+
+# A second daemon can take neither the data nor the socket.
+if "$PROGRAM" --socket other.sock serve --data data --send ./send 2> /dev/null; then exit 1; fi
+if "$PROGRAM" --socket mail.sock serve --data other --send ./send 2> /dev/null; then exit 1; fi
+
+kill -KILL $daemon
+wait $daemon 2> /dev/null || true
+start_daemon --hold 1s
+prints 'odd: 1 frozen' submit odd odd
+mailroom review odd > review
+grep -q "new@example.ch isn't one of cy's approved addresses" review
+prints c.pdf document odd 1
+prints '1 item approved' approve odd "$(awk 'END { print $NF }' review)"
+wait_for prints 'q4: 1 cooling, 1 recalled' status
+[ "$(ls outbox)" = new@example.ch ]
+cmp odd/c.pdf outbox/new@example.ch
+
+# An item goes back to waiting if the command can't be started.
+chmod -x send
+batch later ann,ann@example.ch,later.pdf
+prints 'later: 1 cooling' submit later later
+wait_for grep -q 'later/1.*not sent this time' daemon.log
+prints 'later/1 recalled' recall later
+chmod +x send
+stop_daemon
+
+# Anyone may connect once other users have roles, but the kernel says who they are.
+start_daemon --reviewer $(($(id -u) + 1))
+[ "$(stat -c %a mail.sock)" = 666 ]
+if mailroom review q4 2> error; then exit 1; fi
+grep -q "user $(id -u) isn't allowed to do that" error
+stop_daemon

@@ -33,7 +33,7 @@ pub fn approve_addresses(socket: Path, file: Path) {
 pub fn submit(socket: Path, batch: Name, folder: Path) {
   items = read_csv<Entry>("{folder}/manifest.csv", ["public"])
   if not 1 <= items.size <= protocol.max_batch_items {
-    fail failure(:failed, "a batch must have from 1 to 50,000 items")
+    fail failure(:failed, "a batch must have from 1 to 20,000 items")
   }
 
   submission = Submit { batch, items }

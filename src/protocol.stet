@@ -7,7 +7,10 @@ import ./item { ItemId }
 import ./names { Address, FileName, Name }
 
 pub const max_request_bytes = 64 << 20
-pub const max_batch_items = 50_000
+
+// A batch is screened in one change, which recalls have to wait for.
+pub const max_batch_items = 20_000
+
 pub const max_document_bytes = 64 << 20
 
 pub type Request =
@@ -37,7 +40,7 @@ pub data Approve { batch: Name, code: Text, items: List<Int> = [] }
 
 // The documents follow the request. Each is a line with its size, and then that many bytes.
 pub data Submit { batch: Name, items: List<Entry> }
-  where 1 <= items.size <= max_batch_items, "a batch must have from 1 to 50,000 items"
+  where 1 <= items.size <= max_batch_items, "a batch must have from 1 to 20,000 items"
 
 // An entry is also a row of a manifest.
 pub data Entry { client: Name, address: Address, document: FileName, public: Bool? = none }

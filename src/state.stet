@@ -210,18 +210,11 @@ pub fn State.approve_addresses(edit self, recipients: [Recipient]) {
 
 // Records findings about open items, and freezes their batches.
 pub fn State.raise(edit self, flags: [Flag]) {
-  var batches = Set<Name>()
-  for Flag { id, finding } in flags {
-    if not @item(id).is_open() { continue }
-    _ = @items.update(id, item => item.flag(finding))
-    batches.add(id.batch)
-  }
-
-  for batch in batches {
-    for id in @items.all_with_key(it => it.unfinished, batch).keys() {
-      _ = @items.update(id, item => item.freeze())
-    }
-  }
+  // All the reading comes first, since a walk makes the store's later edits in this change slower.
+  batches = Set.of(flags.filter(flag => @item(flag.id).is_open()).map(flag => flag.id.batch)).keys()
+  to_freeze = batches.flat_map(batch => @items.all_with_key(it => it.unfinished, batch).keys())
+  for Flag { id, finding } in flags { _ = @items.update(id, item => item.flag(finding)) }
+  for id in to_freeze { _ = @items.update(id, item => item.freeze()) }
 }
 
 // ## Reviewing

@@ -3,7 +3,7 @@ set -eu
 # Runs the largest batch and the largest document through the built program.
 . "$(dirname "$0")/helpers.sh"
 
-items=50000
+items=20000
 mkdir shifted large
 
 # Every row has the next client's address, and the same private document.
@@ -12,12 +12,12 @@ awk -v n=$items 'BEGIN { print "client,address,document"; for (i = 0; i < n; i++
 echo statement > shifted/a.pdf
 
 start_daemon --hold 1h
-prints '50,000 addresses approved' addresses addresses.csv
+prints '20,000 addresses approved' addresses addresses.csv
 prints "shifted: $items frozen" submit shifted shifted
 mailroom review shifted > review
 [ "$(grep -c shared_document review)" = $items ]
 [ "$(grep -c shifted_list review)" = $((items - 1)) ]
-prints '50,000 items approved' approve shifted "$(awk 'END { print $NF }' review)"
+prints '20,000 items approved' approve shifted "$(awk 'END { print $NF }' review)"
 [ "$(mailroom recall shifted | wc -l)" = $items ]
 stop_daemon
 

@@ -8,3 +8,5 @@ limits src/main.stet
   may edit $--data
   may run $--send *
   only src/sender may use programs
+  only src/dispatch may use src/sender.Sender.send
+  nobody may use saved_state.Tx.skip_proof

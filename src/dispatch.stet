@@ -7,7 +7,7 @@ import ./hold_clock { HoldClock, Uptime }
 import ./item { ItemId, Outcome }
 import ./sender { Sender }
 import ./spool { Spool }
-import ./state { database, urgent_change }
+import ./state { database, Parcel, urgent_change }
 
 const poll_interval = 1s
 
@@ -69,6 +69,13 @@ fn Dispatcher.send_due_items(self) {
 }
 
 fn Dispatcher.send_next(self) -> Round {
+  // The command runs once at most, on the item that has just been saved as being sent.
+  claim before Sender.send(_, sent, letter, _) {
+    last start_sending(sent, _) returned some(saved) and saved.letter == letter
+  }
+
+  claim Sender.send.calls.size <= 1
+
   // Only this task sends, so these were interrupted by a crash or a failure to save.
   for id in database.state().being_sent() { record(id, :unknown) }
 
@@ -76,12 +83,7 @@ fn Dispatcher.send_next(self) -> Round {
   id = database.state().next_due(now) else return :idle
   if not @check_document(id, now) { return :idle }
 
-  // From the moment that this is saved, a recall is too late.
-  parcel = urgent_change(state => {
-    state.advance_to(now)
-    state.start_sending(id)
-  }) else return :idle
-
+  parcel = start_sending(id, now) else return :idle
   outcome = @sender.send(id, parcel.letter, @spool.file(parcel.upload, parcel.letter.document))
   record(id, outcome)
   if outcome is :sent { :progress } else { :trouble }
@@ -101,6 +103,14 @@ fn Dispatcher.check_document(self, id: ItemId, now: Uptime) -> Bool {
   flag = Flag(id, :damaged_document, "the stored document is missing, or has been changed")
   urgent_change(draft => draft.raise([flag]))
   false
+}
+
+// From the moment that this is saved, a recall is too late.
+fn start_sending(id: ItemId, now: Uptime) -> Parcel? {
+  urgent_change(state => {
+    state.advance_to(now)
+    state.start_sending(id)
+  })
 }
 
 fn record(id: ItemId, outcome: Outcome) {

@@ -55,6 +55,4 @@ pub fn approve_all(edit state: State, batch: Str) {
   _ = state.approve(selection, sighting)
 }
 
-pub fn recall_all(edit state: State, batch: Str) {
-  _ = state.recall(batch, state.select(Selection { batch }), 1)
-}
+pub fn recall_all(edit state: State, batch: Str) { _ = state.recall(Selection { batch }, 1) }

@@ -92,7 +92,10 @@ fn Witness.submit(edit self, rows: Rows) {
 
 fn Witness.recall(edit self, index: Int) {
   edit note = @notes[index]
-  is_acknowledged = @state.recall(note.id.batch, [note.id], 1).recalled == [note.id.number]
+  is_acknowledged = @state.recall(
+    Selection { batch: note.id.batch, items: [note.id.number] },
+    1,
+  ).recalled == [note.id.number]
   expect is_acknowledged == not note.may_have_left
   if is_acknowledged { note.is_recalled = true }
 }

@@ -109,7 +109,7 @@ fn Desk.list(self, selection: Selection) -> Reply {
 }
 
 fn recall(user: UserId, selection: Selection) -> Reply {
-  result = urgent_change(state => state.recall(selection.batch, state.select(selection), user))
+  result = urgent_change(state => state.recall(selection, user))
   Log.line("{result.batch}: user {user} recalled {result.recalled.size} of its items")
   :recalled(result)
 }

@@ -1,6 +1,7 @@
 // Looks for what's suspicious about a batch. These functions only read, and State acts on what they
 // find.
 import ./address_book { AddressBook }
+import ./edits
 import ./findings { Flag }
 import ./floods { Scope }
 import ./item { Digest, Item, ItemId, Letter }
@@ -9,16 +10,42 @@ import ./shifts
 import ./state { State }
 
 // Screens a batch that has just been added to the state.
-pub fn screen(state: State, batch: Name, now: Moment, flood_floor: Int) -> List<Flag> {
+pub fn screen(
+  state: State,
+  batch: Name,
+  letters: [Letter],
+  now: Moment,
+  flood_floor: Int,
+) -> List<Flag> {
+  claim every letter in letters { flags_twins(result, state, letter.document) }
+
   items = state.items_in(batch)
-  documents = Set.of(items.map(((_, item)) => item.letter.document)).keys()
-  items.filter_map(((id, item)) => unapproved_address(state.book, id, item.letter))
+  var flags = items.filter_map(((id, item)) => unapproved_address(state.book, id, item.letter))
     + items.filter_map(((id, item)) => changed_address(state.book, id, item.letter))
     + shifted_list(state.book, items)
     + items.filter_map(((id, item)) => duplicate(state, id, item.letter))
-    + documents.flat_map(document => shared_document(state, batch, document))
     + flood(state, items, now, flood_floor)
     + client_floods(state, items, now)
+
+  var checked = Set<Digest>()
+  for done, letter in letters {
+    invariant every document in checked { flags_twins(flags, state, document) }
+    invariant every i in 0..done { checked.has(letters[i].document) }
+
+    if checked.add(letter.document) { flags.append(shared_document(state, batch, letter.document)) }
+  }
+
+  flags
+}
+
+// Every item that has this document, and has a twin, is flagged.
+spec fn flags_twins(flags: [Flag], state: State, document: Digest) -> Bool {
+  every id: ItemId, other: ItemId {
+    if state.items.row(id)?.letter.document == document
+        and edits.are_twins(state.items.row(id), state.items.row(other)) {
+      flags.any(flag => flag.id == id)
+    }
+  }
 }
 
 // Flags the open items whose addresses were approved, and no longer are.
@@ -90,6 +117,8 @@ fn duplicate(state: State, id: ItemId, letter: Letter) -> Flag? {
 // Flags every copy of a private document that's addressed to more than one client, including those
 // of earlier batches. A document is private if any of its copies is.
 fn shared_document(state: State, batch: Name, document: Digest) -> List<Flag> {
+  claim flags_twins(result, state, document)
+
   if state.items.count_by(it => it.private_document, document) == 0 { return [] }
   copies = state.items.all_with_key(it => it.document, document).to_list()
   (new_id, new) =

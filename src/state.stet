@@ -5,6 +5,10 @@ import server/store
 import ./access { UserId }
 import ./address_book { AddressBook, Recipient }
 import ./findings { Flag }
+import ./edits {
+  are_twins, is_at_most_approved, is_at_most_frozen, is_at_most_recalled, is_at_most_shown, is_held,
+  is_open,
+}
 import ./floods { Scope, Volumes }
 import ./hold_clock { Uptime }
 import ./item { Digest, Item, ItemId, Letter, Outcome, Sighting, Stage }
@@ -71,7 +75,8 @@ pub const database = saved_state.Database<State>.new()
 
 pub State is saved_state.Stored {
   fn rules(before: State, after: State, edit tx: saved_state.Tx) {
-    tx.guard_rule("the holding clock never goes back", after.uptime >= before.uptime)
+    kept_clock = tx.keeps_rule("the holding clock never goes back", after.uptime >= before.uptime)
+    proved require kept_clock
 
     items_are_kept = after.items.all_changes(before.items, (_, was, now) => match (was, now) {
       (none, some(added)) => added.stage is :waiting
@@ -80,7 +85,11 @@ pub State is saved_state.Stored {
       (_, none) => false
     })
 
-    tx.guard_rule("an item keeps its letter, and goes through its stages in order", items_are_kept)
+    kept_items_are_kept = tx.keeps_rule(
+      "an item keeps its letter, and goes through its stages in order",
+      items_are_kept,
+    )
+    proved require kept_items_are_kept
 
     holds_are_served = after.items.all_changes(before.items, (_, was, now) => match (was, now) {
       (some(first), some(second)) => second.held_until >= first.held_until
@@ -88,14 +97,17 @@ pub State is saved_state.Stored {
       else => true
     })
 
-    tx.guard_rule("no holding period is cut short", holds_are_served)
+    kept_holds_are_served = tx.keeps_rule("no holding period is cut short", holds_are_served)
+    proved require kept_holds_are_served
 
     frozen_items_stay = after.items.all_changes(before.items, (_, was, now) => match (was, now) {
-      (some(first), some(second)) => not (first.is_frozen() and is_leaving(first, second))
+      (some(first), some(second)) =>
+        not (first.clearance is :frozen(_) and is_leaving(first, second))
       else => true
     })
 
-    tx.guard_rule("a frozen item isn't sent", frozen_items_stay)
+    kept_frozen_items_stay = tx.keeps_rule("a frozen item isn't sent", frozen_items_stay)
+    proved require kept_frozen_items_stay
 
     findings_freeze = after.items.all_changes(before.items, (id, was, now) => {
       (was?.findings else []) == (now?.findings else [])
@@ -110,9 +122,26 @@ pub State is saved_state.Stored {
       (_, none) => true
     })
 
-    tx.guard_rule("only a reviewer who was shown an item can unfreeze it", approvals_were_seen)
+    kept_approvals_were_seen =
+      tx.keeps_rule("only a reviewer who was shown an item can unfreeze it", approvals_were_seen)
+    proved require kept_approvals_were_seen
+
+    if not tx.skips_proof {
+      proved require if before.reviews_all_twins() { after.reviews_all_twins() }
+    }
   }
 }
+
+// No private document that's addressed to different clients is on its way out unreviewed.
+spec fn State.reviews_all_twins(self) -> Bool {
+  every id: ItemId, other: ItemId {
+    if is_open(@items.row(id)) and are_twins(@items.row(id), @items.row(other)) {
+      @items.row(id)?.clearance is some(:frozen(_) | :approved(_))
+    }
+  }
+}
+
+pub proof fn new_state_reviews_all_twins() { claim State {}.reviews_all_twins() }
 
 fn may_follow(was: Stage, now: Stage) -> Bool {
   match was {
@@ -185,6 +214,22 @@ pub fn State.select(self, selection: Selection) -> List<ItemId> {
 
 // Adds a batch, unless it's here already because its script is trying again.
 pub fn State.submit(edit self, name: Name, batch: Batch, letters: [Letter], policy: Policy) {
+  claim every id: ItemId {
+    match ((old @items).row(id), @items.row(id)) {
+      (none, some(added)) => added.stage is :waiting
+        and added.clearance is not :approved(_)
+        and added.held_until == @uptime + policy.hold.ms()
+      (was, now) => is_at_most_frozen(was, now)
+    }
+  }
+
+  // A new item and its twin, whether that's new or old, are both held.
+  claim every id: ItemId, other: ItemId {
+    if (old @items).row(id) is none and are_twins(@items.row(id), @items.row(other)) {
+      is_held(@items.row(id)) and is_held(@items.row(other))
+    }
+  }
+
   if @batches.has(name) {
     if @items_in(name).map(((_, item)) => item.letter) == letters { return }
     fail refusal("a different batch is already named {name}")
@@ -193,13 +238,23 @@ pub fn State.submit(edit self, name: Name, batch: Batch, letters: [Letter], poli
   held_until = @uptime + policy.hold.ms()
   @batches.insert(name, batch)
   for index, letter in letters {
+    invariant every id: ItemId {
+      match ((old @items).row(id), @items.row(id)) {
+        (none, some(added)) => added.stage is :waiting
+          and added.clearance is :ordinary
+          and added.held_until == held_until
+          and letters.has(added.letter)
+        (was, now) => was == now
+      }
+    }
+
     @items.insert(
       ItemId { batch: name, number: index + 1 },
       Item(letter, batch.submitted_at, held_until),
     )
   }
 
-  @raise(screening.screen(self, name, batch.submitted_at, policy.flood_floor))
+  @raise(screening.screen(self, name, letters, batch.submitted_at, policy.flood_floor))
 }
 
 pub fn State.approve_addresses(edit self, recipients: [Recipient]) {
@@ -210,42 +265,124 @@ pub fn State.approve_addresses(edit self, recipients: [Recipient]) {
 
 // Records findings about open items, and freezes their batches.
 pub fn State.raise(edit self, flags: [Flag]) {
+  claim every id: ItemId { is_at_most_frozen((old @items).row(id), @items.row(id)) }
+  claim every flag in flags { is_held(@items.row(flag.id)) }
+  claim every flag in flags {
+    if is_open((old @items).row(flag.id)) {
+      every id: ItemId { id.batch != flag.id.batch or is_held(@items.row(id)) }
+    }
+  }
+
   // All the reading comes first, since a walk makes the store's later edits in this change slower.
-  batches = Set.of(flags.filter(flag => @item(flag.id).is_open()).map(flag => flag.id.batch)).keys()
-  to_freeze = batches.flat_map(batch => @items.all_with_key(it => it.unfinished, batch).keys())
-  for Flag { id, finding } in flags { _ = @items.update(id, item => item.flag(finding)) }
-  for id in to_freeze { _ = @items.update(id, item => item.freeze()) }
+  to_freeze = @batch_mates(flags)
+  for done, flag in flags {
+    invariant every key: ItemId { is_at_most_frozen((old @items).row(key), @items.row(key)) }
+    invariant every i in 0..done { is_held(@items.row(flags[i].id)) }
+
+    _ = @items.update(flag.id, item => item.flag(flag.finding))
+  }
+
+  for done, id in to_freeze {
+    invariant every i in 0..done { is_held(@items.row(to_freeze[i])) }
+    invariant every key: ItemId { is_at_most_frozen((old @items).row(key), @items.row(key)) }
+    invariant every flag in flags { is_held(@items.row(flag.id)) }
+
+    _ = @items.update(id, item => item.freeze())
+  }
+}
+
+// Returns the unfinished items of each batch in which an open item is flagged.
+fn State.batch_mates(self, flags: [Flag]) -> List<ItemId> {
+  claim every flag in flags {
+    if is_open(@items.row(flag.id)) { has_open_items(result, self, flag.id.batch) }
+  }
+
+  var batches = Set<Name>(), ids = List<ItemId>()
+  for done, flag in flags {
+    invariant every batch in batches { has_open_items(ids, self, batch) }
+    invariant every i in 0..done {
+      not is_open(@items.row(flags[i].id)) or batches.has(flags[i].id.batch)
+    }
+
+    if @item(flag.id).is_open() and batches.add(flag.id.batch) {
+      ids.append(@items.all_with_key(it => it.unfinished, flag.id.batch).keys())
+    }
+  }
+
+  ids
+}
+
+spec fn has_open_items(ids: [ItemId], state: State, batch: Name) -> Bool {
+  every id: ItemId {
+    if id.batch == batch and is_open(state.items.row(id)) { ids.has(id) }
+  }
 }
 
 // ## Reviewing
 
 pub fn State.show(edit self, ids: [ItemId], sighting: Sighting) {
-  for id in ids { _ = @items.update(id, item => item.show(sighting)) }
+  claim every id: ItemId { is_at_most_shown((old @items).row(id), @items.row(id)) }
+  claim every id: ItemId { ids.has(id) or @items.row(id) == (old @items).row(id) }
+
+  for id in ids {
+    invariant every key: ItemId { is_at_most_shown((old @items).row(key), @items.row(key)) }
+    invariant every key: ItemId { ids.has(key) or @items.row(key) == (old @items).row(key) }
+
+    _ = @items.update(id, item => item.show(sighting))
+  }
 }
 
 // Approves the selected items that a review showed, and returns how many there were.
 pub fn State.approve(edit self, selection: Selection, sighting: Sighting) -> Size {
+  claim every id: ItemId {
+    is_at_most_approved((old @items).row(id), @items.row(id), sighting)
+  }
+
   selected = @select(selection)
   seen = selected.filter(id => @item(id).awaits_approval(sighting))
   if seen.is_empty() or (not selection.items.is_empty() and seen.size < selected.size) {
     fail refusal("that review doesn't cover those items as they are now, so review them again")
   }
 
-  for id in seen { _ = @items.update(id, item => item.approve(sighting)) }
+  for id in seen {
+    invariant every key: ItemId {
+      is_at_most_approved((old @items).row(key), @items.row(key), sighting)
+    }
+
+    _ = @items.update(id, item => item.approve(sighting))
+  }
+
   seen.size
 }
 
 // ## Recalling
 
-pub fn State.recall(edit self, batch: Name, ids: [ItemId], user: UserId) -> Recalled {
+pub fn State.recall(edit self, selection: Selection, user: UserId) -> Recalled {
+  claim every id: ItemId { is_at_most_recalled((old @items).row(id), @items.row(id)) }
+  claim if succeeds {
+    result.batch == selection.batch and are_recalled(self, result.batch, result.recalled)
+  }
+
+  batch = selection.batch
   var recalled = List<Int>(), too_late = List<Int>()
-  for id in ids {
+  for number in @select(selection).map(id => id.number) {
+    invariant every key: ItemId { is_at_most_recalled((old @items).row(key), @items.row(key)) }
+
+    invariant are_recalled(self, batch, recalled)
+
+    id = ItemId { batch, number }
     var item = @item(id)
-    if item.recall(user) { recalled.push(id.number) } else { too_late.push(id.number) }
+    if item.recall(user) { recalled.push(number) } else { too_late.push(number) }
     @items.put(id, item)
   }
 
   Recalled { batch, recalled, too_late }
+}
+
+spec fn are_recalled(state: State, batch: Name, numbers: [Int]) -> Bool {
+  every number in numbers {
+    state.items.row(ItemId { batch, number })?.stage is some(:recalled(_))
+  }
 }
 
 // ## Sending
@@ -265,6 +402,15 @@ pub fn State.next_due(self, now: Uptime) -> ItemId? {
 
 // Returns none if the item can't go, as when something has happened to it since it was chosen.
 pub fn State.start_sending(edit self, id: ItemId) -> Parcel? {
+  claim (result is not none)
+    == ((old @items).row(id) is some(was)
+      and was.stage is :waiting
+      and was.clearance is not :frozen(_)
+      and was.held_until <= @uptime)
+  claim if result is some(parcel) {
+    @items.row(id) is some(now) and now.stage is :sending and now.letter == parcel.letter
+  }
+
   var item = try @items.get(id)
   if not item.start_sending(@uptime) { return none }
   @items.put(id, item)

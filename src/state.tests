@@ -59,7 +59,7 @@ test "a new finding voids a review, and an approval that was already given" {
 test "an approval doesn't undo a recall" {
   var state = frozen_batch()
   show(edit state, [], ann)
-  _ = state.recall("q4", [ItemId { batch: "q4", number: 1 }], 1)
+  _ = state.recall(Selection { batch: "q4", items: [1] }, 1)
   expect approve(edit state, [], ann) == 2
   expect send_all(edit state) == "q4/2 q4/3"
 }
@@ -68,7 +68,7 @@ test "an approval doesn't undo a recall" {
 
 const first = ItemId { batch: "q4", number: 1 }
 
-fn is_allowed(before: State, make_edit: fn(edit State)) -> Bool {
+fn is_allowed(before: State, make_edit: fn(edit State) fails Refusal) -> Bool {
   var after = copy before, tx = saved_state.fake_tx("", Moment.epoch())
   make_edit(edit after)
   saved_state.run_rules(before, after, edit tx)
@@ -79,8 +79,8 @@ test "the rules refuse to revive or remove a recalled item" {
   var state = state_with(["ann"])
   submit(edit state, "q4", ["ann ann a"])
   fresh = state.item(first)
-  expect is_allowed(state, after => { _ = after.recall("q4", [first], 1) })
-  _ = state.recall("q4", [first], 1)
+  expect is_allowed(state, after => { _ = after.recall(Selection { batch: "q4" }, 1) })
+  _ = state.recall(Selection { batch: "q4" }, 1)
   expect not is_allowed(state, after => after.items.put(first, fresh))
   expect not is_allowed(state, after => after.items.remove(first))
 }

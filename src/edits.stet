@@ -1,0 +1,55 @@
+// The words that State's claims use for what a change may do to an item. None stands for an item
+// that isn't there.
+import ./item { Item, Sighting }
+
+pub spec fn is_at_most_shown(was: Item?, now: Item?) -> Bool {
+  (some(first), some(second)) = (was, now) else return was == now
+  is_equally_far(first, second)
+    and first.findings == second.findings
+    and (first.clearance == second.clearance
+      or (first.clearance is :frozen(_) and second.clearance is :frozen(_)))
+}
+
+pub spec fn is_at_most_approved(was: Item?, now: Item?, sighting: Sighting) -> Bool {
+  (some(first), some(second)) = (was, now) else return was == now
+  was_seen = first.clearance is :frozen(sightings) and sightings.has(sighting)
+  is_equally_far(first, second)
+    and first.findings == second.findings
+    and (first.clearance == second.clearance
+      or (was_seen and second.clearance == :approved(sighting.reviewer)))
+}
+
+pub spec fn is_at_most_frozen(was: Item?, now: Item?) -> Bool {
+  (some(first), some(second)) = (was, now) else return was == now
+  first == second or (is_equally_far(first, second) and second.clearance == :frozen([]))
+}
+
+pub spec fn is_at_most_recalled(was: Item?, now: Item?) -> Bool {
+  (some(first), some(second)) = (was, now) else return was == now
+  first.letter == second.letter
+    and first.held_until == second.held_until
+    and first.clearance == second.clearance
+    and first.findings == second.findings
+    and (first.stage == second.stage or (first.stage is :waiting and second.stage is :recalled(_)))
+}
+
+pub spec fn is_open(row: Item?) -> Bool { row is some(item) and item.stage is :waiting | :sending }
+
+// The item can't leave without a review that begins from now on.
+pub spec fn is_held(row: Item?) -> Bool {
+  not is_open(row) or (row is some(item) and item.clearance == :frozen([]))
+}
+
+spec fn is_equally_far(first: Item, second: Item) -> Bool {
+  first.letter == second.letter
+    and first.stage == second.stage
+    and first.held_until == second.held_until
+}
+
+// The two items address the same private document to different clients.
+pub spec fn are_twins(one: Item?, another: Item?) -> Bool {
+  (some(first), some(second)) = (one, another) else return false
+  first.letter.document == second.letter.document
+    and first.letter.client != second.letter.client
+    and not (first.letter.is_public and second.letter.is_public)
+}

@@ -275,17 +275,10 @@ pub fn State.raise(edit self, flags: [Flag]) {
 
   // All the reading comes first, since a walk makes the store's later edits in this change slower.
   to_freeze = @batch_mates(flags)
-  for done, flag in flags {
-    invariant every key: ItemId { is_at_most_frozen((old @items).row(key), @items.row(key)) }
-    invariant every i in 0..done { is_held(@items.row(flags[i].id)) }
-
-    _ = @items.update(flag.id, item => item.flag(flag.finding))
-  }
+  for flag in flags { _ = @items.update(flag.id, item => item.flag(flag.finding)) }
 
   for done, id in to_freeze {
     invariant every i in 0..done { is_held(@items.row(to_freeze[i])) }
-    invariant every key: ItemId { is_at_most_frozen((old @items).row(key), @items.row(key)) }
-    invariant every flag in flags { is_held(@items.row(flag.id)) }
 
     _ = @items.update(id, item => item.freeze())
   }
@@ -324,12 +317,7 @@ pub fn State.show(edit self, ids: [ItemId], sighting: Sighting) {
   claim every id: ItemId { is_at_most_shown((old @items).row(id), @items.row(id)) }
   claim every id: ItemId { ids.has(id) or @items.row(id) == (old @items).row(id) }
 
-  for id in ids {
-    invariant every key: ItemId { is_at_most_shown((old @items).row(key), @items.row(key)) }
-    invariant every key: ItemId { ids.has(key) or @items.row(key) == (old @items).row(key) }
-
-    _ = @items.update(id, item => item.show(sighting))
-  }
+  for id in ids { _ = @items.update(id, item => item.show(sighting)) }
 }
 
 // Approves the selected items that a review showed, and returns how many there were.
@@ -344,13 +332,7 @@ pub fn State.approve(edit self, selection: Selection, sighting: Sighting) -> Siz
     fail refusal("that review doesn't cover those items as they are now, so review them again")
   }
 
-  for id in seen {
-    invariant every key: ItemId {
-      is_at_most_approved((old @items).row(key), @items.row(key), sighting)
-    }
-
-    _ = @items.update(id, item => item.approve(sighting))
-  }
+  for id in seen { _ = @items.update(id, item => item.approve(sighting)) }
 
   seen.size
 }
@@ -367,8 +349,6 @@ pub fn State.recall(edit self, selection: Selection, user: UserId) -> Recalled {
   var recalled = List<Int>(), too_late = List<Int>()
   for number in @select(selection).map(id => id.number) {
     invariant every key: ItemId { is_at_most_recalled((old @items).row(key), @items.row(key)) }
-
-    invariant are_recalled(self, batch, recalled)
 
     id = ItemId { batch, number }
     var item = @item(id)

@@ -7,13 +7,20 @@ pub fn overview(shown: Overview) -> Text {
 }
 
 pub fn summary(shown: Summary) -> Text {
-  "{shown.batch}: {shown.counts.map((status, count) => "{count} {status}").join(", ")}"
+  reasons = if shown.concerns.is_empty() { "" } else { " ({tally(shown.concerns)})" }
+  "{shown.batch}: {tally(shown.counts)}{reasons}"
 }
 
+fn tally(counts: Map<Text, Int>) -> Text {
+  counts.map((name, count) => "{count} {name}").join(", ")
+}
+
+// The summary comes first, so that someone who asks for a few items sees the whole batch's reasons.
 pub fn listing(shown: Listing) -> Text {
-  var lines = shown.items.map(item => item_lines(shown.batch, item))
+  batch = shown.summary.batch
+  var lines = [summary(shown.summary)] + shown.items.map(item => item_lines(batch, item))
   if shown.code is some(code) {
-    lines.push("to release the frozen items above: approve {shown.batch} {code}")
+    lines.push("to release the frozen items above: approve {batch} {code}")
   }
 
   lines.join("\n")

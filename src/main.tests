@@ -135,6 +135,7 @@ test "a submitted batch is listed" {
     expect submit("q4", ["ann ann a", "bo bo news public"]) == "q4: 2 cooling"
     expect output("status") == "q4: 2 cooling"
     expect output("status q4") == """
+      q4: 2 cooling
       q4/1 cooling: a.pdf for ann at ann@example.ch, 1m00s left
       q4/2 cooling: news.pdf (public) for bo at bo@example.ch, 1m00s left
       """
@@ -247,7 +248,7 @@ test "an unconfirmed item can't be recalled, and is listed until a reviewer sett
     wait(3m)
     expect mailroom("recall q4") == refused("too late to recall q4/1")
     expect output("settle q4 1") == "q4/1 settled" and output("status") == "nothing is waiting"
-    expect submit("again", ["ann ann a"]) == "again: 1 frozen"
+    expect submit("again", ["ann ann a"]) == "again: 1 frozen (1 duplicate)"
   })
 }
 
@@ -318,7 +319,7 @@ test "a recall that came too late still stops the item if the command puts it of
     wait(70s)
     expect mailroom("recall q4") == refused("too late to recall q4/1")
     wait(3m)
-    expect sent() == "" and output("status q4").starts_with("q4/1 recalled")
+    expect sent() == "" and output("status q4").starts_with("q4: 1 recalled")
   })
 }
 
@@ -326,10 +327,11 @@ test "a recall that came too late still stops the item if the command puts it of
 
 test "a batch with an unapproved address is frozen, and its listing says why" {
   with_daemon(() => {
-    expect submit("q4", ["ann ann a", "bo cy b"]) == "q4: 2 frozen"
+    expect submit("q4", ["ann ann a", "bo cy b"]) == "q4: 2 frozen (1 unapproved_address)"
     wait(2m)
     expect sent() == ""
     expect output("status q4") == """
+      q4: 2 frozen (1 unapproved_address)
       q4/1 frozen: a.pdf for ann at ann@example.ch
       q4/2 frozen: b.pdf for bo at cy@example.ch
         unapproved_address: cy@example.ch is approved for cy, and not for bo
@@ -351,7 +353,7 @@ test "an approved batch is sent, but not before its holding period is over" {
     wait(3s)
     expect sent() == "q4/1 q4/2"
     expect output("status q4")
-      .starts_with("q4/1 sent: a.pdf for ann at ann@example.ch, approved by user 0")
+      .contains("q4/1 sent: a.pdf for ann at ann@example.ch, approved by user 0")
   })
 }
 
@@ -363,13 +365,13 @@ test "an approval leaves frozen what its review didn't show" {
       == refused("that review doesn't cover those items as they are now, so review them again")
     expect output("approve q4 {code}") == "1 item approved"
     wait(2m)
-    expect sent() == "q4/1" and output("status") == "q4: 1 sent, 1 frozen"
+    expect sent() == "q4/1" and output("status") == "q4: 1 sent, 1 frozen (1 unapproved_address)"
   })
 }
 
 test "a script can recall its batch, but can't review or approve it" {
   with_daemon("--reviewer 7", () => {
-    expect submit("q4", ["ann ann a"]) == "q4: 1 frozen"
+    expect submit("q4", ["ann ann a"]) == "q4: 1 frozen (1 unapproved_address)"
     expect mailroom(each("review q4", "approve q4 abc"))
       == refused("user 0 isn't allowed to do that")
     expect output("recall q4") == "q4/1 recalled"
@@ -382,14 +384,15 @@ test "documents are compared by their contents, and not by their names" {
     prepare("second", ["bo bo b"])
     write_file("second/b.pdf", "contents of a")
     _ = output("submit second second")
-    expect output("status") == "first: 1 frozen\nsecond: 1 frozen"
+    expect output("status")
+      == "first: 1 frozen (1 shared_document)\nsecond: 1 frozen (1 shared_document)"
   })
 }
 
 test "the operator sets how many items are never a flood" {
   with_daemon("--flood-floor 2", () => {
     expect submit("first", ["ann ann a", "bo bo b"]) == "first: 2 cooling"
-    expect submit("second", ["cy cy c"]) == "second: 1 frozen"
+    expect submit("second", ["cy cy c"]) == "second: 1 frozen (1 flood)"
     main_host().move_clock(25h)
     expect submit("third", ["cy cy d"]) == "third: 1 cooling"
   })
@@ -484,7 +487,8 @@ test "two scripts that submit the same private document at once are both frozen"
       only: [],
       () => tasks.map(["first", "second"], name => mailroom("submit {name} {name}")),
     )
-    expect output("status") == "first: 1 frozen\nsecond: 1 frozen"
+    expect output("status")
+      == "first: 1 frozen (1 shared_document)\nsecond: 1 frozen (1 shared_document)"
   })
 }
 
@@ -500,7 +504,8 @@ test "an approval that races with a new copy of the document never releases it" 
         () => mailroom("submit second second"),
       ),
     )
-    expect output("status") == "first: 1 frozen\nsecond: 1 frozen"
+    expect output("status")
+      == "first: 1 frozen (1 unapproved_address, 1 shared_document)\nsecond: 1 frozen (1 shared_document)"
   })
 }
 
@@ -544,7 +549,7 @@ test "whatever fails while sending, an item is sent once or is listed as unconfi
     wait(59s)
     simulate(() => wait(3s))
     wait(4m)
-    for line in output("status q4").lines() {
+    for line in output("status q4").lines()[1..] {
       [label, status, ..] = line.words().list() else panic("each line is an item")
       times_sent = sent().count(label)
       expect if status == "sent:" {

@@ -68,14 +68,15 @@ pub data Document { contents: List<u8> }
 
 pub data Overview { batches: List<Summary> }
 
-// `counts` has the number of items of each status.
-pub data Summary { batch: Name, counts: Map<Text, Int> }
+// `counts` has the number of items of each status. While any is frozen, `concerns` has the number
+// of findings of each kind.
+pub data Summary { batch: Name, counts: Map<Text, Int>, concerns: Map<Text, Int> }
 
 // The items in `recalled` will never be sent. The others have reached the sending command.
 pub data Recalled { batch: Name, recalled: List<Int>, too_late: List<Int> }
 
 // A review that shows frozen items has a code, which approving them takes.
-pub data Listing { batch: Name, items: List<ItemView>, code: Text? = none }
+pub data Listing { summary: Summary, items: List<ItemView>, code: Text? = none }
 
 pub data ItemView {
   number: Int,

@@ -12,13 +12,18 @@ pub fn overview(state: State) -> Overview {
 }
 
 pub fn summary(state: State, batch: Name) -> Summary {
-  var counts = Map<Text, Int>()
-  for (_, item) in state.items_in(batch) { counts.increment(status(item).name) }
-  Summary { batch, counts }
+  var counts = Map<Text, Int>(), concerns = Map<Text, Int>()
+  for (_, item) in state.items_in(batch) {
+    counts.increment(status(item).name)
+    for finding in item.findings { concerns.increment(finding.concern.name) }
+  }
+
+  if not counts.has(Status.frozen.name) { concerns.clear() }
+  Summary { batch, counts, concerns }
 }
 
 pub fn listing(state: State, batch: Name, ids: [ItemId], now: Uptime) -> Listing {
-  Listing { batch, items: ids.map(id => view(id, state.item(id), now)) }
+  Listing { summary: summary(state, batch), items: ids.map(id => view(id, state.item(id), now)) }
 }
 
 fn view(id: ItemId, item: Item, now: Uptime) -> ItemView {

@@ -13,10 +13,10 @@ echo statement > shifted/a.pdf
 
 start_daemon --hold 1h
 prints '20,000 addresses approved' addresses addresses.csv
-prints "shifted: $items frozen" submit shifted shifted
+mailroom submit shifted shifted | grep -q "^shifted: $items frozen ("
 mailroom review shifted > review
-[ "$(grep -c shared_document review)" = $items ]
-[ "$(grep -c shifted_list review)" = $((items - 1)) ]
+[ "$(grep -c '^  shared_document' review)" = $items ]
+[ "$(grep -c '^  shifted_list' review)" = $((items - 1)) ]
 prints '20,000 items approved' approve shifted "$(awk 'END { print $NF }' review)"
 [ "$(mailroom recall shifted | wc -l)" = $items ]
 stop_daemon

@@ -32,7 +32,7 @@ if "$PROGRAM" --socket mail.sock serve --data other --send ./send 2> /dev/null; 
 kill -KILL $daemon
 wait $daemon 2> /dev/null || true
 start_daemon --hold 1s
-prints 'odd: 1 frozen' submit odd odd
+prints 'odd: 1 frozen (1 unapproved_address)' submit odd odd
 mailroom review odd > review
 grep -q "new@example.ch isn't one of cy's approved addresses" review
 prints c.pdf document odd 1

@@ -43,6 +43,9 @@ const listener_options = listener.Options { shutdown_timeout: 10s }
 
 pub fn serve(socket_path: Path, options: Options) {
   system.private_file_modes()
+  sender = Sender { program: options.send, timeout: options.send_timeout }
+  sender.check()
+
   folder = options.data.path()
   roles = Roles(options.submitters, options.reviewers, Process.user())
   with saved_state.Store = database.open_in("{folder}/store") {
@@ -52,7 +55,6 @@ pub fn serve(socket_path: Path, options: Options) {
       policy: Policy { hold: options.hold, flood_floor: options.flood_floor },
     }
 
-    sender = Sender { program: options.send, timeout: options.send_timeout }
     dispatcher = Dispatcher { spool: desk.spool, clock: desk.clock, sender }
     socket = listen(socket_path, roles)
     database.upkeep().run(

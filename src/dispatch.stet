@@ -2,6 +2,7 @@
 // work that goes on between requests.
 import backoff
 import tasks
+import server/listener
 import ./findings { Flag }
 import ./hold_clock { HoldClock, Uptime }
 import ./item { ItemId, Outcome }
@@ -53,7 +54,9 @@ fn Dispatcher.discard_old_documents(self) {
 fn Dispatcher.send_due_items(self) {
   // Without a pause, a broken command would soon leave every item unconfirmed.
   var pause = backoff.Backoff.new(max_attempts: Int.max_value(), first_delay: 2s, max_delay: 5m)
-  while not tasks.is_canceled() {
+
+  // Once a shutdown has begun, nobody can connect to recall an item, so no more may leave.
+  while not tasks.is_canceled() and not listener.is_stopping() {
     // A shutdown waits for the item that's being sent, which the command's own timeout limits.
     round = tasks.uncanceled(forever, () => @send_next()) catch e {
       Log.line("can't send now: {e}")

@@ -1,5 +1,6 @@
 // These tests run the real daemon and its commands on a simulated machine.
 import io
+import net
 import sim
 import tasks
 import server/scenarios {
@@ -458,6 +459,82 @@ test "a restart removes an upload that a crash interrupted" {
     main_host().start()
     wait(1s)
     expect spooled_files().size == 1 and output("document q4 1") == "contents of a"
+  })
+}
+
+// ## The socket
+
+// Sends the pieces as a script of one's own would, with a pause after each, and returns the reply.
+fn talk(pieces: [Str], pause: Duration = 0s) -> Text {
+  main_host()
+    .run_function(
+      () => {
+        connection = net.connect_at("mail.sock")
+        for piece in pieces {
+          connection.add(piece)
+          _ = tasks.sleep(pause)
+        }
+
+        (connection.next() else []).utf8_lossy().trim_end()
+      } catch e {
+        "{e}"
+      }
+    )
+}
+
+const raw_submit = `{"request":"submit","batch":"q4","items":[{"client":"ann","address":"ann@example.ch","document":"a.pdf"}]}`
+
+test "a script can speak the protocol itself" {
+  with_daemon(() => {
+    expect talk(["{raw_submit}\n", "5\nhello"])
+      == `{"reply":"accepted","batch":"q4","counts":{"cooling":1},"concerns":{}}`
+    expect talk([`{"request":"recall","batch":"q4"}`, "\n"])
+      == `{"reply":"recalled","batch":"q4","recalled":[1],"too_late":[]}`
+  })
+}
+
+test "a malformed request is refused, and changes nothing" {
+  with_daemon(() => {
+    request = each(
+      "nonsense",
+      `{"request":"submit","batch":"q4","items":[]}`,
+      `{"request":"recall","batch":"q4","item":1}`,
+      raw_submit.replace("a.pdf", "../a.pdf"),
+      "{raw_submit}\n-1",
+      "{raw_submit}\n99999999999",
+    )
+    expect talk(["{request}\n"]).starts_with(`{"reply":"refused"`)
+    expect output("status") == "nothing is waiting"
+  })
+}
+
+test "a script that stalls doesn't hold up a recall" {
+  with_daemon(() => {
+    _ = submit("first", ["bo bo b"])
+    _ = tasks.all(
+      () => talk(["{raw_submit}\n5\nhe", "llo"], 20s),
+      () => {
+        wait(1s)
+        expect output("recall first") == "first/1 recalled"
+          and output("status") == "nothing is waiting"
+      },
+    )
+    expect output("status") == "q4: 1 cooling"
+  })
+}
+
+test "nothing leaves while a shutdown waits for a slow script" {
+  with_daemon(() => {
+    _ = submit("first", ["bo bo b"])
+    wait(55s)
+    _ = tasks.all(
+      () => talk(["{raw_submit}\n5\nhe"], 20s),
+      () => {
+        wait(1s)
+        main_host().send_sigterm()
+      },
+    )
+    expect sent() == ""
   })
 }
 

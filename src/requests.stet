@@ -27,7 +27,7 @@ pub fn Desk.carry_out(
   request: Request,
 ) -> Reply {
   match request {
-    :addresses(addresses) => approve_addresses(addresses)
+    :addresses(addresses) => approve_addresses(user, addresses)
     :submit(submit) => @submit(edit connection, user, submit)
     :overview => :overview(views.overview(database.state()))
     :list(selection) => @list(selection)
@@ -39,12 +39,13 @@ pub fn Desk.carry_out(
   }
 }
 
-fn approve_addresses(addresses: Addresses) -> Reply {
+fn approve_addresses(user: UserId, addresses: Addresses) -> Reply {
   count = change(state => {
     state.approve_addresses(addresses.approved)
     state.book.size()
   })
 
+  Log.line("user {user} replaced the approved addresses with a list of {count}")
   :done(Message { message: "{count.with_noun("address", "addresses")} approved" })
 }
 

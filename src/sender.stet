@@ -1,5 +1,6 @@
 // Runs the operator's sending command on one item.
 import cli
+import error
 import exec
 import ./item { ItemId, Letter, Outcome }
 
@@ -7,6 +8,12 @@ import ./item { ItemId, Letter, Outcome }
 const try_again_later = 75
 
 pub data Sender { program: cli.Setting, timeout: Duration }
+
+// A wrong name would otherwise only show when the first holding period ended.
+pub fn Sender.check(self) {
+  program = @program.setting()
+  exec.check_exists("{program}") catch e { fail error.other("can't run {program}: {e}") }
+}
 
 // The recipient goes in variables, since every user can read a process's arguments. The input is
 // the file itself, so the command can't get half of a document if the daemon is killed.

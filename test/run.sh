@@ -29,6 +29,10 @@ prints 'q4/2 recalled' recall q4 2
 if "$PROGRAM" --socket other.sock serve --data data --send ./send 2> /dev/null; then exit 1; fi
 if "$PROGRAM" --socket mail.sock serve --data other --send ./send 2> /dev/null; then exit 1; fi
 
+# Nor does one start without its sending command.
+if "$PROGRAM" --socket other.sock serve --data other --send ./typo 2> error; then exit 1; fi
+grep -q "can't run" error
+
 kill -KILL $daemon
 wait $daemon 2> /dev/null || true
 start_daemon --hold 1s

@@ -16,3 +16,31 @@
 4. Nothing leaves before its holding period is over, whatever restarts or clock changes happen.
 5. Nothing in a suspicious batch leaves until a reviewer approves it.
 6. An accepted item isn't lost, and isn't sent twice.
+
+## Other rules
+- The holding period is 30 minutes unless `--hold` sets it. It starts when the daemon accepts the
+  batch, runs while the batch is frozen, and keeps the length that it had then.
+- A restart adds the downtime to a holding period, and up to 10 seconds more.
+- A batch's name is used once. Submitting the same rows and documents under it changes nothing, even
+  after a recall, and anything else is refused.
+- A batch has up to 20,000 items, a document from 1 byte to 64 MiB, and a request up to 64 MiB.
+- Names of clients and batches are 1 to 64 letters, digits, dots, dashes or underscores, and their
+  case matters. A document's name has no folder, and doesn't begin with a dot or a dash.
+- An address's domain is compared and sent in lower case. The part before the @ keeps its case.
+- A client may have several addresses, and clients may share one. A new client at a new, approved
+  address is ordinary.
+- A document is private if any of its copies is. Documents are identical if their bytes are.
+- Only a reviewer's approval unfreezes an item. Recalling the suspicious item, or approving its
+  address afterward, leaves the rest of the batch frozen.
+- A new finding in a batch voids its reviews, and the approvals of items that haven't left.
+- A reviewer's new review of an item replaces that reviewer's earlier code for it.
+- A flood is counted over 24 hours, without recalled or approved items, and freezes the batch that
+  goes over the limit and later ones. The busiest day is a UTC day of the past 400, before that time.
+- Any submitter or reviewer may recall any batch.
+- A recall that's too late still stops the item if the sending command then exits with 75.
+- An item is tried again a minute later if the command exits with 75 or can't start, or if its
+  document can't be read. After each failed run of the command, all sending pauses for a time that
+  grows to 5 minutes.
+- The sending command gets only HOME, PATH, the locale and the time zone from the daemon's variables.
+- A batch's documents are deleted within a minute of its being finished. Its records are kept for
+  good, and take about 1 KB of memory for each item.

@@ -3,12 +3,13 @@
 import backoff
 import tasks
 import server/listener
+import server/saved_state
 import ./findings { Flag }
 import ./hold_clock { HoldClock, Uptime }
 import ./item { ItemId, Outcome }
 import ./sender { Sender }
 import ./spool { Spool }
-import ./state { database, Parcel, urgent_change }
+import ./state { database, Parcel, State, urgent_change }
 
 const poll_interval = 1s
 
@@ -72,9 +73,17 @@ fn Dispatcher.send_due_items(self) {
 }
 
 fn Dispatcher.send_next(self) -> Round {
-  // The command runs once at most, on the item that has just been saved as being sent.
-  claim before Sender.send(_, sent, letter, _) {
-    last start_sending(sent, _) returned some(saved) and saved.letter == letter
+  // The command runs once at most, on the item that has just been saved as being sent, and gets
+  // that item's own file.
+  claim before Sender.send(_, sent, letter, file) {
+    last start_sending(sent, _) returned some(saved)
+      and saved.letter == letter
+      and identical(file, @spool.file(saved.upload, saved.letter.document))
+  }
+
+  // That file has just been found intact.
+  claim before Sender.send(_, sent, _, _) {
+    last Dispatcher.check_document(_, sent, _) returned true
   }
 
   claim Sender.send.calls.size <= 1
@@ -94,6 +103,14 @@ fn Dispatcher.send_next(self) -> Round {
 
 // Damage freezes the batch. A disk that's failing doesn't, since that may pass.
 fn Dispatcher.check_document(self, id: ItemId, now: Uptime) -> Bool {
+  claim if succeeds and result {
+    last saved_state.Database<State>.state returned saved
+      and last Spool.read(source, upload, document) returned some(_)
+      and identical(source, @spool)
+      and saved.batches.row(id.batch)?.upload == upload
+      and saved.items.row(id)?.letter.document == document
+  }
+
   state = database.state()
   contents = @spool.read(state.upload_of(id.batch), state.item(id).letter.document) catch e {
     Log.line("{id.label()}: can't read its document: {e}")
@@ -110,6 +127,10 @@ fn Dispatcher.check_document(self, id: ItemId, now: Uptime) -> Bool {
 
 // From the moment that this is saved, a recall is too late.
 fn start_sending(id: ItemId, now: Uptime) -> Parcel? {
+  claim if succeeds {
+    any State.start_sending(_, started) returned saved { started == id and saved == result }
+  }
+
   urgent_change(state => {
     state.advance_to(now)
     state.start_sending(id)

@@ -18,6 +18,16 @@ pub fn Sender.check(self) {
 // The recipient goes in variables, since every user can read a process's arguments. The input is
 // the file itself, so the command can't get half of a document if the daemon is killed.
 pub fn Sender.send(self, id: ItemId, letter: Letter, document: Path) -> Outcome {
+  // The command runs once at most, and is given this document and this recipient.
+  claim exec.run.calls.size <= 1
+  claim never uses programs except [exec.run]
+  claim before exec.run(options: given) {
+    identical(given.input, exec.Stdio.file(document, :read))
+      and sets(given, "MAILROOM_CLIENT", letter.client)
+      and sets(given, "MAILROOM_ADDRESS", letter.address)
+      and sets(given, "MAILROOM_FILE_NAME", letter.file_name)
+  }
+
   options = exec.Start {
     input: :file(document, :read),
     input_permit: exec.any_input(),
@@ -39,6 +49,11 @@ pub fn Sender.send(self, id: ItemId, letter: Letter, document: Path) -> Outcome 
   }
 
   outcome_of(status)
+}
+
+spec fn sets(options: exec.Start, name: Str, value: Str) -> Bool {
+  options.settings.any(variable => variable.name == name)
+    and options.settings.all(variable => variable.name != name or variable.value == value)
 }
 
 table outcome_of(status: exec.ExitStatus) -> Outcome {

@@ -22,6 +22,11 @@ pub fn Spool.begin_upload(self) -> UploadId {
 
 // The document isn't sure to survive a power failure until `finish_upload` returns.
 pub fn Spool.add(self, upload: UploadId, contents: [u8]) -> Digest {
+  claim if succeeds { result == digest_of(contents) }
+  claim before io.save(file, saved, _) {
+    saved == contents and identical(file, @file(upload, digest_of(contents)))
+  }
+
   digest = digest_of(contents)
   io.save(@file(upload, digest), contents, durable: false)
   digest
@@ -33,6 +38,13 @@ pub fn Spool.file(self, upload: UploadId, document: Digest) -> Path { "{@top}/{u
 
 // Returns none if the file is gone, or isn't the document that was screened.
 pub fn Spool.read(self, upload: UploadId, document: Digest) -> List<u8>? {
+  claim if succeeds and result is some(contents) {
+    digest_of(contents) == document
+      and last io.read(file, _) returned found
+      and identical(file, @file(upload, document))
+      and found == contents
+  }
+
   contents = io.read(@file(upload, document)) catch io.Error { reason: :missing, .. } {
     return none
   }

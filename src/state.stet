@@ -78,6 +78,10 @@ pub State is saved_state.Stored {
     kept_clock = tx.keeps_rule("the holding clock never goes back", after.uptime >= before.uptime)
     proved require kept_clock
 
+    batches_are_kept = after.batches.all_old_rows(before.batches, _ => false)
+    kept_batches_are_kept = tx.keeps_rule("a batch keeps its documents' folder", batches_are_kept)
+    proved require kept_batches_are_kept
+
     items_are_kept = after.items.all_changes(before.items, (_, was, now) => match (was, now) {
       (none, some(added)) => added.stage is :waiting
       (some(first), some(second)) =>
@@ -388,7 +392,10 @@ pub fn State.start_sending(edit self, id: ItemId) -> Parcel? {
       and was.clearance is not :frozen(_)
       and was.held_until <= @uptime)
   claim if result is some(parcel) {
-    @items.row(id) is some(now) and now.stage is :sending and now.letter == parcel.letter
+    @items.row(id) is some(now)
+      and now.stage is :sending
+      and now.letter == parcel.letter
+      and @batches.row(id.batch)?.upload == parcel.upload
   }
 
   var item = try @items.get(id)

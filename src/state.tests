@@ -85,6 +85,16 @@ test "the rules refuse to revive or remove a recalled item" {
   expect not is_allowed(state, after => after.items.remove(first))
 }
 
+test "the rules refuse to give a batch other documents" {
+  var state = state_with(["ann"])
+  submit(edit state, "q4", ["ann ann a"])
+  expect is_allowed(state, after => submit(edit after, "next", ["ann ann b"]))
+  expect not is_allowed(state, after => after.batches.remove("q4"))
+  expect not is_allowed(state, after => {
+    _ = after.batches.update("q4", batch => { batch.upload = "other" })
+  })
+}
+
 test "the rules refuse to send an item early, or to turn the clock back" {
   var state = state_with(["ann"])
   submit(edit state, "q4", ["ann ann a"])

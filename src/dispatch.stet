@@ -88,6 +88,11 @@ fn Dispatcher.send_next(self) -> Round {
 
   claim Sender.send.calls.size <= 1
 
+  // Only the command's own answer about an item can be saved as certain.
+  claim before record(finished, saved) {
+    saved is :unknown or (last Sender.send(_, finished, _, _) returned answer and answer == saved)
+  }
+
   // Only this task sends, so these were interrupted by a crash or a failure to save.
   for id in database.state().being_sent() { record(id, :unknown) }
 
@@ -138,6 +143,8 @@ fn start_sending(id: ItemId, now: Uptime) -> Parcel? {
 }
 
 fn record(id: ItemId, outcome: Outcome) {
+  claim before State.finish_sending(_, finished, saved) { finished == id and saved == outcome }
+
   backoff.retry_any_failure(() => urgent_change(state => state.finish_sending(id, outcome)))
   match outcome {
     :sent => Log.line("{id.label()}: sent")

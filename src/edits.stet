@@ -28,12 +28,15 @@ pub spec fn is_at_most_recalled(was: Item?, now: Item?) -> Bool {
   (some(first), some(second)) = (was, now) else return was == now
   first.letter == second.letter
     and first.held_until == second.held_until
+    and first.unsent_runs == second.unsent_runs
     and first.clearance == second.clearance
     and first.findings == second.findings
     and (first.stage == second.stage or (first.stage is :waiting and second.stage is :recalled(_)))
 }
 
 pub spec fn is_open(row: Item?) -> Bool { row is some(item) and item.stage is :waiting | :sending }
+
+pub spec fn is_sending(row: Item?) -> Bool { row is some(item) and item.stage is :sending }
 
 // The item can't leave without a review that begins from now on.
 pub spec fn is_held(row: Item?) -> Bool {
@@ -44,6 +47,7 @@ spec fn is_equally_far(first: Item, second: Item) -> Bool {
   first.letter == second.letter
     and first.stage == second.stage
     and first.held_until == second.held_until
+    and first.unsent_runs == second.unsent_runs
 }
 
 // The two items address the same private document to different clients.

@@ -53,7 +53,11 @@ pub type Item {
   pub readonly findings: List<Finding> = [],  // the latest one of each concern
   // Who asked for a recall while the sending command had the item.
   late_recall: UserId? = none,
+  // How many runs of the command certainly sent nothing. The store's rules can't see a run, so they
+  // go by this.
+  pub readonly unsent_runs: Int = 0,
 }
+  claim every method except [finish_sending] { @unsent_runs == old @unsent_runs }
 
 pub Item is store.Row
 
@@ -113,11 +117,14 @@ pub fn Item.put_off(edit self, now: Uptime) {
 }
 
 pub fn Item.finish_sending(edit self, outcome: Outcome, now: Uptime) {
+  claim outcome is :not_sent or @unsent_runs == old @unsent_runs
+
   if @stage is not :sending { return }
   match outcome {
     :sent => @stage = :sent
     :unknown => @stage = :unconfirmed
     :not_sent => {
+      @unsent_runs += 1
       @stage = if @late_recall is some(user) { :recalled(user) } else { :waiting }
       @put_off(now)
     }

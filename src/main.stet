@@ -2,12 +2,24 @@
 //
 // `serve` is the daemon, and the other commands are its clients.
 import cli
+import exec
 import io
 import system
 import ./client
 import ./daemon
+import ./dispatch { Dispatcher }
+import ./item { Item }
 import ./names { Name }
 import ./protocol { Approve, OneItem, Selection }
+import ./sender { Sender }
+import ./state { State }
+
+// Every item that leaves goes through `send_next`, so its claims cover the whole program.
+claim never uses programs except [Sender.send, exec.check_exists]
+claim never uses Sender.send except [Dispatcher.send_next]
+claim never uses dispatch.record except [Dispatcher.send_next]
+claim never uses State.finish_sending except [dispatch.record]
+claim never uses Item.finish_sending except [State.finish_sending]
 
 // Holds outgoing statements for a cooling-off period, and freezes suspicious batches.
 data Mailroom {

@@ -28,6 +28,9 @@ pub fn Sender.send(self, id: ItemId, letter: Letter, document: Path) -> Outcome 
       and sets(given, "MAILROOM_FILE_NAME", letter.file_name)
   }
 
+  claim (result is :sent) == exited_with_success()
+  claim (result is :not_sent) == certainly_sent_nothing()
+
   options = exec.Start {
     input: :file(document, :read),
     input_permit: exec.any_input(),
@@ -49,6 +52,21 @@ pub fn Sender.send(self, id: ItemId, letter: Letter, document: Path) -> Outcome 
   }
 
   outcome_of(status)
+}
+
+spec fn exited_with_success() -> Bool {
+  (any exec.run returned run { run.status is :exited(0) })
+    or any exec.run failed failure { failure.result.status is :exited(0) }
+}
+
+spec fn certainly_sent_nothing() -> Bool {
+  (any exec.run returned run { rules_out_sending(run.status) })
+    or any exec.run failed failure { rules_out_sending(failure.result.status) }
+}
+
+// The command said so, or never started. After any other failure to start, it may have run.
+spec fn rules_out_sending(status: exec.ExitStatus) -> Bool {
+  status is :exited(75) | :not_runnable | :failed(:missing | :denied)
 }
 
 spec fn sets(options: exec.Start, name: Str, value: Str) -> Bool {

@@ -7,11 +7,11 @@ import ./address_book { AddressBook, Recipient }
 import ./findings { Flag }
 import ./edits {
   are_twins, is_at_most_approved, is_at_most_frozen, is_at_most_recalled, is_at_most_shown, is_held,
-  is_open,
+  is_open, is_sending,
 }
 import ./floods { Scope, Volumes }
 import ./hold_clock { Uptime }
-import ./item { Digest, Item, ItemId, Letter, Outcome, Sighting, Stage }
+import ./item { Digest, Item, ItemId, Letter, Outcome, Sighting }
 import ./names { Address, Name }
 import ./protocol { Recalled, refusal, Selection }
 import ./screening
@@ -84,8 +84,9 @@ pub State is saved_state.Stored {
 
     items_are_kept = after.items.all_changes(before.items, (_, was, now) => match (was, now) {
       (none, some(added)) => added.stage is :waiting
-      (some(first), some(second)) =>
-        first.letter == second.letter and may_follow(first.stage, second.stage)
+      (some(first), some(second)) => first.letter == second.letter
+        and second.unsent_runs >= first.unsent_runs
+        and may_follow(first, second)
       (_, none) => false
     })
 
@@ -147,12 +148,13 @@ spec fn State.reviews_all_twins(self) -> Bool {
 
 pub proof fn new_state_reviews_all_twins() { claim State {}.reviews_all_twins() }
 
-fn may_follow(was: Stage, now: Stage) -> Bool {
-  match was {
-    :waiting => now is :waiting | :sending | :recalled(_)
-    :sending => now is not :settled(_)
-    :unconfirmed => now is :unconfirmed | :settled(_)
-    :sent | :settled(_) | :recalled(_) => now == was
+fn may_follow(was: Item, now: Item) -> Bool {
+  match was.stage {
+    :waiting => now.stage is :waiting | :sending | :recalled(_)
+    :sending => now.stage is :sending | :sent | :unconfirmed
+      or (now.stage is :waiting | :recalled(_) and now.unsent_runs > was.unsent_runs)
+    :unconfirmed => now.stage is :unconfirmed | :settled(_)
+    :sent | :settled(_) | :recalled(_) => now.stage == was.stage
   }
 }
 
@@ -409,6 +411,19 @@ pub fn State.put_off(edit self, id: ItemId, now: Uptime) {
 }
 
 pub fn State.finish_sending(edit self, id: ItemId, outcome: Outcome) {
+  claim @items.differs_only_at(old @items, id)
+
+  // An item can only wait again, or count as recalled, if the command certainly didn't send it.
+  claim if is_sending((old @items).row(id)) {
+    @items.row(id) is some(now) and match outcome {
+      :sent => now.stage is :sent
+      :unknown => now.stage is :unconfirmed
+      :not_sent => now.stage is :waiting | :recalled(_)
+    }
+  } else {
+    @items.row(id) == (old @items).row(id)
+  }
+
   var item = @item(id)
   if item.stage is not :sending { return }  // An earlier try was saved after all.
   item.finish_sending(outcome, @uptime)

@@ -85,6 +85,22 @@ test "the rules refuse to revive or remove a recalled item" {
   expect not is_allowed(state, after => after.items.remove(first))
 }
 
+test "the rules refuse to take back an item that the command may have sent" {
+  var state = state_with(["ann"])
+  submit(edit state, "q4", ["ann ann a"])
+  var taken_back = state.item(first)
+  is_recalled = each(true, false)
+  if is_recalled { expect taken_back.recall(1) }
+
+  state.advance_to(fixtures.hold.ms())
+  expect state.start_sending(first) is not none
+  if is_recalled { _ = state.recall(Selection { batch: "q4" }, 1) }
+  expect not is_allowed(state, after => after.items.put(first, taken_back))
+
+  outcome = each(Outcome.all)
+  expect is_allowed(state, after => after.finish_sending(first, outcome))
+}
+
 test "the rules refuse to give a batch other documents" {
   var state = state_with(["ann"])
   submit(edit state, "q4", ["ann ann a"])

@@ -2,21 +2,27 @@
 // that isn't there.
 import ./item { Item, Sighting }
 
-pub spec fn is_at_most_shown(was: Item?, now: Item?) -> Bool {
+// No reviewer and no code is added to its record but the sighting's.
+pub spec fn is_at_most_shown(was: Item?, now: Item?, sighting: Sighting) -> Bool {
   (some(first), some(second)) = (was, now) else return was == now
   is_equally_far(first, second)
     and first.findings == second.findings
     and (first.clearance == second.clearance
-      or (first.clearance is :frozen(_) and second.clearance is :frozen(_)))
+      or (first.clearance is :frozen(earlier)
+        and second.clearance is :frozen(later)
+        and later.all(each => each == sighting or earlier.has(each))))
+}
+
+pub spec fn has_sighting(row: Item?, sighting: Sighting) -> Bool {
+  row is some(item) and item.clearance is :frozen(sightings) and sightings.has(sighting)
 }
 
 pub spec fn is_at_most_approved(was: Item?, now: Item?, sighting: Sighting) -> Bool {
   (some(first), some(second)) = (was, now) else return was == now
-  was_seen = first.clearance is :frozen(sightings) and sightings.has(sighting)
   is_equally_far(first, second)
     and first.findings == second.findings
     and (first.clearance == second.clearance
-      or (was_seen and second.clearance == :approved(sighting.reviewer)))
+      or (has_sighting(was, sighting) and second.clearance == :approved(sighting.reviewer)))
 }
 
 pub spec fn is_at_most_frozen(was: Item?, now: Item?) -> Bool {
@@ -35,6 +41,10 @@ pub spec fn is_at_most_recalled(was: Item?, now: Item?) -> Bool {
 }
 
 pub spec fn is_open(row: Item?) -> Bool { row is some(item) and item.stage is :waiting | :sending }
+
+pub spec fn awaits_review(row: Item?) -> Bool {
+  is_open(row) and row?.clearance is some(:frozen(_))
+}
 
 pub spec fn is_sending(row: Item?) -> Bool { row is some(item) and item.stage is :sending }
 

@@ -58,6 +58,10 @@ pub type Item {
   pub readonly unsent_runs: Int = 0,
 }
   claim every method except [finish_sending] { @unsent_runs == old @unsent_runs }
+  claim every method except [show] {
+    @clearance == old @clearance or @clearance is :frozen([]) | :approved(_)
+  }
+  claim every method except [approve] { @clearance == old @clearance or @clearance is :frozen(_) }
 
 pub Item is store.Row
 
@@ -84,6 +88,16 @@ pub fn Item.flag(edit self, take finding: Finding) {
 }
 
 pub fn Item.show(edit self, take sighting: Sighting) {
+  // This replaces the reviewer's earlier code, and leaves the other reviewers' alone.
+  claim every other: Sighting {
+    @awaits_approval(other)
+      == if other.reviewer == sighting.reviewer {
+        other.code == sighting.code and (old self).is_open() and (old self).is_frozen()
+      } else {
+        (old self).awaits_approval(other)
+      }
+  }
+
   if @is_open() and @clearance is :frozen(sightings) {
     @clearance =
       :frozen(sightings.filter(other => other.reviewer != sighting.reviewer) + [sighting])

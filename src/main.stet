@@ -11,6 +11,7 @@ import ./dispatch { Dispatcher }
 import ./item { Item }
 import ./names { Name }
 import ./protocol { Approve, OneItem, Selection }
+import ./requests { Desk }
 import ./sender { Sender }
 import ./state { State }
 
@@ -20,6 +21,13 @@ claim never uses Sender.send except [Dispatcher.send_next]
 claim never uses dispatch.record except [Dispatcher.send_next]
 claim never uses State.finish_sending except [dispatch.record]
 claim never uses Item.finish_sending except [State.finish_sending]
+
+// An item is only recorded as shown, or approved, for a request.
+claim never uses requests.show_items except [Desk.carry_out]
+claim never uses State.show except [requests.show_items]
+claim never uses Item.show except [State.show]
+claim never uses State.approve except [Desk.carry_out]
+claim never uses Item.approve except [State.approve]
 
 // Holds outgoing statements for a cooling-off period, and freezes suspicious batches.
 data Mailroom {

@@ -370,6 +370,26 @@ test "an approval leaves frozen what its review didn't show" {
   })
 }
 
+test "a review prints each item with its reasons, and its code replaces the last one" {
+  with_daemon(() => {
+    _ = submit("q4", ["ann ann a", "bo cy a public", "cy cy c"])
+    earlier_code = review("q4")
+    (printed, some(code)) = output("review q4 2 1").cut_last(' ') else panic("a review has words")
+    expect printed == """
+      q4: 3 frozen (2 shared_document, 1 unapproved_address)
+      q4/2 frozen: a.pdf (public) for bo at cy@example.ch, 1m00s left
+        unapproved_address: cy@example.ch is approved for cy, and not for bo
+        shared_document: q4/1 addresses the same private document to ann
+      q4/1 frozen: a.pdf for ann at ann@example.ch, 1m00s left
+        shared_document: q4/2 addresses the same private document to bo
+      to release the frozen items above: approve q4
+      """
+    expect output("approve q4 {earlier_code}") == "1 item approved"
+    wait(2m)
+    expect sent() == "q4/3" and output("approve q4 {code}") == "2 items approved"
+  })
+}
+
 test "a script can recall its batch, but can't review or approve it" {
   with_daemon("--reviewer 7", () => {
     expect submit("q4", ["ann ann a"]) == "q4: 1 frozen (1 unapproved_address)"

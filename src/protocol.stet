@@ -31,6 +31,10 @@ pub data Addresses { approved: List<Recipient> }
 // Some items of a batch, or all of them if `items` is empty.
 pub data Selection { batch: Name, items: List<Int> = [] }
 
+pub spec fn Selection.names(self, id: ItemId) -> Bool {
+  id.batch == @batch and (@items.is_empty() or @items.has(id.number))
+}
+
 pub data OneItem { batch: Name, item: Int }
 
 pub fn OneItem.id(self) -> ItemId { ItemId { batch: @batch, number: @item } }

@@ -6,11 +6,13 @@ import server/listener
 import server/rules
 import ./access { UserId }
 import ./display
-import ./hold_clock { HoldClock }
+import ./edits
+import ./hold_clock { HoldClock, Uptime }
 import ./item { Digest, ItemId, Letter, Sighting }
 import ./names { Name }
 import ./protocol {
-  Addresses, Approve, Message, Refusal, refusal, Reply, Request, Selection, Submit, Summary,
+  Addresses, Approve, Listing, Message, Refusal, refusal, Reply, Request, Selection, Submit,
+  Summary,
 }
 import ./spool { Spool, UploadId }
 import ./state { Batch, database, Policy, State, urgent_change }
@@ -26,6 +28,17 @@ pub fn Desk.carry_out(
   user: UserId,
   request: Request,
 ) -> Reply {
+  // Callers review and approve in their own names, and only what they asked to.
+  claim before show_items(_, selected, sighting, _) {
+    request == :review(selected) and sighting.reviewer == user
+  }
+
+  claim before State.approve(_, selected, sighting) {
+    request
+        == :approve(Approve { batch: selected.batch, code: sighting.code, items: selected.items })
+      and sighting.reviewer == user
+  }
+
   match request {
     :addresses(addresses) => approve_addresses(user, addresses)
     :submit(submit) => @submit(edit connection, user, submit)
@@ -117,16 +130,38 @@ fn recall(user: UserId, selection: Selection) -> Reply {
 
 // The listing is made in the change that records it, so it's exactly what the code will cover.
 fn Desk.review(self, user: UserId, selection: Selection) -> Reply {
+  claim if succeeds {
+    result is :listing(shown) and any show_items(_, asked, recorded, _) returned made {
+      asked == selection
+        and shown.items == made.items
+        and (shown.code is none or shown.code == recorded.code)
+    }
+  }
+
   sighting = Sighting { reviewer: user, code: codec.hex(Random.bytes(6)) }
   now = @clock.now()
-  var listing = change(state => {
-    ids = state.select(selection)
-    state.show(ids, sighting)
-    views.listing(state, selection.batch, ids, now)
-  })
-
+  var listing = change(state => show_items(edit state, selection, sighting, now))
   if listing.items.any(item => item.status is :frozen) { listing.code = sighting.code }
   :listing(listing)
+}
+
+fn show_items(edit state: State, selection: Selection, sighting: Sighting, now: Uptime) -> Listing {
+  // Nothing is recorded as seen unless it's in the listing, with its recipient and its reasons.
+  claim if succeeds {
+    every id: ItemId, recorded: Sighting {
+      if edits.has_sighting(state.items.row(id), recorded)
+          and not edits.has_sighting((old state.items).row(id), recorded) {
+        recorded == sighting
+          and id.batch == selection.batch
+          and state.items.row(id) is some(item)
+          and result.items.any(shown => views.shows(shown, id, item))
+      }
+    }
+  }
+
+  ids = state.select(selection)
+  state.show(ids, sighting)
+  views.listing(state, selection.batch, ids, now)
 }
 
 fn approve(user: UserId, approval: Approve) -> Reply {

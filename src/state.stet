@@ -6,8 +6,8 @@ import ./access { UserId }
 import ./address_book { AddressBook, Recipient }
 import ./findings { Flag }
 import ./edits {
-  are_twins, is_at_most_approved, is_at_most_frozen, is_at_most_recalled, is_at_most_shown, is_held,
-  is_open, is_sending,
+  are_twins, awaits_review, has_sighting, is_at_most_approved, is_at_most_frozen,
+  is_at_most_recalled, is_at_most_shown, is_held, is_open, is_sending,
 }
 import ./floods { Scope, Volumes }
 import ./hold_clock { Uptime }
@@ -206,6 +206,10 @@ pub fn State.is_finished(self, batch: Name) -> Bool {
 
 // Returns the items that a request names, each once.
 pub fn State.select(self, selection: Selection) -> List<ItemId> {
+  claim if succeeds {
+    every id in result { selection.names(id) and @items.row(id) is not none }
+  }
+
   Selection { batch, items: numbers } = selection
   if not @batches.has(batch) { fail refusal("there's no batch named {batch}") }
   if numbers.is_empty() { return @items_in(batch).map(((id, _)) => id) }
@@ -320,10 +324,19 @@ spec fn has_open_items(ids: [ItemId], state: State, batch: Name) -> Bool {
 // ## Reviewing
 
 pub fn State.show(edit self, ids: [ItemId], sighting: Sighting) {
-  claim every id: ItemId { is_at_most_shown((old @items).row(id), @items.row(id)) }
+  claim every id: ItemId {
+    is_at_most_shown((old @items).row(id), @items.row(id), sighting)
+  }
+
   claim every id: ItemId { ids.has(id) or @items.row(id) == (old @items).row(id) }
 
-  for id in ids { _ = @items.update(id, item => item.show(sighting)) }
+  for id in ids {
+    invariant every key: ItemId {
+      is_at_most_shown((old @items).row(key), @items.row(key), sighting)
+    }
+
+    _ = @items.update(id, item => item.show(sighting))
+  }
 }
 
 // Approves the selected items that a review showed, and returns how many there were.
@@ -332,13 +345,24 @@ pub fn State.approve(edit self, selection: Selection, sighting: Sighting) -> Siz
     is_at_most_approved((old @items).row(id), @items.row(id), sighting)
   }
 
+  claim every id: ItemId {
+    selection.names(id) or @items.row(id) == (old @items).row(id)
+  }
+
   selected = @select(selection)
   seen = selected.filter(id => @item(id).awaits_approval(sighting))
   if seen.is_empty() or (not selection.items.is_empty() and seen.size < selected.size) {
     fail refusal("that review doesn't cover those items as they are now, so review them again")
   }
 
-  for id in seen { _ = @items.update(id, item => item.approve(sighting)) }
+  prove every id in seen { selection.names(id) }
+  for id in seen {
+    invariant every key: ItemId {
+      selection.names(key) or @items.row(key) == (old @items).row(key)
+    }
+
+    _ = @items.update(id, item => item.approve(sighting))
+  }
 
   seen.size
 }

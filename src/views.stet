@@ -23,7 +23,22 @@ pub fn summary(state: State, batch: Name) -> Summary {
 }
 
 pub fn listing(state: State, batch: Name, ids: [ItemId], now: Uptime) -> Listing {
+  claim result.items.size == ids.size
+  claim every i, id in ids {
+    state.items.row(id) is some(item) and shows(result.items[i], id, item)
+  }
+
   Listing { summary: summary(state, batch), items: ids.map(id => view(id, state.item(id), now)) }
+}
+
+// The view has all that a reviewer has to judge.
+pub spec fn shows(shown: ItemView, id: ItemId, item: Item) -> Bool {
+  shown.number == id.number
+    and shown.client == item.letter.client
+    and shown.address == item.letter.address
+    and shown.document == item.letter.file_name
+    and shown.public == item.letter.is_public
+    and shown.findings == item.findings
 }
 
 fn view(id: ItemId, item: Item, now: Uptime) -> ItemView {

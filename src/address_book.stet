@@ -55,9 +55,23 @@ fn client_at(pairs: Pairs, address: Address) -> Name? {
 }
 
 pub fn AddressBook.replace_approved(edit self, recipients: [Recipient]) {
+  claim every client: Name, address: Address {
+    @is_approved(client, address) == lists(recipients, client, address)
+  }
+
   @approved.clear()
-  for Recipient { client, address } in recipients {
-    @approved.put((client, names.canonical(address)), Listed {})
+  for done, recipient in recipients {
+    invariant every client: Name, address: Address {
+      @is_approved(client, address) == lists(recipients[..done], client, address)
+    }
+
+    @approved.put((recipient.client, names.canonical(recipient.address)), Listed {})
+  }
+}
+
+spec fn lists(recipients: [Recipient], client: Name, address: Address) -> Bool {
+  any listed in recipients {
+    listed.client == client and names.canonical(listed.address) == address
   }
 }
 

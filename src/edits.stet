@@ -1,5 +1,6 @@
 // The words that State's claims use for what a change may do to an item. None stands for an item
 // that isn't there.
+import ./address_book { AddressBook }
 import ./item { Item, Sighting }
 
 // No reviewer and no code is added to its record but the sighting's.
@@ -66,4 +67,13 @@ pub spec fn are_twins(one: Item?, another: Item?) -> Bool {
   first.letter.document == second.letter.document
     and first.letter.client != second.letter.client
     and not (first.letter.is_public and second.letter.is_public)
+}
+
+pub spec fn is_unapproved(book: AddressBook, row: Item?) -> Bool {
+  row is some(item) and not book.is_approved(item.letter.client, item.letter.address)
+}
+
+// The item could still leave, and its address is in the earlier book but not in the later one.
+pub spec fn is_withdrawn(earlier: AddressBook, later: AddressBook, row: Item?) -> Bool {
+  is_open(row) and not is_unapproved(earlier, row) and is_unapproved(later, row)
 }

@@ -1,7 +1,7 @@
 // Looks for what's suspicious about a batch. These functions only read, and State acts on what they
 // find.
 import ./address_book { AddressBook }
-import ./edits
+import ./edits { is_unapproved, is_withdrawn }
 import ./findings { Flag }
 import ./floods { Scope }
 import ./item { Digest, Item, ItemId, Letter }
@@ -18,9 +18,14 @@ pub fn screen(
   flood_floor: Int,
 ) -> List<Flag> {
   claim every letter in letters { flags_twins(result, state, letter.document) }
+  claim every id: ItemId {
+    if id.batch == batch and id.number >= 1 and is_unapproved(state.book, state.items.row(id)) {
+      is_flagged(result, id)
+    }
+  }
 
   items = state.items_in(batch)
-  var flags = items.filter_map(((id, item)) => unapproved_address(state.book, id, item.letter))
+  var flags = unapproved_addresses(state.book, items)
     + items.filter_map(((id, item)) => changed_address(state.book, id, item.letter))
     + shifted_list(state.book, items)
     + items.filter_map(((id, item)) => duplicate(state, id, item.letter))
@@ -31,6 +36,9 @@ pub fn screen(
   for done, letter in letters {
     invariant every document in checked { flags_twins(flags, state, document) }
     invariant every i in 0..done { checked.has(letters[i].document) }
+    invariant every row in items {
+      if is_unapproved(state.book, row.1) { is_flagged(flags, row.0) }
+    }
 
     if checked.add(letter.document) { flags.append(shared_document(state, batch, letter.document)) }
   }
@@ -38,24 +46,40 @@ pub fn screen(
   flags
 }
 
+spec fn is_flagged(flags: [Flag], id: ItemId) -> Bool { flags.any(flag => flag.id == id) }
+
 // Every item that has this document, and has a twin, is flagged.
 spec fn flags_twins(flags: [Flag], state: State, document: Digest) -> Bool {
   every id: ItemId, other: ItemId {
     if state.items.row(id)?.letter.document == document
         and edits.are_twins(state.items.row(id), state.items.row(other)) {
-      flags.any(flag => flag.id == id)
+      is_flagged(flags, id)
     }
   }
 }
 
 // Flags the open items whose addresses were approved, and no longer are.
 pub fn withdrawn_addresses(state: State, earlier: AddressBook) -> List<Flag> {
-  state.open_items()
+  claim every id: ItemId {
+    if is_withdrawn(earlier, state.book, state.items.row(id)) { is_flagged(result, id) }
+  }
+
+  were_approved = state.open_items()
     .filter(((_, item)) => earlier.is_approved(item.letter.client, item.letter.address))
-    .filter_map(((id, item)) => unapproved_address(state.book, id, item.letter))
+  unapproved_addresses(state.book, were_approved)
+}
+
+fn unapproved_addresses(book: AddressBook, items: [(ItemId, Item)]) -> List<Flag> {
+  claim every row in items {
+    if is_unapproved(book, row.1) { is_flagged(result, row.0) }
+  }
+
+  items.filter_map(((id, item)) => unapproved_address(book, id, item.letter))
 }
 
 fn unapproved_address(book: AddressBook, id: ItemId, letter: Letter) -> Flag? {
+  claim result?.id == if book.is_approved(letter.client, letter.address) { none } else { id }
+
   Letter { client, address, .. } = letter
   if book.is_approved(client, address) { return none }
   detail = if book.approved_owner(address) is some(owner) {

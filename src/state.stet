@@ -7,7 +7,7 @@ import ./address_book { AddressBook, Recipient }
 import ./findings { Flag }
 import ./edits {
   are_twins, awaits_review, has_sighting, is_at_most_approved, is_at_most_frozen,
-  is_at_most_recalled, is_at_most_shown, is_held, is_open, is_sending,
+  is_at_most_recalled, is_at_most_shown, is_held, is_open, is_sending, is_unapproved, is_withdrawn,
 }
 import ./floods { Scope, Volumes }
 import ./hold_clock { Uptime }
@@ -133,6 +133,14 @@ pub State is saved_state.Stored {
 
     if not tx.skips_proof {
       proved require if before.reviews_all_twins() { after.reviews_all_twins() }
+      proved require if before.reviews_all_unapproved() { after.reviews_all_unapproved() }
+
+      // Withdrawing an address voids an approval that was given before.
+      proved require every id: ItemId {
+        if is_withdrawn(before.book, after.book, after.items.row(id)) {
+          is_held(after.items.row(id))
+        }
+      }
     }
   }
 }
@@ -147,6 +155,22 @@ spec fn State.reviews_all_twins(self) -> Bool {
 }
 
 pub proof fn new_state_reviews_all_twins() { claim State {}.reviews_all_twins() }
+
+// Nothing is on its way out unreviewed to an address that isn't approved for its client.
+spec fn State.reviews_all_unapproved(self) -> Bool {
+  every id: ItemId {
+    if is_open(@items.row(id)) and is_unapproved(@book, @items.row(id)) {
+      @items.row(id)?.clearance is some(:frozen(_) | :approved(_))
+    }
+  }
+}
+
+pub proof fn new_state_reviews_all_unapproved() { claim State {}.reviews_all_unapproved() }
+
+// Nothing in the batch can leave without a review that begins from now on.
+spec fn State.holds_batch(self, batch: Name) -> Bool {
+  every id: ItemId { id.batch != batch or is_held(@items.row(id)) }
+}
 
 fn may_follow(was: Item, now: Item) -> Bool {
   match was.stage {
@@ -189,6 +213,13 @@ pub fn State.upload_of(self, batch: Name) -> UploadId {
 pub fn State.item(self, id: ItemId) -> Item { @items.get(id) else panic("no item is ever removed") }
 
 pub fn State.items_in(self, batch: Name) -> List<(ItemId, Item)> {
+  claim every row in result { row.0.batch == batch and @items.row(row.0) == row.1 }
+  claim every id: ItemId {
+    if id.batch == batch and id.number >= 1 and @items.row(id) is some(item) {
+      result.has((id, item))
+    }
+  }
+
   (first, last) = (ItemId { batch, number: 1 }, ItemId { batch, number: Int.max_value() })
   @items.all().from(first).through(last).to_list()
 }
@@ -240,6 +271,12 @@ pub fn State.submit(edit self, name: Name, batch: Batch, letters: [Letter], poli
     }
   }
 
+  claim every id: ItemId {
+    if (old @items).row(id) is none and is_unapproved(@book, @items.row(id)) {
+      @holds_batch(id.batch)
+    }
+  }
+
   if @batches.has(name) {
     if @items_in(name).map(((_, item)) => item.letter) == letters { return }
     fail refusal("a different batch is already named {name}")
@@ -254,6 +291,8 @@ pub fn State.submit(edit self, name: Name, batch: Batch, letters: [Letter], poli
           and added.clearance is :ordinary
           and added.held_until == held_until
           and letters.has(added.letter)
+          and id.batch == name
+          and id.number >= 1
         (was, now) => was == now
       }
     }
@@ -268,6 +307,11 @@ pub fn State.submit(edit self, name: Name, batch: Batch, letters: [Letter], poli
 }
 
 pub fn State.approve_addresses(edit self, recipients: [Recipient]) {
+  claim every id: ItemId { is_at_most_frozen((old @items).row(id), @items.row(id)) }
+  claim every id: ItemId {
+    if is_withdrawn(old @book, @book, @items.row(id)) { @holds_batch(id.batch) }
+  }
+
   earlier = copy @book
   @book.replace_approved(recipients)
   @raise(screening.withdrawn_addresses(self, earlier))
@@ -278,9 +322,7 @@ pub fn State.raise(edit self, flags: [Flag]) {
   claim every id: ItemId { is_at_most_frozen((old @items).row(id), @items.row(id)) }
   claim every flag in flags { is_held(@items.row(flag.id)) }
   claim every flag in flags {
-    if is_open((old @items).row(flag.id)) {
-      every id: ItemId { id.batch != flag.id.batch or is_held(@items.row(id)) }
-    }
+    if is_open((old @items).row(flag.id)) { @holds_batch(flag.id.batch) }
   }
 
   // All the reading comes first, since a walk makes the store's later edits in this change slower.

@@ -40,13 +40,29 @@ pub fn AddressBook.was_used(self, client: Name, address: Address) -> Bool {
   @used.has((client, address))
 }
 
+pub spec fn AddressBook.remembers(self, earlier: AddressBook) -> Bool {
+  every client: Name, address: Address {
+    if earlier.was_used(client, address) { @was_used(client, address) }
+  }
+}
+
 // Returns one of the clients whose mail has gone to the address.
-pub fn AddressBook.earlier_owner(self, address: Address) -> Name? { client_at(@used, address) }
+pub fn AddressBook.earlier_owner(self, address: Address) -> Name? {
+  claim every client: Name {
+    if @was_used(client, address) { result is not none }
+  }
+
+  client_at(@used, address)
+}
 
 // Returns one of the addresses that the client's mail has gone to.
 pub fn AddressBook.earlier_address(self, client: Name) -> Address? {
-  (_, address) = try @used.all().under(client).limit(1).keys().pop()
-  address
+  claim every address: Address {
+    if @was_used(client, address) { result is not none }
+  }
+
+  (_, earlier) = try @used.all().under(client).limit(1).keys().pop()
+  earlier
 }
 
 fn client_at(pairs: Pairs, address: Address) -> Name? {
@@ -55,6 +71,7 @@ fn client_at(pairs: Pairs, address: Address) -> Name? {
 }
 
 pub fn AddressBook.replace_approved(edit self, recipients: [Recipient]) {
+  claim @remembers(old self)
   claim every client: Name, address: Address {
     @is_approved(client, address) == lists(recipients, client, address)
   }

@@ -1,7 +1,8 @@
 // The words that State's claims use for what a change may do to an item. None stands for an item
 // that isn't there.
 import ./address_book { AddressBook }
-import ./item { Item, Sighting }
+import ./item { Item, Letter, Sighting }
+import ./names { Address, Name }
 
 // No reviewer and no code is added to its record but the sighting's.
 pub spec fn is_at_most_shown(was: Item?, now: Item?, sighting: Sighting) -> Bool {
@@ -76,4 +77,20 @@ pub spec fn is_unapproved(book: AddressBook, row: Item?) -> Bool {
 // The item could still leave, and its address is in the earlier book but not in the later one.
 pub spec fn is_withdrawn(earlier: AddressBook, later: AddressBook, row: Item?) -> Bool {
   is_open(row) and not is_unapproved(earlier, row) and is_unapproved(later, row)
+}
+
+// The client or the address has had mail, but never the two together.
+pub spec fn is_redirected(book: AddressBook, letter: Letter) -> Bool {
+  not book.was_used(letter.client, letter.address)
+    and ((any client: Name { book.was_used(client, letter.address) })
+      or any address: Address { book.was_used(letter.client, address) })
+}
+
+// The other item takes the same document to the same client and address, and wasn't recalled.
+pub spec fn repeats(letter: Letter, other: Item?) -> Bool {
+  other is some(item)
+    and item.stage is not :recalled(_)
+    and item.letter.document == letter.document
+    and item.letter.client == letter.client
+    and item.letter.address == letter.address
 }

@@ -1,7 +1,7 @@
 // Looks for what's suspicious about a batch. These functions only read, and State acts on what they
 // find.
 import ./address_book { AddressBook }
-import ./edits { is_unapproved, is_withdrawn }
+import ./edits { is_redirected, is_unapproved, is_withdrawn, repeats }
 import ./findings { Flag }
 import ./floods { Scope }
 import ./item { Digest, Item, ItemId, Letter }
@@ -19,16 +19,16 @@ pub fn screen(
 ) -> List<Flag> {
   claim every letter in letters { flags_twins(result, state, letter.document) }
   claim every id: ItemId {
-    if id.batch == batch and id.number >= 1 and is_unapproved(state.book, state.items.row(id)) {
+    if id.batch == batch
+        and id.number >= 1
+        and state.items.row(id) is some(item)
+        and is_suspect(state, id, item.letter) {
       is_flagged(result, id)
     }
   }
 
   items = state.items_in(batch)
-  var flags = unapproved_addresses(state.book, items)
-    + items.filter_map(((id, item)) => changed_address(state.book, id, item.letter))
-    + shifted_list(state.book, items)
-    + items.filter_map(((id, item)) => duplicate(state, id, item.letter))
+  var flags = suspect_rows(state, items)
     + flood(state, items, now, flood_floor)
     + client_floods(state, items, now)
 
@@ -37,13 +37,24 @@ pub fn screen(
     invariant every document in checked { flags_twins(flags, state, document) }
     invariant every i in 0..done { checked.has(letters[i].document) }
     invariant every row in items {
-      if is_unapproved(state.book, row.1) { is_flagged(flags, row.0) }
+      if is_suspect(state, row.0, row.1.letter) { is_flagged(flags, row.0) }
     }
 
     if checked.add(letter.document) { flags.append(shared_document(state, batch, letter.document)) }
   }
 
   flags
+}
+
+// The item's address is unapproved or has changed, or it's a duplicate.
+pub spec fn is_suspect(state: State, id: ItemId, letter: Letter) -> Bool {
+  not state.book.is_approved(letter.client, letter.address)
+    or is_redirected(state.book, letter)
+    or is_duplicate(state, id, letter)
+}
+
+spec fn is_duplicate(state: State, id: ItemId, letter: Letter) -> Bool {
+  any other: ItemId { other != id and repeats(letter, state.items.row(other)) }
 }
 
 spec fn is_flagged(flags: [Flag], id: ItemId) -> Bool { flags.any(flag => flag.id == id) }
@@ -67,6 +78,17 @@ pub fn withdrawn_addresses(state: State, earlier: AddressBook) -> List<Flag> {
   were_approved = state.open_items()
     .filter(((_, item)) => earlier.is_approved(item.letter.client, item.letter.address))
   unapproved_addresses(state.book, were_approved)
+}
+
+fn suspect_rows(state: State, items: [(ItemId, Item)]) -> List<Flag> {
+  claim every row in items {
+    if is_suspect(state, row.0, row.1.letter) { is_flagged(result, row.0) }
+  }
+
+  unapproved_addresses(state.book, items)
+    + items.filter_map(((id, item)) => changed_address(state.book, id, item.letter))
+    + shifted_list(state.book, items)
+    + items.filter_map(((id, item)) => duplicate(state, id, item.letter))
 }
 
 fn unapproved_addresses(book: AddressBook, items: [(ItemId, Item)]) -> List<Flag> {
@@ -95,6 +117,10 @@ fn unapproved_address(book: AddressBook, id: ItemId, letter: Letter) -> Flag? {
 
 // This catches a mistake in the approved list itself. A new client at a new address is ordinary.
 fn changed_address(book: AddressBook, id: ItemId, letter: Letter) -> Flag? {
+  claim if book.is_approved(letter.client, letter.address) and is_redirected(book, letter) {
+    result?.id == id
+  }
+
   Letter { client, address, .. } = letter
   if not book.is_approved(client, address) or book.was_used(client, address) { return none }
   detail = if book.earlier_owner(address) is some(owner) {
@@ -132,6 +158,8 @@ fn other_owner(book: AddressBook, letter: Letter) -> Name? {
 }
 
 fn duplicate(state: State, id: ItemId, letter: Letter) -> Flag? {
+  claim if is_duplicate(state, id, letter) { result?.id == id }
+
   delivery = (letter.document, letter.client, letter.address)
   same = state.items.all_with_key(it => it.delivery, delivery).limit(2).keys()
   other = try same.first_where(each => each != id)

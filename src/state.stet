@@ -135,6 +135,17 @@ pub State is saved_state.Stored {
       proved require if before.reviews_all_twins() { after.reviews_all_twins() }
       proved require if before.reviews_all_unapproved() { after.reviews_all_unapproved() }
 
+      // The book learns where each item was sent, and never forgets.
+      proved require every id: ItemId {
+        if is_sending(before.items.row(id))
+            and after.items.row(id) is some(item)
+            and item.stage is :sent {
+          after.book.was_used(item.letter.client, item.letter.address)
+        }
+      }
+
+      proved require after.book.remembers(before.book)
+
       // Withdrawing an address voids an approval that was given before.
       proved require every id: ItemId {
         if is_withdrawn(before.book, after.book, after.items.row(id)) {
@@ -271,8 +282,11 @@ pub fn State.submit(edit self, name: Name, batch: Batch, letters: [Letter], poli
     }
   }
 
+  // One suspect item holds its whole batch.
   claim every id: ItemId {
-    if (old @items).row(id) is none and is_unapproved(@book, @items.row(id)) {
+    if (old @items).row(id) is none
+        and @items.row(id) is some(added)
+        and screening.is_suspect(self, id, added.letter) {
       @holds_batch(id.batch)
     }
   }

@@ -14,7 +14,7 @@ import ./requests { Desk }
 import ./sender { Sender }
 import ./session
 import ./spool { Spool }
-import ./state { database, Policy }
+import ./state { database, Policy, State }
 
 pub data Options {
   data: cli.File,                  // the folder for the daemon's records
@@ -72,6 +72,10 @@ pub fn serve(socket_path: Path, options: Options) {
 
 // Removes the uploads that an earlier run was in the middle of.
 fn open_spool(folder: Path) -> Spool {
+  claim before Spool.discard(_, discarded) {
+    last saved_state.Database<State>.state returned saved and saved.has_no_use_for(discarded)
+  }
+
   spool = Spool.open(folder)
   for upload in spool.uploads() {
     if database.state().batch_with(upload) is none { spool.discard(upload) }

@@ -37,6 +37,10 @@ fn Dispatcher.keep_clock_saved(self) {
 
 // An upload that has no batch may still be arriving, so it's left alone.
 fn Dispatcher.discard_old_documents(self) {
+  claim before Spool.discard(_, discarded) {
+    last saved_state.Database<State>.state returned saved and saved.has_no_use_for(discarded)
+  }
+
   while tasks.sleep(discard_interval) is :woke {
     uploads = @spool.uploads() catch e {
       Log.line("can't list the documents: {e}")
@@ -133,7 +137,8 @@ fn Dispatcher.check_document(self, id: ItemId, now: Uptime) -> Bool {
 // From the moment that this is saved, a recall is too late.
 fn start_sending(id: ItemId, now: Uptime) -> Parcel? {
   claim if succeeds {
-    any State.start_sending(_, started) returned saved { started == id and saved == result }
+    saved_state.Database.change returned _
+      and any State.start_sending(_, started) returned saved { started == id and saved == result }
   }
 
   urgent_change(state => {

@@ -4,6 +4,7 @@ import error
 import system
 import server/listener
 import server/rules
+import server/saved_state
 import ./access { UserId }
 import ./display
 import ./edits
@@ -83,6 +84,13 @@ fn Desk.submit(self, edit connection: listener.Connection, user: UserId, submit:
 }
 
 fn Desk.add_batch(self, user: UserId, name: Name, upload: UploadId, letters: [Letter]) -> Summary {
+  // The holding period is the operator's, and starts from a new reading of the clock.
+  claim before State.submit(state, named, record, rows, policy) {
+    (named, record.upload, policy) == (name, upload, @policy)
+      and rows == letters
+      and any HoldClock.now(_) returned now { now <= state.uptime }
+  }
+
   batch = Batch { submitter: user, submitted_at: Clock.now(), upload }
   database.change(rules.no_caller(), (state, _) => {
     state.advance_to(@clock.now())  // Time spent waiting for other changes mustn't count as held.
@@ -123,9 +131,16 @@ fn Desk.list(self, selection: Selection) -> Reply {
 }
 
 fn recall(user: UserId, selection: Selection) -> Reply {
-  result = urgent_change(state => state.recall(selection, user))
-  Log.line("{result.batch}: user {user} recalled {result.recalled.size} of its items")
-  :recalled(result)
+  // The acknowledgment is the answer of a change that has been saved.
+  claim if succeeds {
+    result is :recalled(answer)
+      and saved_state.Database.change returned _
+      and any State.recall(_, asked, _) returned saved { asked == selection and saved == answer }
+  }
+
+  outcome = urgent_change(state => state.recall(selection, user))
+  Log.line("{outcome.batch}: user {user} recalled {outcome.recalled.size} of its items")
+  :recalled(outcome)
 }
 
 // The listing is made in the change that records it, so it's exactly what the code will cover.

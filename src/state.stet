@@ -246,10 +246,23 @@ pub fn State.is_finished(self, batch: Name) -> Bool {
   @items.count_by(it => it.unfinished, batch) == 0
 }
 
+// No item that could still leave has its document in this upload.
+pub spec fn State.has_no_use_for(self, upload: UploadId) -> Bool {
+  every id: ItemId {
+    if is_open(@items.row(id)) { @batches.row(id.batch)?.upload != upload }
+  }
+}
+
 // Returns the items that a request names, each once.
 pub fn State.select(self, selection: Selection) -> List<ItemId> {
   claim if succeeds {
     every id in result { selection.names(id) and @items.row(id) is not none }
+  }
+
+  claim if succeeds {
+    every id: ItemId {
+      if selection.names(id) and id.number >= 1 and @items.row(id) is not none { result.has(id) }
+    }
   }
 
   Selection { batch, items: numbers } = selection
@@ -273,6 +286,11 @@ pub fn State.submit(edit self, name: Name, batch: Batch, letters: [Letter], poli
         and added.held_until == @uptime + policy.hold.ms()
       (was, now) => is_at_most_frozen(was, now)
     }
+  }
+
+  // Each row of a new batch becomes the item with that number.
+  claim if succeeds and (old @batches).row(name) is none {
+    @batches.row(name) == batch and has_letters(self, name, letters)
   }
 
   // A new item and its twin, whether that's new or old, are both held.
@@ -311,6 +329,8 @@ pub fn State.submit(edit self, name: Name, batch: Batch, letters: [Letter], poli
       }
     }
 
+    invariant has_letters(self, name, letters[..index])
+
     @items.insert(
       ItemId { batch: name, number: index + 1 },
       Item(letter, batch.submitted_at, held_until),
@@ -318,6 +338,14 @@ pub fn State.submit(edit self, name: Name, batch: Batch, letters: [Letter], poli
   }
 
   @raise(screening.screen(self, name, letters, batch.submitted_at, policy.flood_floor))
+}
+
+spec fn has_letters(state: State, batch: Name, letters: [Letter]) -> Bool {
+  every id: ItemId {
+    if id.batch == batch and 1 <= id.number <= letters.size {
+      state.items.row(id)?.letter == letters[id.number - 1]
+    }
+  }
 }
 
 pub fn State.approve_addresses(edit self, recipients: [Recipient]) {
@@ -431,9 +459,21 @@ pub fn State.recall(edit self, selection: Selection, user: UserId) -> Recalled {
     result.batch == selection.batch and are_recalled(self, result.batch, result.recalled)
   }
 
+  // It misses nothing that could be stopped.
+  claim if succeeds {
+    every id: ItemId {
+      if selection.names(id) and id.number >= 1 { @items.row(id)?.stage is not some(:waiting) }
+    }
+  }
+
   batch = selection.batch
   var recalled = List<Int>(), too_late = List<Int>()
-  for number in @select(selection).map(id => id.number) {
+  numbers = @select(selection).map(id => id.number)
+  for done, number in numbers {
+    invariant every i in 0..done {
+      @items.row(ItemId { batch, number: numbers[i] })?.stage is not some(:waiting)
+    }
+
     invariant every key: ItemId { is_at_most_recalled((old @items).row(key), @items.row(key)) }
 
     id = ItemId { batch, number }

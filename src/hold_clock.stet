@@ -10,7 +10,14 @@ pub type HoldClock { saved: Uptime, started: MonotonicTime }
 // Carries on from the last reading that was saved. Any time that the previous run counted after
 // that is lost, which can only make a holding period longer.
 pub fn HoldClock.resume(saved: Uptime) -> HoldClock {
+  claim result.saved == saved and last Clock.monotonic returned time and result.started == time
+
   HoldClock { saved, started: Clock.monotonic() }
 }
 
-pub fn HoldClock.now(self) -> Uptime { @saved + (Clock.monotonic() - @started).ms() }
+pub fn HoldClock.now(self) -> Uptime {
+  claim never uses Clock except [Clock.monotonic]
+  claim last Clock.monotonic returned time and result - @saved == (time - @started).ms()
+
+  @saved + (Clock.monotonic() - @started).ms()
+}

@@ -5,9 +5,11 @@ import cli
 import exec
 import io
 import system
+import server/saved_state
 import ./client
 import ./daemon
 import ./dispatch { Dispatcher }
+import ./hold_clock { HoldClock }
 import ./item { Item }
 import ./names { Name }
 import ./protocol { Approve, OneItem, Selection }
@@ -28,6 +30,13 @@ claim never uses State.show except [requests.show_items]
 claim never uses Item.show except [State.show]
 claim never uses State.approve except [Desk.carry_out]
 claim never uses Item.approve except [State.approve]
+
+// The holding clock starts from its saved reading, and `advance_to` only gets its own readings.
+claim before HoldClock.resume(start) {
+  any saved_state.Database<State>.state returned saved { saved.uptime == start }
+}
+
+claim before State.advance_to(_, now) { HoldClock.now returned now }
 
 // Holds outgoing statements for a cooling-off period, and freezes suspicious batches.
 data Mailroom {

@@ -199,6 +199,34 @@ test "no restart or change of the date shortens a holding period" {
   })
 }
 
+test "a batch gets its whole holding period however long the daemon has been idle" {
+  with_daemon(() => {
+    wait(3m)
+    _ = submit("q4", ["ann ann a"])
+    main_host().move_clock(each(-48h, 48h))
+    wait(59s)
+    expect sent() == ""
+    wait(3s)
+    expect sent() == "q4/1"
+  })
+}
+
+test "a holding period survives one restart after another" {
+  with_daemon(() => {
+    _ = submit("q4", ["ann ann a"])
+    for _ in 0..4 {
+      wait(14s)
+      main_host().kill()
+      main_host().start()
+    }
+
+    wait(3s)
+    expect sent() == ""
+    wait(42s)
+    expect sent() == "q4/1"
+  })
+}
+
 test "a restart with a shorter --hold only affects new batches" {
   with_daemon(() => {
     _ = submit("first", ["ann ann a"])

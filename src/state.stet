@@ -215,7 +215,11 @@ pub fn urgent_change<T: Copy + Owned, E: Copy + Owned>(
 }
 
 // Changes may be saved in another order than they read the clock in.
-pub fn State.advance_to(edit self, now: Uptime) { @uptime = max(@uptime, now) }
+pub fn State.advance_to(edit self, now: Uptime) {
+  claim now <= @uptime <= max(old @uptime, now)
+
+  @uptime = max(@uptime, now)
+}
 
 pub fn State.upload_of(self, batch: Name) -> UploadId {
   @batches.get(batch)?.upload else panic("no batch is ever removed")

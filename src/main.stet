@@ -15,6 +15,7 @@ import ./names { Name }
 import ./protocol { Approve, OneItem, Selection }
 import ./requests { Desk }
 import ./sender { Sender }
+import ./session
 import ./state { State }
 
 // Every item that leaves goes through `send_next`, so its claims cover the whole program.
@@ -24,7 +25,8 @@ claim never uses dispatch.record except [Dispatcher.send_next]
 claim never uses State.finish_sending except [dispatch.record]
 claim never uses Item.finish_sending except [State.finish_sending]
 
-// An item is only recorded as shown, or approved, for a request.
+// An item is only recorded as shown, or approved, for a request whose caller has been checked.
+claim never uses Desk.carry_out except [session.respond]
 claim never uses requests.show_items except [Desk.carry_out]
 claim never uses State.show except [requests.show_items]
 claim never uses Item.show except [State.show]

@@ -179,6 +179,23 @@ test "an ordinary batch is sent once its holding period is over" {
   })
 }
 
+test "each client gets its own document when batches share file names, or rows share a file" {
+  with_daemon(() => {
+    prepare("second", ["cy cy a"])
+    write_file("second/a.pdf", "cy's own")
+    _ = submit("first", ["bo bo news public", "bo bo b", "ann ann news public", "ann ann a"])
+    _ = output("submit second second")
+    wait(63s)
+    expect Post.delivered() == [
+      "first/1 bo bo@example.ch news.pdf: contents of news",
+      "first/2 bo bo@example.ch b.pdf: contents of b",
+      "first/3 ann ann@example.ch news.pdf: contents of news",
+      "first/4 ann ann@example.ch a.pdf: contents of a",
+      "second/1 cy cy@example.ch a.pdf: cy's own",
+    ]
+  })
+}
+
 test "no restart or change of the date shortens a holding period" {
   with_daemon(() => {
     _ = submit("q4", ["ann ann a"])
@@ -461,6 +478,14 @@ test "the reviewer and the client get the document as it was submitted" {
     expect mailroom("document q4 2") == refused("there's no item q4/2")
     wait(62s)
     expect Post.delivered() == ["q4/1 ann ann@example.ch a.pdf: contents of a"]
+  })
+}
+
+test "a script can't read a document, or settle an item" {
+  with_daemon("--reviewer 7", () => {
+    _ = submit("q4", ["ann ann a"])
+    expect mailroom(each("document q4 1", "document q4 2", "settle q4 1"))
+      == refused("user 0 isn't allowed to do that")
   })
 }
 

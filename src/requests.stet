@@ -40,6 +40,22 @@ pub fn Desk.carry_out(
       and sighting.reviewer == user
   }
 
+  // What only a reviewer may do can't happen as part of another request.
+  claim before State.approve_addresses(_, listed) {
+    request is :addresses(asked) and asked.approved == listed
+  }
+
+  claim before State.settle(_, _, _) { request is :settle(_) }
+  claim before Spool.read(_, _, _) { request is :document(_) }
+  claim never uses files except [
+    Spool.begin_upload,
+    Spool.add,
+    Spool.finish_upload,
+    Spool.discard,
+    Spool.read,
+    saved_state.Store,
+  ]
+
   match request {
     :addresses(addresses) => approve_addresses(user, addresses)
     :submit(submit) => @submit(edit connection, user, submit)
@@ -188,6 +204,13 @@ fn approve(user: UserId, approval: Approve) -> Reply {
 }
 
 fn Desk.document(self, id: ItemId) -> Reply {
+  // The reviewer gets the document that the item would be sent with.
+  claim if succeeds {
+    last saved_state.Database<State>.state returned saved
+      and result is :document(shown)
+      and saved.items.row(id)?.letter.document == spool.digest_of(shown.contents)
+  }
+
   state = database.state()
   item = state.items.get(id) else fail refusal("there's no item {id.label()}")
   contents = @spool.read(state.upload_of(id.batch), item.letter.document)

@@ -42,6 +42,13 @@ fn reply_to_failure(failure: error.Error) -> Reply {
 }
 
 fn respond(edit connection: listener.Connection, roles: Roles, desk: Desk) -> Reply {
+  // A request is carried out for the user that the kernel named, who has to have the role for it.
+  claim before Desk.carry_out(_, _, caller, asked) {
+    last Sockets.peer_credentials(_) returned :known(peer)
+      and peer.user == caller
+      and has_role_for(roles, caller, asked)
+  }
+
   // A stranger is turned away before the daemon reads anything.
   user = user_at(connection) else fail refusal("the daemon can't tell who you are")
   if not roles.knows(user) { fail refusal("user {user} has no role here") }
@@ -52,6 +59,11 @@ fn respond(edit connection: listener.Connection, roles: Roles, desk: Desk) -> Re
   if not roles.allow(user, request) { fail refusal("user {user} isn't allowed to do that") }
 
   desk.carry_out(edit connection, user, request)
+}
+
+spec fn has_role_for(roles: Roles, user: UserId, request: Request) -> Bool {
+  (roles.reviewers.has(user) and request is not :submit(_))
+    or (roles.submitters.has(user) and request is :submit(_) | :overview | :list(_) | :recall(_))
 }
 
 fn user_at(connection: listener.Connection) -> UserId? {

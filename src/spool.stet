@@ -59,4 +59,6 @@ pub fn Spool.discard(self, upload: UploadId) {
   io.remove_tree("{@top}/{upload}") catch e { Log.line("can't remove old documents: {e}") }
 }
 
-fn digest_of(contents: [u8]) -> Digest { codec.hex(sha256.sha256(contents)) }
+pub fn digest_of(contents: [u8]) -> Digest { codec.hex(sha256.sha256(contents)) }
+
+expect digest_of("abc") == "ba7816bf8f01cfea414140de5dae2223b00361a396177a9cb410ff61f20015ad"

@@ -1,0 +1,151 @@
+// A slow, plain mailroom, written from README.md and NOTES.md. It has no indexes, and calls none of
+// the code that it's compared with.
+import ./findings { Concern }
+import ./item { ItemId, Letter, Outcome }
+import ./protocol { Status }
+
+const hold_seconds = 60
+const retry_seconds = 60
+const flood_floor = 8
+const client_flood_floor = 5
+
+pub data Entry {
+  id: ItemId,
+  letter: Letter,
+  submitted_hour: Int,
+  seconds_left: Int = hold_seconds,
+  stage: Status = :cooling,  // never :frozen
+  is_frozen: Bool = false,
+  concerns: Set<Concern> = Set(),
+  codes: Map<Int, Text> = Map(),  // by reviewer
+  approved_by: Int? = none,
+  was_recalled_late: Bool = false,
+}
+
+pub fn Entry.is_open(self) -> Bool { @stage is :cooling | :sending }
+
+pub fn Entry.status(self) -> Status {
+  if @stage is :cooling and @is_frozen { :frozen } else { @stage }
+}
+
+pub fn Entry.is_due(self) -> Bool { @status() is :cooling and @seconds_left == 0 }
+
+pub data Model {
+  approved: List<(Text, Text)> = [],  // clients and their addresses
+  entries: List<Entry> = [],
+  hour: Int = 0,  // the date, counted from midnight in UTC
+}
+
+pub fn Model.submit(edit self, batch: Str, letters: [Letter]) {
+  for index, letter in letters {
+    @entries.push(Entry { id: ItemId { batch, number: index + 1 }, letter, submitted_hour: @hour })
+  }
+
+  var found = List<(Int, Concern)>()
+  for index, entry in @entries {
+    document = entry.letter.document
+    if letters.any(letter => letter.document == document) and @is_shared(document) {
+      found.push((index, :shared_document))
+    }
+
+    if entry.id.batch == batch {
+      for concern in @concerns_about(entry) { found.push((index, concern)) }
+    }
+  }
+
+  for (index, concern) in found { @flag(index, concern) }
+}
+
+fn Model.is_shared(self, document: Str) -> Bool {
+  copies = @entries.map(entry => entry.letter).filter(letter => letter.document == document)
+  copies.any(letter => not letter.is_public)
+    and Set.of(copies.map(letter => letter.client)).size > 1
+}
+
+fn Model.concerns_about(self, new: Entry) -> List<Concern> {
+  Letter { client, address, document, .. } = new.letter
+  var concerns = List<Concern>()
+
+  sent = @entries.filter(entry => entry.stage is :sent).map(entry => entry.letter)
+  if not @approved.has((client, address)) {
+    concerns.push(:unapproved_address)
+  } else if sent.any(letter => letter.client == client or letter.address == address)
+      and not sent.any(letter => letter.client == client and letter.address == address) {
+    concerns.push(:changed_address)
+  }
+
+  standing = @entries.filter(entry => entry.stage is not :recalled)
+  theirs = standing.filter(entry => entry.letter.client == client)
+  if theirs.count(entry => entry.letter.address == address and entry.letter.document == document)
+      > 1 {
+    concerns.push(:duplicate)
+  }
+
+  if @is_flood(standing, flood_floor) { concerns.push(:flood) }
+  if @is_flood(theirs, client_flood_floor) { concerns.push(:client_flood) }
+  concerns
+}
+
+fn Model.is_flood(self, entries: [Entry], floor: Int) -> Bool {
+  recent = entries.count(
+    entry => entry.approved_by is none and @hour - 24 < entry.submitted_hour <= @hour + 24
+  )
+
+  // Neither today nor yesterday is an earlier day, since the past 24 hours touch both.
+  ages = entries
+    .filter(entry => entry.stage is :sent)
+    .map(entry => @hour.floor_div(24) - entry.submitted_hour.floor_div(24))
+    .filter(days => 2 <= days <= 400)
+  recent > floor and ages.all(age => recent > 2 * ages.count(other => other == age))
+}
+
+fn Model.flag(edit self, index: Int, concern: Concern) {
+  if not @entries[index].is_open() { return }
+  @entries[index].concerns.add(concern)
+  batch = copy @entries[index].id.batch
+  for edit entry in @entries {
+    if entry.id.batch != batch or not entry.is_open() { continue }
+    entry.is_frozen = true
+    entry.approved_by = none
+    entry.codes.clear()
+  }
+}
+
+pub fn Model.approve_addresses(edit self, take approved: List<(Text, Text)>) {
+  earlier = replace(edit @approved, approved)
+  for index in 0..@entries.size {
+    pair: (Text, Text) = (@entries[index].letter.client, @entries[index].letter.address)
+    if earlier.has(pair) and not @approved.has(pair) { @flag(index, :unapproved_address) }
+  }
+}
+
+pub fn Model.pass(edit self, seconds: Int) {
+  for edit entry in @entries { entry.seconds_left = max(entry.seconds_left - seconds, 0) }
+}
+
+// Returns whether the recall is acknowledged.
+pub fn Entry.recall(edit self) -> Bool {
+  if @stage is :cooling { @stage = :recalled }
+  if @stage is :sending { @was_recalled_late = true }
+  @stage is :recalled
+}
+
+pub fn Entry.show(edit self, reviewer: Int, code: Str) { @codes[reviewer] = code }
+
+// Returns whether the code covered it.
+pub fn Entry.approve(edit self, reviewer: Int, code: Str) -> Bool {
+  if not @is_open() or not @is_frozen or @codes.get(reviewer) != code { return false }
+  @is_frozen = false
+  @approved_by = reviewer
+  true
+}
+
+pub fn Entry.finish_sending(edit self, outcome: Outcome) {
+  @stage = match outcome {
+    :sent => :sent
+    :unknown => :unconfirmed
+    :not_sent => if @was_recalled_late { :recalled } else { :cooling }
+  }
+
+  if @stage is :cooling { @seconds_left = retry_seconds }
+}

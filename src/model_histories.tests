@@ -1,0 +1,215 @@
+// Plays generated histories against both the State and the plain model, which have to agree on
+// every item after every step. So a batch that's stuck, or frozen for no reason, fails too.
+import server/saved_state
+import ./address_book { Recipient }
+import ./fixtures
+import ./item { Outcome, Sighting }
+import ./model { Model }
+import ./protocol { Refusal, Selection }
+import ./state { Batch, Policy, State }
+import ./views
+
+type Client = ann | bo | cy
+type Pick = Int where 0 <= it < 1000
+type Seconds = Int where 0 <= it <= 90
+type Hours = Int where -48 <= it <= 24 * 401
+type Reviewer = Int where 7 <= it <= 8
+
+// A row without a mailbox has its client's own, and one without a document has a new one.
+data Row { client: Client, mailbox: Client?, document: Pick?, is_public: Bool }
+type Rows = List<Row> where 1 <= it.size <= 6
+
+// A Pick counts back from the latest item, or for an approval, from the latest review.
+type Step =
+  | submit(Rows)
+  | recall(Pick, is_whole_batch: Bool)
+  | review(Pick, is_whole_batch: Bool, Reviewer)
+  | approve(Pick, Reviewer)
+  | settle(Pick)
+  | toggle_address(Client, mailbox: Client)
+  | pass(Seconds)
+  | move_date(Hours)
+  | start_sending
+  | finish_sending(Outcome)
+  | send_all
+
+type Trial {
+  state: State = State.new(),
+  model: Model = Model {},
+  reviewed_batches: List<Text> = [],  // A review's code is its position here.
+}
+
+// Returns the model as it is once everything that can leave has left.
+fn play(steps: [Step]) -> Model {
+  var trial = Trial {}
+  for client in Client.all { trial.play(:toggle_address(client, client)) }
+  for step in steps { trial.play(step) }
+
+  trial.play(:send_all)
+  expect trial.model.entries.all(entry => entry.status() is not :cooling | :sending)
+  trial.model
+}
+
+fn Trial.play(edit self, step: Step) {
+  @take_step(step)
+  @compare()
+}
+
+fn Trial.compare(self) {
+  expect @state.items.size() == @model.entries.size
+  for batch, entries in @model.entries.group_by(entry => entry.id.batch) {
+    listing = views.listing(@state, batch, entries.map(entry => entry.id), @state.uptime)
+    for index, entry in entries {
+      shown = listing.items[index]
+      expect (shown.status, shown.approved_by) == (entry.status(), entry.approved_by)
+      expect shown.seconds_left == if entry.is_open() { entry.seconds_left } else { 0 }
+
+      // A shift only explains a wrong address. shifts.tests covers when one is named.
+      var concerns = Set.of(shown.findings.map(finding => finding.concern))
+      if entry.concerns.has(:unapproved_address) or entry.concerns.has(:changed_address) {
+        concerns.retain(concern => concern is not :shifted_list)
+      }
+
+      expect concerns == entry.concerns
+    }
+
+    expect @state.is_finished(batch)
+      == entries.all(entry => entry.stage is :sent | :settled | :recalled)
+  }
+}
+
+fn Trial.take_step(edit self, step: Step) {
+  before = copy @state
+  match step {
+    :submit(rows) => @submit(rows)
+    :recall(pick, is_whole_batch) => @recall(@selection(pick, is_whole_batch) else return)
+    :review(pick, is_whole_batch, reviewer) =>
+      @review(@selection(pick, is_whole_batch) else return, reviewer)
+    :approve(pick, reviewer) =>
+      @approve(from_end(@reviewed_batches.size, pick) else return, reviewer)
+    :settle(pick) => @settle(from_end(@model.entries.size, pick) else return)
+    :toggle_address(client, mailbox) => @toggle_address((client.name, "{mailbox.name}@x.ch"))
+    :pass(seconds) => @pass(seconds)
+    :move_date(hours) => @model.hour += hours
+    :start_sending => @start_sending()
+    :finish_sending(outcome) => @finish_sending(outcome)
+    :send_all => return @send_all()
+  }
+
+  var tx = saved_state.fake_tx("", Moment.epoch())
+  saved_state.run_rules(before, @state, edit tx)
+  expect tx.broken_rule is none
+}
+
+// Each of these steps is a change of its own, as it is in the daemon.
+fn Trial.send_all(edit self) {
+  @take_step(:finish_sending(:not_sent))
+  @take_step(:pass(60))
+  while @model.entries.any(entry => entry.is_due()) {
+    @take_step(:start_sending)
+    @take_step(:finish_sending(:sent))
+  }
+}
+
+fn from_end(size: Int, pick: Pick) -> Int? {
+  if size == 0 { none } else { size - 1 - pick % size }
+}
+
+fn Trial.selection(self, pick: Pick, is_whole_batch: Bool) -> Selection? {
+  id = @model.entries[try from_end(@model.entries.size, pick)].id
+  Selection { batch: id.batch, items: if is_whole_batch { [] } else { [id.number] } }
+}
+
+fn is_selected(entry: model.Entry, selection: Selection) -> Bool {
+  entry.id.batch == selection.batch and selection.items.all(number => number == entry.id.number)
+}
+
+fn Trial.submit(edit self, rows: Rows) {
+  batch = "b{@model.entries.size}"
+  letters = List.filled_by(rows.size, index => {
+    Row { client, mailbox, document, is_public } = rows[index]
+    name = if document is some(pick) { "d{pick % 4}" } else { "{batch}-{index}" }
+    suffix = if is_public { " public" } else { "" }
+    fixtures.letter("{client.name} {(mailbox else client).name} {name}{suffix}")
+  })
+
+  details = Batch { submitter: 1, submitted_at: Moment.epoch() + 1h * @model.hour, upload: batch }
+  @state.submit(batch, details, letters, Policy { hold: 1m, flood_floor: 8 })
+  @model.submit(batch, letters)
+}
+
+fn Trial.recall(edit self, selection: Selection) {
+  var recalled = List<Int>(), too_late = List<Int>()
+  for edit entry in @model.entries {
+    if not is_selected(entry, selection) { continue }
+    if entry.recall() { recalled.push(entry.id.number) } else { too_late.push(entry.id.number) }
+  }
+
+  expect @state.recall(selection, 1)
+    == protocol.Recalled { batch: selection.batch, recalled, too_late }
+}
+
+fn Trial.review(edit self, selection: Selection, reviewer: Reviewer) {
+  code = "{@reviewed_batches.size}"
+  @reviewed_batches.push(selection.batch)
+  @state.show(@state.select(selection), Sighting { reviewer, code })
+  for edit entry in @model.entries {
+    if is_selected(entry, selection) { entry.show(reviewer, code) }
+  }
+}
+
+fn Trial.approve(edit self, review: Int, reviewer: Reviewer) {
+  code = "{review}"
+  var covered = 0
+  for edit entry in @model.entries {
+    if entry.approve(reviewer, code) { covered += 1 }
+  }
+
+  selection = Selection { batch: @reviewed_batches[review] }
+  approved = @state.approve(selection, Sighting { reviewer, code }) catch Refusal { .. } { 0 }
+  expect approved == covered
+}
+
+fn Trial.settle(edit self, index: Int) {
+  edit entry = @model.entries[index]
+  if entry.stage is :unconfirmed | :settled {
+    @state.settle(entry.id, 7)
+    entry.stage = :settled
+  } else {
+    expect @state.settle(entry.id, 7) fails Refusal { .. }
+  }
+}
+
+fn Trial.toggle_address(edit self, pair: (Text, Text)) {
+  others = @model.approved.filter(other => other != pair)
+  approved = if @model.approved.has(pair) { others } else { others + [pair] }
+  @state.approve_addresses(approved.map(((client, address)) => Recipient { client, address }))
+  @model.approve_addresses(approved)
+}
+
+fn Trial.pass(edit self, seconds: Int) {
+  @state.advance_to(@state.uptime + seconds * 1000)
+  @model.pass(seconds)
+}
+
+// The command takes one item at a time.
+fn Trial.start_sending(edit self) {
+  if @model.entries.any(entry => entry.stage is :sending) { return }
+  id = @state.next_due(@state.uptime) else {
+    expect not @model.entries.any(entry => entry.is_due())
+    return
+  }
+
+  edit leaving = @model.entries.first_where(entry => entry.id == id) else panic("it was submitted")
+  expect leaving.is_due()
+  expect @state.start_sending(id) == state.Parcel { letter: leaving.letter, upload: id.batch }
+  leaving.stage = :sending
+}
+
+fn Trial.finish_sending(edit self, outcome: Outcome) {
+  edit leaving = @model.entries.first_where(entry => entry.stage is :sending) else return
+  @state.finish_sending(leaving.id, outcome)
+  leaving.finish_sending(outcome)
+}
+
+test "any history agrees with the model" (steps: List<Step>) { _ = play(steps) }

@@ -1,7 +1,9 @@
 // Plays generated histories against both the State and the plain model, which have to agree on
 // every item after every step. So a batch that's stuck, or frozen for no reason, fails too.
+import random
 import server/saved_state
 import ./address_book { Recipient }
+import ./findings { Concern }
 import ./fixtures
 import ./item { Outcome, Sighting }
 import ./model { Model }
@@ -213,3 +215,70 @@ fn Trial.finish_sending(edit self, outcome: Outcome) {
 }
 
 test "any history agrees with the model" (steps: List<Step>) { _ = play(steps) }
+
+// ## Long histories
+
+// Generated steps seldom add up to a day's mail, or leave a batch with only one thing wrong. These
+// are mostly ordinary batches, which build up the history that later ones depart from.
+fn busy_weeks(seed: u64) -> List<Step> {
+  var rng = random.new(seed), steps = List<Step>()
+  while steps.size < 70 {
+    pick: Pick = if rng.below(2) == 0 { 0 } else { rng.below(12) }
+    reviewer: Reviewer = 7 + rng.below(2)
+    (client, mailbox) = (Client.all[rng.below(3)], Client.all[rng.below(3)])
+    steps.append(match rng.below(24) {
+      0..=6 => [:submit(List.filled_by(1 + rng.below(5), _ => draw_row(edit rng, client)))]
+      7..=9 => [:send_all]
+      10..=12 => [:review(pick, true, reviewer), :approve(0, reviewer)]
+      13 | 14 => [:move_date(date_moves[rng.below(date_moves.size)])]
+      15 => [:review(pick, rng.below(2) == 0, reviewer)]
+      16 => [:approve(pick, reviewer)]
+      17 => [:recall(pick, rng.below(2) == 0)]
+      18 => [:toggle_address(client, client), :toggle_address(client, client)]
+      19 => [
+        :toggle_address(client, mailbox),
+        :submit([Row { client, mailbox, document: none, is_public: false }]),
+      ]
+      20 | 21 => [:pass(59 + rng.below(3)), :start_sending]
+      22 => [:finish_sending(Outcome.all[rng.below(3)])]
+      else => [:settle(pick)]
+    })
+  }
+
+  steps
+}
+
+// These are around the edges of a flood's window, and of the days that it's compared with.
+const date_moves: List<Hours> = [1, 23, 24, 25, 48, 48, 48, -1, -24, -25, 24 * 400, 24 * 401]
+
+// A batch leans toward one client, or that client's flood would always be everyone's too.
+fn draw_row(edit rng: random.Rng, favorite: Client) -> Row {
+  Row {
+    client: if rng.below(3) == 0 { Client.all[rng.below(3)] } else { favorite },
+    mailbox: if rng.below(20) == 0 { Client.all[rng.below(3)] } else { none },
+    document: if rng.below(7) == 0 { Pick.of(rng.below(4)) } else { none },
+    is_public: rng.below(2) == 0,
+  }
+}
+
+test "a long history agrees with the model" (seed: u64) { _ = play(busy_weeks(seed)) }
+
+// This fails if the long histories stop reaching what they're for.
+test "long histories send ordinary and approved mail, and freeze a batch for each reason alone" {
+  var only_reasons = Set<Concern>(), sent_unreviewed = 0, sent_approved = 0
+  for seed in 0..20 {
+    for _, entries in play(busy_weeks(u64(seed))).entries.group_by(entry => entry.id.batch) {
+      if Set.of(entries.flat_map(entry => entry.concerns.keys())).keys() is [concern] {
+        only_reasons.add(concern)
+      }
+
+      sent = entries.filter(entry => entry.stage is :sent)
+      sent_unreviewed += sent.count(entry => entry.approved_by is none)
+      sent_approved += sent.count(entry => entry.approved_by is not none)
+    }
+  }
+
+  expect sent_unreviewed >= 50 and sent_approved >= 50
+  expect only_reasons
+    == Set.of(Concern.all.filter(concern => concern is not :shifted_list | :damaged_document))
+}

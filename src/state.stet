@@ -135,6 +135,9 @@ pub State is saved_state.Stored {
       proved require if before.reviews_all_twins() { after.reviews_all_twins() }
       proved require if before.reviews_all_unapproved() { after.reviews_all_unapproved() }
 
+      // This is the guarded rule above, which also voids the batch's reviews.
+      proved require after.holds_new_findings(before)
+
       // The book learns where each item was sent, and never forgets.
       proved require every id: ItemId {
         if is_sending(before.items.row(id))
@@ -181,6 +184,13 @@ pub proof fn new_state_reviews_all_unapproved() { claim State {}.reviews_all_una
 // Nothing in the batch can leave without a review that begins from now on.
 spec fn State.holds_batch(self, batch: Name) -> Bool {
   every id: ItemId { id.batch != batch or is_held(@items.row(id)) }
+}
+
+spec fn State.holds_new_findings(self, before: State) -> Bool {
+  every id: ItemId {
+    (@items.row(id)?.findings else []) == (before.items.row(id)?.findings else [])
+      or @holds_batch(id.batch)
+  }
 }
 
 fn may_follow(was: Item, now: Item) -> Bool {
@@ -367,18 +377,34 @@ pub fn State.approve_addresses(edit self, recipients: [Recipient]) {
 pub fn State.raise(edit self, flags: [Flag]) {
   claim every id: ItemId { is_at_most_frozen((old @items).row(id), @items.row(id)) }
   claim every flag in flags { is_held(@items.row(flag.id)) }
+  claim @holds_new_findings(old self)
   claim every flag in flags {
     if is_open((old @items).row(flag.id)) { @holds_batch(flag.id.batch) }
   }
 
   // All the reading comes first, since a walk makes the store's later edits in this change slower.
   to_freeze = @batch_mates(flags)
-  for flag in flags { _ = @items.update(flag.id, item => item.flag(flag.finding)) }
+  for flag in flags {
+    invariant every id: ItemId {
+      @items.row(id) == (old @items).row(id)
+        or (is_open((old @items).row(id)) and flags.any(raised => raised.id == id))
+    }
+
+    _ = @items.update(flag.id, item => item.flag(flag.finding))
+  }
 
   for done, id in to_freeze {
     invariant every i in 0..done { is_held(@items.row(to_freeze[i])) }
+    invariant every key: ItemId {
+      @items.row(key)?.findings == (old @items).row(key)?.findings
+        or (is_open((old @items).row(key)) and flags.any(raised => raised.id == key))
+    }
 
     _ = @items.update(id, item => item.freeze())
+  }
+
+  prove every flag in flags {
+    if is_open((old @items).row(flag.id)) { @holds_batch(flag.id.batch) }
   }
 }
 

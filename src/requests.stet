@@ -121,6 +121,16 @@ fn Desk.receive_letters(
   submit: Submit,
   upload: UploadId,
 ) -> List<Letter> {
+  // Each row keeps its own recipient and file name, and is private unless it says otherwise.
+  claim if succeeds {
+    result.size == submit.items.size and every i, row in submit.items {
+      result[i].client == row.client
+        and result[i].address == names.canonical(row.address)
+        and result[i].file_name == row.document
+        and result[i].is_public == (row.public is some(true))
+    }
+  }
+
   var digests = Map<Text, Digest>()
   for file_name in submit.documents() {
     size = connection.read_line(max_size_digits).to_int() else fail refusal("expected a size")

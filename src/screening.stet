@@ -36,9 +36,6 @@ pub fn screen(
   for done, letter in letters {
     invariant every document in checked { flags_twins(flags, state, document) }
     invariant every i in 0..done { checked.has(letters[i].document) }
-    invariant every row in items {
-      if is_suspect(state, row.0, row.1.letter) { is_flagged(flags, row.0) }
-    }
 
     if checked.add(letter.document) { flags.append(shared_document(state, batch, letter.document)) }
   }

@@ -470,13 +470,7 @@ pub fn State.approve(edit self, selection: Selection, sighting: Sighting) -> Siz
   }
 
   prove every id in seen { selection.names(id) }
-  for id in seen {
-    invariant every key: ItemId {
-      selection.names(key) or @items.row(key) == (old @items).row(key)
-    }
-
-    _ = @items.update(id, item => item.approve(sighting))
-  }
+  for id in seen { _ = @items.update(id, item => item.approve(sighting)) }
 
   seen.size
 }
@@ -503,8 +497,6 @@ pub fn State.recall(edit self, selection: Selection, user: UserId) -> Recalled {
     invariant every i in 0..done {
       @items.row(ItemId { batch, number: numbers[i] })?.stage is not some(:waiting)
     }
-
-    invariant every key: ItemId { is_at_most_recalled((old @items).row(key), @items.row(key)) }
 
     id = ItemId { batch, number }
     var item = @item(id)

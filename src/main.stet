@@ -6,6 +6,7 @@ import exec
 import io
 import system
 import server/saved_state
+import ./address_book { AddressBook }
 import ./client
 import ./daemon
 import ./dispatch { Dispatcher }
@@ -16,6 +17,7 @@ import ./protocol { Approve, OneItem, Selection }
 import ./requests { Desk }
 import ./sender { Sender }
 import ./session
+import ./spool { Spool }
 import ./state { State }
 
 // Every item that leaves goes through `send_next`, so its claims cover the whole program.
@@ -25,13 +27,18 @@ claim never uses dispatch.record except [Dispatcher.send_next]
 claim never uses State.finish_sending except [dispatch.record]
 claim never uses Item.finish_sending except [State.finish_sending]
 
-// An item is only recorded as shown, or approved, for a request whose caller has been checked.
+// A reviewer's work is only done for a request whose caller has been checked.
 claim never uses Desk.carry_out except [session.respond]
 claim never uses requests.show_items except [Desk.carry_out]
 claim never uses State.show except [requests.show_items]
 claim never uses Item.show except [State.show]
 claim never uses State.approve except [Desk.carry_out]
 claim never uses Item.approve except [State.approve]
+claim never uses State.approve_addresses except [Desk.carry_out]
+claim never uses AddressBook.replace_approved except [State.approve_addresses]
+claim never uses State.settle except [Desk.carry_out]
+claim never uses Item.settle except [State.settle]
+claim never uses Spool.read except [Desk.carry_out, Dispatcher.check_document]
 
 // The holding clock starts from its saved reading, and `advance_to` only gets its own readings.
 claim before HoldClock.resume(start) {

@@ -135,7 +135,7 @@ pub State is saved_state.Stored {
       proved require if before.reviews_all_twins() { after.reviews_all_twins() }
       proved require if before.reviews_all_unapproved() { after.reviews_all_unapproved() }
 
-      // This is the guarded rule above, which also voids the batch's reviews.
+      // A new finding freezes its batch, as is guarded above, and voids the batch's reviews.
       proved require after.holds_new_findings(before)
 
       // The book learns where each item was sent, and never forgets.

@@ -29,13 +29,18 @@
 - An address's domain is compared and sent in lower case. The part before the @ keeps its case.
 - A client may have several addresses, and clients may share one. A new client at a new, approved
   address is ordinary.
+- Only an item that's confirmed as sent counts as earlier mail, for addresses and the busiest day.
+  An unconfirmed or settled one still makes a repeat of it a duplicate.
 - A document is private if any of its copies is. Documents are identical if their bytes are.
 - Only a reviewer's approval unfreezes an item. Recalling the suspicious item, or approving its
   address afterward, leaves the rest of the batch frozen.
 - A new finding in a batch voids its reviews, and the approvals of items that haven't left.
 - A reviewer's new review of an item replaces that reviewer's earlier code for it.
+- An item that's frozen while the command has it is listed as sending, with its reasons. A review's
+  code covers it too, in case the command puts it off.
 - A flood is counted over 24 hours, without recalled or approved items, and freezes the batch that
   goes over the limit and later ones. The busiest day is a UTC day of the past 400, before that time.
+  Items dated up to 24 hours ahead count too, in case the date was set back.
 - Any submitter or reviewer may recall any batch.
 - A recall that's too late still stops the item if the sending command then exits with 75.
 - An item is tried again a minute later if the command exits with 75 or can't start, or if its

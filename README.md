@@ -75,22 +75,38 @@ A script can skip the commands. A connection carries one line of JSON each way, 
 
 ## What's proved, and what's only tested
 These are proved of the daemon's records, for every change that it can make to them:
-- An item that a recall reports as recalled is recorded so, and never again goes to be sent.
-- An item that's recorded as sent or unconfirmed never goes to be sent again. No item is removed, or
-  has its document or recipient changed.
+- An item that's recorded as recalled, sent or unconfirmed never goes to be sent again. No item is
+  removed, or has its document or recipient changed.
+- An item that's being sent only goes back to waiting, or counts as recalled, if its own run of the
+  command exited with 75 or never started.
 - If a private document is addressed to different clients, each copy that could still leave is frozen
-  or approved. A new copy freezes those for other clients again.
-- A frozen item doesn't go to be sent. An approval only unfreezes items that are recorded as shown to
-  that reviewer under that code, and a new finding wipes that record for all of the batch that's left.
-- An item gets the full holding period on the daemon's own clock, that period's end never moves
-  earlier, and the item doesn't go to be sent before it.
+  or approved. So is each item that could still leave for an address that isn't approved.
+- Withdrawing an address freezes the items that could still leave for it, even approved ones.
+- A frozen item doesn't go to be sent. A new finding freezes all that's left of its batch, and voids
+  its reviews and approvals.
+- The end of a holding period never moves earlier, and the item doesn't go to be sent before it.
 
-It's also proved that the sending command runs only on the item that the step for marking one as
-being sent has just returned, and only once. The proofs assume that the store keeps what it has
-saved. That a new finding freezes its whole batch is checked on every change as well.
+These are proved of each job, up to the point where its tests take over:
 
-The rest is only tested: that this mark and a recall are on disk before anything relies on them, that
-the clock is read correctly and doesn't gain from a restart or a change of date, that a review prints
-what it records, finding every reason but `shared_document`, hashing, the stored documents, roles,
-the protocol, and that ordinary items do leave. The tests include simulated crashes, power cuts, disk
-faults and races. Roles were tried with only one real user.
+| Job | Proved | Only tested |
+|-|-|-|
+| Submitting | Each row of a new batch is stored with its recipient, and is private unless it's marked public | Pairing the uploaded bytes with their rows, and lower-casing domains |
+| Screening | A new item whose address is unapproved or changed, or that's a duplicate, freezes its whole batch. A new copy of a private document freezes the other clients' copies again | Both floods, naming a shifted list, which reason is given, and that an ordinary batch isn't frozen |
+| Holding | A batch gets its full period from a new reading of the daemon's clock, which resumes from its saved reading and never reads the date | That `--hold` sets the period, and that the clock is saved regularly |
+| Recalling | An item that the reply calls recalled has been saved as such. No waiting item that the request names is missed | Printing the reply, and honoring a late recall after an exit of 75 |
+| Reviewing | A review records only its caller and its own code, and only for items that its reply lists with their recipients and reasons. An approval only unfreezes items that it names and that have that record. `document` replies with bytes that have the item's SHA-256 | Printing the review, and that a valid approval is accepted |
+| Sending | The command runs once at most for each time that an item is saved as being sent. It's given that item's recipient and file, whose SHA-256 has just been checked | Hashing, that due items do leave, and that a damaged document freezes its batch |
+| Keeping documents | The cleanups at startup and each minute never pick the documents of an item that could still leave | Syncing them, and cleaning up after a refused or repeated submission |
+| Roles | A request is only carried out if the user that the kernel named has the role for it. Only a reviewer's can review, approve, settle, replace the addresses or read a stored document | Taking the roles from the options, and the permissions of the socket and the data |
+
+The proofs assume that the store keeps what it has saved, that the system reports truly how the
+command ended, and that nobody changes a file between its check and the command. An item that the
+command already has can't be stopped, even if it's then frozen.
+
+As the daemon runs, it also checks each change against the rules about stages, holding periods,
+approvals and new findings, and refuses one that breaks them.
+
+The tests compare generated histories with a plain model (src/model.tests), which says for every item
+whether it's frozen, for which reasons other than `shifted_list` and `damaged_document`, and whether
+it leaves. They also include simulated crashes, power cuts, disk faults and races. The protocol and
+the commands are only tested, and roles were tried with only one real user.

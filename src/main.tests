@@ -535,6 +535,17 @@ test "a restart removes an upload that a crash interrupted" {
   })
 }
 
+test "the daemon leaves other people's files alone if its data folder already has a spool" {
+  with_daemon(() => {
+    main_host().kill()
+    others: List<Text> = ["data/spool/mail/ann", "data/spool/q4.pdf"]
+    for path in others { write_file(path, "not the daemon's") }
+    main_host().start()
+    wait(2m)
+    expect output("status") == "nothing is waiting" and spooled_files().sorted() == others
+  })
+}
+
 // ## The socket
 
 // Sends the pieces as a script of one's own would, with a pause after each, and returns the reply.

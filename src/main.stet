@@ -40,6 +40,10 @@ claim never uses State.settle except [Desk.carry_out]
 claim never uses Item.settle except [State.settle]
 claim never uses Spool.read except [Desk.carry_out, Dispatcher.check_document]
 
+// The daemon only deletes its own uploads, whatever else is in its data folder.
+claim never uses io.remove_tree except [Spool.discard]
+claim before Spool.discard(_, upload) { spool.is_upload_id(upload) }
+
 // The holding clock starts from its saved reading, and `advance_to` only gets its own readings.
 claim before HoldClock.resume(start) {
   any saved_state.Database<State>.state returned saved { saved.uptime == start }

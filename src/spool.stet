@@ -7,6 +7,13 @@ import ./item { Digest }
 
 pub type UploadId = Text
 
+const upload_id_bytes = 16
+
+// Whether `begin_upload` could have chosen this name.
+pub fn is_upload_id(name: Str) -> Bool {
+  name.size == 2 * upload_id_bytes and name.bytes.all(c => c is '0'..='9' | 'a'..='f')
+}
+
 pub type Spool { top: Path }
 
 pub fn Spool.open(top: Path) -> Spool {
@@ -15,7 +22,7 @@ pub fn Spool.open(top: Path) -> Spool {
 }
 
 pub fn Spool.begin_upload(self) -> UploadId {
-  upload = codec.hex(Random.bytes(16))
+  upload = codec.hex(Random.bytes(upload_id_bytes))
   io.make_folders("{@top}/{upload}")
   upload
 }

@@ -49,3 +49,5 @@
 - The sending command gets only HOME, PATH, the locale and the time zone from the daemon's variables.
 - A batch's documents are deleted within a minute of its being finished. Its records are kept for
   good, and take about 1 KB of memory for each item.
+- The daemon only deletes from the data folder's spool/ what's named with 32 hex digits, as its own
+  uploads are.

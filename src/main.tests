@@ -528,7 +528,7 @@ test "a restart removes an upload that a crash interrupted" {
   with_daemon(() => {
     _ = submit("q4", ["ann ann a"])
     main_host().kill()
-    write_file("data/spool/interrupted/document", "private")
+    write_file("data/spool/0123456789abcdef0123456789abcdef/document", "private")
     main_host().start()
     wait(1s)
     expect spooled_files().size == 1 and output("document q4 1") == "contents of a"

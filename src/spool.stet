@@ -22,6 +22,8 @@ pub fn Spool.open(top: Path) -> Spool {
 }
 
 pub fn Spool.begin_upload(self) -> UploadId {
+  claim if succeeds { is_upload_id(result) }
+
   upload = codec.hex(Random.bytes(upload_id_bytes))
   io.make_folders("{@top}/{upload}")
   upload
@@ -59,7 +61,10 @@ pub fn Spool.read(self, upload: UploadId, document: Digest) -> List<u8>? {
   if digest_of(contents) == document { contents } else { none }
 }
 
-pub fn Spool.uploads(self) -> List<UploadId> { io.list_names(@top) }
+// The folder may have other people's files too, as /var/spool does.
+pub fn Spool.uploads(self) -> List<UploadId> {
+  io.list_names(@top).filter(name => is_upload_id(name))
+}
 
 // A folder that can't be removed now is found again when the daemon next starts.
 pub fn Spool.discard(self, upload: UploadId) {

@@ -622,6 +622,23 @@ test "nothing leaves while a shutdown waits for a slow script" {
   })
 }
 
+test "an item can be recalled after a restart whose shutdown outlasted its holding period" {
+  with_daemon(hold: 55s, () => {
+    _ = submit("first", ["bo bo b"])
+    wait(50s)
+    _ = tasks.all(
+      () => talk(["{raw_submit}\n5\nhe"], 20s),
+      () => {
+        wait(1s)
+        main_host().send_sigterm()
+      },
+    )
+    main_host().start()
+    wait(2s)
+    expect mailroom("recall first") == CommandResult { stdout: "first/1 recalled\n" }
+  })
+}
+
 // ## Races and failures
 
 test "a recall that races with the sending command is acknowledged only for what stays unsent" {

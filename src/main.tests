@@ -639,6 +639,38 @@ test "an item can be recalled after a restart whose shutdown outlasted its holdi
   })
 }
 
+type SecondsHeld = Int where 1 <= it <= 28
+type SecondsOfShutdown = Int where 0 <= it <= 12
+
+test "a restart leaves all the time for a recall that was left when the shutdown began" (
+  held: SecondsHeld,
+  upload_ends: SecondsOfShutdown,
+) {
+  with_daemon(hold: 30s, () => {
+    _ = submit("first", ["bo bo b"])
+    wait(1s * (held - 1))
+    (reply, _) = tasks.all(
+      () => talk(["{raw_submit}\n5\nhe", "llo"], 1s * (1 + upload_ends)),
+      () => {
+        wait(1s)
+        main_host().send_sigterm()
+      },
+    )
+
+    // A batch that was arriving is accepted if the shutdown can wait for it.
+    is_accepted = reply.starts_with(`{"reply":"accepted"`)
+    expect is_accepted == (upload_ends < 10)
+
+    main_host().start()
+    wait(1s * (30 - held) - 500ms)
+    expect sent() == ""
+    wait(1s * held)
+    expect not sent().contains("q4/1")
+    wait(25s)
+    expect sent() == if is_accepted { "first/1 q4/1" } else { "first/1" }
+  })
+}
+
 // ## Races and failures
 
 test "a recall that races with the sending command is acknowledged only for what stays unsent" {

@@ -20,7 +20,9 @@
 ## Other rules
 - The holding period is 30 minutes unless `--hold` sets it. It starts when the daemon accepts the
   batch, runs while the batch is frozen, and keeps the length that it had then.
-- A restart adds the downtime to a holding period, and up to 10 seconds more.
+- A restart adds the downtime to a holding period, from the start of the shutdown, and up to 10
+  seconds more. A batch that was accepted in those seconds, or during the shutdown, may also wait for
+  as long as its upload took. An upload can't begin during a shutdown.
 - A batch's name is used once. Submitting the same rows and documents under it changes nothing, even
   after a recall, and anything else is refused.
 - A batch has up to 20,000 items, a document from 1 byte to 64 MiB, and a request up to 64 MiB.

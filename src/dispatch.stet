@@ -30,7 +30,7 @@ pub fn Dispatcher.run(self) {
 fn Dispatcher.keep_clock_saved(self) {
   while tasks.sleep(clock_save_interval) is :woke {
     if not database.state().has_unexpired_hold() { continue }
-    now = @clock.now()
+    now = @clock.served() else return
     urgent_change(state => state.advance_to(now)) catch e { Log.line("can't save the time: {e}") }
   }
 }
@@ -100,7 +100,7 @@ fn Dispatcher.send_next(self) -> Round {
   // Only this task sends, so these were interrupted by a crash or a failure to save.
   for id in database.state().being_sent() { record(id, :unknown) }
 
-  now = @clock.now()
+  now = @clock.served() else return :idle
   id = database.state().next_due(now) else return :idle
   if not @check_document(id, now) { return :idle }
 

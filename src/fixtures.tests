@@ -27,7 +27,13 @@ pub fn letter(row: Str) -> Letter {
 
 pub fn submit(edit state: State, batch: Str, rows: [Str], day: Int = 0) {
   details = Batch { submitter: 1, submitted_at: Moment.epoch() + 24h * day, upload: batch }
-  state.submit(batch, details, rows.map(row => letter(row)), Policy { hold, flood_floor: 8 })
+  state.submit(
+    batch,
+    details,
+    rows.map(row => letter(row)),
+    Policy { hold, flood_floor: 8 },
+    state.uptime,
+  )
 }
 
 // Returns a line for each finding in the batch, such as "2: …".

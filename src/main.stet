@@ -44,12 +44,13 @@ claim never uses Spool.read except [Desk.carry_out, Dispatcher.check_document]
 claim never uses io.remove_tree except [Spool.discard]
 claim before Spool.discard(_, upload) { spool.is_upload_id(upload) }
 
-// The holding clock starts from its saved reading, and `advance_to` only gets its own readings.
+// The holding clock starts from its saved reading, and `advance_to` only gets readings that were
+// taken while a recall was possible.
 claim before HoldClock.resume(start) {
   any saved_state.Database<State>.state returned saved { saved.uptime == start }
 }
 
-claim before State.advance_to(_, now) { HoldClock.now returned now }
+claim before State.advance_to(_, now) { HoldClock.served returned some(now) }
 
 // Holds outgoing statements for a cooling-off period, and freezes suspicious batches.
 data Mailroom {

@@ -136,7 +136,7 @@ fn Trial.submit(edit self, rows: Rows) {
   })
 
   details = Batch { submitter: 1, submitted_at: Moment.epoch() + 1h * @model.hour, upload: batch }
-  @state.submit(batch, details, letters, Policy { hold: 1m, flood_floor: 8 })
+  @state.submit(batch, details, letters, Policy { hold: 1m, flood_floor: 8 }, @state.uptime)
   @model.submit(batch, letters)
 }
 

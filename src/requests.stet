@@ -80,11 +80,13 @@ fn approve_addresses(user: UserId, addresses: Addresses) -> Reply {
 }
 
 fn Desk.submit(self, edit connection: listener.Connection, user: UserId, submit: Submit) -> Reply {
+  served = @clock.served() else fail refusal("the daemon is shutting down")
   upload = @spool.begin_upload()
   summary = @add_batch(
     user,
     submit.batch,
     upload,
+    served,
     @receive_letters(edit connection, submit, upload),
   ) catch e {
     may_be_saved = e is error.Error(failure) and not failure.had_no_effect()
@@ -99,18 +101,27 @@ fn Desk.submit(self, edit connection: listener.Connection, user: UserId, submit:
   :accepted(summary)
 }
 
-fn Desk.add_batch(self, user: UserId, name: Name, upload: UploadId, letters: [Letter]) -> Summary {
+fn Desk.add_batch(
+  self,
+  user: UserId,
+  name: Name,
+  upload: UploadId,
+  served: Uptime,
+  letters: [Letter],
+) -> Summary {
   // The holding period is the operator's, and starts from a new reading of the clock.
-  claim before State.submit(state, named, record, rows, policy) {
+  claim before State.submit(_, named, record, rows, policy, start) {
     (named, record.upload, policy) == (name, upload, @policy)
       and rows == letters
-      and any HoldClock.now(_) returned now { now <= state.uptime }
+      and HoldClock.now returned start
   }
 
   batch = Batch { submitter: user, submitted_at: Clock.now(), upload }
   database.change(rules.no_caller(), (state, _) => {
-    state.advance_to(@clock.now())  // Time spent waiting for other changes mustn't count as held.
-    state.submit(name, batch, letters, @policy)
+    state.advance_to(served)
+
+    // Time spent uploading, or waiting for other changes, mustn't count as held.
+    state.submit(name, batch, letters, @policy, @clock.now())
     views.summary(state, name)
   })
 }

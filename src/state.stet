@@ -291,13 +291,23 @@ pub fn State.select(self, selection: Selection) -> List<ItemId> {
   ids
 }
 
-// Adds a batch, unless it's here already because its script is trying again.
-pub fn State.submit(edit self, name: Name, batch: Batch, letters: [Letter], policy: Policy) {
+// Adds a batch, unless it's here already because its script is trying again. Its holding period
+// runs from `start`.
+pub fn State.submit(
+  edit self,
+  name: Name,
+  batch: Batch,
+  letters: [Letter],
+  policy: Policy,
+  start: Uptime,
+) {
+  require start >= @uptime
+
   claim every id: ItemId {
     match ((old @items).row(id), @items.row(id)) {
       (none, some(added)) => added.stage is :waiting
         and added.clearance is not :approved(_)
-        and added.held_until == @uptime + policy.hold.ms()
+        and added.held_until == start + policy.hold.ms()
       (was, now) => is_at_most_frozen(was, now)
     }
   }
@@ -328,7 +338,7 @@ pub fn State.submit(edit self, name: Name, batch: Batch, letters: [Letter], poli
     fail refusal("a different batch is already named {name}")
   }
 
-  held_until = @uptime + policy.hold.ms()
+  held_until = start + policy.hold.ms()
   @batches.insert(name, batch)
   for index, letter in letters {
     invariant every id: ItemId {

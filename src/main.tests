@@ -435,6 +435,19 @@ test "a review prints each item with its reasons, and its code replaces the last
   })
 }
 
+test "an approval doesn't release an item that its review listed as sending" {
+  with_daemon(() => {
+    Post.plan(Run { takes: 30s, delivers: false, exit_code: 75 })
+    _ = submit("first", ["ann ann a", "cy cy c"])
+    wait(70s)
+    _ = submit("second", ["bo bo a"])
+    expect output("status first").starts_with("first: 1 sending, 1 frozen (1 shared_document)")
+    approved = output("approve first {review("first")}")
+    wait(3m)
+    expect sent() == "first/2" and approved == "1 item approved"
+  })
+}
+
 test "a script can recall its batch, but can't review or approve it" {
   with_daemon("--reviewer 7", () => {
     expect submit("q4", ["ann ann a"]) == "q4: 1 frozen (1 unapproved_address)"

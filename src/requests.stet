@@ -198,7 +198,7 @@ fn Desk.review(self, user: UserId, selection: Selection) -> Reply {
 }
 
 fn show_items(edit state: State, selection: Selection, sighting: Sighting, now: Uptime) -> Listing {
-  // Nothing is recorded as seen unless it's in the listing, with its recipient and its reasons.
+  // Nothing is recorded as seen unless it's listed as frozen, with its recipient and its reasons.
   claim if succeeds {
     every id: ItemId, recorded: Sighting {
       if edits.has_sighting(state.items.row(id), recorded)
@@ -206,7 +206,7 @@ fn show_items(edit state: State, selection: Selection, sighting: Sighting, now: 
         recorded == sighting
           and id.batch == selection.batch
           and state.items.row(id) is some(item)
-          and result.items.any(shown => views.shows(shown, id, item))
+          and result.items.any(shown => views.shows(shown, id, item) and shown.status is :frozen)
       }
     }
   }

@@ -34,6 +34,7 @@ pub fn listing(state: State, batch: Name, ids: [ItemId], now: Uptime) -> Listing
 // The view has all that a reviewer has to judge.
 pub spec fn shows(shown: ItemView, id: ItemId, item: Item) -> Bool {
   shown.number == id.number
+    and (shown.status is :frozen) == (item.stage is :waiting and item.clearance is :frozen(_))
     and shown.client == item.letter.client
     and shown.address == item.letter.address
     and shown.document == item.letter.file_name

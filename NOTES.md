@@ -38,8 +38,8 @@
   address afterward, leaves the rest of the batch frozen.
 - A new finding in a batch voids its reviews, and the approvals of items that haven't left.
 - A reviewer's new review of an item replaces that reviewer's earlier code for it.
-- An item that's frozen while the command has it is listed as sending, with its reasons. A review's
-  code covers it too, in case the command puts it off.
+- An item that's frozen while the command has it is listed as sending, with its reasons. If the
+  command puts it off, it needs a review after that.
 - A flood is counted over 24 hours, without recalled or approved items, and freezes the batch that
   goes over the limit and later ones. The busiest day is a UTC day of the past 400, before that time.
   Items dated up to 24 hours ahead count too, in case the date was set back.

@@ -4,13 +4,14 @@ import ./address_book { AddressBook }
 import ./item { Item, Letter, Sighting }
 import ./names { Address, Name }
 
-// No reviewer and no code is added to its record but the sighting's.
+// No reviewer and no code is added to its record but the sighting's, and only while it's waiting.
 pub spec fn is_at_most_shown(was: Item?, now: Item?, sighting: Sighting) -> Bool {
   (some(first), some(second)) = (was, now) else return was == now
   is_equally_far(first, second)
     and first.findings == second.findings
     and (first.clearance == second.clearance
-      or (first.clearance is :frozen(earlier)
+      or (first.stage is :waiting
+        and first.clearance is :frozen(earlier)
         and second.clearance is :frozen(later)
         and later.all(each => each == sighting or earlier.has(each))))
 }

@@ -87,18 +87,19 @@ pub fn Item.flag(edit self, take finding: Finding) {
   @freeze()
 }
 
+// An item that's being sent isn't listed as frozen, so a review doesn't cover it.
 pub fn Item.show(edit self, take sighting: Sighting) {
   // This replaces the reviewer's earlier code, and leaves the other reviewers' alone.
   claim every other: Sighting {
     @awaits_approval(other)
-      == if other.reviewer == sighting.reviewer {
-        other.code == sighting.code and (old self).is_open() and (old self).is_frozen()
+      == if other.reviewer == sighting.reviewer and @stage is :waiting {
+        other.code == sighting.code and (old self).is_frozen()
       } else {
         (old self).awaits_approval(other)
       }
   }
 
-  if @is_open() and @clearance is :frozen(sightings) {
+  if @stage is :waiting and @clearance is :frozen(sightings) {
     @clearance =
       :frozen(sightings.filter(other => other.reviewer != sighting.reviewer) + [sighting])
   }

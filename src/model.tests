@@ -130,7 +130,9 @@ pub fn Entry.recall(edit self) -> Bool {
   @stage is :recalled
 }
 
-pub fn Entry.show(edit self, reviewer: Int, code: Str) { @codes[reviewer] = code }
+pub fn Entry.show(edit self, reviewer: Int, code: Str) {
+  if @status() is :frozen { @codes[reviewer] = code }
+}
 
 // Returns whether the code covered it.
 pub fn Entry.approve(edit self, reviewer: Int, code: Str) -> Bool {

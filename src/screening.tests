@@ -58,6 +58,19 @@ test "a client's new address is held until mail has gone to it" {
   expect send_all(edit state) == "q3/1"
 }
 
+test "capitals don't hide that an address has had another client's mail" {
+  var state = state_with(["ann"])
+  submit(edit state, "q1", ["ann ann a"])
+  _ = send_all(edit state)
+  state.approve_addresses([recipient("ann", "Ann"), recipient("bo", "Ann")])
+  submit(edit state, "q2", ["bo Ann b", "ann Ann a2", "ann Ann a3"])
+  expect reasons(state, "q2") == [
+    "1: Ann@x.ch has had mail for ann, and never for bo",
+    "2: ann's mail has gone to ann@x.ch, and never to Ann@x.ch",
+    "3: ann's mail has gone to ann@x.ch, and never to Ann@x.ch",
+  ]
+}
+
 test "a shifted list is named as one" {
   var state = state_with(["ann", "bo", "cy"])
   submit(edit state, "q4", ["ann bo a", "bo cy b", "cy ann c"])

@@ -80,11 +80,12 @@ pub spec fn is_withdrawn(earlier: AddressBook, later: AddressBook, row: Item?) -
   is_open(row) and not is_unapproved(earlier, row) and is_unapproved(later, row)
 }
 
-// The client or the address has had mail, but never the two together.
+// The client has had mail, or the address has, whatever its capitals, but never the two together.
 pub spec fn is_redirected(book: AddressBook, letter: Letter) -> Bool {
-  not book.was_used(letter.client, letter.address)
-    and ((any client: Name { book.was_used(client, letter.address) })
-      or any address: Address { book.was_used(letter.client, address) })
+  not book.was_used(letter.client, letter.address) and any client: Name, address: Address {
+    book.was_used(client, address)
+      and (client == letter.client or address.lower_ascii() == letter.address.lower_ascii())
+  }
 }
 
 // The other item takes the same document to the same client and address, and wasn't recalled.

@@ -28,7 +28,8 @@
 - A batch has up to 20,000 items, a document from 1 byte to 64 MiB, and a request up to 64 MiB.
 - Names of clients and batches are 1 to 64 letters, digits, dots, dashes or underscores, and their
   case matters. A document's name has no folder, and doesn't begin with a dot or a dash.
-- An address's domain is compared and sent in lower case. The part before the @ keeps its case.
+- An address's domain is compared and sent in lower case. The part before the @ keeps its case, and
+  has to be approved in that spelling. Its case is ignored in looking for another client's address.
 - A client may have several addresses, and clients may share one. A new client at a new, approved
   address is ordinary.
 - Only an item that's confirmed as sent counts as earlier mail, for addresses and the busiest day.

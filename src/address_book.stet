@@ -11,10 +11,11 @@ pub Recipient is csv.Csv
 // The key of a row says all that there is to say.
 data Listed {}
 
-data ListedIndexes { address: store.Index<Address> }
+// The index is in lower case, since most mail servers take Ann@ and ann@ for one mailbox.
+data ListedIndexes { address: store.Index<Text> }
 
 ListedIndexes is store.Indexes<(Name, Address), Listed> {
-  fn add_keys(edit self, pair: (Name, Address), _row: Listed) { @address.add(pair.1) }
+  fn add_keys(edit self, pair: (Name, Address), _row: Listed) { @address.add(pair.1.lower_ascii()) }
 }
 
 type Pairs = store.Table<(Name, Address), Listed, store.InMemory, ListedIndexes>
@@ -33,8 +34,10 @@ pub fn AddressBook.is_approved(self, client: Name, address: Address) -> Bool {
 
 pub fn AddressBook.has_client(self, client: Name) -> Bool { @approved.count_under(client) > 0 }
 
-// Returns one of the clients for which the address is approved.
-pub fn AddressBook.approved_owner(self, address: Address) -> Name? { client_at(@approved, address) }
+// Returns another client for which the address is approved.
+pub fn AddressBook.approved_owner(self, address: Address, besides: Name) -> Name? {
+  client_at(@approved, address, besides)
+}
 
 pub fn AddressBook.was_used(self, client: Name, address: Address) -> Bool {
   @used.has((client, address))
@@ -46,13 +49,15 @@ pub spec fn AddressBook.remembers(self, earlier: AddressBook) -> Bool {
   }
 }
 
-// Returns one of the clients whose mail has gone to the address.
-pub fn AddressBook.earlier_owner(self, address: Address) -> Name? {
-  claim every client: Name {
-    if @was_used(client, address) { result is not none }
+// Returns another client whose mail has gone to the address.
+pub fn AddressBook.earlier_owner(self, address: Address, besides: Name) -> Name? {
+  claim every client: Name, spelling: Address {
+    if @was_used(client, spelling) and spelling.lower_ascii() == address.lower_ascii() {
+      result is not none or any own: Address { @was_used(besides, own) }
+    }
   }
 
-  client_at(@used, address)
+  client_at(@used, address, besides)
 }
 
 // Returns one of the addresses that the client's mail has gone to.
@@ -65,9 +70,11 @@ pub fn AddressBook.earlier_address(self, client: Name) -> Address? {
   earlier
 }
 
-fn client_at(pairs: Pairs, address: Address) -> Name? {
-  (client, _) = try pairs.all_with_key(it => it.address, address).limit(1).keys().pop()
-  client
+// Returns the first client that's listed at the address, in any spelling, unless that's `besides`.
+fn client_at(pairs: Pairs, address: Address, besides: Name) -> Name? {
+  (client, _) =
+    try pairs.all_with_key(it => it.address, address.lower_ascii()).limit(1).keys().pop()
+  if client == besides { none } else { client }
 }
 
 pub fn AddressBook.replace_approved(edit self, recipients: [Recipient]) {

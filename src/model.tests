@@ -69,8 +69,9 @@ fn Model.concerns_about(self, new: Entry) -> List<Concern> {
   sent = @entries.filter(entry => entry.stage is :sent).map(entry => entry.letter)
   if not @approved.has((client, address)) {
     concerns.push(:unapproved_address)
-  } else if sent.any(letter => letter.client == client or letter.address == address)
-      and not sent.any(letter => letter.client == client and letter.address == address) {
+  } else if sent.any(
+    letter => letter.client == client or letter.address.equals_no_case_ascii(address)
+  ) and not sent.any(letter => letter.client == client and letter.address == address) {
     concerns.push(:changed_address)
   }
 

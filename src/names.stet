@@ -32,7 +32,7 @@ fn is_file_name(text: Str) -> Bool {
     and text.char_list().all(c => c != '/' and not c.is_unsafe_to_print())
 }
 
-// Returns the spelling that addresses are compared by. The part before the @ keeps its case, since
+// Returns the spelling that addresses are approved by. The part before the @ keeps its case, since
 // a mail server may treat two spellings as two people.
 pub fn canonical(address: Address) -> Address {
   (mailbox, some(domain)) = address.cut('@') else panic("an address has an @")

@@ -101,7 +101,7 @@ fn unapproved_address(book: AddressBook, id: ItemId, letter: Letter) -> Flag? {
 
   Letter { client, address, .. } = letter
   if book.is_approved(client, address) { return none }
-  detail = if book.approved_owner(address) is some(owner) {
+  detail = if book.approved_owner(address, client) is some(owner) {
     "{address} is approved for {owner}, and not for {client}"
   } else if book.has_client(client) {
     "{address} isn't one of {client}'s approved addresses"
@@ -120,7 +120,7 @@ fn changed_address(book: AddressBook, id: ItemId, letter: Letter) -> Flag? {
 
   Letter { client, address, .. } = letter
   if not book.is_approved(client, address) or book.was_used(client, address) { return none }
-  detail = if book.earlier_owner(address) is some(owner) {
+  detail = if book.earlier_owner(address, client) is some(owner) {
     "{address} has had mail for {owner}, and never for {client}"
   } else {
     "{client}'s mail has gone to {try book.earlier_address(client)}, and never to {address}"
@@ -149,8 +149,13 @@ fn shifted_list(book: AddressBook, items: [(ItemId, Item)]) -> List<Flag> {
 // Returns another client whose address this seems to be.
 fn other_owner(book: AddressBook, letter: Letter) -> Name? {
   Letter { client, address, .. } = letter
-  approved = if book.is_approved(client, address) { none } else { book.approved_owner(address) }
-  earlier = if book.was_used(client, address) { none } else { book.earlier_owner(address) }
+  approved = if book.is_approved(client, address) {
+    none
+  } else {
+    book.approved_owner(address, client)
+  }
+
+  earlier = if book.was_used(client, address) { none } else { book.earlier_owner(address, client) }
   approved else earlier
 }
 

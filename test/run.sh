@@ -52,6 +52,16 @@ prints 'later: 1 cooling' submit later later
 wait_for grep -q 'later/1.*not sent this time' daemon.log
 prints 'later/1 recalled' recall later
 chmod +x send
+
+# That holds for any reason, such as a link that leads to itself.
+mv send send.good
+ln -s send send
+batch looped bo,bo@example.ch,looped.pdf
+prints 'looped: 1 cooling' submit looped looped
+wait_for grep -q 'looped/1.*\(not sent this time\|may have been sent\)' daemon.log
+prints 'looped/1 recalled' recall looped
+rm send
+mv send.good send
 stop_daemon
 
 # Anyone may connect once other users have roles, but the kernel says who they are.

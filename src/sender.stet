@@ -64,9 +64,11 @@ spec fn certainly_sent_nothing() -> Bool {
     or any exec.run failed failure { rules_out_sending(failure.result.status) }
 }
 
-// The command said so, or never started. After any other failure to start, it may have run.
+// The command said so, or never started. exec.ExitStatus names the failures after which it may have
+// run anyway.
 spec fn rules_out_sending(status: exec.ExitStatus) -> Bool {
-  status is :exited(75) | :not_runnable | :failed(:missing | :denied)
+  status is :exited(75) | :not_runnable | :failed(_)
+    and status is not :failed(:busy | :canceled | :other)
 }
 
 spec fn sets(options: exec.Start, name: Str, value: Str) -> Bool {

@@ -49,6 +49,8 @@
 - An item is tried again a minute later if the command exits with 75 or can't start, or if its
   document can't be read. After each failed run of the command, all sending pauses for a time that
   grows to 5 minutes.
+- If the system says that it was too busy to start the command, as when that file is being written,
+  the command may have run, so the item is unconfirmed.
 - The sending command gets only HOME, PATH, the locale and the time zone from the daemon's variables.
 - A batch's documents are deleted within a minute of its being finished. Its records are kept for
   good, and take about 1 KB of memory for each item.

@@ -79,10 +79,14 @@ spec fn sets(options: exec.Start, name: Str, value: Str) -> Bool {
 table outcome_of(status: exec.ExitStatus) -> Outcome {
   :exited(0)                      => :sent
   :exited(sender.try_again_later) => :not_sent
-  :not_runnable or :failed(:missing) or :failed(:denied) => :not_sent
+  :failed(:busy) or :failed(:canceled) or :failed(:other) => :unknown
+  :not_runnable or :failed(_)     => :not_sent
   else                            => :unknown
 }
 
 expect outcome_of(:exited(0)) == :sent
-expect outcome_of(each(:exited(75), :not_runnable, :failed(:missing))) == :not_sent
+
+expect outcome_of(each(:exited(75), :not_runnable, :failed(:missing), :failed(:too_many)))
+  == :not_sent
+
 expect outcome_of(each(:exited(1), :killed(9), :timed_out, :failed(:busy))) == :unknown

@@ -33,6 +33,12 @@ if "$PROGRAM" --socket mail.sock serve --data other --send ./send 2> /dev/null; 
 if "$PROGRAM" --socket other.sock serve --data other --send ./typo 2> error; then exit 1; fi
 grep -q "can't run" error
 
+# Or with one that it would refuse to run, since anyone can write that folder of PATH.
+mkdir -m 777 open
+cp send open/mailer
+if PATH="$PWD/open:$PATH" timeout 10 "$PROGRAM" --socket other.sock serve --data other --send mailer 2> error; then exit 1; fi
+grep -q "can't run" error
+
 kill -KILL $daemon
 wait $daemon 2> /dev/null || true
 start_daemon --hold 1s

@@ -12,7 +12,8 @@ pub data Sender { program: cli.Setting, timeout: Duration }
 // A wrong name would otherwise only show when the first holding period ended.
 pub fn Sender.check(self) {
   program = @program.setting()
-  exec.check_exists("{program}") catch e { fail error.other("can't run {program}: {e}") }
+  as_server = exec.Start { inherits: false }  // A server searches less of PATH.
+  exec.check_exists("{program}", as_server) catch e { fail error.other("can't run {program}: {e}") }
 }
 
 // The recipient goes in variables, since every user can read a process's arguments. The input is

@@ -265,6 +265,17 @@ test "an item that the command puts off is tried again after the others" {
   })
 }
 
+test "an item that's put off waits a minute from the end of that run" {
+  with_daemon(() => {
+    Post.plan(Run { takes: 50s, delivers: false, exit_code: 75 })
+    _ = submit("q4", ["ann ann a"])
+    wait(1m + 50s + 59s)
+    expect sent() == ""
+    wait(4s)
+    expect sent() == "q4/1"
+  })
+}
+
 test "an item isn't sent again after the command fails or hangs" {
   with_daemon("--send-timeout 5s", () => {
     Post.plan(each(Run { exit_code: 1 }, Run { takes: 1h }))

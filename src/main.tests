@@ -265,11 +265,13 @@ test "an item that the command puts off is tried again after the others" {
   })
 }
 
-test "an item that's put off waits a minute from the end of that run" {
+type SecondsOfRun = Int where 0 <= it < 60  // After that it times out.
+
+test "an item that's put off waits a minute from the end of that run" (seconds: SecondsOfRun) {
   with_daemon(() => {
-    Post.plan(Run { takes: 50s, delivers: false, exit_code: 75 })
+    Post.plan(Run { takes: 1s * seconds, delivers: false, exit_code: 75 })
     _ = submit("q4", ["ann ann a"])
-    wait(1m + 50s + 59s)
+    wait(1m + 1s * seconds + 59s)
     expect sent() == ""
     wait(4s)
     expect sent() == "q4/1"

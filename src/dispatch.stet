@@ -93,12 +93,12 @@ fn Dispatcher.send_next(self) -> Round {
   claim Sender.send.calls.size <= 1
 
   // Only the command's own answer about an item can be saved as certain.
-  claim before record(finished, saved) {
+  claim before record(finished, saved, _) {
     saved is :unknown or (last Sender.send(_, finished, _, _) returned answer and answer == saved)
   }
 
   // Only this task sends, so these were interrupted by a crash or a failure to save.
-  for id in database.state().being_sent() { record(id, :unknown) }
+  for id in database.state().being_sent() { record(id, :unknown, @clock) }
 
   now = @clock.served() else return :idle
   id = database.state().next_due(now) else return :idle
@@ -106,7 +106,7 @@ fn Dispatcher.send_next(self) -> Round {
 
   parcel = start_sending(id, now) else return :idle
   outcome = @sender.send(id, parcel.letter, @spool.file(parcel.upload, parcel.letter.document))
-  record(id, outcome)
+  record(id, outcome, @clock)
   if outcome is :sent { :progress } else { :trouble }
 }
 
@@ -147,10 +147,15 @@ fn start_sending(id: ItemId, now: Uptime) -> Parcel? {
   })
 }
 
-fn record(id: ItemId, outcome: Outcome) {
+fn record(id: ItemId, outcome: Outcome, clock: HoldClock) {
   claim before State.finish_sending(_, finished, saved) { finished == id and saved == outcome }
 
-  backoff.retry_any_failure(() => urgent_change(state => state.finish_sending(id, outcome)))
+  served = clock.served()
+  backoff.retry_any_failure(() => urgent_change(state => {
+    if served is some(now) { state.advance_to(now) }  // The wait for another try starts here.
+    state.finish_sending(id, outcome)
+  }))
+
   match outcome {
     :sent => Log.line("{id.label()}: sent")
     :not_sent => Log.line("{id.label()}: not sent this time")

@@ -23,6 +23,7 @@ with scenarios, Post = PostOffice {}
 fn sending_command() -> u8 {
   run = Post.next_run()
   contents = io.read_stdin() catch _ { return 75 }
+  if contents.contains("always-put-off") { return 75 }
   fields = [
     Env.get("MAILROOM_ITEM"),
     Env.get("MAILROOM_CLIENT"),
@@ -275,6 +276,27 @@ test "an item that's put off waits a minute from the end of that run" (seconds: 
     expect sent() == ""
     wait(4s)
     expect sent() == "q4/1"
+  })
+}
+
+test "items that are put off again and again don't hold up ordinary mail" {
+  with_daemon(() => {
+    rows = List.filled_by(10, n => "{["ann ann", "bo bo"][n % 2]} always-put-off-{n}")
+    expect submit("stuck", rows.map(row => row[..])) == "stuck: 10 cooling"
+    wait(10m)
+    _ = submit("q4", ["cy cy c"])
+    wait(1m + 12s)
+    expect sent() == "q4/1"
+  })
+}
+
+test "a command that keeps failing is given items more and more slowly" {
+  with_daemon(() => {
+    for _ in 0..10 { Post.plan(Run { exit_code: 1 }) }
+    rows = List.filled_by(10, n => "{["ann ann", "bo bo"][n % 2]} d{n}")
+    _ = submit("q4", rows.map(row => row[..]))
+    wait(2m)
+    expect 5 <= Post.delivered().size <= 6  // The pauses double from 2s, less up to half.
   })
 }
 

@@ -279,13 +279,18 @@ test "an item that's put off waits a minute from the end of that run" (seconds: 
   })
 }
 
-test "items that are put off again and again don't hold up ordinary mail" {
+type Few = Int where 1 <= it <= 10  // More items would be a flood for two clients.
+
+test "items that are put off again and again don't hold up ordinary mail" (
+  stuck: Few,
+  minutes: Few,
+) {
   with_daemon(() => {
-    rows = List.filled_by(10, n => "{["ann ann", "bo bo"][n % 2]} always-put-off-{n}")
-    expect submit("stuck", rows.map(row => row[..])) == "stuck: 10 cooling"
-    wait(10m)
+    rows = List.filled_by(stuck, n => "{["ann ann", "bo bo"][n % 2]} always-put-off-{n}")
+    expect submit("stuck", rows.map(row => row[..])) == "stuck: {stuck} cooling"
+    wait(1m * minutes)
     _ = submit("q4", ["cy cy c"])
-    wait(1m + 12s)
+    wait(62s + 1s * stuck)
     expect sent() == "q4/1"
   })
 }

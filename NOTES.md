@@ -47,8 +47,8 @@
 - Any submitter or reviewer may recall any batch.
 - A recall that's too late still stops the item if the sending command then exits with 75.
 - An item is tried again a minute later if the command exits with 75 or can't start, or if its
-  document can't be read. After each failed run of the command, all sending pauses for a time that
-  grows to 5 minutes.
+  document can't be read. Other items then wait a second. After each run that leaves an item
+  unconfirmed, all sending pauses for a time that grows to 5 minutes, until an item is sent.
 - If the system says that it was too busy to start the command, as when that file is being written,
   the command may have run, so the item is unconfirmed.
 - The sending command gets only HOME, PATH, the locale and the time zone from the daemon's variables.

@@ -107,7 +107,11 @@ fn Dispatcher.send_next(self) -> Round {
   parcel = start_sending(id, now) else return :idle
   outcome = @sender.send(id, parcel.letter, @spool.file(parcel.upload, parcel.letter.document))
   record(id, outcome, @clock)
-  if outcome is :sent { :progress } else { :trouble }
+  match outcome {
+    :sent => :progress
+    :not_sent => :idle  // Nothing was lost, and the next item's mailbox may be fine.
+    :unknown => :trouble
+  }
 }
 
 // Damage freezes the batch. A disk that's failing doesn't, since that may pass.

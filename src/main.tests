@@ -197,6 +197,25 @@ test "each client gets its own document when batches share file names, or rows s
   })
 }
 
+type Client = ann | bo | cy
+type FileNumber = Int where 0 <= it < 6
+type Manifest = List<(Client, FileNumber)> where 1 <= it.size <= 10
+
+test "each row's client gets that row's file, in any order and with any repeats" (rows: Manifest) {
+  with_daemon(() => {
+    lines = rows.map(((client, file)) => "{client.name} {client.name} d{file}")
+    if submit("q4", lines.map(line => line[..])).contains("frozen") {
+      _ = output("approve q4 {review("q4")}")
+    }
+
+    wait(63s)
+    expect Post.delivered() == List.filled_by(rows.size, index => {
+      (client, file) = (rows[index].0.name, "d{rows[index].1}")
+      "q4/{index + 1} {client} {client}@example.ch {file}.pdf: contents of {file}"
+    })
+  })
+}
+
 test "no restart or change of the date shortens a holding period" {
   with_daemon(() => {
     _ = submit("q4", ["ann ann a"])
@@ -692,6 +711,19 @@ test "an item can be recalled after a restart whose shutdown outlasted its holdi
   })
 }
 
+test "a submission that begins during a shutdown is refused" {
+  with_daemon(() => {
+    (reply, _) = tasks.all(
+      () => talk([raw_submit, "\n5\nhello"], 2s),
+      () => {
+        wait(1s)
+        main_host().send_sigterm()
+      },
+    )
+    expect reply == `{"reply":"refused","message":"the daemon is shutting down"}`
+  })
+}
+
 type SecondsHeld = Int where 1 <= it <= 28
 type SecondsOfShutdown = Int where 0 <= it <= 12
 
@@ -752,6 +784,16 @@ test "two scripts that submit the same private document at once are both frozen"
     )
     expect output("status")
       == "first: 1 frozen (1 shared_document)\nsecond: 1 frozen (1 shared_document)"
+  })
+}
+
+test "a batch that two scripts submit at once keeps one upload, and is sent once" {
+  with_daemon(() => {
+    prepare("q4", ["ann ann a"])
+    replies = simulate(only: [], () => tasks.map_index(2, _ => output("submit q4 q4")))
+    expect replies == ["q4: 1 cooling", "q4: 1 cooling"] and spooled_files().size == 1
+    wait(2m)
+    expect sent() == "q4/1"
   })
 }
 

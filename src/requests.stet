@@ -40,6 +40,10 @@ pub fn Desk.carry_out(
       and sighting.reviewer == user
   }
 
+  // The caller gets the very reply that the claims on `recall` and `review` are about.
+  claim if succeeds and request is :recall(asked) { recall(_, asked) returned result }
+  claim if succeeds and request is :review(asked) { Desk.review(_, _, asked) returned result }
+
   // What only a reviewer may do can't happen as part of another request.
   claim before State.approve_addresses(_, listed) {
     request is :addresses(asked) and asked.approved == listed
@@ -80,6 +84,11 @@ fn approve_addresses(user: UserId, addresses: Addresses) -> Reply {
 }
 
 fn Desk.submit(self, edit connection: listener.Connection, user: UserId, submit: Submit) -> Reply {
+  // What's stored is what was received, under the name and in the folder that it came with.
+  claim before Desk.add_batch(_, _, name, folder, _, letters) {
+    name == submit.batch and Desk.receive_letters(_, _, submit, folder) returned letters
+  }
+
   served = @clock.served() else fail refusal("the daemon is shutting down")
   upload = @spool.begin_upload()
   summary = @add_batch(

@@ -8,6 +8,17 @@
   A script that marks statements as public escapes the check for identical documents.
 - **Does downtime count toward the holding period?** It doesn't, since nobody can recall then.
 - **What is an address?** One e-mail address. The spec doesn't say how statements travel.
+- **Should swapped documents be caught?** If Ann's row names Bo's file and Bo's names Ann's, both
+  leave without a review. Catching that takes a rule, such as that a file's name has its client's in it.
+- **Should a flood freeze the batches that led up to it?** It doesn't, so a script that submits one
+  item at a time gets a limit's worth out, even if those are still cooling when the flood is seen.
+- **Is a mailing that's run twice a flood?** Exactly twice the busiest day isn't. If the documents
+  were made again with other bytes, they aren't duplicates either.
+- **May the sending command gain privileges?** It can't, which rules out sudo and set-id mailers.
+  `exec.any_privileges` would allow them, but the daemon then couldn't always stop the command.
+- **Should connections be kept free for recalls?** None are. Stalled uploads, or a user who keeps
+  writing to the socket, can take them all while holding periods run on. There are about half as
+  many as the hard limit on open files. A quota on uploads would refuse some honest scripts.
 
 ## Rules that must always hold
 1. Once my recall is acknowledged, the item is never sent.

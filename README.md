@@ -45,7 +45,7 @@ late, with 2 for bad input or no daemon, and with 3 if it can't tell whether it 
 
 Name each role's users with `--submitter UID` and `--reviewer UID`. A role with none goes to the
 daemon's own user. **Run the scripts as a user who is neither a reviewer nor the daemon's,** and keep
-the socket in a folder that only the daemon can write.
+the socket in a folder that only the daemon can write, and that only users with a role can enter.
 
 ## What freezes a batch
 | Reason | Meaning |
@@ -69,9 +69,13 @@ with 75 if it certainly wasn't, to get it again later. After any other ending, a
 the item is *unconfirmed*: it may have gone, so it's neither tried again nor recallable. SIGTERM
 waits for the running command, so send it to the daemon alone (`KillMode=mixed` in systemd).
 
+The command can't gain privileges, so sudo and a `sendmail` that relies on a set-id program won't
+work. Use one that speaks SMTP.
+
 ## The socket
 A script can skip the commands. A connection carries one line of JSON each way, as in
-`{"request":"recall","batch":"q4"}`. src/protocol.stet defines the requests and replies.
+`{"request":"recall","batch":"q4"}`. A submission's documents follow its line, each name's only once.
+src/protocol.stet defines the requests and replies.
 
 ## What's proved, and what's only tested
 These are proved of the daemon's records, for every change that it can make to them:
@@ -92,10 +96,10 @@ These are proved of each job, up to the point where its tests take over:
 |-|-|-|
 | Submitting | Each row of a new batch is stored with its recipient, and is private unless it's marked public | Pairing the uploaded bytes with their rows, and lower-casing domains |
 | Screening | A new item whose address is unapproved or changed, or that's a duplicate, freezes its whole batch. A new copy of a private document freezes the other clients' copies again | Both floods, naming a shifted list, which reason is given, and that an ordinary batch isn't frozen |
-| Holding | A batch gets its full period from a new reading of the daemon's clock, which resumes from its saved reading and never reads the date | That `--hold` sets the period, and that the clock is saved regularly |
+| Holding | A batch gets its full period from a new reading of the daemon's clock, which resumes from its saved reading and never reads the date. The step that saves the clock only gets readings from before a shutdown | That `--hold` sets the period, that the clock is saved regularly, and that nothing else moves it ahead |
 | Recalling | An item that the reply calls recalled has been saved as such. No waiting item that the request names is missed | Printing the reply, and honoring a late recall after an exit of 75 |
-| Reviewing | A review records only its caller and its own code, and only for items that its reply lists with their recipients and reasons. An approval only unfreezes items that it names and that have that record. `document` replies with bytes that have the item's SHA-256 | Printing the review, and that a valid approval is accepted |
-| Sending | The command runs once at most for each time that an item is saved as being sent. It's given that item's recipient and file, whose SHA-256 has just been checked | Hashing, that due items do leave, and that a damaged document freezes its batch |
+| Reviewing | A review records only its caller and its own code, and only for items that its reply lists as frozen, with their recipients and reasons. An approval only unfreezes items that it names and that have that record. `document` replies with bytes that have the item's SHA-256 | Printing the review, and that a valid approval is accepted |
+| Sending | The command runs once at most for each time that an item is saved as being sent. It's given that item's recipient and file, whose SHA-256 has just been checked | Hashing, that due items do leave, when they're tried again, and that a damaged document freezes its batch |
 | Keeping documents | The cleanups at startup and each minute never pick the documents of an item that could still leave | Syncing them, and cleaning up after a refused or repeated submission |
 | Roles | A request is only carried out if the user that the kernel named has the role for it. Only a reviewer's can review, approve, settle, replace the addresses or read a stored document | Taking the roles from the options, and the permissions of the socket and the data |
 

@@ -353,6 +353,7 @@ pub fn State.submit(
       }
     }
 
+    // The rows so far are stored under their own numbers.
     invariant has_letters(self, name, letters[..index])
 
     @items.insert(

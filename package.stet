@@ -10,3 +10,6 @@ limits src/main.stet
   only src/sender may use programs
   only src/dispatch may use src/sender.Sender.send
   nobody may use saved_state.Tx.skip_proof
+
+limits test/stalls.stet
+  only test/stalls may use programs

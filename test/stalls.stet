@@ -23,7 +23,7 @@ fn check(arguments: Str, exit_code: Int, expected: Str) {
 fn prepare(batch: Str) {
   io.make_folders("./{batch}")
   io.save("./{batch}/manifest.csv", "client,address,document\nann,ann@example.ch,{batch}.pdf\n")
-  io.save("./{batch}/{batch}.pdf", batch)
+  io.save("./{batch}/{batch}.pdf", batch.repeat(300_000))  // It's too large for a socket's buffer.
 }
 
 // The daemon starts with one batch, q.
@@ -48,12 +48,37 @@ fn with_daemon<E>(open_files: Int, scene: fn() fails E) {
 
 const submission = `{"request":"submit","batch":"s","items":[{"client":"ann","address":"ann@example.ch","document":"s.pdf"}]}`
 
-fn recall_among_stalls(open_files: Int, count: Int, said: Str) {
+// Each point at which a script can stop.
+type Stall =
+  | before_request
+  | in_request
+  | in_long_request
+  | before_document
+  | in_document
+  | in_largest_document
+  | after_refusal
+  | before_reading_reply
+
+fn said_before(stall: Stall) -> Text {
+  match stall {
+    :before_request => ""
+    :in_request => submission.first_bytes(30)
+    :in_long_request => " ".repeat(100_000)
+    :before_document => "{submission}\n"
+    :in_document => "{submission}\n100\nabc"
+    :in_largest_document => "{submission}\n{64 << 20}\nabc"
+    :after_refusal => "{submission}\n0\n"
+    :before_reading_reply => `{"request":"document","batch":"q","item":1}` + "\n"
+  }
+}
+
+fn recall_among_stalls(open_files: Int, count: Int, stall: Stall) {
+  Log.line("{count} scripts stall {stall.name}, with {open_files} files allowed")
   with_daemon(open_files, () => {
     var stalled = List<net.Conn>()
     for _ in 0..count {
       connection = net.connect_at("mail.sock")
-      connection.add(said) catch _ {}  // The daemon may have turned it away.
+      connection.add(said_before(stall)) catch _ {}  // The daemon may have turned it away.
       stalled.push(connection)
     }
 
@@ -66,4 +91,9 @@ fn recall_among_stalls(open_files: Int, count: Int, said: Str) {
   })
 }
 
-fn main() { recall_among_stalls(1024, 600, "{submission}\n100\nabc") }
+fn main() {
+  for stall in Stall.all {
+    recall_among_stalls(1024, 600, stall)
+    recall_among_stalls(256, 900, stall)
+  }
+}

@@ -16,9 +16,6 @@
   were made again with other bytes, they aren't duplicates either.
 - **May the sending command gain privileges?** It can't, which rules out sudo and set-id mailers.
   `exec.any_privileges` would allow them, but the daemon then couldn't always stop the command.
-- **Should connections be kept free for recalls?** None are. Stalled uploads, or a user who keeps
-  writing to the socket, can take them all while holding periods run on. There are about half as
-  many as the hard limit on open files. A quota on uploads would refuse some honest scripts.
 
 ## Rules that must always hold
 1. Once my recall is acknowledged, the item is never sent.
@@ -27,6 +24,7 @@
 4. Nothing leaves before its holding period is over, whatever restarts or clock changes happen.
 5. Nothing in a suspicious batch leaves until a reviewer approves it.
 6. An accepted item isn't lost, and isn't sent twice.
+7. A stalled script never costs me my chance to recall.
 
 ## Other rules
 - The holding period is 30 minutes unless `--hold` sets it. It starts when the daemon accepts the

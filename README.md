@@ -77,6 +77,27 @@ A script can skip the commands. A connection carries one line of JSON each way, 
 `{"request":"recall","batch":"q4"}`. A submission's documents follow its line, each name's only once.
 src/protocol.stet defines the requests and replies.
 
+### When the daemon is busy
+However many uploads stall, `recall` and `status` are answered within 10 seconds. To keep room for
+them, **at most 256 uploads are taken at once, or half of the daemon's connections** if that's fewer.
+With 1,024 open files allowed, it has 448 connections, so the limit is 224. A further submission
+exits with 1, says "the daemon is busy, so try again", and stores nothing.
+
+A long reply that's still being read counts as an upload. Past the limit, a caller that stops reading
+for 2 seconds is cut off. Once all the connections are taken, so is one that stalls in its request.
+
+A crowd that arrives at once can take all the connections until it's been turned away, and any
+request may be told "busy" meanwhile. `recall` and `status` then try again for 8 seconds. A script
+that uses the socket should do the same, and should read the reply even if its write fails.
+
+Callers can still keep a recall out, while holding periods run on, in these ways:
+- By opening hundreds of connections a second without a pause, or holding them all with requests
+  that keep arriving or replies that they keep reading slowly.
+- By going on writing after they've been refused, for up to 8 seconds on each connection. That needs
+  no role, only access to the socket's folder.
+- By giving the daemon long work. A recall waits for the changes ahead of it, and each of the largest
+  batches, floods or lists of addresses takes seconds. Requests can also use up its memory or disk.
+
 ## What's proved, and what's only tested
 These are proved of the daemon's records, for every change that it can make to them:
 - An item that's recorded as recalled, sent or unconfirmed never goes to be sent again. No item is

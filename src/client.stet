@@ -13,6 +13,9 @@ import ./protocol { Entry, Reply, Request, Submit }
 
 const reply_timeout = 5m
 
+// This leaves time for a last try, so that there's an answer within 10 seconds.
+const busy_timeout = 8s
+
 // Why a command didn't succeed.
 pub data Failure { outcome: Outcome, message: Text }
 
@@ -51,6 +54,16 @@ pub fn submit(socket: Path, batch: Name, folder: Path) {
 }
 
 pub fn ask(socket: Path, request: Request) { print(read_reply(send(socket, request))) }
+
+// A crowd of new callers can fill the daemon for the moment that it takes to turn them away.
+pub fn insist(socket: Path, request: Request) {
+  deadline = Clock.monotonic() + busy_timeout
+  loop {
+    reply = read_reply(send(socket, request))
+    if reply != protocol.busy or Clock.monotonic() >= deadline { return print(reply) }
+    _ = tasks.sleep(100ms)
+  }
+}
 
 fn read_csv<T: csv.Csv + Owned>(file: Path, optional_columns: [Str] = []) -> List<T> {
   text = io.read_text(file) catch e { fail failure(:failed, "{e}") }

@@ -8,6 +8,7 @@ import unix
 import server/listener
 import server/saved_state
 import ./access { Roles, UserId }
+import ./capacity
 import ./dispatch { Dispatcher }
 import ./hold_clock { HoldClock }
 import ./requests { Desk }
@@ -39,8 +40,6 @@ pub Options is cli.Cli {
 type Hold = Duration where 1s <= it <= 8760h, "must be from a second to a year"
 type SendTimeout = Duration where it >= 1s, "must be at least a second"
 
-const listener_options = listener.Options { shutdown_timeout: 10s }
-
 pub fn serve(socket_path: Path, options: Options) {
   system.private_file_modes()
   sender = Sender { program: options.send, timeout: options.send_timeout }
@@ -60,7 +59,7 @@ pub fn serve(socket_path: Path, options: Options) {
     database.upkeep().run(
       () => listener.serve_on(
         socket,
-        listener_options,
+        capacity.listener_options,
         () => Net.accept(socket),
         connection => session.serve(edit connection, roles, desk),
         session.say_goodbye,

@@ -76,9 +76,9 @@ fn run(socket: Path, command: Command) {
     :serve(options) => daemon.serve(socket, options)
     :addresses(file) => client.approve_addresses(socket, file.path())
     :submit(batch, folder) => client.submit(socket, batch, folder.path())
-    :status(none) => client.ask(socket, :overview)
-    :status(some(batch)) => client.ask(socket, :list(Selection { batch }))
-    :recall(batch, items) => client.ask(socket, :recall(Selection { batch, items }))
+    :status(none) => client.insist(socket, :overview)
+    :status(some(batch)) => client.insist(socket, :list(Selection { batch }))
+    :recall(batch, items) => client.insist(socket, :recall(Selection { batch, items }))
     :review(batch, items) => client.ask(socket, :review(Selection { batch, items }))
     :approve(batch, code, items) => client.ask(socket, :approve(Approve { batch, code, items }))
     :document(batch, item) => client.ask(socket, :document(OneItem { batch, item }))

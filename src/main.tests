@@ -679,6 +679,31 @@ test "a script that stalls doesn't hold up a recall" {
   })
 }
 
+test "a submission is refused as busy, and stores nothing, while 256 others are arriving" {
+  with_daemon(() => {
+    _ = submit("first", ["bo bo b"])
+    prepare("next", ["cy cy c"])
+    stalled = each(255, 256)
+    _ = tasks.all(
+      () => tasks.map_index(stalled, _ => talk(["{raw_submit}\n5\nhe", "llo"], 20s)),
+      () => {
+        wait(10s)
+        expect output("recall first") == "first/1 recalled"
+        if stalled == 256 {
+          expect mailroom("submit next next") == refused("the daemon is busy, so try again")
+          expect output("status") == "nothing is waiting" and spooled_files().size == 1
+        } else {
+          expect output("submit next next") == "next: 1 cooling"
+        }
+      },
+    )
+
+    expect output("submit next next") == "next: 1 cooling"
+    wait(2m)
+    expect sent().words().list().sorted() == ["next/1", "q4/1"]
+  })
+}
+
 test "nothing leaves while a shutdown waits for a slow script" {
   with_daemon(() => {
     _ = submit("first", ["bo bo b"])

@@ -68,6 +68,9 @@ pub Reply is Json { tag = :member("reply") }
 
 pub data Message { message: Text }
 
+// The daemon had no room for the request, which can be repeated.
+pub const busy = Reply.refused(Message { message: "the daemon is busy, so try again" })
+
 pub data Document { contents: List<u8> }
 
 pub data Overview { batches: List<Summary> }

@@ -6,6 +6,7 @@ import net
 import sockets
 import server/listener
 import ./access { Roles, UserId }
+import ./capacity
 import ./protocol { Message, Refusal, refusal, Reply, Request }
 import ./requests { Desk }
 
@@ -13,6 +14,10 @@ import ./requests { Desk }
 pub fn serve(edit connection: listener.Connection, roles: Roles, desk: Desk) {
   reply = respond(edit connection, roles, desk) catch e {
     match e {
+      listener.EndReason(:full) => {
+        say_goodbye(connection.socket, :full)
+        fail listener.EndReason.aborted  // Any other ending waits for the caller to hang up.
+      }
       listener.EndReason(reason) => fail reason
       Refusal { message } => Reply.refused(Message { message })
       error.Error(failure) => reply_to_failure(failure)
@@ -23,12 +28,20 @@ pub fn serve(edit connection: listener.Connection, roles: Roles, desk: Desk) {
     }
   }
 
-  connection.send("{json.encode(reply)}\n")
+  line = "{json.encode(reply)}\n"
+  if capacity.try_transfer(() => connection.send(line)) is none {
+    connection.write_timeout = capacity.patience_when_crowded
+    connection.send(line)
+  }
 }
 
 pub fn say_goodbye(socket: net.Conn, reason: listener.EndReason) {
-  if reason is not :too_long { return }
-  reply = Reply.refused(Message { message: "the request is too large" })
+  reply = match reason {
+    :too_long => Reply.refused(Message { message: "the request is too large" })
+    :full => protocol.busy
+    else => return
+  }
+
   socket.add("{json.encode(reply)}\n") catch _ {}  // The caller may have gone.
 }
 
@@ -58,7 +71,9 @@ fn respond(edit connection: listener.Connection, roles: Roles, desk: Desk) -> Re
   request = json.decode_strict<Request>(line) catch e { fail refusal("bad request: {e}") }
   if not roles.allow(user, request) { fail refusal("user {user} isn't allowed to do that") }
 
-  desk.carry_out(edit connection, user, request)
+  if request is not :submit(_) { return desk.carry_out(edit connection, user, request) }
+  capacity.try_transfer(() => desk.carry_out(edit connection, user, request))
+    else fail listener.EndReason.full
 }
 
 spec fn has_role_for(roles: Roles, user: UserId, request: Request) -> Bool {

@@ -536,6 +536,64 @@ test "the operator sets how many items are never a flood" {
   })
 }
 
+// Approves the clients c0 to c39, in place of the usual ones.
+fn approve_forty_clients() {
+  rows = List.filled_by(40, n => "c{n},c{n}@example.ch\n")
+  write_file("addresses.csv", "client,address\n{rows.join("")}")
+  _ = output("addresses addresses.csv")
+}
+
+// Submits a batch such as b1, with one item for the client c1.
+fn submit_numbered(n: Int) -> Text { submit("b{n}", ["c{n} c{n} d{n}"]) }
+
+test "a flood freezes the batches that led up to it, and its sequel doesn't void their review" {
+  with_daemon("--flood-floor 3", () => {
+    approve_forty_clients()
+    for n in 1..=3 { _ = submit_numbered(n) }
+    expect output("status") == "b1: 1 cooling\nb2: 1 cooling\nb3: 1 cooling"
+    _ = submit_numbered(4)
+    expect output("status") == [1, 2, 3, 4].map(n => "b{n}: 1 frozen (1 flood)").join("\n")
+
+    code = review("b1")
+    expect submit_numbered(5) == "b5: 1 frozen (1 flood)"
+    expect output("approve b1 {code}") == "1 item approved"
+    wait(5m)
+    expect sent() == "b1/1"
+  })
+}
+
+test "a flood leaves sent and recalled items as they are, and outlasts the recall of its last" {
+  with_daemon("--flood-floor 3", () => {
+    approve_forty_clients()
+    for n in 1..=2 { _ = submit_numbered(n) }
+    _ = output("recall b2")
+    wait(62s)
+    for n in 3..=4 { expect submit_numbered(n) == "b{n}: 1 cooling" }
+
+    _ = submit_numbered(5)
+    expect output("status") == [3, 4, 5].map(n => "b{n}: 1 frozen (1 flood)").join("\n")
+    expect output("status b1") == "b1: 1 sent\nb1/1 sent: d1.pdf for c1 at c1@example.ch"
+    expect output("status b2").starts_with("b2: 1 recalled\n")
+
+    _ = output("recall b5")
+    wait(5m)
+    expect output("status") == "b3: 1 frozen (1 flood)\nb4: 1 frozen (1 flood)" and sent() == "b1/1"
+  })
+}
+
+test "one client's flood freezes the earlier batches that have that client, and no others" {
+  with_daemon(() => {
+    expect submit("mixed", ["ann ann a", "bo bo b"]) == "mixed: 2 cooling"
+    expect submit("other", ["cy cy c"]) == "other: 1 cooling"
+    _ = submit("more", ["ann ann 1", "ann ann 2", "ann ann 3", "ann ann 4", "ann ann 5"])
+    expect output("status") == """
+      mixed: 2 frozen (1 client_flood)
+      more: 5 frozen (5 client_flood)
+      other: 1 cooling
+      """
+  })
+}
+
 // ## Stored documents
 
 fn spooled_files() -> List<Text> {

@@ -1,6 +1,7 @@
 // The words that State's claims use for what a change may do to an item. None stands for an item
 // that isn't there.
 import ./address_book { AddressBook }
+import ./findings { Concern }
 import ./item { Item, Letter, Sighting }
 import ./names { Address, Name }
 
@@ -86,6 +87,19 @@ pub spec fn is_redirected(book: AddressBook, letter: Letter) -> Bool {
     book.was_used(client, address)
       and (client == letter.client or address.lower_ascii() == letter.address.lower_ascii())
   }
+}
+
+pub spec fn has_reason(row: Item?, concern: Concern) -> Bool {
+  row is some(item) and item.findings.any(finding => finding.concern == concern)
+}
+
+// The other item counts toward a flood of that kind when the new one is submitted.
+pub spec fn is_counted_with(new: Item?, other: Item?, concern: Concern) -> Bool {
+  (some(first), some(second)) = (new, other) else return false
+  (concern is :flood or (concern is :client_flood and second.letter.client == first.letter.client))
+    and second.stage is not :recalled(_)
+    and second.clearance is not :approved(_)
+    and first.submitted_at - 24h < second.submitted_at <= first.submitted_at + 24h
 }
 
 // The other item takes the same document to the same client and address, and wasn't recalled.

@@ -53,6 +53,11 @@ pub fn Model.submit(edit self, batch: Str, letters: [Letter]) {
     }
   }
 
+  found.append(@flood(:flood, flood_floor, _ => true))
+  for client in Set.of(letters.map(letter => letter.client)) {
+    found.append(@flood(:client_flood, client_flood_floor, entry => entry.letter.client == client))
+  }
+
   for (index, concern) in found { @flag(index, concern) }
 }
 
@@ -82,15 +87,35 @@ fn Model.concerns_about(self, new: Entry) -> List<Concern> {
     concerns.push(:duplicate)
   }
 
-  if @is_flood(standing, flood_floor) { concerns.push(:flood) }
-  if @is_flood(theirs, client_flood_floor) { concerns.push(:client_flood) }
   concerns
 }
 
+// If the mail in that scope is a flood, this finds each counted item that lacks the reason.
+fn Model.flood(
+  self,
+  concern: Concern,
+  floor: Int,
+  is_in_scope: fn(Entry) -> Bool,
+) -> List<(Int, Concern)> {
+  var found = List<(Int, Concern)>()
+  if not @is_flood(@entries.filter(entry => is_in_scope(entry)), floor) { return found }
+  for index, entry in @entries {
+    if is_in_scope(entry) and @is_counted(entry) and not entry.concerns.has(concern) {
+      found.push((index, concern))
+    }
+  }
+
+  found
+}
+
+fn Model.is_counted(self, entry: Entry) -> Bool {
+  entry.stage is not :recalled
+    and entry.approved_by is none
+    and @hour - 24 < entry.submitted_hour <= @hour + 24
+}
+
 fn Model.is_flood(self, entries: [Entry], floor: Int) -> Bool {
-  recent = entries.count(
-    entry => entry.approved_by is none and @hour - 24 < entry.submitted_hour <= @hour + 24
-  )
+  recent = entries.count(entry => @is_counted(entry))
 
   // Neither today nor yesterday is an earlier day, since the past 24 hours touch both.
   ages = entries

@@ -4,10 +4,11 @@ import server/saved_state
 import server/store
 import ./access { UserId }
 import ./address_book { AddressBook, Recipient }
-import ./findings { Flag }
+import ./findings { Concern, Flag }
 import ./edits {
-  are_twins, awaits_review, has_sighting, is_at_most_approved, is_at_most_frozen,
-  is_at_most_recalled, is_at_most_shown, is_held, is_open, is_sending, is_unapproved, is_withdrawn,
+  are_twins, awaits_review, has_reason, has_sighting, is_at_most_approved, is_at_most_frozen,
+  is_at_most_recalled, is_at_most_shown, is_counted_with, is_held, is_open, is_sending,
+  is_unapproved, is_withdrawn,
 }
 import ./floods { Scope, Volumes }
 import ./hold_clock { Uptime }
@@ -330,6 +331,17 @@ pub fn State.submit(
         and @items.row(id) is some(added)
         and screening.is_suspect(self, id, added.letter) {
       @holds_batch(id.batch)
+    }
+  }
+
+  // If a new item is part of a flood, so is each one that was counted with it and could still
+  // leave.
+  claim every id: ItemId, other: ItemId, concern: Concern {
+    if (old @items).row(id) is none
+        and has_reason(@items.row(id), concern)
+        and is_counted_with(@items.row(id), (old @items).row(other), concern)
+        and is_open(@items.row(other)) {
+      has_reason(@items.row(other), concern)
     }
   }
 

@@ -10,8 +10,6 @@
 - **What is an address?** One e-mail address. The spec doesn't say how statements travel.
 - **Should swapped documents be caught?** If Ann's row names Bo's file and Bo's names Ann's, both
   leave without a review. Catching that takes a rule, such as that a file's name has its client's in it.
-- **Should a flood freeze the batches that led up to it?** It doesn't, so a script that submits one
-  item at a time gets a limit's worth out, even if those are still cooling when the flood is seen.
 - **Is a mailing that's run twice a flood?** Exactly twice the busiest day isn't. If the documents
   were made again with other bytes, they aren't duplicates either.
 - **May the sending command gain privileges?** It can't, which rules out sudo and set-id mailers.
@@ -25,6 +23,7 @@
 5. Nothing in a suspicious batch leaves until a reviewer approves it.
 6. An accepted item isn't lost, and isn't sent twice.
 7. A stalled script never costs me my chance to recall.
+8. Once a flood is seen, nothing that was counted in it and is still waiting leaves without a review.
 
 ## Other rules
 - The holding period is 30 minutes unless `--hold` sets it. It starts when the daemon accepts the
@@ -50,9 +49,9 @@
 - A reviewer's new review of an item replaces that reviewer's earlier code for it.
 - An item that's frozen while the command has it is listed as sending, with its reasons. If the
   command puts it off, it needs a review after that.
-- A flood is counted over 24 hours, without recalled or approved items, and freezes the batch that
-  goes over the limit and later ones. The busiest day is a UTC day of the past 400, before that time.
-  Items dated up to 24 hours ahead count too, in case the date was set back.
+- A flood is counted over 24 hours, without recalled or approved items. The busiest day is a UTC day
+  of the past 400, before that time. Items dated up to 24 hours ahead count too, in case the date was
+  set back. A client's flood is only looked for when a new batch has an item for that client.
 - Any submitter or reviewer may recall any batch.
 - A recall that's too late still stops the item if the sending command then exits with 75.
 - An item is tried again a minute later if the command exits with 75 or can't start, or if its

@@ -59,6 +59,10 @@ the socket in a folder that only the daemon can write, and that only users with 
 | `client_flood` | The same for one client, with a floor of 5 |
 | `damaged_document` | The stored copy is missing, or has been changed |
 
+When a new batch makes a flood of either kind, each earlier item that was counted in it and could
+still leave gets that reason too, which freezes its batch. An item that already has the reason is
+left alone, so its review stands.
+
 The daemon doesn't look inside documents. It can't see that a statement is another client's if its
 address is right for the named client and it's submitted only once.
 
@@ -95,8 +99,9 @@ Callers can still keep a recall out, while holding periods run on, in these ways
   that keep arriving or replies that they keep reading slowly.
 - By going on writing after they've been refused, for up to 8 seconds on each connection. That needs
   no role, only access to the socket's folder.
-- By giving the daemon long work. A recall waits for the changes ahead of it, and each of the largest
-  batches, floods or lists of addresses takes seconds. Requests can also use up its memory or disk.
+- By giving the daemon long work. A recall waits for the changes ahead of it, and the largest
+  batches and lists of addresses take seconds each. A flood takes about 5 seconds for each 100,000
+  items that it freezes. Requests can also use up the daemon's memory or disk.
 
 ## What's proved, and what's only tested
 These are proved of the daemon's records, for every change that it can make to them:

@@ -40,6 +40,9 @@ pub Options is cli.Cli {
 type Hold = Duration where 1s <= it <= 8760h, "must be from a second to a year"
 type SendTimeout = Duration where it >= 1s, "must be at least a second"
 
+// A flood freezes all of its items in one change. If that were refused as too large, they'd leave.
+const store_options = saved_state.Options { max_change_bytes: system.no_limit }
+
 pub fn serve(socket_path: Path, options: Options) {
   system.private_file_modes()
   sender = Sender { program: options.send, timeout: options.send_timeout }
@@ -47,7 +50,7 @@ pub fn serve(socket_path: Path, options: Options) {
 
   folder = options.data.path()
   roles = Roles(options.submitters, options.reviewers, Process.user())
-  with saved_state.Store = database.open_in("{folder}/store") {
+  with saved_state.Store = database.open_in("{folder}/store", options: store_options) {
     desk = Desk {
       spool: open_spool("{folder}/spool"),
       clock: HoldClock.resume(database.state().uptime),

@@ -1,7 +1,7 @@
 // One document on its way to one recipient.
 import server/store
 import ./access { UserId }
-import ./findings { Finding }
+import ./findings { Concern, Finding }
 import ./hold_clock { Uptime }
 import ./names { Address, FileName, Name }
 
@@ -73,6 +73,10 @@ pub fn Item.new(take letter: Letter, submitted_at: Moment, held_until: Uptime) -
 pub fn Item.is_open(self) -> Bool { @stage is :waiting | :sending }
 
 pub fn Item.is_frozen(self) -> Bool { @clearance is :frozen(_) }
+
+pub fn Item.has_finding(self, concern: Concern) -> Bool {
+  @findings.any(finding => finding.concern == concern)
+}
 
 // This voids any earlier review or approval. An item that's being sent is frozen too, in case the
 // command puts it off.

@@ -2,7 +2,7 @@
 // find.
 import ./address_book { AddressBook }
 import ./edits { is_redirected, is_unapproved, is_withdrawn, repeats }
-import ./findings { Flag }
+import ./findings { Concern, Flag }
 import ./floods { Scope }
 import ./item { Digest, Item, ItemId, Letter }
 import ./names { Name }
@@ -29,8 +29,8 @@ pub fn screen(
 
   items = state.items_in(batch)
   var flags = suspect_rows(state, items)
-    + flood(state, items, now, flood_floor)
-    + client_floods(state, items, now)
+    + flood(state, floods.everyone, :flood, now, flood_floor)
+    + client_floods(state, letters, now)
 
   var checked = Set<Digest>()
   for done, letter in letters {
@@ -191,28 +191,23 @@ fn shared_document(state: State, batch: Name, document: Digest) -> List<Flag> {
   })
 }
 
-fn flood(state: State, items: [(ItemId, Item)], now: Moment, floor: Int) -> List<Flag> {
-  detail = describe_flood(state, floods.everyone, now, floor) else return []
-  items.map(((id, _)) => Flag(id, :flood, detail))
+fn client_floods(state: State, letters: [Letter], now: Moment) -> List<Flag> {
+  clients = Set.of(letters.map(letter => letter.client)).keys()
+  clients.flat_map(client => flood(state, client, :client_flood, now, floods.client_floor))
 }
 
-fn client_floods(state: State, items: [(ItemId, Item)], now: Moment) -> List<Flag> {
-  var flags = List<Flag>()
-  for client, theirs in items.group_by(((_, item)) => item.letter.client) {
-    detail = describe_flood(state, client, now, floods.client_floor) else continue
-    for (id, _) in theirs { flags.push(Flag(id, :client_flood, detail)) }
-  }
-
-  flags
-}
-
-// The window reaches ahead too, in case the date has been set back a little.
-fn describe_flood(state: State, scope: Scope, now: Moment, floor: Int) -> Text? {
-  (start, end) = (now - floods.window, now + floods.window)
-  recent =
-    state.items.all_by(it => it.unreviewed).after((scope, start)).through((scope, end)).count()
+// Flags the open items that a flood counts, in any batch. It leaves out those that already have the
+// reason, or each further submission would void their reviews.
+fn flood(state: State, scope: Scope, concern: Concern, now: Moment, floor: Int) -> List<Flag> {
+  // The window reaches ahead too, in case the date has been set back a little.
+  start: (Scope, Moment) = (scope, now - floods.window)
+  end: (Scope, Moment) = (scope, now + floods.window)
+  recent = state.items.all_by(it => it.unreviewed).after(start).through(end).count()
   busiest = state.volumes.busiest_day(scope, now)
-  if not floods.is_flood(recent, busiest, floor) { return none }
+  if not floods.is_flood(recent, busiest, floor) { return [] }
+
   whose = if scope == floods.everyone { "" } else { " for {scope}" }
-  "{recent} items{whose} within a day, where the busiest earlier day had {busiest}"
+  detail = "{recent} items{whose} within a day, where the busiest earlier day had {busiest}"
+  ids = state.items.all_by(it => it.floodable).after(start).through(end).keys()
+  ids.map(id => Flag(id, concern, detail))
 }

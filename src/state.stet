@@ -39,6 +39,8 @@ pub data ItemIndexes {
   private_document: store.Index<Digest>,
   delivery: store.Index<(Digest, Name, Address)>,  // for those that weren't recalled
   unreviewed: store.Index<(Scope, Moment)>,        // for those that weren't recalled or approved
+  // the same, if they're open and lack that flood's reason
+  floodable: store.Index<(Scope, Moment)>,
 }
 
 pub ItemIndexes is store.Indexes<ItemId, Item> {
@@ -56,6 +58,11 @@ pub ItemIndexes is store.Indexes<ItemId, Item> {
     if item.stage is not :recalled(_) and item.clearance is not :approved(_) {
       @unreviewed.add((floods.everyone, item.submitted_at))
       @unreviewed.add((client, item.submitted_at))
+    }
+
+    if item.is_open() and item.clearance is not :approved(_) {
+      if not item.has_finding(:flood) { @floodable.add((floods.everyone, item.submitted_at)) }
+      if not item.has_finding(:client_flood) { @floodable.add((client, item.submitted_at)) }
     }
   }
 }

@@ -594,6 +594,42 @@ test "one client's flood freezes the earlier batches that have that client, and 
   })
 }
 
+// Submits c0-q4.pdf to c39-q4.pdf. The batch's name decides their contents.
+fn submit_mailing(batch: Str) -> Text {
+  rows = List.filled_by(40, n => "c{n} c{n} c{n}-q4")
+  prepare(batch, rows.map(row => row[..]))
+  for n in 0..40 {
+    write_file("{batch}/c{n}-q4.pdf", "made for c{n} by {batch}")
+  }
+
+  output("submit {batch} {batch}")
+}
+
+test "a mailing that's run again with new bytes is frozen, and the first run isn't" {
+  with_daemon(() => {
+    approve_forty_clients()
+    _ = submit_mailing("first")
+    (delay, status) = each((0s, "cooling"), (2m, "sent"))
+    wait(delay)
+    expect submit_mailing("again") == "again: 40 frozen (40 duplicate)"
+    expect output("status first").starts_with("first: 40 {status}\n")
+    expect output("status again 2").ends_with(
+      "duplicate: first/2 has the same file name, for the same client and address, within a day"
+    )
+    wait(2m)
+    expect Post.delivered().size == 40 and not sent().contains("again")
+  })
+}
+
+test "a mailing may be run again once it's been recalled, or a day later" {
+  with_daemon(() => {
+    approve_forty_clients()
+    _ = submit_mailing("first")
+    if each(true, false) { _ = output("recall first") } else { main_host().move_clock(25h) }
+    expect submit_mailing("again") == "again: 40 cooling"
+  })
+}
+
 // ## Stored documents
 
 fn spooled_files() -> List<Text> {

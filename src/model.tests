@@ -68,7 +68,7 @@ fn Model.is_shared(self, document: Str) -> Bool {
 }
 
 fn Model.concerns_about(self, new: Entry) -> List<Concern> {
-  Letter { client, address, document, .. } = new.letter
+  Letter { client, address, document, file_name, .. } = new.letter
   var concerns = List<Concern>()
 
   sent = @entries.filter(entry => entry.stage is :sent).map(entry => entry.letter)
@@ -82,8 +82,10 @@ fn Model.concerns_about(self, new: Entry) -> List<Concern> {
 
   standing = @entries.filter(entry => entry.stage is not :recalled)
   theirs = standing.filter(entry => entry.letter.client == client)
-  if theirs.count(entry => entry.letter.address == address and entry.letter.document == document)
-      > 1 {
+  others = theirs.filter(entry => entry.letter.address == address and entry.id != new.id)
+  within_a_day = others.filter(entry => (entry.submitted_hour - @hour).abs() <= 24)
+  if others.any(entry => entry.letter.document == document)
+      or within_a_day.any(entry => entry.letter.file_name == file_name) {
     concerns.push(:duplicate)
   }
 

@@ -17,8 +17,16 @@ type Seconds = Int where 0 <= it <= 90
 type Hours = Int where -48 <= it <= 24 * 401
 type Reviewer = Int where 7 <= it <= 8
 
-// A row without a mailbox has its client's own, and one without a document has a new one.
-data Row { client: Client, mailbox: Client?, document: Pick?, is_public: Bool }
+// A row without a mailbox has its client's own, and one without a document has a new one. Without
+// a file name, it's named after its document.
+data Row {
+  client: Client,
+  mailbox: Client?,
+  document: Pick?,
+  is_public: Bool,
+  file_name: Pick? = none,
+}
+
 type Rows = List<Row> where 1 <= it.size <= 6
 
 // A Pick counts back from the latest item, or for an approval, from the latest review.
@@ -129,10 +137,15 @@ fn is_selected(entry: model.Entry, selection: Selection) -> Bool {
 fn Trial.submit(edit self, rows: Rows) {
   batch = "b{@model.entries.size}"
   letters = List.filled_by(rows.size, index => {
-    Row { client, mailbox, document, is_public } = rows[index]
+    Row { client, mailbox, document, is_public, file_name } = rows[index]
     name = if document is some(pick) { "d{pick % 4}" } else { "{batch}-{index}" }
     suffix = if is_public { " public" } else { "" }
-    fixtures.letter("{client.name} {(mailbox else client).name} {name}{suffix}")
+    var letter = fixtures.letter("{client.name} {(mailbox else client).name} {name}{suffix}")
+    if file_name is some(pick) {
+      letter.file_name = if pick % 2 == 0 { "q4.pdf" } else { "Q4.pdf" }
+    }
+
+    letter
   })
 
   details = Batch { submitter: 1, submitted_at: Moment.epoch() + 1h * @model.hour, upload: batch }
@@ -258,6 +271,7 @@ fn draw_row(edit rng: random.Rng, favorite: Client) -> Row {
     mailbox: if rng.below(20) == 0 { Client.all[rng.below(3)] } else { none },
     document: if rng.below(7) == 0 { Pick.of(rng.below(4)) } else { none },
     is_public: rng.below(2) == 0,
+    file_name: if rng.below(6) == 0 { Pick.of(rng.below(2)) } else { none },
   }
 }
 

@@ -22,7 +22,7 @@ pub fn screen(
     if id.batch == batch
         and id.number >= 1
         and state.items.row(id) is some(item)
-        and is_suspect(state, id, item.letter) {
+        and is_suspect(state, id, item) {
       is_flagged(result, id)
     }
   }
@@ -44,14 +44,14 @@ pub fn screen(
 }
 
 // The item's address is unapproved or has changed, or it's a duplicate.
-pub spec fn is_suspect(state: State, id: ItemId, letter: Letter) -> Bool {
-  not state.book.is_approved(letter.client, letter.address)
-    or is_redirected(state.book, letter)
-    or is_duplicate(state, id, letter)
+pub spec fn is_suspect(state: State, id: ItemId, item: Item) -> Bool {
+  is_unapproved(state.book, item)
+    or is_redirected(state.book, item.letter)
+    or is_duplicate(state, id, item)
 }
 
-spec fn is_duplicate(state: State, id: ItemId, letter: Letter) -> Bool {
-  any other: ItemId { other != id and repeats(letter, state.items.row(other)) }
+spec fn is_duplicate(state: State, id: ItemId, item: Item) -> Bool {
+  any other: ItemId { other != id and repeats(item, state.items.row(other)) }
 }
 
 spec fn is_flagged(flags: [Flag], id: ItemId) -> Bool { flags.any(flag => flag.id == id) }
@@ -79,13 +79,13 @@ pub fn withdrawn_addresses(state: State, earlier: AddressBook) -> List<Flag> {
 
 fn suspect_rows(state: State, items: [(ItemId, Item)]) -> List<Flag> {
   claim every row in items {
-    if is_suspect(state, row.0, row.1.letter) { is_flagged(result, row.0) }
+    if is_suspect(state, row.0, row.1) { is_flagged(result, row.0) }
   }
 
   unapproved_addresses(state.book, items)
     + items.filter_map(((id, item)) => changed_address(state.book, id, item.letter))
     + shifted_list(state.book, items)
-    + items.filter_map(((id, item)) => duplicate(state, id, item.letter))
+    + items.filter_map(((id, item)) => duplicate(state, id, item))
 }
 
 fn unapproved_addresses(book: AddressBook, items: [(ItemId, Item)]) -> List<Flag> {
@@ -159,9 +159,10 @@ fn other_owner(book: AddressBook, letter: Letter) -> Name? {
   approved else earlier
 }
 
-fn duplicate(state: State, id: ItemId, letter: Letter) -> Flag? {
-  claim if is_duplicate(state, id, letter) { result?.id == id }
+fn duplicate(state: State, id: ItemId, item: Item) -> Flag? {
+  claim if is_duplicate(state, id, item) { result?.id == id }
 
+  letter = item.letter
   delivery = (letter.document, letter.client, letter.address)
   same = state.items.all_with_key(it => it.delivery, delivery).limit(2).keys()
   other = try same.first_where(each => each != id)

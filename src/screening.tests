@@ -1,4 +1,5 @@
 import ./fixtures { approve_all, reasons, recall_all, recipient, send_all, state_with, submit }
+import ./state { Batch, Policy }
 
 test "one unapproved address freezes its whole batch, and no other" {
   var state = state_with(["ann", "bo", "cy"])
@@ -165,4 +166,14 @@ test "a row that's listed twice is a duplicate" {
   var state = state_with(["ann"])
   submit(edit state, "q4", ["ann ann a", "ann ann a"])
   expect reasons(state, "q4").size == 2 and send_all(edit state) == ""
+}
+
+test "a file name makes a duplicate for exactly 24 hours, whichever way the date has moved" {
+  var state = state_with(["ann"])
+  submit(edit state, "first", ["ann ann a"])
+  (gap, is_duplicate) = each((24h, true), (24h + 1ms, false))
+  batch = Batch { submitter: 1, submitted_at: Moment.epoch() + gap * each(1, -1), upload: "again" }
+  remade = Letter { ..fixtures.letter("ann ann a"), document: "other bytes" }
+  state.submit("again", batch, [remade], Policy { hold: 1m, flood_floor: 8 }, 0)
+  expect reasons(state, "again").is_empty() != is_duplicate and reasons(state, "first") == []
 }

@@ -336,7 +336,7 @@ pub fn State.submit(
   claim every id: ItemId {
     if (old @items).row(id) is none
         and @items.row(id) is some(added)
-        and screening.is_suspect(self, id, added.letter) {
+        and screening.is_suspect(self, id, added) {
       @holds_batch(id.batch)
     }
   }

@@ -10,8 +10,6 @@
 - **What is an address?** One e-mail address. The spec doesn't say how statements travel.
 - **Should swapped documents be caught?** If Ann's row names Bo's file and Bo's names Ann's, both
   leave without a review. Catching that takes a rule, such as that a file's name has its client's in it.
-- **Is a mailing that's run twice a flood?** Exactly twice the busiest day isn't. If the documents
-  were made again with other bytes, they aren't duplicates either.
 - **May the sending command gain privileges?** It can't, which rules out sudo and set-id mailers.
   `exec.any_privileges` would allow them, but the daemon then couldn't always stop the command.
 
@@ -42,6 +40,8 @@
   address is ordinary.
 - Only an item that's confirmed as sent counts as earlier mail, for addresses and the busiest day.
   An unconfirmed or settled one still makes a repeat of it a duplicate.
+- A repeated file name is a duplicate up to exactly 24 hours before or after, by the date. If the
+  bytes are repeated too, the reason says that instead.
 - A document is private if any of its copies is. Documents are identical if their bytes are.
 - Only a reviewer's approval unfreezes an item. Recalling the suspicious item, or approving its
   address afterward, leaves the rest of the batch frozen.

@@ -54,7 +54,7 @@ the socket in a folder that only the daemon can write, and that only users with 
 | `changed_address` | It's approved, but it's new for a client who has had mail, or it has had another client's |
 | `shifted_list` | Two or more rows have the address of the client that's the same number of rows away |
 | `shared_document` | The same private document is addressed to another client, in any batch ever |
-| `duplicate` | The same document is already going, or has gone, to that client and address |
+| `duplicate` | The same document is already going, or has gone, to that client and address. Or one with the same file name is, and was submitted within 24 hours |
 | `flood` | Over 100 items within a day (`--flood-floor`), and over twice the busiest earlier day |
 | `client_flood` | The same for one client, with a floor of 5 |
 | `damaged_document` | The stored copy is missing, or has been changed |
@@ -62,6 +62,10 @@ the socket in a folder that only the daemon can write, and that only users with 
 When a new batch makes a flood of either kind, each earlier item that was counted in it and could
 still leave gets that reason too, which freezes its batch. An item that already has the reason is
 left alone, so its review stands.
+
+A duplicate only freezes the new batch. File names are compared exactly, capitals included. If a
+mailing is run again with other bytes, and with other file names or more than 24 hours later, it
+isn't caught this way.
 
 The daemon doesn't look inside documents. It can't see that a statement is another client's if its
 address is right for the named client and it's submitted only once.

@@ -613,8 +613,8 @@ test "a mailing that's run again with new bytes is frozen, and the first run isn
     wait(delay)
     expect submit_mailing("again") == "again: 40 frozen (40 duplicate)"
     expect output("status first").starts_with("first: 40 {status}\n")
-    expect output("status again 2").ends_with(
-      "duplicate: first/2 has the same file name, for the same client and address, within a day"
+    expect output("status again").ends_with(
+      "duplicate: first/40 has the same file name, for the same client and address, within a day"
     )
     wait(2m)
     expect Post.delivered().size == 40 and not sent().contains("again")

@@ -9,6 +9,8 @@ import ./names { Name }
 import ./shifts
 import ./state { State }
 
+const rerun_window = 24h
+
 // Screens a batch that has just been added to the state.
 pub fn screen(
   state: State,
@@ -162,11 +164,28 @@ fn other_owner(book: AddressBook, letter: Letter) -> Name? {
 fn duplicate(state: State, id: ItemId, item: Item) -> Flag? {
   claim if is_duplicate(state, id, item) { result?.id == id }
 
-  letter = item.letter
+  same_document(state, id, item.letter) else same_file_name(state, id, item)
+}
+
+fn same_document(state: State, id: ItemId, letter: Letter) -> Flag? {
   delivery = (letter.document, letter.client, letter.address)
   same = state.items.all_with_key(it => it.delivery, delivery).limit(2).keys()
   other = try same.first_where(each => each != id)
   Flag(id, :duplicate, "{other.label()} is the same document, for the same client and address")
+}
+
+// A mailing that's run again may make its documents afresh, with other bytes.
+fn same_file_name(state: State, id: ItemId, item: Item) -> Flag? {
+  Letter { file_name, client, address, .. } = item.letter
+  same = state.items
+    .all_by(it => it.file_name)
+    .from((file_name, client, address, item.submitted_at - rerun_window))
+    .through((file_name, client, address, item.submitted_at + rerun_window))
+    .limit(2)
+    .keys()
+  other = try same.first_where(each => each != id)
+  detail = "{other.label()} has the same file name, for the same client and address, within a day"
+  Flag(id, :duplicate, detail)
 }
 
 // Flags every copy of a private document that's addressed to more than one client, including those

@@ -13,7 +13,7 @@ import ./edits {
 import ./floods { Scope, Volumes }
 import ./hold_clock { Uptime }
 import ./item { Digest, Item, ItemId, Letter, Outcome, Sighting }
-import ./names { Address, Name }
+import ./names { Address, FileName, Name }
 import ./protocol { Recalled, refusal, Selection }
 import ./screening
 import ./spool { UploadId }
@@ -38,7 +38,8 @@ pub data ItemIndexes {
   document: store.Index<Digest>,
   private_document: store.Index<Digest>,
   delivery: store.Index<(Digest, Name, Address)>,  // for those that weren't recalled
-  unreviewed: store.Index<(Scope, Moment)>,        // for those that weren't recalled or approved
+  file_name: store.Index<(FileName, Name, Address, Moment)>,  // the same
+  unreviewed: store.Index<(Scope, Moment)>,  // for those that weren't recalled or approved
   // the same, if they're open and lack that flood's reason
   floodable: store.Index<(Scope, Moment)>,
 }
@@ -51,10 +52,14 @@ pub ItemIndexes is store.Indexes<ItemId, Item> {
     if item.stage is :waiting and not item.is_frozen() { @sendable.add(item.held_until) }
     if item.stage is :sending { @being_sent.add(id.batch) }
 
-    Letter { document, client, address, is_public, .. } = item.letter
+    Letter { document, client, address, file_name, is_public } = item.letter
     @document.add(document)
     if not is_public { @private_document.add(document) }
-    if item.stage is not :recalled(_) { @delivery.add((document, client, address)) }
+    if item.stage is not :recalled(_) {
+      @delivery.add((document, client, address))
+      @file_name.add((file_name, client, address, item.submitted_at))
+    }
+
     if item.stage is not :recalled(_) and item.clearance is not :approved(_) {
       @unreviewed.add((floods.everyone, item.submitted_at))
       @unreviewed.add((client, item.submitted_at))

@@ -374,6 +374,24 @@ test "SIGTERM lets the item that's being sent finish, and starts no other" {
   })
 }
 
+test "SIGHUP changes nothing, whether items are cooling or being sent" {
+  with_daemon(() => {
+    for _ in 0..2 { Post.plan(Run { takes: 2s }) }
+    main_host().kill()
+    daemon = start_command("--socket mail.sock serve --data data --send ./send --hold 1m")
+    wait(1s)
+    _ = submit("q", ["ann ann a", "bo bo b"])
+    for _ in 0..70 {
+      wait(1s)
+      daemon.signal(:hup)
+    }
+
+    expect sent() == "q/1 q/2" and output("status q").starts_with("q: 2 sent\n")
+    daemon.signal(:term)
+    expect daemon.wait_for_exit(1m) == 0
+  })
+}
+
 // ## Recalling
 
 test "a recalled item is never sent, and the rest of its batch is" {

@@ -67,8 +67,26 @@ prints 'looped: 1 cooling' submit looped looped
 wait_for grep -q 'looped/1.*\(not sent this time\|may have been sent\)' daemon.log
 prints 'looped/1 recalled' recall looped
 rm send
+
+# SIGHUP changes nothing, even while the command has an item, or a shutdown waits for it.
+printf '#!/bin/sh\ntouch "started-$MAILROOM_FILE_NAME"\nsleep 2\ncat >> delivered\n' > send
+chmod +x send
+batch q ann,ann@example.ch,q1.pdf bo,bo@example.ch,q2.pdf
+prints 'q: 2 cooling' submit q q
+wait_for test -e started-q1.pdf
+kill -HUP $daemon
+wait_for grep -q 'q/2.*sent' daemon.log
+[ "$(mailroom status q | sed -n 1p)" = 'q: 2 sent' ]
+
+batch last ann,ann@example.ch,last.pdf
+prints 'last: 1 cooling' submit last last
+wait_for test -e started-last.pdf
+kill -TERM $daemon
+sleep 0.2
+kill -HUP $daemon
+wait $daemon
+cat q/q1.pdf q/q2.pdf last/last.pdf | cmp - delivered
 mv send.good send
-stop_daemon
 
 # Anyone may connect once other users have roles, but the kernel says who they are.
 start_daemon --reviewer $(($(id -u) + 1))

@@ -75,7 +75,8 @@ It runs for one item at a time, with the document as its input, and with `MAILRO
 `MAILROOM_CLIENT`, `MAILROOM_FILE_NAME` and `MAILROOM_ITEM` set. Exit with 0 if the item was sent, and
 with 75 if it certainly wasn't, to get it again later. After any other ending, a timeout or a crash,
 the item is *unconfirmed*: it may have gone, so it's neither tried again nor recallable. SIGTERM
-waits for the running command, so send it to the daemon alone (`KillMode=mixed` in systemd).
+waits for the running command, so send it to the daemon alone (`KillMode=mixed` in systemd). The
+daemon ignores SIGHUP.
 
 The command can't gain privileges, so sudo and a `sendmail` that relies on a set-id program won't
 work. Use one that speaks SMTP.

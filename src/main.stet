@@ -4,6 +4,7 @@
 import cli
 import exec
 import io
+import sockets
 import system
 import server/saved_state
 import ./address_book { AddressBook }
@@ -73,7 +74,7 @@ type Command =
 
 fn run(socket: Path, command: Command) {
   match command {
-    :serve(options) => daemon.serve(socket, options)
+    :serve(options) => sockets.ignore_signals([:hup], () => daemon.serve(socket, options))
     :addresses(file) => client.approve_addresses(socket, file.path())
     :submit(batch, folder) => client.submit(socket, batch, folder.path())
     :status(none) => client.insist(socket, :overview)

@@ -103,14 +103,11 @@ pub spec fn is_counted_with(new: Item?, other: Item?, concern: Concern) -> Bool 
     and first.submitted_at - 24h < second.submitted_at <= first.submitted_at + 24h
 }
 
-// The other item wasn't recalled, and is for the same client and address. It has the same document,
-// or the same file name within a day.
-pub spec fn repeats(new: Item, other: Item?) -> Bool {
+// The other item takes the same document to the same client and address, and wasn't recalled.
+pub spec fn repeats(letter: Letter, other: Item?) -> Bool {
   other is some(item)
     and item.stage is not :recalled(_)
-    and item.letter.client == new.letter.client
-    and item.letter.address == new.letter.address
-    and (item.letter.document == new.letter.document
-      or (item.letter.file_name == new.letter.file_name
-        and new.submitted_at - 24h <= item.submitted_at <= new.submitted_at + 24h))
+    and item.letter.document == letter.document
+    and item.letter.client == letter.client
+    and item.letter.address == letter.address
 }

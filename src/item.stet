@@ -85,6 +85,11 @@ pub fn Item.freeze(edit self) {
 }
 
 pub fn Item.flag(edit self, take finding: Finding) {
+  claim every concern: Concern {
+    @has_finding(concern)
+      == ((old self).has_finding(concern) or (@is_open() and concern == (old finding).concern))
+  }
+
   if not @is_open() { return }
   @findings.retain(earlier => earlier.concern != finding.concern)
   @findings.push(finding)

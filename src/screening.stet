@@ -24,10 +24,12 @@ pub fn screen(
     if id.batch == batch
         and id.number >= 1
         and state.items.row(id) is some(item)
-        and is_suspect(state, id, item) {
+        and is_suspect(state, id, item.letter) {
       is_flagged(result, id)
     }
   }
+
+  claim flags_whole_floods(result, state, now)
 
   items = state.items_in(batch)
   var flags = suspect_rows(state, items)
@@ -36,6 +38,7 @@ pub fn screen(
 
   var checked = Set<Digest>()
   for done, letter in letters {
+    invariant flags_whole_floods(flags, state, now)
     invariant every document in checked { flags_twins(flags, state, document) }
     invariant every i in 0..done { checked.has(letters[i].document) }
 
@@ -46,17 +49,44 @@ pub fn screen(
 }
 
 // The item's address is unapproved or has changed, or it's a duplicate.
-pub spec fn is_suspect(state: State, id: ItemId, item: Item) -> Bool {
-  is_unapproved(state.book, item)
-    or is_redirected(state.book, item.letter)
-    or is_duplicate(state, id, item)
+pub spec fn is_suspect(state: State, id: ItemId, letter: Letter) -> Bool {
+  not state.book.is_approved(letter.client, letter.address)
+    or is_redirected(state.book, letter)
+    or is_duplicate(state, id, letter)
 }
 
-spec fn is_duplicate(state: State, id: ItemId, item: Item) -> Bool {
-  any other: ItemId { other != id and repeats(item, state.items.row(other)) }
+spec fn is_duplicate(state: State, id: ItemId, letter: Letter) -> Bool {
+  any other: ItemId { other != id and repeats(letter, state.items.row(other)) }
 }
 
 spec fn is_flagged(flags: [Flag], id: ItemId) -> Bool { flags.any(flag => flag.id == id) }
+
+pub spec fn is_flagged_for(flags: [Flag], id: ItemId, concern: Concern) -> Bool {
+  flags.any(flag => flag.id == id and flag.finding.concern == concern)
+}
+
+// If an item from `now` is flagged for a flood, each open one that counts with it is too, unless it
+// already has the reason.
+spec fn flags_whole_floods(flags: [Flag], state: State, now: Moment) -> Bool {
+  every flag in flags {
+    every other: ItemId {
+      if state.items.row(flag.id)?.submitted_at == now
+          and edits.is_counted_with(
+            state.items.row(flag.id),
+            state.items.row(other),
+            flag.finding.concern,
+          )
+          and edits.is_open(state.items.row(other)) {
+        edits.has_reason(state.items.row(other), flag.finding.concern)
+          or is_flagged_for(flags, other, flag.finding.concern)
+      }
+    }
+  }
+}
+
+spec fn names_no_flood(flags: [Flag]) -> Bool {
+  every flag in flags { flag.finding.concern is not :flood | :client_flood }
+}
 
 // Every item that has this document, and has a twin, is flagged.
 spec fn flags_twins(flags: [Flag], state: State, document: Digest) -> Bool {
@@ -80,8 +110,9 @@ pub fn withdrawn_addresses(state: State, earlier: AddressBook) -> List<Flag> {
 }
 
 fn suspect_rows(state: State, items: [(ItemId, Item)]) -> List<Flag> {
+  claim names_no_flood(result)
   claim every row in items {
-    if is_suspect(state, row.0, row.1) { is_flagged(result, row.0) }
+    if is_suspect(state, row.0, row.1.letter) { is_flagged(result, row.0) }
   }
 
   unapproved_addresses(state.book, items)
@@ -162,7 +193,8 @@ fn other_owner(book: AddressBook, letter: Letter) -> Name? {
 }
 
 fn duplicate(state: State, id: ItemId, item: Item) -> Flag? {
-  claim if is_duplicate(state, id, item) { result?.id == id }
+  // The prover can't follow a range of `same_file_name`'s keys, so the model checks that half.
+  claim if is_duplicate(state, id, item.letter) { result?.id == id }
 
   same_document(state, id, item.letter) else same_file_name(state, id, item)
 }
@@ -192,6 +224,7 @@ fn same_file_name(state: State, id: ItemId, item: Item) -> Flag? {
 // of earlier batches. A document is private if any of its copies is.
 fn shared_document(state: State, batch: Name, document: Digest) -> List<Flag> {
   claim flags_twins(result, state, document)
+  claim names_no_flood(result)
 
   if state.items.count_by(it => it.private_document, document) == 0 { return [] }
   copies = state.items.all_with_key(it => it.document, document).to_list()
@@ -212,6 +245,8 @@ fn shared_document(state: State, batch: Name, document: Digest) -> List<Flag> {
 }
 
 fn client_floods(state: State, letters: [Letter], now: Moment) -> List<Flag> {
+  claim flags_whole_floods(result, state, now)
+
   clients = Set.of(letters.map(letter => letter.client)).keys()
   clients.flat_map(client => flood(state, client, :client_flood, now, floods.client_floor))
 }
@@ -219,15 +254,42 @@ fn client_floods(state: State, letters: [Letter], now: Moment) -> List<Flag> {
 // Flags the open items that a flood counts, in any batch. It leaves out those that already have the
 // reason, or each further submission would void their reviews.
 fn flood(state: State, scope: Scope, concern: Concern, now: Moment, floor: Int) -> List<Flag> {
+  require concern == if scope == floods.everyone { :flood } else { :client_flood }
+  claim flags_whole_floods(result, state, now)
+
   // The window reaches ahead too, in case the date has been set back a little.
-  start: (Scope, Moment) = (scope, now - floods.window)
-  end: (Scope, Moment) = (scope, now + floods.window)
-  recent = state.items.all_by(it => it.unreviewed).after(start).through(end).count()
+  (start, end) = (now - floods.window, now + floods.window)
+  recent =
+    state.items.all_by(it => it.unreviewed).after((scope, start)).through((scope, end)).count()
   busiest = state.volumes.busiest_day(scope, now)
   if not floods.is_flood(recent, busiest, floor) { return [] }
 
   whose = if scope == floods.everyone { "" } else { " for {scope}" }
   detail = "{recent} items{whose} within a day, where the busiest earlier day had {busiest}"
-  ids = state.items.all_by(it => it.floodable).after(start).through(end).keys()
-  ids.map(id => Flag(id, concern, detail))
+  counted = state.items
+    .all_with_key(it => it.floodable, scope)
+    .to_list()
+    .filter(((_, item)) => start < item.submitted_at <= end)
+  prove every row in counted {
+    scope == floods.everyone or state.items.row(row.0)?.letter.client == scope
+  }
+
+  prove every id: ItemId {
+    if state.items.row(id) is some(item)
+        and (scope == floods.everyone or item.letter.client == scope)
+        and item.is_open()
+        and item.clearance is not :approved(_)
+        and start < item.submitted_at <= end {
+      edits.has_reason(item, concern) or counted.has((id, item))
+    }
+  }
+
+  flags = counted.map(((id, _)) => Flag(id, concern, detail))
+  prove every row in counted { is_flagged_for(flags, row.0, concern) }
+  prove every flag in flags {
+    flag.finding.concern == concern
+      and (scope == floods.everyone or state.items.row(flag.id)?.letter.client == scope)
+  }
+
+  flags
 }

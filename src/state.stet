@@ -40,8 +40,7 @@ pub data ItemIndexes {
   delivery: store.Index<(Digest, Name, Address)>,  // for those that weren't recalled
   file_name: store.Index<(FileName, Name, Address, Moment)>,  // the same
   unreviewed: store.Index<(Scope, Moment)>,  // for those that weren't recalled or approved
-  // the same, if they're open and lack that flood's reason
-  floodable: store.Index<(Scope, Moment)>,
+  floodable: store.Index<Scope>,  // the same, if they're open and lack that flood's reason
 }
 
 pub ItemIndexes is store.Indexes<ItemId, Item> {
@@ -66,8 +65,8 @@ pub ItemIndexes is store.Indexes<ItemId, Item> {
     }
 
     if item.is_open() and item.clearance is not :approved(_) {
-      if not item.has_finding(:flood) { @floodable.add((floods.everyone, item.submitted_at)) }
-      if not item.has_finding(:client_flood) { @floodable.add((client, item.submitted_at)) }
+      if not item.has_finding(:flood) { @floodable.add(floods.everyone) }
+      if not item.has_finding(:client_flood) { @floodable.add(client) }
     }
   }
 }
@@ -341,7 +340,7 @@ pub fn State.submit(
   claim every id: ItemId {
     if (old @items).row(id) is none
         and @items.row(id) is some(added)
-        and screening.is_suspect(self, id, added) {
+        and screening.is_suspect(self, id, added.letter) {
       @holds_batch(id.batch)
     }
   }
@@ -370,6 +369,8 @@ pub fn State.submit(
         (none, some(added)) => added.stage is :waiting
           and added.clearance is :ordinary
           and added.held_until == held_until
+          and added.submitted_at == batch.submitted_at
+          and added.findings.is_empty()
           and letters.has(added.letter)
           and id.batch == name
           and id.number >= 1
@@ -413,13 +414,15 @@ pub fn State.raise(edit self, flags: [Flag]) {
   claim every id: ItemId { is_at_most_frozen((old @items).row(id), @items.row(id)) }
   claim every flag in flags { is_held(@items.row(flag.id)) }
   claim @holds_new_findings(old self)
+  claim adds_reasons(old self, self, flags)
   claim every flag in flags {
     if is_open((old @items).row(flag.id)) { @holds_batch(flag.id.batch) }
   }
 
   // All the reading comes first, since a walk makes the store's later edits in this change slower.
   to_freeze = @batch_mates(flags)
-  for flag in flags {
+  for done, flag in flags {
+    invariant adds_reasons(old self, self, flags[..done])
     invariant every id: ItemId {
       @items.row(id) == (old @items).row(id)
         or (is_open((old @items).row(id)) and flags.any(raised => raised.id == id))
@@ -429,6 +432,7 @@ pub fn State.raise(edit self, flags: [Flag]) {
   }
 
   for done, id in to_freeze {
+    invariant adds_reasons(old self, self, flags)
     invariant every i in 0..done { is_held(@items.row(to_freeze[i])) }
     invariant every key: ItemId {
       @items.row(key)?.findings == (old @items).row(key)?.findings
@@ -440,6 +444,16 @@ pub fn State.raise(edit self, flags: [Flag]) {
 
   prove every flag in flags {
     if is_open((old @items).row(flag.id)) { @holds_batch(flag.id.batch) }
+  }
+}
+
+// Each open item has gained the reasons that it's flagged for, and no item has gained or lost
+// others.
+spec fn adds_reasons(before: State, after: State, flags: [Flag]) -> Bool {
+  every id: ItemId, concern: Concern {
+    has_reason(after.items.row(id), concern)
+      == (has_reason(before.items.row(id), concern)
+        or (is_open(before.items.row(id)) and screening.is_flagged_for(flags, id, concern)))
   }
 }
 

@@ -4,7 +4,7 @@ import net
 import sim
 import tasks
 import server/scenarios {
-  CommandResult, main_host, remove_file, run_command, start_command, wait, write_file,
+  CommandResult, HostProcess, main_host, remove_file, run_command, start_command, wait, write_file,
 }
 
 // What the sending command has sent, and how its next runs will go.
@@ -727,6 +727,96 @@ test "the daemon leaves other people's files alone if its data folder already ha
     main_host().start()
     wait(2m)
     expect output("status") == "nothing is waiting" and spooled_files().sorted() == others
+  })
+}
+
+// ## Trouble with another item
+
+// Submits the batch `bad` as the only one, and returns the path of its stored document.
+fn submit_bad() -> Text {
+  _ = submit("bad", ["ann ann a"])
+  [path] = spooled_files() else panic("there's one document")
+  path
+}
+
+fn replace_with_folder(path: Str) {
+  remove_file(path)
+  write_file("{path}/inside", "")
+}
+
+fn start_daemon(hold: Duration) -> HostProcess {
+  daemon = start_command("--socket mail.sock serve --data data --send ./send --hold {hold}")
+  wait(100ms)
+  daemon
+}
+
+fn stop(daemon: HostProcess, is_crash: Bool = false) {
+  daemon.signal(if is_crash { :kill } else { :term })
+  expect daemon.wait_for_exit(2m) == 0 or is_crash
+}
+
+test "an unreadable document and a restart don't shorten another item's holding period" {
+  with_daemon(hold: 3s, () => {
+    replace_with_folder(submit_bad())
+    main_host().send_sigterm()
+    daemon = start_daemon(hold: 40s)
+    _ = submit("good", ["bo bo b"])
+    accepted = Clock.monotonic()
+    wait(6s)
+    stop(daemon)
+    _ = start_daemon(hold: 40s)
+    wait(accepted + 40s - Clock.monotonic())
+    expect sent() == ""
+    wait(10s)
+    expect sent() == "good/1"
+  })
+}
+
+type Mishap =
+  | unreadable
+  | missing
+  | changed
+  | put_off
+  | failed
+  | hung
+  | recalled
+  | withdrawn
+  | twinned
+
+fn cause(mishap: Mishap, document: Str) {
+  match mishap {
+    :unreadable => replace_with_folder(document)
+    :missing => remove_file(document)
+    :changed => write_file(document, "someone else's")
+    :put_off => Post.plan(Run { delivers: false, exit_code: 75 })
+    :failed => Post.plan(Run { delivers: false, exit_code: 1 })
+    :hung => Post.plan(Run { delivers: false, takes: 1h })
+    :recalled => _ = output("recall bad")
+    :withdrawn => {
+      write_file("addresses.csv", "client,address\nbo,bo@example.ch\n")
+      _ = output("addresses addresses.csv")
+    }
+    :twinned => _ = submit("twin", ["cy cy a"])
+  }
+}
+
+test "an item can be recalled for its whole period, whatever happens to another" {
+  with_daemon(hold: 3s, () => {
+    document = submit_bad()
+    main_host().send_sigterm()
+    daemon = start_daemon(hold: 40s)
+    _ = submit("good", ["bo bo b"])
+    accepted = Clock.monotonic()
+    cause(each(Mishap.all), document)
+    wait(each(6s, 21s, 39s))
+
+    time_left = 40s - (Clock.monotonic() - accepted)
+    stop(daemon, is_crash: each(false, true))
+    _ = start_daemon(hold: 40s)
+    wait(time_left - 200ms)
+    expect not sent().contains("good/1")
+    wait(2m)
+    expect sent().count("good/1") == 1
   })
 }
 

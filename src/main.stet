@@ -53,6 +53,11 @@ claim before HoldClock.resume(start) {
 
 claim before State.advance_to(_, now) { HoldClock.served returned some(now) }
 
+// No change moves the saved clock by any other way. The store runs `rules` on each one.
+claim before State.rules(was, now, _) {
+  now.uptime == was.uptime or any State.advance_to(_, reading) returned _ { reading == now.uptime }
+}
+
 // Holds outgoing statements for a cooling-off period, and freezes suspicious batches.
 data Mailroom {
   socket: cli.File,  // the daemon's Unix socket

@@ -2,6 +2,7 @@
 import io
 import net
 import sim
+import system
 import tasks
 import server/scenarios {
   CommandResult, HostProcess, main_host, remove_file, run_command, start_command, wait, write_file,
@@ -817,6 +818,63 @@ test "an item can be recalled for its whole period, whatever happens to another"
     expect not sent().contains("good/1")
     wait(2m)
     expect sent().count("good/1") == 1
+  })
+}
+
+test "an unreadable document holds up no other, and can be recalled or sent once it's mended" {
+  with_daemon(hold: 2s, () => {
+    document = submit_bad()
+    replace_with_folder(document)
+    _ = submit("good", ["bo bo b"])
+    wait(10s)
+    expect sent() == "good/1"
+    is_recalled = each(true, false)
+    if is_recalled { expect output("recall bad") == "bad/1 recalled" }
+
+    main_host()
+      .run_function(() => io.remove_tree(system.any_path(document)) catch e { panic("{e}") })
+    write_file(document, "contents of a")
+    wait(50s)
+    expect sent() == "good/1"
+    wait(5s)
+    expect sent() == if is_recalled { "good/1" } else { "good/1 bad/1" }
+  })
+}
+
+test "documents that stay unreadable cost other mail a second each at most" {
+  with_daemon(hold: 2s, () => {
+    stuck: Size = each(1, 10)
+    rows = List.filled_by(stuck, n => "{["ann ann", "bo bo"][n % 2]} d{n}")
+    _ = submit("bad", rows.map(row => row[..]))
+    for path in spooled_files() { replace_with_folder(path) }
+    wait(each(0s, 20m))
+    _ = submit("good", ["cy cy c"])
+    wait(4s + 1s * stuck)
+    expect sent() == "good/1" and output("status") == "bad: {stuck} cooling"
+  })
+}
+
+test "an unreadable document doesn't hold up the rest of its batch" {
+  with_daemon(hold: 2s, () => {
+    _ = submit("q4", ["ann ann a", "bo bo b"])
+    for path in spooled_files() {
+      if main_host().read_file(path) == "contents of a" { replace_with_folder(path) }
+    }
+
+    wait(5s)
+    expect sent() == "q4/2"
+  })
+}
+
+test "mail goes on leaving, whatever happens to an earlier item" {
+  with_daemon("--send-timeout 2s", hold: 2s, () => {
+    cause(each(Mishap.all), submit_bad())
+    for n in 0..3 {
+      _ = submit("good{n}", ["bo bo b{n}"])
+      wait(10s)
+      expect sent().contains("good{n}/1")
+      wait(50s)  // The next batch comes due as the earlier item is tried again.
+    }
   })
 }
 

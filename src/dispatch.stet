@@ -124,6 +124,14 @@ fn Dispatcher.check_document(self, id: ItemId, now: Uptime) -> Bool {
       and saved.items.row(id)?.letter.document == document
   }
 
+  // An item that can't go is put off or frozen, or it would be chosen again ahead of all the
+  // others.
+  claim if succeeds and not result {
+    saved_state.Database.change returned _
+      and (State.put_off(_, id, now) returned _
+        or any State.raise(_, flags) returned _ { flags.any(raised => raised.id == id) })
+  }
+
   state = database.state()
   contents = @spool.read(state.upload_of(id.batch), state.item(id).letter.document) catch e {
     Log.line("{id.label()}: can't read its document: {e}")

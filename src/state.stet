@@ -598,6 +598,9 @@ pub fn State.start_sending(edit self, id: ItemId) -> Parcel? {
 }
 
 pub fn State.put_off(edit self, id: ItemId, now: Uptime) {
+  claim @items.differs_only_at(old @items, id)
+  claim if @items.row(id) is some(item) { item.held_until >= now + 60_000 }
+
   _ = @items.update(id, item => item.put_off(now))
 }
 

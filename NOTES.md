@@ -1,29 +1,26 @@
 # Notes
 
 ## Open questions about the spec
-- **Does a recalled copy still count as an identical document?** The spec says "always held", so it
-  does: after a statement was addressed to the wrong client and recalled, the corrected one needs a
-  review too.
-- **Who says that a document is private?** Every document is, unless the script marks it as public.
-  A script that marks statements as public escapes the check for identical documents.
-- **Does downtime count toward the holding period?** It doesn't, since nobody can recall then.
-- **What is an address?** One e-mail address. The spec doesn't say how statements travel.
-- **Should swapped documents be caught?** If Ann's row names Bo's file and Bo's names Ann's, both
-  leave without a review. Catching that takes a rule, such as that a file's name has its client's in it.
-- **May the sending command gain privileges?** It can't, which rules out sudo and set-id mailers.
-  `exec.any_privileges` would allow them, but the daemon then couldn't always stop the command.
+None.
 
 ## Rules that must always hold
 1. Once my recall is acknowledged, the item is never sent.
 2. A private document that's addressed to different clients never leaves without a review.
 3. My approval covers only the items that I was shown, with the reasons that I was shown.
-4. Nothing leaves before its holding period is over, whatever restarts or clock changes happen.
+4. Nothing leaves before its holding period is over, whatever restarts or clock changes happen, and
+   whatever goes wrong with another item.
 5. Nothing in a suspicious batch leaves until a reviewer approves it.
 6. An accepted item isn't lost, and isn't sent twice.
 7. A stalled script never costs me my chance to recall.
 8. Once a flood is seen, nothing that was counted in it and is still waiting leaves without a review.
 
 ## Other rules
+- A recalled copy still counts as an identical document. So after a statement was addressed to the
+  wrong client and recalled, the corrected one needs a review too.
+- Every document is private unless its script marks it as public.
+- An address is one e-mail address.
+- Downtime doesn't count toward a holding period. Only time in which a recall was possible may move
+  the saved clock.
 - The holding period is 30 minutes unless `--hold` sets it. It starts when the daemon accepts the
   batch, runs while the batch is frozen, and keeps the length that it had then.
 - A restart adds the downtime to a holding period, from the start of the shutdown, and up to 10
@@ -55,11 +52,12 @@
 - Any submitter or reviewer may recall any batch.
 - A recall that's too late still stops the item if the sending command then exits with 75.
 - An item is tried again a minute later if the command exits with 75 or can't start, or if its
-  document can't be read. Other items then wait a second. After each run that leaves an item
-  unconfirmed, all sending pauses for a time that grows to 5 minutes, until an item is sent.
+  document can't be read. Other items then wait a second for each. After each run that leaves an
+  item unconfirmed, all sending pauses for a time that grows to 5 minutes, until an item is sent.
 - If the system says that it was too busy to start the command, as when that file is being written,
   the command may have run, so the item is unconfirmed.
-- The sending command gets only HOME, PATH, the locale and the time zone from the daemon's variables.
+- The sending command gains no privileges, and gets only HOME, PATH, the locale and the time zone from
+  the daemon's variables.
 - A batch's documents are deleted within a minute of its being finished. Its records are kept for
   good, and take about 1 KB of memory for each item.
 - The daemon only deletes from the data folder's spool/ what's named with 32 hex digits, as its own

@@ -68,7 +68,8 @@ mailing is run again with other bytes, and with other file names or more than 24
 isn't caught this way.
 
 The daemon doesn't look inside documents. It can't see that a statement is another client's if its
-address is right for the named client and it's submitted only once.
+address is right for the named client and it's submitted only once. So two swapped documents pass
+without a review. A statement that's marked public escapes the check for shared documents.
 
 ## The sending command
 It runs for one item at a time, with the document as its input, and with `MAILROOM_ADDRESS`,
@@ -120,17 +121,18 @@ These are proved of the daemon's records, for every change that it can make to t
 - A frozen item doesn't go to be sent. A new finding freezes all that's left of its batch, and voids
   its reviews and approvals.
 - The end of a holding period never moves earlier, and the item doesn't go to be sent before it.
+- The saved clock only moves to a reading of the daemon's own clock, taken before any shutdown began.
 
 These are proved of each job, up to the point where its tests take over:
 
 | Job | Proved | Only tested |
 |-|-|-|
 | Submitting | Each row of a new batch is stored with its recipient, and is private unless it's marked public | Pairing the uploaded bytes with their rows, and lower-casing domains |
-| Screening | A new item whose address is unapproved or changed, or that's a duplicate, freezes its whole batch. A new copy of a private document freezes the other clients' copies again | Both floods, naming a shifted list, which reason is given, and that an ordinary batch isn't frozen |
-| Holding | A batch gets its full period from a new reading of the daemon's clock, which resumes from its saved reading and never reads the date. The step that saves the clock only gets readings from before a shutdown | That `--hold` sets the period, that the clock is saved regularly, and that nothing else moves it ahead |
+| Screening | A new item whose address is unapproved or changed, or that's a duplicate by its bytes, freezes its whole batch. A new copy of a private document freezes the other clients' copies again. If a new item gets a flood's reason, so has each earlier one that counts with it and could still leave | Deciding that there's a flood, that further submissions leave its reviews alone, duplicates by file name, naming a shifted list, which other reason is given, and that an ordinary batch isn't frozen |
+| Holding | A batch gets its full period from a new reading of the daemon's clock, which resumes from its saved reading and never reads the date | That `--hold` sets the period, and that the clock is saved regularly |
 | Recalling | An item that the reply calls recalled has been saved as such. No waiting item that the request names is missed | Printing the reply, and honoring a late recall after an exit of 75 |
 | Reviewing | A review records only its caller and its own code, and only for items that its reply lists as frozen, with their recipients and reasons. An approval only unfreezes items that it names and that have that record. `document` replies with bytes that have the item's SHA-256 | Printing the review, and that a valid approval is accepted |
-| Sending | The command runs once at most for each time that an item is saved as being sent. It's given that item's recipient and file, whose SHA-256 has just been checked | Hashing, that due items do leave, when they're tried again, and that a damaged document freezes its batch |
+| Sending | The command runs once at most for each time that an item is saved as being sent. It's given that item's recipient and file, whose SHA-256 has just been checked. An item that fails that check is put off for a minute or frozen, unless that can't be saved | Hashing, that due items do leave whatever happens to others, when they're tried again, and that it's damage which freezes a batch |
 | Keeping documents | The cleanups at startup and each minute never pick the documents of an item that could still leave | Syncing them, and cleaning up after a refused or repeated submission |
 | Roles | A request is only carried out if the user that the kernel named has the role for it. Only a reviewer's can review, approve, settle, replace the addresses or read a stored document | Taking the roles from the options, and the permissions of the socket and the data |
 
@@ -143,5 +145,6 @@ approvals and new findings, and refuses one that breaks them.
 
 The tests compare generated histories with a plain model (src/model.tests), which says for every item
 whether it's frozen, for which reasons other than `shifted_list` and `damaged_document`, and whether
-it leaves. They also include simulated crashes, power cuts, disk faults and races. The protocol and
-the commands are only tested, and roles were tried with only one real user.
+it leaves. They also include simulated crashes, power cuts, disk faults and races. The protocol, the
+commands, signals and keeping room for recalls (test/stalls.stet) are only tested, and roles were
+tried with only one real user.

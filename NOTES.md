@@ -13,6 +13,10 @@ None.
 6. An accepted item isn't lost, and isn't sent twice.
 7. A stalled script never costs me my chance to recall.
 8. Once a flood is seen, nothing that was counted in it and is still waiting leaves without a review.
+9. Once I've listed the accounts, a document whose text shows someone else's account never leaves
+   without a review that showed that reason.
+10. A document that couldn't be checked is never taken for a good one.
+11. A slow or broken reading command never costs me my chance to recall.
 
 ## Other rules
 - A recalled copy still counts as an identical document. So after a statement was addressed to the
@@ -62,3 +66,15 @@ None.
   good, and take about 1 KB of memory for each item.
 - The daemon only deletes from the data folder's spool/ what's named with 32 hex digits, as its own
   uploads are.
+- Accounts are compared exactly, capitals included. They may overlap in a text, so `1001-01-5` also
+  shows `1001-01`. Of two that begin at the same place, the shorter comes first.
+- Every list that's accepted has the waiting items checked again, even if it's the same as the last.
+  That's also how to try a document again after the reading command has been mended.
+- An item keeps its reasons, whatever later checks find. A further foreign account is one that its
+  present `foreign_account` reason didn't count, and the reason is only rewritten then. An item that
+  can't be checked a second time, even for another cause, has no new reason.
+- An item that the sending command has when a list arrives isn't stopped. If the command puts it off,
+  it's checked before it's tried again.
+- The daemon starts even if the reading command is missing, so that items can still be recalled.
+- The reading command runs for one document at a time. Its standard error is discarded, since that
+  could hold text. It's stopped if its item is recalled, or a new list arrives.

@@ -21,7 +21,8 @@ pub fn Roles.belong_only_to(self, owner: UserId) -> Bool {
 
 pub fn Roles.allow(self, user: UserId, request: Request) -> Bool {
   match request {
-    :addresses(_) | :review(_) | :approve(_) | :document(_) | :settle(_) => @reviewers.has(user)
+    :addresses(_) | :accounts(_) | :review(_) | :approve(_) | :document(_) | :settle(_) =>
+      @reviewers.has(user)
     :submit(_) => @submitters.has(user)
     :overview | :list(_) | :recall(_) => @knows(user)
   }

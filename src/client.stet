@@ -6,6 +6,7 @@ import net
 import streams
 import system
 import tasks
+import ./accounts { Holding }
 import ./address_book { Recipient }
 import ./display
 import ./names { Name }
@@ -30,6 +31,15 @@ fn failure(outcome: Outcome, message: Str) -> Failure { Failure { outcome, messa
 pub fn approve_addresses(socket: Path, file: Path) {
   approved = read_csv<Recipient>(file)
   ask(socket, :addresses(protocol.Addresses { approved }))
+}
+
+pub fn list_accounts(socket: Path, file: Path) {
+  holdings = read_csv<Holding>(file)
+  if holdings.is_empty() {
+    fail failure(:failed, "a list must have at least one account")
+  }
+
+  ask(socket, :accounts(protocol.Accounts { accounts: holdings }))
 }
 
 // The folder has the documents, and lists their recipients in manifest.csv.

@@ -7,6 +7,7 @@ import io
 import sockets
 import system
 import server/saved_state
+import ./accounts { AccountList }
 import ./address_book { AddressBook }
 import ./client
 import ./daemon
@@ -37,6 +38,8 @@ claim never uses State.approve except [Desk.carry_out]
 claim never uses Item.approve except [State.approve]
 claim never uses State.approve_addresses except [Desk.carry_out]
 claim never uses AddressBook.replace_approved except [State.approve_addresses]
+claim never uses State.list_accounts except [Desk.carry_out]
+claim never uses AccountList.replace except [State.list_accounts]
 claim never uses State.settle except [Desk.carry_out]
 claim never uses Item.settle except [State.settle]
 claim never uses Spool.read except [Desk.carry_out, Dispatcher.check_document]
@@ -69,6 +72,7 @@ Mailroom is cli.Cli { socket as "--socket PATH", command as "COMMAND" }
 type Command =
   | serve(daemon.Options)  // run the daemon
   | addresses(file: cli.File)  // replace the approved addresses with those in a CSV file
+  | accounts(file: cli.File)  // replace the list of accounts with the one in a CSV file
   | submit(batch: Name, folder: cli.File)  // submit the documents that FOLDER/manifest.csv lists
   | status(batch: Name?)  // list the unfinished batches, or the items of one batch
   | recall(batch: Name, items: List<Int>)  // stop those items, or else the whole batch
@@ -81,6 +85,7 @@ fn run(socket: Path, command: Command) {
   match command {
     :serve(options) => sockets.ignore_signals([:hup], () => daemon.serve(socket, options))
     :addresses(file) => client.approve_addresses(socket, file.path())
+    :accounts(file) => client.list_accounts(socket, file.path())
     :submit(batch, folder) => client.submit(socket, batch, folder.path())
     :status(none) => client.insist(socket, :overview)
     :status(some(batch)) => client.insist(socket, :list(Selection { batch }))

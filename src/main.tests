@@ -1150,3 +1150,63 @@ test "whatever fails while sending, an item is sent once or is listed as unconfi
     }
   })
 }
+
+// ## The list of accounts
+
+const usual_accounts = """
+  client,account
+  ann,1001-01
+  ann,1001-02
+  bo,2002-01
+  cy,3003-01
+  ann,9009-01
+  bo,9009-01
+  """
+
+fn list_accounts(file: Str) -> CommandResult {
+  write_file("accounts.csv", file)
+  mailroom("accounts accounts.csv")
+}
+
+fn with_accounts(options: Str = "", hold: Duration = 2s, scene: fn()) {
+  with_daemon(options, hold, () => {
+    expect list_accounts(usual_accounts) == CommandResult { stdout: "5 accounts listed\n" }
+    scene()
+  })
+}
+
+const raw_holding = `{"client":"ann","account":"1001-01"}`
+
+fn talk_accounts(rows: Str) -> Text { talk([`{"request":"accounts","accounts":[`, rows, "]}\n"]) }
+
+test "a script can list the accounts on the socket" {
+  with_daemon(() => {
+    expect talk_accounts(raw_holding) == `{"reply":"done","message":"1 account listed"}`
+  })
+}
+
+test "a list's columns are found by their names" {
+  with_daemon(() => {
+    expect list_accounts("account,branch,client\n1001-01,Zug,ann\n").stdout == "1 account listed\n"
+  })
+}
+
+test "a list with a bad row, or with no rows, is refused" {
+  with_accounts(() => {
+    for rows in ["", "ann,2002-01\nann,12345\n", "ann,2002-01\nann,-1001-01\n", "ann, 2002-01\n"] {
+      expect list_accounts("client,account\n{rows}").exit_code == 2
+    }
+
+    expect talk_accounts("").starts_with(`{"reply":"refused"`)
+    for account in ["12345", "-1001-01"] {
+      expect talk_accounts(raw_holding.replace("1001-01", account))
+        .starts_with(`{"reply":"refused"`)
+    }
+  })
+}
+
+test "only a reviewer can list the accounts" {
+  with_daemon("--reviewer 7", () => {
+    expect list_accounts(usual_accounts) == refused("user 0 isn't allowed to do that")
+  })
+}

@@ -1,6 +1,7 @@
 // What's said on the socket: a request is one line of JSON, and so is its reply.
 import csv
 import json { Json }
+import ./accounts { Holding }
 import ./address_book { Recipient }
 import ./findings { Finding }
 import ./item { ItemId }
@@ -15,6 +16,7 @@ pub const max_document_bytes = 64 << 20
 
 pub type Request =
   | addresses(Addresses)
+  | accounts(Accounts)
   | submit(Submit)
   | overview
   | list(Selection)
@@ -27,6 +29,9 @@ pub type Request =
 pub Request is Json { tag = :member("request") }
 
 pub data Addresses { approved: List<Recipient> }
+
+pub data Accounts { accounts: List<Holding> }
+  where not accounts.is_empty(), "a list must have at least one account"
 
 // Some items of a batch, or all of them if `items` is empty.
 pub data Selection { batch: Name, items: List<Int> = [] }

@@ -6,6 +6,7 @@ import server/listener
 import server/rules
 import server/saved_state
 import ./access { UserId }
+import ./accounts { Holding }
 import ./display
 import ./edits
 import ./hold_clock { HoldClock, Uptime }
@@ -49,6 +50,10 @@ pub fn Desk.carry_out(
     request is :addresses(asked) and asked.approved == listed
   }
 
+  claim before State.list_accounts(_, listed) {
+    request is :accounts(asked) and asked.accounts == listed
+  }
+
   claim before State.settle(_, _, _) { request is :settle(_) }
   claim before Spool.read(_, _, _) { request is :document(_) }
   claim never uses files except [
@@ -62,6 +67,7 @@ pub fn Desk.carry_out(
 
   match request {
     :addresses(addresses) => approve_addresses(user, addresses)
+    :accounts(list) => list_accounts(user, list.accounts)
     :submit(submit) => @submit(edit connection, user, submit)
     :overview => :overview(views.overview(database.state()))
     :list(selection) => @list(selection)
@@ -81,6 +87,13 @@ fn approve_addresses(user: UserId, addresses: Addresses) -> Reply {
 
   Log.line("user {user} replaced the approved addresses with a list of {count}")
   :done(Message { message: "{count.with_noun("address", "addresses")} approved" })
+}
+
+fn list_accounts(user: UserId, holdings: [Holding]) -> Reply {
+  count = Set.of(holdings.map(holding => holding.account)).size
+  change(state => state.list_accounts(holdings))
+  Log.line("user {user} replaced the accounts with a list of {count}")
+  :done(Message { message: "{count.with_noun("account", "accounts")} listed" })
 }
 
 fn Desk.submit(self, edit connection: listener.Connection, user: UserId, submit: Submit) -> Reply {

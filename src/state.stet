@@ -3,6 +3,7 @@ import server/rules
 import server/saved_state
 import server/store
 import ./access { UserId }
+import ./accounts { AccountList, Holding }
 import ./address_book { AddressBook, Recipient }
 import ./findings { Concern, Flag }
 import ./edits {
@@ -74,6 +75,7 @@ pub ItemIndexes is store.Indexes<ItemId, Item> {
 pub type State {
   pub readonly uptime: Uptime = 0,
   pub readonly book: AddressBook = AddressBook(),
+  pub readonly accounts: AccountList = AccountList(),
   pub readonly volumes: Volumes = Volumes(),
   pub readonly batches: store.Table<Name, Batch, store.InMemory, BatchIndexes> = store.Table(),
   pub readonly items: store.Table<ItemId, Item, store.InMemory, ItemIndexes> = store.Table(),
@@ -483,6 +485,10 @@ spec fn has_open_items(ids: [ItemId], state: State, batch: Name) -> Bool {
     if id.batch == batch and is_open(state.items.row(id)) { ids.has(id) }
   }
 }
+
+// ## Checking accounts
+
+pub fn State.list_accounts(edit self, holdings: [Holding]) { @accounts.replace(holdings) }
 
 // ## Reviewing
 

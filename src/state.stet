@@ -36,6 +36,7 @@ pub data ItemIndexes {
   sendable: store.Index<Uptime>,  // the same, for those that need nothing but time
   being_sent: store.Index<Name>,  // by batch
   cleared: store.Index<Name>,     // by batch, for those that are open and aren't frozen
+  freezable: store.Index<Name>,   // the same, and for frozen ones that a review has shown
   document: store.Index<Digest>,
   private_document: store.Index<Digest>,
   delivery: store.Index<(Digest, Name, Address)>,  // for those that weren't recalled
@@ -49,6 +50,7 @@ pub ItemIndexes is store.Indexes<ItemId, Item> {
     if item.is_open() or item.stage is :unconfirmed { @unfinished.add(id.batch) }
     if item.is_open() { @open.add(item.held_until) }
     if item.is_open() and not item.is_frozen() { @cleared.add(id.batch) }
+    if item.is_open() and item.clearance != :frozen([]) { @freezable.add(id.batch) }
     if item.stage is :waiting and not item.is_frozen() { @sendable.add(item.held_until) }
     if item.stage is :sending { @being_sent.add(id.batch) }
 
@@ -459,30 +461,30 @@ spec fn adds_reasons(before: State, after: State, flags: [Flag]) -> Bool {
   }
 }
 
-// Returns the unfinished items of each batch in which an open item is flagged.
+// Returns what's left to freeze of each batch in which an open item is flagged.
 fn State.batch_mates(self, flags: [Flag]) -> List<ItemId> {
   claim every flag in flags {
-    if is_open(@items.row(flag.id)) { has_open_items(result, self, flag.id.batch) }
+    if is_open(@items.row(flag.id)) { has_unheld_items(result, self, flag.id.batch) }
   }
 
   var batches = Set<Name>(), ids = List<ItemId>()
   for done, flag in flags {
-    invariant every batch in batches { has_open_items(ids, self, batch) }
+    invariant every batch in batches { has_unheld_items(ids, self, batch) }
     invariant every i in 0..done {
       not is_open(@items.row(flags[i].id)) or batches.has(flags[i].id.batch)
     }
 
     if @item(flag.id).is_open() and batches.add(flag.id.batch) {
-      ids.append(@items.all_with_key(it => it.unfinished, flag.id.batch).keys())
+      ids.append(@items.all_with_key(it => it.freezable, flag.id.batch).keys())
     }
   }
 
   ids
 }
 
-spec fn has_open_items(ids: [ItemId], state: State, batch: Name) -> Bool {
+spec fn has_unheld_items(ids: [ItemId], state: State, batch: Name) -> Bool {
   every id: ItemId {
-    if id.batch == batch and is_open(state.items.row(id)) { ids.has(id) }
+    if id.batch == batch and not is_held(state.items.row(id)) { ids.has(id) }
   }
 }
 

@@ -9,7 +9,7 @@ pub Holding is Json
 pub Holding is csv.Csv
 
 // Lists are numbered from 1, in the order in which they were accepted.
-pub type Edition = Int
+pub type Edition = Int where it >= 0
 
 // The key of a row says all that there is to say.
 data Listed {}
@@ -23,6 +23,18 @@ pub type AccountList {
 pub AccountList is store.Tables
 
 pub fn AccountList.new() -> AccountList { AccountList {} }
+
+pub fn AccountList.exists(self) -> Bool { @edition > 0 }
+
+pub fn AccountList.holds(self, client: Name, account: Account) -> Bool {
+  @holdings.has((account, client))
+}
+
+// Returns one of the clients who hold a listed account.
+pub fn AccountList.holder(self, account: Account) -> Name {
+  (_, client) = @holdings.all().under(account).limit(1).keys().pop() else panic("it's listed")
+  client
+}
 
 pub fn AccountList.replace(edit self, holdings: [Holding]) {
   @edition += 1

@@ -10,6 +10,9 @@ pub type Concern =
   | flood
   | client_flood
   | damaged_document
+  | unchecked_document
+  | foreign_account
+  | missing_account
 
 // `detail` is a sentence for the reviewer.
 pub data Finding { concern: Concern, detail: Text }

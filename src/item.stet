@@ -56,6 +56,8 @@ pub type Item {
   // How many runs of the command certainly sent nothing. The store's rules can't see a run, so they
   // go by this.
   pub readonly unsent_runs: Int = 0,
+  // There's a list of accounts, and the item hasn't been checked against it.
+  pub readonly needs_check: Bool = false,
 }
   claim every method except [finish_sending] { @unsent_runs == old @unsent_runs }
   claim every method except [show] {
@@ -65,8 +67,13 @@ pub type Item {
 
 pub Item is store.Row
 
-pub fn Item.new(take letter: Letter, submitted_at: Moment, held_until: Uptime) -> Item {
-  Item { letter, submitted_at, held_until }
+pub fn Item.new(
+  take letter: Letter,
+  submitted_at: Moment,
+  held_until: Uptime,
+  needs_check: Bool,
+) -> Item {
+  Item { letter, submitted_at, held_until, needs_check }
 }
 
 // Whether the item may yet be passed to the sending command.
@@ -95,6 +102,10 @@ pub fn Item.flag(edit self, take finding: Finding) {
   @findings.push(finding)
   @freeze()
 }
+
+pub fn Item.awaits_check(self) -> Bool { @is_open() and @needs_check }
+
+pub fn Item.finish_check(edit self) { @needs_check = false }
 
 // An item that's being sent isn't listed as frozen, so a review doesn't cover it.
 pub fn Item.show(edit self, take sighting: Sighting) {

@@ -293,6 +293,10 @@ test "long histories send ordinary and approved mail, and freeze a batch for eac
   }
 
   expect sent_unreviewed >= 50 and sent_approved >= 50
-  expect only_reasons
-    == Set.of(Concern.all.filter(concern => concern is not :shifted_list | :damaged_document))
+  expect only_reasons == Set.of(
+    Concern.all.filter(
+      concern => concern is not :shifted_list | :damaged_document | :unchecked_document
+        | :foreign_account | :missing_account
+    )
+  )
 }

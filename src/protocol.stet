@@ -103,7 +103,7 @@ pub data ItemView {
   recalled_by: Int?,
 }
 
-pub type Status = cooling | frozen | sending | sent | unconfirmed | settled | recalled
+pub type Status = checking | cooling | frozen | sending | sent | unconfirmed | settled | recalled
 
 pub data Refusal { message: Text }
 

@@ -3,8 +3,9 @@ import server/rules
 import server/saved_state
 import server/store
 import ./access { UserId }
-import ./accounts { AccountList, Holding }
+import ./accounts { AccountList, Edition, Holding }
 import ./address_book { AddressBook, Recipient }
+import ./checks { Check, judge }
 import ./findings { Concern, Flag }
 import ./edits {
   are_twins, awaits_review, has_reason, has_sighting, is_at_most_approved, is_at_most_frozen,
@@ -31,12 +32,13 @@ pub BatchIndexes is store.Indexes<Name, Batch> {
 }
 
 pub data ItemIndexes {
-  unfinished: store.Index<Name>,  // by batch
-  open: store.Index<Uptime>,      // by the end of the holding period
-  sendable: store.Index<Uptime>,  // the same, for those that need nothing but time
-  being_sent: store.Index<Name>,  // by batch
-  cleared: store.Index<Name>,     // by batch, for those that are open and aren't frozen
-  freezable: store.Index<Name>,   // the same, and for frozen ones that a review has shown
+  unfinished: store.Index<Name>,          // by batch
+  open: store.Index<Uptime>,              // by the end of the holding period
+  sendable: store.Index<(Uptime, Name)>,  // by that and batch, for those that need no review
+  unchecked: store.Index<Name>,           // by batch, for those that are open
+  being_sent: store.Index<Name>,          // by batch
+  cleared: store.Index<Name>,             // by batch, for those that are open and aren't frozen
+  freezable: store.Index<Name>,           // the same, and for frozen ones that a review has shown
   document: store.Index<Digest>,
   private_document: store.Index<Digest>,
   delivery: store.Index<(Digest, Name, Address)>,  // for those that weren't recalled
@@ -51,7 +53,11 @@ pub ItemIndexes is store.Indexes<ItemId, Item> {
     if item.is_open() { @open.add(item.held_until) }
     if item.is_open() and not item.is_frozen() { @cleared.add(id.batch) }
     if item.is_open() and item.clearance != :frozen([]) { @freezable.add(id.batch) }
-    if item.stage is :waiting and not item.is_frozen() { @sendable.add(item.held_until) }
+    if item.stage is :waiting and not item.is_frozen() {
+      @sendable.add((item.held_until, id.batch))
+    }
+
+    if item.awaits_check() { @unchecked.add(id.batch) }
     if item.stage is :sending { @being_sent.add(id.batch) }
 
     Letter { document, client, address, file_name, is_public } = item.letter
@@ -387,7 +393,7 @@ pub fn State.submit(
 
     @items.insert(
       ItemId { batch: name, number: index + 1 },
-      Item(letter, batch.submitted_at, held_until),
+      Item(letter, batch.submitted_at, held_until, needs_check: @accounts.exists()),
     )
   }
 
@@ -492,6 +498,22 @@ spec fn has_unheld_items(ids: [ItemId], state: State, batch: Name) -> Bool {
 
 pub fn State.list_accounts(edit self, holdings: [Holding]) { @accounts.replace(holdings) }
 
+pub fn State.is_checking(self, batch: Name) -> Bool {
+  @items.count_by(it => it.unchecked, batch) > 0
+}
+
+// The texts were searched for the accounts of that edition, so they say nothing of a later one's.
+pub fn State.record_checks(edit self, edition: Edition, ended: [Check]) {
+  if edition != @accounts.edition { return }
+  flags = ended.filter_map(check => @new_finding(check))
+  @raise(flags)
+  for check in ended { _ = @items.update(check.id, item => item.finish_check()) }
+}
+
+fn State.new_finding(self, check: Check) -> Flag? {
+  Flag { id: check.id, finding: try judge(@accounts, @item(check.id).letter, check.reading) }
+}
+
 // ## Reviewing
 
 pub fn State.show(edit self, ids: [ItemId], sighting: Sighting) {
@@ -581,8 +603,16 @@ pub fn State.has_unexpired_hold(self) -> Bool {
 
 pub fn State.being_sent(self) -> List<ItemId> { @items.all_by(it => it.being_sent).keys() }
 
+// This steps over a batch that's being checked without visiting each of its items.
 pub fn State.next_due(self, now: Uptime) -> ItemId? {
-  copy @items.all_by(it => it.sendable).through(now).limit(1).keys().first()
+  var due = @items.all_by(it => it.sendable).through(now).limit(1).to_list()
+  while due.pop() is some((id, item)) {
+    if not @is_checking(id.batch) { return id }
+    skipped = (item.held_until, id.batch)
+    due = @items.all_by(it => it.sendable).after(skipped).through(now).limit(1).to_list()
+  }
+
+  none
 }
 
 // Returns none if the item can't go, as when something has happened to it since it was chosen.
@@ -591,7 +621,8 @@ pub fn State.start_sending(edit self, id: ItemId) -> Parcel? {
     == ((old @items).row(id) is some(was)
       and was.stage is :waiting
       and was.clearance is not :frozen(_)
-      and was.held_until <= @uptime)
+      and was.held_until <= @uptime
+      and not (old self).is_checking(id.batch))
   claim if result is some(parcel) {
     @items.row(id) is some(now)
       and now.stage is :sending
@@ -600,7 +631,7 @@ pub fn State.start_sending(edit self, id: ItemId) -> Parcel? {
   }
 
   var item = try @items.get(id)
-  if not item.start_sending(@uptime) { return none }
+  if @is_checking(id.batch) or not item.start_sending(@uptime) { return none }
   @items.put(id, item)
   Parcel { letter: item.letter, upload: @upload_of(id.batch) }
 }

@@ -119,7 +119,7 @@ test "the rules refuse to send an item early, or to turn the clock back" {
   expect not is_allowed(state, after => after.items.put(first, leaving))
   expect not is_allowed(
     state,
-    after => after.items.put(first, Item(leaving.letter, Moment.epoch(), 0)),
+    after => after.items.put(first, Item(leaving.letter, Moment.epoch(), 0, needs_check: false)),
   )
 
   state.advance_to(fixtures.hold.ms())

@@ -13,8 +13,9 @@ pub fn overview(state: State) -> Overview {
 
 pub fn summary(state: State, batch: Name) -> Summary {
   var counts = Map<Text, Int>(), concerns = Map<Text, Int>()
+  is_checking = state.is_checking(batch)
   for (_, item) in state.items_in(batch) {
-    counts.increment(status(item).name)
+    counts.increment(status(item, is_checking).name)
     for finding in item.findings { concerns.increment(finding.concern.name) }
   }
 
@@ -28,7 +29,9 @@ pub fn listing(state: State, batch: Name, ids: [ItemId], now: Uptime) -> Listing
     state.items.row(id) is some(item) and shows(result.items[i], id, item)
   }
 
-  Listing { summary: summary(state, batch), items: ids.map(id => view(id, state.item(id), now)) }
+  is_checking = state.is_checking(batch)
+  items = ids.map(id => view(id, state.item(id), is_checking, now))
+  Listing { summary: summary(state, batch), items }
 }
 
 // The view has all that a reviewer has to judge.
@@ -42,10 +45,10 @@ pub spec fn shows(shown: ItemView, id: ItemId, item: Item) -> Bool {
     and shown.findings == item.findings
 }
 
-fn view(id: ItemId, item: Item, now: Uptime) -> ItemView {
+fn view(id: ItemId, item: Item, is_checking: Bool, now: Uptime) -> ItemView {
   ItemView {
     number: id.number,
-    status: status(item),
+    status: status(item, is_checking),
     seconds_left: if item.is_open() { max(item.held_until - now, 0).ceil_div(1000) } else { 0 },
     client: item.letter.client,
     address: item.letter.address,
@@ -57,9 +60,10 @@ fn view(id: ItemId, item: Item, now: Uptime) -> ItemView {
   }
 }
 
-fn status(item: Item) -> Status {
+// `is_checking` is about the item's whole batch.
+fn status(item: Item, is_checking: Bool) -> Status {
   match item.stage {
-    :waiting => if item.is_frozen() { :frozen } else { :cooling }
+    :waiting => if item.is_frozen() { :frozen } else if is_checking { :checking } else { :cooling }
     :sending => :sending
     :sent => :sent
     :unconfirmed => :unconfirmed

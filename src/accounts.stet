@@ -30,6 +30,11 @@ pub fn AccountList.holds(self, client: Name, account: Account) -> Bool {
   @holdings.has((account, client))
 }
 
+// A shared account comes once for each of its holders.
+pub fn AccountList.all(self) -> List<Account> {
+  @holdings.all().keys().map(((account, _)) => account)
+}
+
 // Returns one of the clients who hold a listed account.
 pub fn AccountList.holder(self, account: Account) -> Name {
   (_, client) = @holdings.all().under(account).limit(1).keys().pop() else panic("it's listed")

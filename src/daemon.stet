@@ -4,11 +4,13 @@ import error
 import net
 import sockets
 import system
+import tasks
 import unix
 import server/listener
 import server/saved_state
 import ./access { Roles, UserId }
 import ./capacity
+import ./checker { Checker }
 import ./dispatch { Dispatcher }
 import ./hold_clock { HoldClock }
 import ./requests { Desk }
@@ -58,6 +60,7 @@ pub fn serve(socket_path: Path, options: Options) {
     }
 
     dispatcher = Dispatcher { spool: desk.spool, clock: desk.clock, sender }
+    checker = Checker { spool: desk.spool }
     socket = listen(socket_path, roles)
     database.upkeep().run(
       () => listener.serve_on(
@@ -66,7 +69,7 @@ pub fn serve(socket_path: Path, options: Options) {
         () => Net.accept(socket),
         connection => session.serve(edit connection, roles, desk),
         session.say_goodbye,
-        background: () => dispatcher.run(),
+        background: () => tasks.all(() => dispatcher.run(), () => checker.run()),
       )
     )
   }

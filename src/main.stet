@@ -9,6 +9,7 @@ import system
 import server/saved_state
 import ./accounts { AccountList }
 import ./address_book { AddressBook }
+import ./checker { Checker }
 import ./client
 import ./daemon
 import ./dispatch { Dispatcher }
@@ -42,7 +43,7 @@ claim never uses State.list_accounts except [Desk.carry_out]
 claim never uses AccountList.replace except [State.list_accounts]
 claim never uses State.settle except [Desk.carry_out]
 claim never uses Item.settle except [State.settle]
-claim never uses Spool.read except [Desk.carry_out, Dispatcher.check_document]
+claim never uses Spool.read except [Desk.carry_out, Dispatcher.check_document, Checker.read]
 
 // The daemon only deletes its own uploads, whatever else is in its data folder.
 claim never uses io.remove_tree except [Spool.discard]

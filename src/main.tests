@@ -1191,7 +1191,7 @@ test "a list's columns are found by their names" {
   })
 }
 
-test "a list with a bad row, or with no rows, is refused" {
+test "a bad or empty list, or a submitter's, is refused, and the last one outlasts a restart" {
   with_accounts(() => {
     for rows in ["", "ann,2002-01\nann,12345\n", "ann,2002-01\nann,-1001-01\n", "ann, 2002-01\n"] {
       expect list_accounts("client,account\n{rows}").exit_code == 2
@@ -1202,11 +1202,123 @@ test "a list with a bad row, or with no rows, is refused" {
       expect talk_accounts(raw_holding.replace("1001-01", account))
         .starts_with(`{"reply":"refused"`)
     }
+
+    main_host().power_loss()
+    _ = start_command("--socket mail.sock serve --data data --send ./send --reviewer 7")
+    wait(1s)
+    expect list_accounts("client,account\nann,2002-01\n")
+      == refused("user 0 isn't allowed to do that")
+    _ = submit_texts("q", ["ann Account 2002-01"])
+    wait(1s)
+    expect output("status") == "q: 1 frozen (1 foreign_account)"
   })
 }
 
-test "only a reviewer can list the accounts" {
-  with_daemon("--reviewer 7", () => {
-    expect list_accounts(usual_accounts) == refused("user 0 isn't allowed to do that")
+// ## Checking accounts
+
+// A row such as "ann Account 1001-01" is a client, and then the text of a document.
+fn prepare_texts(batch: Str, rows: [Str], is_public: Bool = false) {
+  var manifest = "client,address,document,public\n"
+  for index, row in rows {
+    (client, some(text)) = row.cut(' ') else panic("a row has a text")
+    manifest.add("{client},{client}@example.ch,{batch}-{index}.pdf,{is_public}\n")
+    write_file("{batch}/{batch}-{index}.pdf", text)
+  }
+
+  write_file("{batch}/manifest.csv", manifest)
+}
+
+fn submit_texts(batch: Str, rows: [Str], is_public: Bool = false) -> Text {
+  prepare_texts(batch, rows, is_public)
+  output("submit {batch} {batch}")
+}
+
+test "swapped statements freeze their batch, and the rest can be approved" {
+  with_accounts(() => {
+    expect submit_texts("q4", ["ann Account 2002-01", "bo Account 1001-01", "cy Account 3003-01"])
+      == "q4: 3 checking"
+    wait(5s)
+    expect output("status q4") == """
+      q4: 3 frozen (2 foreign_account)
+      q4/1 frozen: q4-0.pdf for ann at ann@example.ch
+        foreign_account: the text shows 1 account that isn't ann's: 2002-01 (bo)
+      q4/2 frozen: q4-1.pdf for bo at bo@example.ch
+        foreign_account: the text shows 1 account that isn't bo's: 1001-01 (ann)
+      q4/3 frozen: q4-2.pdf for cy at cy@example.ch
+      """
+    _ = output("recall q4 1 2")
+    expect output("approve q4 {review("q4")}") == "1 item approved"
+    wait(5s)
+    expect sent() == "q4/3"
+  })
+}
+
+test "a statement that shows only its client's own accounts is sent" {
+  with_accounts(() => {
+    _ = submit_texts("q", [
+      each("ann No. 1001-02.", "ann 9009-01", "ann 1001-01 ref X2002-01 2002-011"),
+    ])
+    wait(1s)
+    expect output("status") == "q: 1 cooling"
+    wait(3s)
+    expect sent() == "q/1"
+  })
+}
+
+test "a statement that shows another's account, or none of its client's, is frozen" {
+  with_accounts(() => {
+    write_file("addresses.csv", "{approved_addresses}\ndi,di@example.ch")
+    _ = output("addresses addresses.csv")
+    (row, concern) = each(
+      ("ann 11001-01", "missing_account"),
+      ("ann 1001-01/2002-01", "foreign_account"),
+      ("cy 3003-01 9009-01", "foreign_account"),
+      ("di Hello", "missing_account"),
+    )
+    _ = submit_texts("q", [row])
+    wait(5s)
+    expect output("status") == "q: 1 frozen (1 {concern})" and sent() == ""
+  })
+}
+
+test "a public document needs no account, but can't show another's" {
+  with_accounts(() => {
+    _ = submit_texts(
+      "news",
+      ["ann Market outlook", "bo Market outlook", "cy Market outlook"],
+      is_public: true,
+    )
+    _ = submit_texts(
+      "slip",
+      ["ann Account 1001-01", "bo Account 1001-01", "cy Account 1001-01"],
+      is_public: true,
+    )
+    wait(5s)
+    expect sent() == "news/1 news/2 news/3"
+    expect output("status") == "slip: 3 frozen (2 foreign_account)"
+  })
+}
+
+test "whatever fails, swapped statements are frozen and good ones are sent" {
+  with_accounts(hold: 3m, () => {
+    prepare_texts("bad", ["ann 1001-01", "bo 1001-02"])
+    prepare_texts("good", ["cy 3003-01"])
+    _ = simulate(() => {
+      _ = tasks.map(["bad", "good"], name => mailroom("submit {name} {name}"))
+      wait(1s)
+    })
+
+    main_host().power_loss()
+    main_host().start()
+    wait(1s)
+    for name in ["bad", "good"] { _ = output("submit {name} {name}") }
+    wait(4m)
+
+    // A check that can't read its document says so, in place of its answer.
+    unreadable = "unchecked_document: the stored document can't be read"
+    (bad, good) = (output("review bad 2"), output("status good"))
+    expect bad.starts_with("bad: 2 frozen")
+    expect bad.contains("foreign_account") != bad.contains(unreadable)
+    expect sent() == if good.contains(unreadable) { "" } else { "good/1" }
   })
 }

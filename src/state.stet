@@ -502,6 +502,21 @@ pub fn State.is_checking(self, batch: Name) -> Bool {
   @items.count_by(it => it.unchecked, batch) > 0
 }
 
+pub fn State.has_unchecked_items(self) -> Bool { @items.all_by(it => it.unchecked).count() > 0 }
+
+pub fn State.unchecked_batches(self) -> List<Name> {
+  var batches = List<Name>()
+  while @items.all_by(it => it.unchecked).after(batches.last()).limit(1).keys().pop() is some(id) {
+    batches.push(id.batch)
+  }
+
+  batches
+}
+
+pub fn State.unchecked_items(self, batch: Name, limit: Int) -> List<(ItemId, Item)> {
+  @items.all_with_key(it => it.unchecked, batch).limit(limit).to_list()
+}
+
 // The texts were searched for the accounts of that edition, so they say nothing of a later one's.
 pub fn State.record_checks(edit self, edition: Edition, ended: [Check]) {
   if edition != @accounts.edition { return }

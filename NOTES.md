@@ -78,3 +78,5 @@ None.
 - The daemon starts even if the reading command is missing, so that items can still be recalled.
 - The reading command runs for one document at a time. Its standard error is discarded, since that
   could hold text. It's stopped if its item is recalled, or a new list arrives.
+- A process that the reading command leaves running is killed a second after the command exits. The
+  text may then be incomplete, so the item gets `unchecked_document`, even after an exit of 0.

@@ -6,8 +6,8 @@ limits src/main.stet
   may connect to $--socket
   may listen on $--socket
   may edit $--data
-  may run $--send *
-  only src/sender may use programs
+  may run $--send *, $--read *
+  only src/sender, src/reader may use programs
   only src/dispatch may use src/sender.Sender.send
   nobody may use saved_state.Tx.skip_proof
 

@@ -7,8 +7,9 @@ import server/store
 import ./accounts { Edition }
 import ./checks { Check, Reading }
 import ./finder { Finder }
-import ./item { Digest }
+import ./item { Digest, ItemId }
 import ./names { Name }
+import ./reader { NoText, Reader }
 import ./spool { Spool, UploadId }
 import ./state { database }
 
@@ -17,8 +18,9 @@ const turn_time = 100ms
 const max_turn_items = 500
 
 const retry_delay = 1s
+const watch_interval = 100ms
 
-pub data Checker { spool: Spool }
+pub data Checker { spool: Spool, reader: Reader? }
 
 // Runs until a shutdown begins.
 pub fn Checker.run(self) {
@@ -61,21 +63,42 @@ fn Checker.take_turn(self, batch: Name, edition: Edition, finder: Finder) {
   deadline = Clock.monotonic() + turn_time
   var ended = List<Check>()
   for (id, item) in database.state().unchecked_items(batch, max_turn_items) {
-    reading = @read(upload, item.letter.document, finder) else break
+    reading = tasks.cancel_when(
+      () => @read(upload, item.letter.document, finder),
+      () => wait_while_wanted(id, edition),
+    ) else break
     ended.push(Check { id, reading })
-    if Clock.monotonic() >= deadline { break }
+
+    // The command's next run may be long, and this result shouldn't wait for it.
+    if @reader is not none or Clock.monotonic() >= deadline { break }
   }
 
+  // A shutdown's signal may have reached the command too.
   if ended.is_empty() or is_ending() { return }
   database.change(rules.no_caller(), (state, _) => state.record_checks(edition, ended))
 }
 
-// Returns none if the task is canceled.
+fn wait_while_wanted(id: ItemId, edition: Edition) {
+  while tasks.sleep(watch_interval) is :woke {
+    if not is_current(edition) or not database.state().item(id).is_open() { return }
+  }
+}
+
+// Returns none if it's cut short.
 fn Checker.read(self, upload: UploadId, document: Digest, finder: Finder) -> Reading? {
-  contents = @spool.read(upload, document) catch e {
-    return :failed("the stored document can't be read: {e.reason}")
+  text = @text_of(upload, document) catch NoText { why } {
+    return if tasks.is_canceled() { none } else { :failed(why) }
   }
 
-  text = contents else return :failed("the stored document is damaged or missing")
   :shown(try cores.compute(() => finder.shown_in(text)))
+}
+
+fn Checker.text_of(self, upload: UploadId, document: Digest) -> List<u8> {
+  stored = @spool.read(upload, document) catch e {
+    fail NoText { why: "the stored document can't be read: {e.reason}" }
+  }
+
+  contents = stored else fail NoText { why: "the stored document is damaged or missing" }
+  reader = @reader else return contents
+  reader.text_of(@spool.file(upload, document))
 }

@@ -13,6 +13,7 @@ import ./capacity
 import ./checker { Checker }
 import ./dispatch { Dispatcher }
 import ./hold_clock { HoldClock }
+import ./reader { Reader }
 import ./requests { Desk }
 import ./sender { Sender }
 import ./session
@@ -20,19 +21,23 @@ import ./spool { Spool }
 import ./state { database, Policy, State }
 
 pub data Options {
-  data: cli.File,                  // the folder for the daemon's records
-  send: cli.Setting,               // the sending command, which gets a document as its input
-  send_timeout: SendTimeout = 1m,  // how long that may take for one item
-  hold: Hold = 30m,                // how long each item waits, so that it can be recalled
-  flood_floor: Size = 100,         // this many items in a day are never a flood
-  submitters: List<UserId> = [],   // a user who may submit batches (by default, the daemon's own)
-  reviewers: List<UserId> = [],    // a user who may approve (by default, the daemon's own)
+  data: cli.File,                 // the folder for the daemon's records
+  send: cli.Setting,              // the sending command, which gets a document as its input
+  send_timeout: Timeout = 1m,     // how long that may take for one item
+  reader: cli.Setting? = none,    // the reading command, which gets a document and prints its text
+  read_timeout: Timeout = 1m,     // how long that may take for one document
+  hold: Hold = 30m,               // how long each item waits, so that it can be recalled
+  flood_floor: Size = 100,        // this many items in a day are never a flood
+  submitters: List<UserId> = [],  // a user who may submit batches (by default, the daemon's own)
+  reviewers: List<UserId> = [],   // a user who may approve (by default, the daemon's own)
 }
 
 pub Options is cli.Cli {
   data as "--data FOLDER"
   send as "--send PROGRAM"
   send_timeout as "--send-timeout DURATION"
+  reader as "--read PROGRAM"
+  read_timeout as "--read-timeout DURATION"
   hold as "--hold DURATION"
   flood_floor as "--flood-floor N"
   submitters as "--submitter UID"
@@ -40,7 +45,7 @@ pub Options is cli.Cli {
 }
 
 type Hold = Duration where 1s <= it <= 8760h, "must be from a second to a year"
-type SendTimeout = Duration where it >= 1s, "must be at least a second"
+type Timeout = Duration where it >= 1s, "must be at least a second"
 
 // A flood freezes all of its items in one change. If that were refused as too large, they'd leave.
 const store_options = saved_state.Options { max_change_bytes: system.no_limit }
@@ -60,7 +65,8 @@ pub fn serve(socket_path: Path, options: Options) {
     }
 
     dispatcher = Dispatcher { spool: desk.spool, clock: desk.clock, sender }
-    checker = Checker { spool: desk.spool }
+    reader = options.reader.map(program => Reader { program, timeout: options.read_timeout })
+    checker = Checker { spool: desk.spool, reader }
     socket = listen(socket_path, roles)
     database.upkeep().run(
       () => listener.serve_on(

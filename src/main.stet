@@ -17,6 +17,7 @@ import ./hold_clock { HoldClock }
 import ./item { Item }
 import ./names { Name }
 import ./protocol { Approve, OneItem, Selection }
+import ./reader { Reader }
 import ./requests { Desk }
 import ./sender { Sender }
 import ./session
@@ -24,7 +25,7 @@ import ./spool { Spool }
 import ./state { State }
 
 // Every item that leaves goes through `send_next`, so its claims cover the whole program.
-claim never uses programs except [Sender.send, exec.check_exists]
+claim never uses programs except [Sender.send, Reader.text_of, exec.check_exists]
 claim never uses Sender.send except [Dispatcher.send_next]
 claim never uses dispatch.record except [Dispatcher.send_next]
 claim never uses State.finish_sending except [dispatch.record]
@@ -43,7 +44,7 @@ claim never uses State.list_accounts except [Desk.carry_out]
 claim never uses AccountList.replace except [State.list_accounts]
 claim never uses State.settle except [Desk.carry_out]
 claim never uses Item.settle except [State.settle]
-claim never uses Spool.read except [Desk.carry_out, Dispatcher.check_document, Checker.read]
+claim never uses Spool.read except [Desk.carry_out, Dispatcher.check_document, Checker.text_of]
 
 // The daemon only deletes its own uploads, whatever else is in its data folder.
 claim never uses io.remove_tree except [Spool.discard]

@@ -37,6 +37,22 @@ fn sending_command() -> u8 {
   run.exit_code
 }
 
+// A document's words say what this does, besides printing it. Its text has a 0 for each `o`.
+fn reading_command() -> u8 {
+  expect Env.get("MAILROOM_CLIENT") is none
+    and Env.get("MAILROOM_ADDRESS") is none
+    and Env.get("MAILROOM_FILE_NAME") is none
+  contents = io.read_stdin() catch _ { return 2 }
+  if contents.contains("SLOW") and tasks.sleep(4s) is not :woke { return 2 }
+  io.write_stdout(contents.replace("o", "0")) catch _ { return 2 }
+  if contents.contains("HANG") { _ = tasks.sleep(24h) }
+  if contents.contains("FAIL") { 1 } else { 0 }
+}
+
+fn other_program() -> u8 {
+  if Env.get("MAILROOM_ITEM") is none { reading_command() } else { sending_command() }
+}
+
 // Returns the items that have been sent, such as "q4/1 q4/2".
 fn sent() -> Text { Post.delivered().map(letter => letter.cut(' ').0).join(" ") }
 
@@ -48,7 +64,7 @@ const approved_addresses = """
   """
 
 fn with_daemon(options: Str = "", hold: Duration = 1m, scene: fn()) {
-  scenarios.run(main, autostart: false, other_programs: _ => sending_command(), () => {
+  scenarios.run(main, autostart: false, other_programs: _ => other_program(), () => {
     write_file("addresses.csv", approved_addresses)
     main_host()
       .start_service("--socket mail.sock serve --data data --send ./send --hold {hold} {options}")
@@ -745,8 +761,9 @@ fn replace_with_folder(path: Str) {
   write_file("{path}/inside", "")
 }
 
-fn start_daemon(hold: Duration) -> HostProcess {
-  daemon = start_command("--socket mail.sock serve --data data --send ./send --hold {hold}")
+fn start_daemon(hold: Duration, options: Str = "") -> HostProcess {
+  daemon =
+    start_command("--socket mail.sock serve --data data --send ./send --hold {hold} {options}")
   wait(100ms)
   daemon
 }
@@ -1320,5 +1337,125 @@ test "whatever fails, swapped statements are frozen and good ones are sent" {
     expect bad.starts_with("bad: 2 frozen")
     expect bad.contains("foreign_account") != bad.contains(unreadable)
     expect sent() == if good.contains(unreadable) { "" } else { "good/1" }
+  })
+}
+
+// ## The reading command
+
+test "the reading command's text is checked, and the document's own bytes are sent" {
+  with_accounts("--read ./read", () => {
+    _ = submit_texts("good", ["ann 1oo1-o1"])
+    _ = submit_texts("bad", ["bo 2002-01 1oo1-o1"])
+    wait(5s)
+    expect Post.delivered() == ["good/1 ann ann@example.ch good-0.pdf: 1oo1-o1"]
+    expect output("status") == "bad: 1 frozen (1 foreign_account)"
+  })
+}
+
+test "a document that the command fails on needs a review, whatever it printed" {
+  with_accounts("--read ./read --read-timeout 1s", () => {
+    (word, why) = each(("FAIL", "exited with 1"), ("HANG", "ran out of time"))
+    _ = submit_texts("q", ["cy 3003-01 {word}"])
+    wait(5s)
+    expect output("status q").ends_with("unchecked_document: the reading command {why}")
+    expect sent() == "" and output("approve q {review("q")}") == "1 item approved"
+    wait(2s)
+    expect sent() == "q/1"
+  })
+}
+
+test "the reading command has a minute by default" {
+  with_accounts("--read ./read", () => {
+    _ = submit_texts("q", ["cy 3003-01 HANG"])
+    wait(59s)
+    expect output("status") == "q: 1 checking"
+    wait(3s)
+    expect output("status") == "q: 1 frozen (1 unchecked_document)"
+  })
+}
+
+test "a stored copy that's damaged or unreadable isn't checked" {
+  with_accounts("--read ./read", () => {
+    _ = submit_texts("q", ["ann 1001-01 SLOW", "bo 2002-01"])
+    mishap: Mishap = each(:unreadable, :missing, :changed)
+    for path in spooled_files() {
+      if main_host().read_file(path) == "2002-01" { cause(mishap, path) }
+    }
+
+    wait(6s)
+    why = if mishap is :unreadable { "can't be read" } else { "is damaged or missing" }
+    expect output("status") == "q: 2 frozen (1 unchecked_document)"
+    expect output("status q").contains("unchecked_document: the stored document {why}")
+  })
+}
+
+// Starts the daemon again, and leaves it two seconds into a batch's first check.
+fn start_slow_checks() -> HostProcess {
+  main_host().kill()
+  daemon = start_daemon(1s, "--read ./read")
+  _ = submit_texts("q", ["ann Account 1001-01 SLOW", "bo Account 1001-02 SLOW"])
+  wait(2s)
+  expect output("status") == "q: 2 checking"
+  daemon
+}
+
+test "an item that's been checked waits for the rest of its batch" {
+  with_accounts(() => {
+    _ = start_slow_checks()
+    wait(4s)
+    expect output("status") == "q: 2 checking"
+    wait(4s)
+    expect output("status") == "q: 2 frozen (1 foreign_account)" and sent() == ""
+  })
+}
+
+test "a check that a shutdown or a crash cuts short is done again" {
+  with_accounts(() => {
+    daemon = start_slow_checks()
+    wait(each(0s, 4s))
+    match each(0..3) {
+      0 => stop(daemon)
+      1 => stop(daemon, is_crash: true)
+      else => main_host().send_sigterm()  // The command gets this one too.
+    }
+
+    _ = start_daemon(1s, "--read ./read")
+    expect output("status") == "q: 2 checking"
+    wait(10s)
+    expect output("status") == "q: 2 frozen (1 foreign_account)" and sent() == ""
+  })
+}
+
+test "an item can be recalled before or during its check, and the rest are then sent" {
+  with_accounts(() => {
+    _ = start_slow_checks()
+    wait(each(0s, 4s))
+    asked = Clock.monotonic()
+    expect output("recall q 2") == "q/2 recalled" and Clock.monotonic() - asked < 500ms
+    wait(4s)
+    expect sent() == "q/1" and not output("status q").contains("account")
+  })
+}
+
+test "recalling a document that the command hangs on lets the other checks go on" {
+  with_accounts("--read ./read", () => {
+    _ = submit_texts("q", ["ann HANG", "bo 2002-01"])
+    wait(2s)
+    _ = output("recall q 1")
+    wait(3s)
+    expect sent() == "q/2"
+  })
+}
+
+test "batches take turns, and mail leaves while others are being checked" {
+  with_accounts("--read ./read", () => {
+    rows = List.filled_by(10, n => "{["ann", "bo"][n % 2]} 9009-01 SLOW {n}")
+    _ = submit_texts("big", rows.map(row => row[..]))
+    small = each("a", "z")
+    _ = submit_texts(small, ["cy 3003-01"])
+    wait(6s)
+    expect sent() == "{small}/1" and output("status") == "big: 10 checking"
+    wait(38s)
+    expect Post.delivered().size == 11
   })
 }

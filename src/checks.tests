@@ -74,3 +74,39 @@ test "a reason counts the foreign accounts, and names the first five with their 
     "1: the text shows 6 accounts that aren't ann's: 300003 (cy), 200002 (bo), 300001 (cy), 200003 (bo), 300002 (cy), and more",
   ]
 }
+
+// Gives bo the accounts with these last digits, and checks q/1, which shows 200001 to 200007.
+fn check_with_foreign(edit state: State, digits: Str) {
+  shown: List<Account> = List.filled_by(7, n => "20000{n + 1}")
+  rows =
+    shown.map(account => "{if digits.contains(account[5..]) { "bo" } else { "ann" }} {account}")
+  list_accounts(edit state, rows.map(row => row[..]))
+  check(edit state, "q", 1, shown)
+}
+
+test "an approval stands unless there's a foreign account that its reason didn't count" {
+  var state = state_with(["ann"])
+  submit(edit state, "q", ["ann ann a"])
+  check_with_foreign(edit state, "7")
+  check_with_foreign(edit state, "123456")
+  approve_all(edit state, "q")
+  check_with_foreign(edit state, each("123456", "1", ""))
+
+  // The last of these gives a reason with the very same words.
+  (digits, sent) = each(("123456", "q/1"), ("6", "q/1"), ("", "q/1"), ("7", ""), ("123457", ""))
+  check_with_foreign(edit state, digits)
+  expect send_all(edit state) == sent
+}
+
+test "forgetting one batch's accounts leaves another's" {
+  var state = listed_state()
+  for batch in ["q", "q4"] {
+    submit(edit state, batch, ["ann ann {batch}"])
+    check(edit state, batch, 1, ["1001-01", "2002-01"])
+  }
+
+  state.forget_reported("q")
+  expect state.reported.batches().keys() == ["q4"]
+  expect state.reported.accounts(ItemId { batch: "q", number: 1 }).is_empty()
+  expect state.reported.accounts(ItemId { batch: "q4", number: 1 }).keys() == ["2002-01"]
+}

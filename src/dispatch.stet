@@ -3,6 +3,7 @@
 import backoff
 import tasks
 import server/listener
+import server/rules
 import server/saved_state
 import ./findings { Flag }
 import ./hold_clock { HoldClock, Uptime }
@@ -24,7 +25,12 @@ type Round = idle | progress | trouble
 
 // Runs until the task is canceled.
 pub fn Dispatcher.run(self) {
-  tasks.all(() => @send_due_items(), () => @keep_clock_saved(), () => @discard_old_documents())
+  tasks.all(
+    () => @send_due_items(),
+    () => @keep_clock_saved(),
+    () => @discard_old_documents(),
+    () => forget_old_reports(),
+  )
 }
 
 fn Dispatcher.keep_clock_saved(self) {
@@ -51,6 +57,18 @@ fn Dispatcher.discard_old_documents(self) {
       state = database.state()
       if state.batch_with(upload) is some(batch) and state.is_finished(batch) {
         @spool.discard(upload)
+      }
+    }
+  }
+}
+
+// A finished batch is never checked again.
+fn forget_old_reports() {
+  while tasks.sleep(discard_interval) is :woke {
+    for batch in database.state().reported.batches() {
+      if not database.state().is_finished(batch) { continue }
+      database.change(rules.no_caller(), (state, _) => state.forget_reported(batch)) catch e {
+        Log.line("{batch}: can't forget the accounts that it showed: {e}")
       }
     }
   }

@@ -105,6 +105,8 @@ pub fn Item.flag(edit self, take finding: Finding) {
 
 pub fn Item.awaits_check(self) -> Bool { @is_open() and @needs_check }
 
+pub fn Item.require_check(edit self) { @needs_check = true }
+
 pub fn Item.finish_check(edit self) { @needs_check = false }
 
 // An item that's being sent isn't listed as frozen, so a review doesn't cover it.

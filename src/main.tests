@@ -1459,3 +1459,82 @@ test "batches take turns, and mail leaves while others are being checked" {
     expect Post.delivered().size == 11
   })
 }
+
+// ## A new list
+
+test "a new list has older items checked, and only voids a review if it finds more" {
+  with_daemon(() => {
+    expect submit_texts("old", ["ann Accounts 2002-01 and 4004-01"]) == "old: 1 cooling"
+    _ = list_accounts(usual_accounts)
+    wait(1s)
+    expect output("status") == "old: 1 frozen (1 foreign_account)"
+
+    code = review("old")
+    _ = list_accounts(usual_accounts)
+    wait(1s)
+    expect output("approve old {code}") == "1 item approved"
+      and output("status") == "old: 1 cooling"
+
+    _ = list_accounts("{usual_accounts}\ncy,4004-01")
+    wait(1s)
+    expect output("status") == "old: 1 frozen (1 foreign_account)"
+    expect output("status old")
+      .ends_with("2 accounts that aren't ann's: 2002-01 (bo), 4004-01 (cy)")
+    expect mailroom("approve old {code}").exit_code == 1
+
+    _ = list_accounts("client,account\nann,2002-01\nann,4004-01")
+    wait(2m)
+    expect output("status") == "old: 1 frozen (1 foreign_account)" and sent() == ""
+  })
+}
+
+test "a review outlasts the cleanups, a restart and the same list again" {
+  with_accounts(() => {
+    _ = submit_texts("q", ["ann 2002-01"])
+    wait(1s)
+    code = review("q")
+    wait(3m)
+    main_host().power_loss()
+    main_host().start()
+    wait(1s)
+    _ = list_accounts(usual_accounts)
+    wait(1s)
+    expect output("approve q {code}") == "1 item approved"
+  })
+}
+
+test "a list that arrives during a check is the one that counts" {
+  with_accounts("--read ./read", () => {
+    _ = submit_texts("q", ["ann 1001-01 4004-01 SLOW"])
+    wait(each(2s, 3950ms))
+    _ = list_accounts("{usual_accounts}\ncy,4004-01")
+    wait(10s)
+    expect output("status") == "q: 1 frozen (1 foreign_account)" and sent() == ""
+  })
+}
+
+test "an item that the sending command puts off is checked against a list that came meanwhile" {
+  with_daemon(hold: 2s, () => {
+    Post.plan(Run { takes: 30s, delivers: false, exit_code: 75 })
+    _ = submit_texts("q", ["ann 2002-01"])
+    wait(5s)
+    _ = list_accounts(usual_accounts)
+    wait(3m)
+    expect output("status") == "q: 1 frozen (1 foreign_account)" and sent() == ""
+  })
+}
+
+test "an approval or a submission that races with a new list never escapes it" {
+  with_accounts(hold: 1m, () => {
+    _ = submit_texts("first", ["ann 2002-01 4004-01"])
+    wait(1s)
+    code = review("first")
+    prepare_texts("second", ["bo 2002-01 and 4004-01"])
+    write_file("accounts.csv", "{usual_accounts}\ncy,4004-01")
+    commands: List<Text> = ["approve first {code}", "submit second second", "accounts accounts.csv"]
+    _ = simulate(only: [], () => tasks.map(commands, command => mailroom(command)))
+    wait(2m)
+    expect output("status")
+      == "first: 1 frozen (1 foreign_account)\nsecond: 1 frozen (1 foreign_account)"
+  })
+}

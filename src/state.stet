@@ -6,7 +6,7 @@ import ./access { UserId }
 import ./accounts { AccountList, Edition, Holding }
 import ./address_book { AddressBook, Recipient }
 import ./checks { Check, judge }
-import ./findings { Concern, Flag }
+import ./findings { Concern, Finding, Flag }
 import ./edits {
   are_twins, awaits_review, has_reason, has_sighting, is_at_most_approved, is_at_most_frozen,
   is_at_most_recalled, is_at_most_shown, is_counted_with, is_held, is_open, is_sending,
@@ -17,6 +17,7 @@ import ./hold_clock { Uptime }
 import ./item { Digest, Item, ItemId, Letter, Outcome, Sighting }
 import ./names { Address, FileName, Name }
 import ./protocol { Recalled, refusal, Selection }
+import ./reported { Reported }
 import ./screening
 import ./spool { UploadId }
 
@@ -84,6 +85,7 @@ pub type State {
   pub readonly uptime: Uptime = 0,
   pub readonly book: AddressBook = AddressBook(),
   pub readonly accounts: AccountList = AccountList(),
+  pub readonly reported: Reported = Reported(),
   pub readonly volumes: Volumes = Volumes(),
   pub readonly batches: store.Table<Name, Batch, store.InMemory, BatchIndexes> = store.Table(),
   pub readonly items: store.Table<ItemId, Item, store.InMemory, ItemIndexes> = store.Table(),
@@ -496,7 +498,11 @@ spec fn has_unheld_items(ids: [ItemId], state: State, batch: Name) -> Bool {
 
 // ## Checking accounts
 
-pub fn State.list_accounts(edit self, holdings: [Holding]) { @accounts.replace(holdings) }
+pub fn State.list_accounts(edit self, holdings: [Holding]) {
+  open = @items.all_by(it => it.open).keys()
+  @accounts.replace(holdings)
+  for id in open { _ = @items.update(id, item => item.require_check()) }
+}
 
 pub fn State.is_checking(self, batch: Name) -> Bool {
   @items.count_by(it => it.unchecked, batch) > 0
@@ -520,14 +526,33 @@ pub fn State.unchecked_items(self, batch: Name, limit: Int) -> List<(ItemId, Ite
 // The texts were searched for the accounts of that edition, so they say nothing of a later one's.
 pub fn State.record_checks(edit self, edition: Edition, ended: [Check]) {
   if edition != @accounts.edition { return }
-  flags = ended.filter_map(check => @new_finding(check))
+
+  var flags = List<Flag>()
+  for check in ended {
+    if @note_finding(check) is some(finding) { flags.push(Flag { id: check.id, finding }) }
+  }
+
   @raise(flags)
   for check in ended { _ = @items.update(check.id, item => item.finish_check()) }
 }
 
-fn State.new_finding(self, check: Check) -> Flag? {
-  Flag { id: check.id, finding: try judge(@accounts, @item(check.id).letter, check.reading) }
+// Returns none if the check found nothing that the item's reasons don't already cover.
+fn State.note_finding(edit self, check: Check) -> Finding? {
+  item = @item(check.id)
+  if not item.is_open() { return none }
+  finding = try judge(@accounts, item.letter, check.reading)
+  is_known = item.has_finding(finding.concern)
+  if finding.concern is :foreign_account and check.reading is :shown(shown) {
+    own = shown.filter(account => @accounts.holds(item.letter.client, account))
+    if is_known and @reported.accounts(check.id).has_all(shown.difference(own)) { return none }
+    @reported.replace(check.id, shown, own)
+    return finding
+  }
+
+  if is_known { none } else { finding }
 }
+
+pub fn State.forget_reported(edit self, batch: Name) { @reported.forget(batch) }
 
 // ## Reviewing
 

@@ -14,26 +14,39 @@ pub data Entry {
   letter: Letter,
   submitted_hour: Int,
   seconds_left: Int = hold_seconds,
-  stage: Status = :cooling,  // never :frozen
+  stage: Status = :cooling,  // never :frozen or :checking
   is_frozen: Bool = false,
   concerns: Set<Concern> = Set(),
   codes: Map<Int, Text> = Map(),  // by reviewer
   approved_by: Int? = none,
   was_recalled_late: Bool = false,
+  checked_against: Int = 0,  // the number of a list
+  counted_accounts: List<Text> = [],
 }
 
 pub fn Entry.is_open(self) -> Bool { @stage is :cooling | :sending }
 
-pub fn Entry.status(self) -> Status {
-  if @stage is :cooling and @is_frozen { :frozen } else { @stage }
-}
-
-pub fn Entry.is_due(self) -> Bool { @status() is :cooling and @seconds_left == 0 }
-
 pub data Model {
   approved: List<(Text, Text)> = [],  // clients and their addresses
   entries: List<Entry> = [],
-  hour: Int = 0,  // the date, counted from midnight in UTC
+  hour: Int = 0,                      // the date, counted from midnight in UTC
+  holdings: List<(Text, Text)> = [],  // clients and their accounts
+  lists: Int = 0,                     // how many there have been
+}
+
+pub fn Model.is_unchecked(self, entry: Entry) -> Bool {
+  entry.is_open() and entry.checked_against != @lists
+}
+
+pub fn Model.status(self, entry: Entry) -> Status {
+  if entry.stage is not :cooling { return entry.stage }
+  if entry.is_frozen { return :frozen }
+  is_waiting = @entries.any(other => other.id.batch == entry.id.batch and @is_unchecked(other))
+  if is_waiting { :checking } else { :cooling }
+}
+
+pub fn Model.is_due(self, entry: Entry) -> Bool {
+  entry.seconds_left == 0 and @status(entry) is :cooling
 }
 
 pub fn Model.submit(edit self, batch: Str, letters: [Letter]) {
@@ -147,6 +160,28 @@ pub fn Model.approve_addresses(edit self, take approved: List<(Text, Text)>) {
   }
 }
 
+// `words` is the document's text, if it could be read.
+pub fn Model.check(edit self, index: Int, words: List<Text>?) {
+  @entries[index].checked_against = @lists
+  entry = copy @entries[index]
+  listed = (words else []).filter(word => @holdings.any(((_, account)) => account == word))
+  foreign = listed.filter(account => not @holdings.has((entry.letter.client, account)))
+
+  concern: Concern = if words is none {
+    :unchecked_document
+  } else if not foreign.is_empty() {
+    :foreign_account
+  } else if listed.is_empty() and not entry.letter.is_public {
+    :missing_account
+  } else {
+    return
+  }
+
+  has_further = foreign.any(account => not entry.counted_accounts.has(account))
+  if has_further { @entries[index].counted_accounts = foreign }
+  if has_further or not entry.concerns.has(concern) { @flag(index, concern) }
+}
+
 pub fn Model.pass(edit self, seconds: Int) {
   for edit entry in @entries { entry.seconds_left = max(entry.seconds_left - seconds, 0) }
 }
@@ -159,7 +194,7 @@ pub fn Entry.recall(edit self) -> Bool {
 }
 
 pub fn Entry.show(edit self, reviewer: Int, code: Str) {
-  if @status() is :frozen { @codes[reviewer] = code }
+  if @stage is :cooling and @is_frozen { @codes[reviewer] = code }
 }
 
 // Returns whether the code covered it.

@@ -2,10 +2,13 @@
 // every item after every step. So a batch that's stuck, or frozen for no reason, fails too.
 import random
 import server/saved_state
+import ./accounts { Holding }
 import ./address_book { Recipient }
+import ./checks { Check, Reading }
+import ./finder { Finder }
 import ./findings { Concern }
 import ./fixtures
-import ./item { Outcome, Sighting }
+import ./item { Letter, Outcome, Sighting }
 import ./model { Model }
 import ./protocol { Refusal, Selection }
 import ./state { Batch, Policy, State }
@@ -37,6 +40,8 @@ type Step =
   | approve(Pick, Reviewer)
   | settle(Pick)
   | toggle_address(Client, mailbox: Client)
+  | toggle_account(Client, usual_holder: Client)
+  | check(Pick, is_readable: Bool)
   | pass(Seconds)
   | move_date(Hours)
   | start_sending
@@ -56,7 +61,9 @@ fn play(steps: [Step]) -> Model {
   for step in steps { trial.play(step) }
 
   trial.play(:send_all)
-  expect trial.model.entries.all(entry => entry.status() is not :cooling | :sending)
+  expect trial.model.entries.all(
+    entry => trial.model.status(entry) is not :checking | :cooling | :sending
+  )
   trial.model
 }
 
@@ -71,7 +78,7 @@ fn Trial.compare(self) {
     listing = views.listing(@state, batch, entries.map(entry => entry.id), @state.uptime)
     for index, entry in entries {
       shown = listing.items[index]
-      expect (shown.status, shown.approved_by) == (entry.status(), entry.approved_by)
+      expect (shown.status, shown.approved_by) == (@model.status(entry), entry.approved_by)
       expect shown.seconds_left == if entry.is_open() { entry.seconds_left } else { 0 }
 
       // A shift only explains a wrong address. shifts.tests covers when one is named.
@@ -99,6 +106,8 @@ fn Trial.take_step(edit self, step: Step) {
       @approve(from_end(@reviewed_batches.size, pick) else return, reviewer)
     :settle(pick) => @settle(from_end(@model.entries.size, pick) else return)
     :toggle_address(client, mailbox) => @toggle_address((client.name, "{mailbox.name}@x.ch"))
+    :toggle_account(client, holder) => @toggle_account((client.name, account_of(holder.name)))
+    :check(pick, is_readable) => @check(pick, is_readable)
     :pass(seconds) => @pass(seconds)
     :move_date(hours) => @model.hour += hours
     :start_sending => @start_sending()
@@ -115,7 +124,8 @@ fn Trial.take_step(edit self, step: Step) {
 fn Trial.send_all(edit self) {
   @take_step(:finish_sending(:not_sent))
   @take_step(:pass(60))
-  while @model.entries.any(entry => entry.is_due()) {
+  while @model.entries.any(entry => @model.is_unchecked(entry)) { @take_step(:check(0, true)) }
+  while @model.entries.any(entry => @model.is_due(entry)) {
     @take_step(:start_sending)
     @take_step(:finish_sending(:sent))
   }
@@ -202,6 +212,53 @@ fn Trial.toggle_address(edit self, pair: (Text, Text)) {
   @model.approve_addresses(approved)
 }
 
+fn account_of(client: Str) -> Text { "1000-{client}" }
+
+// The first list gives each client its usual account.
+fn Trial.toggle_account(edit self, pair: (Text, Text)) {
+  holdings: List<(Text, Text)> = if @model.lists == 0 {
+    Client.all.map(client => (copy client.name, account_of(client.name)))
+  } else if @model.holdings.has(pair) {
+    @model.holdings.filter(other => other != pair)
+  } else {
+    @model.holdings + [pair]
+  }
+
+  if holdings.is_empty() { return }  // The protocol refuses it.
+  @state.list_accounts(holdings.map(((client, account)) => Holding { client, account }))
+  @model.holdings = holdings
+  @model.lists += 1
+}
+
+// A document that a row doesn't choose is its client's own statement.
+fn words_of(letter: Letter) -> List<Text> {
+  match letter.document {
+    "d0" => []
+    "d1" => [account_of("ann")]
+    "d2" => [account_of("cy"), account_of("bo")]
+    "d3" => Client.all.map(client => account_of(client.name))
+    else => [account_of(letter.client)]
+  }
+}
+
+fn Trial.check(edit self, pick: Pick, is_readable: Bool) {
+  unchecked = @state.unchecked_batches().flat_map(batch => @state.unchecked_items(batch, 100))
+  expect Set.of(unchecked.map(((id, _)) => id))
+    == Set.of(@model.entries.filter(entry => @model.is_unchecked(entry)).map(entry => entry.id))
+
+  (id, item) = unchecked[from_end(unchecked.size, pick) else return]
+  words = words_of(item.letter)
+  reading = if is_readable {
+    Reading.shown(Finder(@state.accounts.all()).shown_in(words.join(" ")))
+  } else {
+    Reading.failed("it can't be read")
+  }
+
+  @state.record_checks(@model.lists, [Check { id, reading }])
+  index = @model.entries.find_where(entry => entry.id == id) else panic("it was submitted")
+  @model.check(index, if is_readable { words } else { none })
+}
+
 fn Trial.pass(edit self, seconds: Int) {
   @state.advance_to(@state.uptime + seconds * 1000)
   @model.pass(seconds)
@@ -211,12 +268,12 @@ fn Trial.pass(edit self, seconds: Int) {
 fn Trial.start_sending(edit self) {
   if @model.entries.any(entry => entry.stage is :sending) { return }
   id = @state.next_due(@state.uptime) else {
-    expect not @model.entries.any(entry => entry.is_due())
+    expect not @model.entries.any(entry => @model.is_due(entry))
     return
   }
 
+  expect @model.entries.any(entry => entry.id == id and @model.is_due(entry))
   edit leaving = @model.entries.first_where(entry => entry.id == id) else panic("it was submitted")
-  expect leaving.is_due()
   expect @state.start_sending(id) == state.Parcel { letter: leaving.letter, upload: id.batch }
   leaving.stage = :sending
 }
@@ -277,6 +334,28 @@ fn draw_row(edit rng: random.Rng, favorite: Client) -> Row {
 
 test "a long history agrees with the model" (seed: u64) { _ = play(busy_weeks(seed)) }
 
+// The same weeks, with lists of accounts and checks between their steps.
+fn checked_weeks(seed: u64) -> List<Step> {
+  var rng = random.new(seed), steps = List<Step>()
+  for step in busy_weeks(seed) {
+    steps.push(step)
+    match rng.below(8) {
+      0 => steps.push(:toggle_account(Client.all[rng.below(3)], Client.all[rng.below(3)]))
+      1..=4 => steps.push(:check(rng.below(100), is_readable: rng.below(3) > 0))
+      else => {}
+    }
+  }
+
+  steps
+}
+
+test "a long history with accounts agrees with the model" (seed: u64) {
+  set_time_limit(120s)
+  _ = play(checked_weeks(seed))
+}
+
+const account_reasons: List<Concern> = [:unchecked_document, :foreign_account, :missing_account]
+
 // This fails if the long histories stop reaching what they're for.
 test "long histories send ordinary and approved mail, and freeze a batch for each reason alone" {
   var only_reasons = Set<Concern>(), sent_unreviewed = 0, sent_approved = 0
@@ -293,10 +372,18 @@ test "long histories send ordinary and approved mail, and freeze a batch for eac
   }
 
   expect sent_unreviewed >= 50 and sent_approved >= 50
-  expect only_reasons == Set.of(
-    Concern.all.filter(
-      concern => concern is not :shifted_list | :damaged_document | :unchecked_document
-        | :foreign_account | :missing_account
-    )
-  )
+  expect only_reasons
+    == Set.of(Concern.all.filter(concern => concern is not :shifted_list | :damaged_document))
+      .difference(Set.of(account_reasons))
+}
+
+test "long histories with accounts send checked mail, and freeze a batch for each check's reason" {
+  histories = List.filled_by(20, seed => play(checked_weeks(u64(seed))).entries)
+  batches = histories.flat_map(history => history.group_by(entry => entry.id.batch).values())
+  reasons = batches.map(batch => Set.of(batch.flat_map(entry => entry.concerns.keys())).keys())
+  expect account_reasons.filter(concern => reasons.has([concern])) == account_reasons
+
+  sent = batches.flat_map(batch => batch.filter(entry => entry.stage is :sent))
+  expect sent.any(entry => entry.checked_against > 0 and entry.approved_by is none)
+  expect sent.any(entry => entry.concerns.has(:foreign_account))
 }

@@ -38,8 +38,7 @@ pub data ItemIndexes {
   sendable: store.Index<(Uptime, Name)>,  // by that and batch, for those that need no review
   unchecked: store.Index<Name>,           // by batch, for those that are open
   being_sent: store.Index<Name>,          // by batch
-  cleared: store.Index<Name>,             // by batch, for those that are open and aren't frozen
-  freezable: store.Index<Name>,           // the same, and for frozen ones that a review has shown
+  freezable: store.Index<Name>,           // by batch, for those that freezing would change
   document: store.Index<Digest>,
   private_document: store.Index<Digest>,
   delivery: store.Index<(Digest, Name, Address)>,  // for those that weren't recalled
@@ -52,7 +51,6 @@ pub ItemIndexes is store.Indexes<ItemId, Item> {
   fn add_keys(edit self, id: ItemId, item: Item) {
     if item.is_open() or item.stage is :unconfirmed { @unfinished.add(id.batch) }
     if item.is_open() { @open.add(item.held_until) }
-    if item.is_open() and not item.is_frozen() { @cleared.add(id.batch) }
     if item.is_open() and item.clearance != :frozen([]) { @freezable.add(id.batch) }
     if item.stage is :waiting and not item.is_frozen() {
       @sendable.add((item.held_until, id.batch))
@@ -140,7 +138,7 @@ pub State is saved_state.Stored {
 
     findings_freeze = after.items.all_changes(before.items, (id, was, now) => {
       (was?.findings else []) == (now?.findings else [])
-        or after.items.count_by(it => it.cleared, id.batch) == 0
+        or after.items.count_by(it => it.freezable, id.batch) == 0
     })
 
     tx.guard_rule("a new finding freezes all that's left of its batch", findings_freeze)

@@ -42,7 +42,18 @@ pub fn AccountList.holder(self, account: Account) -> Name {
 }
 
 pub fn AccountList.replace(edit self, holdings: [Holding]) {
+  claim @edition > old @edition
+  claim every client: Name, account: Account {
+    @holds(client, account) == holdings.has(Holding { client, account })
+  }
+
   @edition += 1
   @holdings.clear()
-  for holding in holdings { @holdings.put((holding.account, holding.client), Listed {}) }
+  for done, holding in holdings {
+    invariant every client: Name, account: Account {
+      @holds(client, account) == holdings[..done].has(Holding { client, account })
+    }
+
+    @holdings.put((holding.account, holding.client), Listed {})
+  }
 }

@@ -86,6 +86,9 @@ fn wait_while_wanted(id: ItemId, edition: Edition) {
 
 // Returns none if it's cut short.
 fn Checker.read(self, upload: UploadId, document: Digest, finder: Finder) -> Reading? {
+  // A document that has no text is never taken for one that shows no account.
+  claim if result is some(:shown(_)) { Checker.text_of(_, upload, document) returned _ }
+
   text = @text_of(upload, document) catch NoText { why } {
     return if tasks.is_canceled() { none } else { :failed(why) }
   }
@@ -94,6 +97,14 @@ fn Checker.read(self, upload: UploadId, document: Digest, finder: Finder) -> Rea
 }
 
 fn Checker.text_of(self, upload: UploadId, document: Digest) -> List<u8> {
+  // The text comes from a copy that has just been found intact.
+  claim if succeeds {
+    last Spool.read(_, upload, document) returned some(intact)
+      and if @reader is none { result == intact } else { Reader.text_of returned result }
+  }
+
+  claim before Reader.text_of(_, file) { identical(file, @spool.file(upload, document)) }
+
   stored = @spool.read(upload, document) catch e {
     fail NoText { why: "the stored document can't be read: {e.reason}" }
   }

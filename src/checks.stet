@@ -1,8 +1,9 @@
 // Decides whether a document is its client's, by the accounts that its text shows.
 import ./accounts { AccountList }
-import ./findings { Finding }
-import ./item { ItemId, Letter }
+import ./findings { Concern, Finding }
+import ./item { Item, ItemId, Letter }
 import ./names { Account, Name }
+import ./reported { Reported }
 
 const max_named_accounts = 5
 
@@ -11,7 +12,46 @@ pub type Reading = shown(Set<Account>) | failed(why: Text)
 
 pub data Check { id: ItemId, reading: Reading }
 
-pub fn judge(list: AccountList, letter: Letter, reading: Reading) -> Finding? {
+pub spec fn calls_for(list: AccountList, letter: Letter, reading: Reading) -> Concern? {
+  :shown(shown) = reading else return :unchecked_document
+  if any account in shown { not list.holds(letter.client, account) } { return :foreign_account }
+  if shown.is_empty() and not letter.is_public { :missing_account } else { none }
+}
+
+// Returns none if the check found nothing that the item's reasons don't already cover.
+pub fn note_finding(
+  edit reported: Reported,
+  list: AccountList,
+  item: Item,
+  check: Check,
+) -> Finding? {
+  claim if item.is_open() and calls_for(list, item.letter, check.reading) is some(concern) {
+    result?.concern == concern or (result is none and item.has_finding(concern))
+  } else {
+    result is none
+  }
+
+  if not item.is_open() { return none }
+  finding = try judge(list, item.letter, check.reading)
+  is_known = item.has_finding(finding.concern)
+  if finding.concern is :foreign_account and check.reading is :shown(shown) {
+    own = shown.filter(account => list.holds(item.letter.client, account))
+    if is_known and reported.accounts(check.id).has_all(shown.difference(own)) { return none }
+    reported.replace(check.id, shown, own)
+    return finding
+  }
+
+  if is_known { none } else { finding }
+}
+
+fn judge(list: AccountList, letter: Letter, reading: Reading) -> Finding? {
+  claim result?.concern == calls_for(list, letter, reading)
+
+  // What passes was read, and shows nobody else's account.
+  claim if result is none {
+    reading is :shown(shown) and every account in shown { list.holds(letter.client, account) }
+  }
+
   match reading {
     :failed(why) => Finding { concern: :unchecked_document, detail: why }
     :shown(shown) =>

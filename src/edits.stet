@@ -111,3 +111,13 @@ pub spec fn repeats(letter: Letter, other: Item?) -> Bool {
     and item.letter.client == letter.client
     and item.letter.address == letter.address
 }
+
+pub spec fn is_unchecked(row: Item?) -> Bool { is_open(row) and row?.needs_check == true }
+
+// Only its need for a check may have changed.
+pub spec fn is_at_most_checked(was: Item?, now: Item?) -> Bool {
+  (some(first), some(second)) = (was, now) else return was == now
+  is_equally_far(first, second)
+    and first.clearance == second.clearance
+    and first.findings == second.findings
+}

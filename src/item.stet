@@ -60,6 +60,7 @@ pub type Item {
   pub readonly needs_check: Bool = false,
 }
   claim every method except [finish_sending] { @unsent_runs == old @unsent_runs }
+  claim every method except [finish_check] { @needs_check or not old @needs_check }
   claim every method except [show] {
     @clearance == old @clearance or @clearance is :frozen([]) | :approved(_)
   }

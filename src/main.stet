@@ -46,6 +46,10 @@ claim never uses State.settle except [Desk.carry_out]
 claim never uses Item.settle except [State.settle]
 claim never uses Spool.read except [Desk.carry_out, Dispatcher.check_document, Checker.text_of]
 
+// Only the checker can have an item count as checked.
+claim never uses State.record_checks except [Checker.take_turn]
+claim never uses Item.finish_check except [State.record_checks]
+
 // The daemon only deletes its own uploads, whatever else is in its data folder.
 claim never uses io.remove_tree except [Spool.discard]
 claim before Spool.discard(_, upload) { spool.is_upload_id(upload) }

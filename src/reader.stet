@@ -10,6 +10,24 @@ pub data Reader { program: cli.Setting, timeout: Duration }
 pub data NoText { why: Text }
 
 pub fn Reader.text_of(self, document: Path) -> List<u8> {
+  // The command gets this document, and no variables or privileges of its own.
+  claim never uses programs except [exec.run]
+  claim before exec.run(options: given) {
+    identical(given.input, exec.Stdio.file(document, :read))
+      and given.settings.is_empty()
+      and given.env.is_empty()
+      and given.overrides is none
+      and given.privileges is none
+  }
+
+  // A text is the whole output of a run that exited with 0.
+  claim if succeeds {
+    last exec.run returned ended
+      and ended.status is :exited(0)
+      and ended.complete
+      and ended.unchecked_output == result
+  }
+
   options = exec.Start {
     input: :file(document, :read),
     input_permit: exec.any_input(),

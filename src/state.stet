@@ -5,12 +5,12 @@ import server/store
 import ./access { UserId }
 import ./accounts { AccountList, Edition, Holding }
 import ./address_book { AddressBook, Recipient }
-import ./checks { Check, judge }
-import ./findings { Concern, Finding, Flag }
+import ./checks { calls_for, Check }
+import ./findings { Concern, Flag }
 import ./edits {
-  are_twins, awaits_review, has_reason, has_sighting, is_at_most_approved, is_at_most_frozen,
-  is_at_most_recalled, is_at_most_shown, is_counted_with, is_held, is_open, is_sending,
-  is_unapproved, is_withdrawn,
+  are_twins, awaits_review, has_reason, has_sighting, is_at_most_approved, is_at_most_checked,
+  is_at_most_frozen, is_at_most_recalled, is_at_most_shown, is_counted_with, is_held, is_open,
+  is_sending, is_unapproved, is_unchecked, is_withdrawn,
 }
 import ./floods { Scope, Volumes }
 import ./hold_clock { Uptime }
@@ -177,6 +177,21 @@ pub State is saved_state.Stored {
           is_held(after.items.row(id))
         }
       }
+
+      // Nothing leaves while an item of its batch is unchecked.
+      proved require every id: ItemId, other: ItemId {
+        if is_sending(after.items.row(id)) and not is_sending(before.items.row(id)) {
+          other.batch != id.batch or not is_unchecked(before.items.row(other))
+        }
+      }
+
+      // A new list leaves every open item unchecked. Once there's a list, so is each new item.
+      proved require every id: ItemId {
+        if after.accounts.edition != before.accounts.edition
+            or (after.accounts.edition != 0 and before.items.row(id) is none) {
+          is_unchecked(after.items.row(id)) == is_open(after.items.row(id))
+        }
+      }
     }
   }
 }
@@ -330,6 +345,7 @@ pub fn State.submit(
       (none, some(added)) => added.stage is :waiting
         and added.clearance is not :approved(_)
         and added.held_until == start + policy.hold.ms()
+        and added.needs_check == @accounts.exists()
       (was, now) => is_at_most_frozen(was, now)
     }
   }
@@ -379,6 +395,7 @@ pub fn State.submit(
         (none, some(added)) => added.stage is :waiting
           and added.clearance is :ordinary
           and added.held_until == held_until
+          and added.needs_check == @accounts.exists()
           and added.submitted_at == batch.submitted_at
           and added.findings.is_empty()
           and letters.has(added.letter)
@@ -421,7 +438,7 @@ pub fn State.approve_addresses(edit self, recipients: [Recipient]) {
 
 // Records findings about open items, and freezes their batches.
 pub fn State.raise(edit self, flags: [Flag]) {
-  claim every id: ItemId { is_at_most_frozen((old @items).row(id), @items.row(id)) }
+  claim only_freezes(old self, self)
   claim every flag in flags { is_held(@items.row(flag.id)) }
   claim @holds_new_findings(old self)
   claim adds_reasons(old self, self, flags)
@@ -431,7 +448,23 @@ pub fn State.raise(edit self, flags: [Flag]) {
 
   // All the reading comes first, since a walk makes the store's later edits in this change slower.
   to_freeze = @batch_mates(flags)
+  @flag_items(flags)
+  @freeze_items(to_freeze)
+  prove every flag in flags {
+    if is_open((old @items).row(flag.id)) { @holds_batch(flag.id.batch) }
+  }
+}
+
+fn State.flag_items(edit self, flags: [Flag]) {
+  claim only_freezes(old self, self)
+  claim adds_reasons(old self, self, flags)
+  claim every id: ItemId {
+    @items.row(id) == (old @items).row(id)
+      or (is_open((old @items).row(id)) and flags.any(raised => raised.id == id))
+  }
+
   for done, flag in flags {
+    invariant only_freezes(old self, self)
     invariant adds_reasons(old self, self, flags[..done])
     invariant every id: ItemId {
       @items.row(id) == (old @items).row(id)
@@ -440,20 +473,25 @@ pub fn State.raise(edit self, flags: [Flag]) {
 
     _ = @items.update(flag.id, item => item.flag(flag.finding))
   }
+}
 
-  for done, id in to_freeze {
-    invariant adds_reasons(old self, self, flags)
-    invariant every i in 0..done { is_held(@items.row(to_freeze[i])) }
-    invariant every key: ItemId {
-      @items.row(key)?.findings == (old @items).row(key)?.findings
-        or (is_open((old @items).row(key)) and flags.any(raised => raised.id == key))
-    }
+fn State.freeze_items(edit self, ids: [ItemId]) {
+  claim only_freezes(old self, self)
+  claim every id in ids { is_held(@items.row(id)) }
+  claim every id: ItemId { @items.row(id)?.findings == (old @items).row(id)?.findings }
+
+  for done, id in ids {
+    invariant only_freezes(old self, self)
+    invariant every i in 0..done { is_held(@items.row(ids[i])) }
 
     _ = @items.update(id, item => item.freeze())
   }
+}
 
-  prove every flag in flags {
-    if is_open((old @items).row(flag.id)) { @holds_batch(flag.id.batch) }
+spec fn only_freezes(before: State, after: State) -> Bool {
+  every id: ItemId {
+    is_at_most_frozen(before.items.row(id), after.items.row(id))
+      and before.items.row(id)?.needs_check == after.items.row(id)?.needs_check
   }
 }
 
@@ -497,9 +535,20 @@ spec fn has_unheld_items(ids: [ItemId], state: State, batch: Name) -> Bool {
 // ## Checking accounts
 
 pub fn State.list_accounts(edit self, holdings: [Holding]) {
+  claim @accounts.edition > old @accounts.edition
+  claim every id: ItemId { is_unchecked(@items.row(id)) == is_open(@items.row(id)) }
+
+  // A list never unfreezes anything, or voids a review by itself.
+  claim every id: ItemId { is_at_most_checked((old @items).row(id), @items.row(id)) }
+
   open = @items.all_by(it => it.open).keys()
   @accounts.replace(holdings)
-  for id in open { _ = @items.update(id, item => item.require_check()) }
+  for done, id in open {
+    invariant every key: ItemId { is_at_most_checked((old @items).row(key), @items.row(key)) }
+    invariant every i in 0..done { @items.row(open[i])?.needs_check != false }
+
+    _ = @items.update(id, item => item.require_check())
+  }
 }
 
 pub fn State.is_checking(self, batch: Name) -> Bool {
@@ -523,31 +572,75 @@ pub fn State.unchecked_items(self, batch: Name, limit: Int) -> List<(ItemId, Ite
 
 // The texts were searched for the accounts of that edition, so they say nothing of a later one's.
 pub fn State.record_checks(edit self, edition: Edition, ended: [Check]) {
+  // An item stays unchecked until it has a check of its own, against the current list.
+  claim every id: ItemId {
+    if is_unchecked((old @items).row(id)) and not is_unchecked(@items.row(id)) {
+      edition == @accounts.edition and ended.any(check => check.id == id)
+    }
+  }
+
+  // It then has the reason that its check calls for.
+  claim if edition == @accounts.edition {
+    every check in ended {
+      every concern: Concern {
+        if needs_reason(old self, check, concern) { has_reason(@items.row(check.id), concern) }
+      }
+    }
+  }
+
+  // It can only freeze, and never unfreeze.
+  claim every id: ItemId {
+    is_at_most_checked((old @items).row(id), @items.row(id))
+      or is_at_most_frozen((old @items).row(id), @items.row(id))
+  }
+
+  claim @holds_new_findings(old self)
+
   if edition != @accounts.edition { return }
 
-  var flags = List<Flag>()
-  for check in ended {
-    if @note_finding(check) is some(finding) { flags.push(Flag { id: check.id, finding }) }
-  }
-
+  flags = @note_findings(ended)
   @raise(flags)
-  for check in ended { _ = @items.update(check.id, item => item.finish_check()) }
+  @finish_checks(ended.map(check => check.id))
 }
 
-// Returns none if the check found nothing that the item's reasons don't already cover.
-fn State.note_finding(edit self, check: Check) -> Finding? {
-  item = @item(check.id)
-  if not item.is_open() { return none }
-  finding = try judge(@accounts, item.letter, check.reading)
-  is_known = item.has_finding(finding.concern)
-  if finding.concern is :foreign_account and check.reading is :shown(shown) {
-    own = shown.filter(account => @accounts.holds(item.letter.client, account))
-    if is_known and @reported.accounts(check.id).has_all(shown.difference(own)) { return none }
-    @reported.replace(check.id, shown, own)
-    return finding
+fn State.finish_checks(edit self, ids: [ItemId]) {
+  claim every id: ItemId { is_at_most_checked((old @items).row(id), @items.row(id)) }
+  claim every id: ItemId { ids.has(id) or @items.row(id) == (old @items).row(id) }
+
+  for id in ids { _ = @items.update(id, item => item.finish_check()) }
+}
+
+fn State.note_findings(edit self, ended: [Check]) -> List<Flag> {
+  claim covers_checks(result, old self, ended)
+
+  var flags = List<Flag>()
+  for done, check in ended {
+    invariant covers_checks(flags, old self, ended[..done])
+
+    if checks.note_finding(edit @reported, @accounts, @item(check.id), check) is some(finding) {
+      flags.push(Flag { id: check.id, finding })
+    }
   }
 
-  if is_known { none } else { finding }
+  flags
+}
+
+// Each reason that a check calls for is flagged, unless its item has it already.
+spec fn covers_checks(flags: [Flag], state: State, ended: [Check]) -> Bool {
+  every check in ended {
+    every concern: Concern {
+      if needs_reason(state, check, concern) {
+        has_reason(state.items.row(check.id), concern)
+          or screening.is_flagged_for(flags, check.id, concern)
+      }
+    }
+  }
+}
+
+spec fn needs_reason(state: State, check: Check, concern: Concern) -> Bool {
+  state.items.row(check.id) is some(item)
+    and is_open(item)
+    and calls_for(state.accounts, item.letter, check.reading) == concern
 }
 
 pub fn State.forget_reported(edit self, batch: Name) { @reported.forget(batch) }

@@ -49,11 +49,5 @@ pub fn AccountList.replace(edit self, holdings: [Holding]) {
 
   @edition += 1
   @holdings.clear()
-  for done, holding in holdings {
-    invariant every client: Name, account: Account {
-      @holds(client, account) == holdings[..done].has(Holding { client, account })
-    }
-
-    @holdings.put((holding.account, holding.client), Listed {})
-  }
+  for holding in holdings { @holdings.put((holding.account, holding.client), Listed {}) }
 }

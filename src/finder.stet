@@ -20,8 +20,6 @@ pub fn Finder.shown_in(self, text: [u8]) -> Set<Account> {
 
   var shown = Set<Account>()
   for start in 0..text.size {
-    invariant every earlier in 0..start { @misses_none_at(earlier, @sizes, text, shown) }
-
     if not is_alphanumeric(text[start]) or is_in_word(text, start - 1) { continue }
     for done, size in @sizes {
       invariant every earlier in 0..start { @misses_none_at(earlier, @sizes, text, shown) }

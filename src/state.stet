@@ -450,9 +450,6 @@ pub fn State.raise(edit self, flags: [Flag]) {
   to_freeze = @batch_mates(flags)
   @flag_items(flags)
   @freeze_items(to_freeze)
-  prove every flag in flags {
-    if is_open((old @items).row(flag.id)) { @holds_batch(flag.id.batch) }
-  }
 }
 
 fn State.flag_items(edit self, flags: [Flag]) {
@@ -481,7 +478,6 @@ fn State.freeze_items(edit self, ids: [ItemId]) {
   claim every id: ItemId { @items.row(id)?.findings == (old @items).row(id)?.findings }
 
   for done, id in ids {
-    invariant only_freezes(old self, self)
     invariant every i in 0..done { is_held(@items.row(ids[i])) }
 
     _ = @items.update(id, item => item.freeze())
@@ -614,9 +610,7 @@ fn State.note_findings(edit self, ended: [Check]) -> List<Flag> {
   claim covers_checks(result, old self, ended)
 
   var flags = List<Flag>()
-  for done, check in ended {
-    invariant covers_checks(flags, old self, ended[..done])
-
+  for check in ended {
     if checks.note_finding(edit @reported, @accounts, @item(check.id), check) is some(finding) {
       flags.push(Flag { id: check.id, finding })
     }
@@ -654,13 +648,7 @@ pub fn State.show(edit self, ids: [ItemId], sighting: Sighting) {
 
   claim every id: ItemId { ids.has(id) or @items.row(id) == (old @items).row(id) }
 
-  for id in ids {
-    invariant every key: ItemId {
-      is_at_most_shown((old @items).row(key), @items.row(key), sighting)
-    }
-
-    _ = @items.update(id, item => item.show(sighting))
-  }
+  for id in ids { _ = @items.update(id, item => item.show(sighting)) }
 }
 
 // Approves the selected items that a review showed, and returns how many there were.

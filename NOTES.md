@@ -1,7 +1,9 @@
 # Notes
 
 ## Open questions about the spec
-None.
+- May a reading command exit with 0 and leave a process running, such as a converter's server? That
+  process might still be printing text. So for now it's killed a second later, and the item gets
+  `unchecked_document`.
 
 ## Rules that must always hold
 1. Once my recall is acknowledged, the item is never sent.
@@ -78,5 +80,5 @@ None.
 - The daemon starts even if the reading command is missing, so that items can still be recalled.
 - The reading command runs for one document at a time. Its standard error is discarded, since that
   could hold text. It's stopped if its item is recalled, or a new list arrives.
-- A process that the reading command leaves running is killed a second after the command exits. The
-  text may then be incomplete, so the item gets `unchecked_document`, even after an exit of 0.
+- The listed accounts that a text showed are only kept if one was foreign, and are removed with the
+  batch's documents. The five that a reason names stay in its record.

@@ -1,7 +1,7 @@
 # Second Thoughts Mailroom
 A Linux daemon that holds outgoing client statements for a cooling-off period, in which they can be
-recalled. Ordinary items then pass to a sending command of your choice. A batch whose recipients or
-volume look wrong is frozen, with reasons, until a reviewer approves or recalls it.
+recalled. Ordinary items then pass to a sending command of your choice. A batch whose recipients,
+account numbers or volume look wrong is frozen, with reasons, until a reviewer approves or recalls it.
 
 ## Try it
 Build it with `stet build`, and run this from the project's folder:
@@ -15,11 +15,14 @@ sleep 1
 
 printf '%s\n' client,address ann,ann@example.ch bo,bo@example.ch > addresses.csv
 mailroom addresses addresses.csv
+printf '%s\n' client,account ann,1001-01 bo,2002-01 > accounts.csv
+mailroom accounts accounts.csv    # 2 accounts listed
 
-mkdir q4 && echo "Ann's statement" > q4/a.pdf && echo "Bo's statement" > q4/b.pdf
-printf '%s\n' client,address,document ann,ann@example.ch,a.pdf bo,ann@example.ch,b.pdf > q4/manifest.csv
-mailroom submit q4 q4    # q4: 2 frozen (1 unapproved_address)
-mailroom review q4       # ... ann@example.ch is approved for ann, and not for bo
+mkdir q4 && echo "Account 1001-01" > q4/a.pdf && echo "Account 1001-01, page 2" > q4/b.pdf
+printf '%s\n' client,address,document ann,ann@example.ch,a.pdf bo,bo@example.ch,b.pdf > q4/manifest.csv
+mailroom submit q4 q4             # q4: 2 checking
+sleep 1 && mailroom status        # q4: 2 frozen (1 foreign_account)
+mailroom review q4                # ... the text shows 1 account that isn't bo's: 1001-01 (ann)
 mailroom recall q4 2
 code=$(mailroom review q4 | awk 'END { print $NF }')
 mailroom approve q4 "$code"
@@ -38,6 +41,7 @@ sleep 7 && cat sent-to-* && kill $!
 | `approve BATCH CODE [ITEM…]` | reviewers | Releases the items which that review showed, or some of them |
 | `settle BATCH ITEM` | reviewers | Marks an unconfirmed item as followed up |
 | `addresses FILE` | reviewers | Replaces the approved addresses |
+| `accounts FILE` | reviewers | Replaces the list of accounts, from the columns `client` and `account` |
 
 A manifest may have a fourth column, `public`, which is `yes` for a circular that many clients get.
 Items are numbered from 1. A command exits with 1 if it's refused or any part of a recall is too
@@ -58,6 +62,9 @@ the socket in a folder that only the daemon can write, and that only users with 
 | `flood` | Over 100 items within a day (`--flood-floor`), and over twice the busiest earlier day |
 | `client_flood` | The same for one client, with a floor of 5 |
 | `damaged_document` | The stored copy is missing, or has been changed |
+| `unchecked_document` | There's no text to check. The stored copy is damaged or unreadable, or the reading command failed |
+| `foreign_account` | The text shows a listed account that isn't listed for this client, even if the item is public |
+| `missing_account` | The item isn't public, and its text shows no listed account |
 
 When a new batch makes a flood of either kind, each earlier item that was counted in it and could
 still leave gets that reason too, which freezes its batch. An item that already has the reason is
@@ -67,9 +74,40 @@ A duplicate only freezes the new batch. File names are compared exactly, capital
 mailing is run again with other bytes, and with other file names or more than 24 hours later, it
 isn't caught this way.
 
-The daemon doesn't look inside documents. It can't see that a statement is another client's if its
-address is right for the named client and it's submitted only once. So two swapped documents pass
-without a review. A statement that's marked public escapes the check for shared documents.
+A statement that's marked public escapes the check for shared documents.
+
+## Checking whose statement it is
+Once there's a list of accounts, each item's text is checked against it. An account is 6 to 64 ASCII
+letters, digits, spaces, dots, dashes or slashes, with a letter or digit at each end. A client may
+have several, and clients may share one. A list with a bad row, or with no rows, is refused. A text
+*shows* an account if it has exactly those characters, with no ASCII letter or digit on either side.
+
+Nothing in a batch leaves until all that's left of it has been checked against the current list.
+Until then its items are `checking` instead of `cooling`, and their holding periods run. Batches take
+turns. A check that a shutdown or a crash cuts short is done again.
+
+A new list has each item that could still leave checked again, even an approved one. Reviews and
+approvals stand unless that finds a new reason or a further foreign account. A list unfreezes nothing.
+
+### The reading command
+Without one, a document's bytes are its text, which won't do for most PDFs. `serve --read PROGRAM`
+names a program that gets a document as its input and prints its text, such as a script that runs
+`pdftotext - -`. It has to exit with 0 within `--read-timeout` (60 seconds by default), print at most
+64 MiB and leave no process running. It's as restricted as the sending command, and isn't told the
+client, address or file name. The text needn't be UTF-8, and is neither logged nor stored.
+
+It reads one document of each batch in turn. So a batch on which it hangs costs the others a timeout
+for each of their items, until that batch is recalled.
+
+### What still gets through
+- Anything in a document, until there's a list. Two swapped statements then pass without a review.
+- Someone else's account that the check can't see: it's spelled differently from the list (other
+  spaces, dashes or capitals, masked digits, a line break), is shown only in a picture, is left out by
+  the reading command, or isn't listed. That passes if the item is public, or also shows one of its
+  own client's accounts. Otherwise it gets `missing_account`.
+- A statement for the wrong holder of a shared account, if it shows no other account.
+- A mistake in the list itself, and anything that a reviewer approves.
+- An item that the sending command already has when a list arrives.
 
 ## The sending command
 It runs for one item at a time, with the document as its input, and with `MAILROOM_ADDRESS`,
@@ -107,7 +145,8 @@ Callers can still keep a recall out, while holding periods run on, in these ways
   no role, only access to the socket's folder.
 - By giving the daemon long work. A recall waits for the changes ahead of it, and the largest
   batches and lists of addresses take seconds each. A flood takes about 5 seconds for each 100,000
-  items that it freezes. Requests can also use up the daemon's memory or disk.
+  items that it freezes. A list of 50,000 accounts takes a second with 40,000 items waiting, and one
+  of 1.9 million takes 15. Requests can also use up the daemon's memory or disk.
 
 ## What's proved, and what's only tested
 These are proved of the daemon's records, for every change that it can make to them:
@@ -120,6 +159,8 @@ These are proved of the daemon's records, for every change that it can make to t
 - Withdrawing an address freezes the items that could still leave for it, even approved ones.
 - A frozen item doesn't go to be sent. A new finding freezes all that's left of its batch, and voids
   its reviews and approvals.
+- An item doesn't go to be sent while any of its batch that could still leave is unchecked. A new
+  list makes all that could still leave unchecked, and once there's a list, so is each new item.
 - The end of a holding period never moves earlier, and the item doesn't go to be sent before it.
 - The saved clock only moves to a reading of the daemon's own clock, taken before any shutdown began.
 
@@ -129,12 +170,14 @@ These are proved of each job, up to the point where its tests take over:
 |-|-|-|
 | Submitting | Each row of a new batch is stored with its recipient, and is private unless it's marked public | Pairing the uploaded bytes with their rows, and lower-casing domains |
 | Screening | A new item whose address is unapproved or changed, or that's a duplicate by its bytes, freezes its whole batch. A new copy of a private document freezes the other clients' copies again. If a new item gets a flood's reason, so has each earlier one that counts with it and could still leave | Deciding that there's a flood, that further submissions leave its reviews alone, duplicates by file name, naming a shifted list, which other reason is given, and that an ordinary batch isn't frozen |
+| Reading | A text is the intact stored copy, or the whole output of a reading command that was given that copy and exited with 0. A document without one never passes. The search misses no account that it's given and that the text shows | Giving the search the whole list and the item's own text, that it finds nothing more, the command's limits and restrictions, stopping it, and that recalls go on meanwhile |
+| Checking | An item only counts as checked after a check of its own against the current list. It then has the reason that the check calls for. A check that finds nothing saw nobody else's account. Neither a list nor a check unfreezes anything | That a further foreign account is a new finding and that nothing less is, a reason's words, taking turns, and that every item is checked in the end |
 | Holding | A batch gets its full period from a new reading of the daemon's clock, which resumes from its saved reading and never reads the date | That `--hold` sets the period, and that the clock is saved regularly |
 | Recalling | An item that the reply calls recalled has been saved as such. No waiting item that the request names is missed | Printing the reply, and honoring a late recall after an exit of 75 |
 | Reviewing | A review records only its caller and its own code, and only for items that its reply lists as frozen, with their recipients and reasons. An approval only unfreezes items that it names and that have that record. `document` replies with bytes that have the item's SHA-256 | Printing the review, and that a valid approval is accepted |
 | Sending | The command runs once at most for each time that an item is saved as being sent. It's given that item's recipient and file, whose SHA-256 has just been checked. An item that fails that check is put off for a minute or frozen, unless that can't be saved | Hashing, that due items do leave whatever happens to others, when they're tried again, and that it's damage which freezes a batch |
 | Keeping documents | The cleanups at startup and each minute never pick the documents of an item that could still leave | Syncing them, and cleaning up after a refused or repeated submission |
-| Roles | A request is only carried out if the user that the kernel named has the role for it. Only a reviewer's can review, approve, settle, replace the addresses or read a stored document | Taking the roles from the options, and the permissions of the socket and the data |
+| Roles | A request is only carried out if the user that the kernel named has the role for it. Only a reviewer's can review, approve, settle, replace the addresses or accounts, or read a stored document | Taking the roles from the options, and the permissions of the socket and the data |
 
 The proofs assume that the store keeps what it has saved, that the system reports truly how the
 command ended, and that nobody changes a file between its check and the command. An item that the

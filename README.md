@@ -170,7 +170,7 @@ These are proved of each job, up to the point where its tests take over:
 |-|-|-|
 | Submitting | Each row of a new batch is stored with its recipient, and is private unless it's marked public | Pairing the uploaded bytes with their rows, and lower-casing domains |
 | Screening | A new item whose address is unapproved or changed, or that's a duplicate by its bytes, freezes its whole batch. A new copy of a private document freezes the other clients' copies again. If a new item gets a flood's reason, so has each earlier one that counts with it and could still leave | Deciding that there's a flood, that further submissions leave its reviews alone, duplicates by file name, naming a shifted list, which other reason is given, and that an ordinary batch isn't frozen |
-| Reading | A text is the intact stored copy, or the whole output of a reading command that was given that copy and exited with 0. A document without one never passes. The search misses no account that it's given and that the text shows | Giving the search the whole list and the item's own text, that it finds nothing more, the command's limits and restrictions, stopping it, and that recalls go on meanwhile |
+| Reading | A text is the intact stored copy, or the whole output of a reading command that was given that copy and exited with 0. A document without one never passes. The search misses no account that it's given and that the text shows | Giving the search the whole list and the item's own text, passing its result on, which bytes are letters or digits, that it finds nothing more, the command's limits and restrictions, stopping it, and that recalls go on meanwhile |
 | Checking | An item only counts as checked after a check of its own against the current list. It then has the reason that the check calls for. A check that finds nothing saw nobody else's account. Neither a list nor a check unfreezes anything | That a further foreign account is a new finding and that nothing less is, a reason's words, taking turns, and that every item is checked in the end |
 | Holding | A batch gets its full period from a new reading of the daemon's clock, which resumes from its saved reading and never reads the date | That `--hold` sets the period, and that the clock is saved regularly |
 | Recalling | An item that the reply calls recalled has been saved as such. No waiting item that the request names is missed | Printing the reply, and honoring a late recall after an exit of 75 |

@@ -1,9 +1,11 @@
 # Notes
 
 ## Open questions about the spec
-- May a reading command exit with 0 and leave a process running, such as a converter's server? That
-  process might still be printing text. So for now it's killed a second later, and the item gets
-  `unchecked_document`.
+- Should `postpone` ever bring an item forward? The ticket makes it due DURATION after the request,
+  but then `postpone q4 1s` would end a 30-minute holding period, against rule 4. So for now a
+  postponement only lengthens the period. An item that has longer left keeps that time, and is still
+  reported as postponed. That goes for time from an earlier postponement too, so a script can't undo
+  a reviewer's, but a mistaken `720h` can only be ended by a recall.
 
 ## Rules that must always hold
 1. Once my recall is acknowledged, the item is never sent.
@@ -19,6 +21,8 @@
    without a review that showed that reason.
 10. A document that couldn't be checked is never taken for a good one.
 11. A slow or broken reading command never costs me my chance to recall.
+12. Once a postponement is acknowledged, no crash or restart loses it.
+13. I can recall a postponed item for as long as it waits.
 
 ## Other rules
 - A recalled copy still counts as an identical document. So after a statement was addressed to the
@@ -28,10 +32,10 @@
 - Downtime doesn't count toward a holding period. Only time in which a recall was possible may move
   the saved clock.
 - The holding period is 30 minutes unless `--hold` sets it. It starts when the daemon accepts the
-  batch, runs while the batch is frozen, and keeps the length that it had then.
+  batch, runs while the batch is frozen, and keeps the length that it had then, unless it's postponed.
 - A restart adds the downtime to a holding period, from the start of the shutdown, and up to 10
   seconds more. A batch that was accepted in those seconds, or during the shutdown, may also wait for
-  as long as its upload took. An upload can't begin during a shutdown.
+  as long as its upload took. An upload or a postponement that begins during a shutdown is refused.
 - A batch's name is used once. Submitting the same rows and documents under it changes nothing, even
   after a recall, and anything else is refused.
 - A batch has up to 20,000 items, a document from 1 byte to 64 MiB, and a request up to 64 MiB.
@@ -57,6 +61,8 @@
   set back. A client's flood is only looked for when a new batch has an item for that client.
 - Any submitter or reviewer may recall any batch.
 - A recall that's too late still stops the item if the sending command then exits with 75.
+- An item that's put off after a postponement came too late waits for that postponement, counted from
+  its request, or for the usual minute, whichever ends later.
 - An item is tried again a minute later if the command exits with 75 or can't start, or if its
   document can't be read. Other items then wait a second for each. After each run that leaves an
   item unconfirmed, all sending pauses for a time that grows to 5 minutes, until an item is sent.
@@ -80,5 +86,7 @@
 - The daemon starts even if the reading command is missing, so that items can still be recalled.
 - The reading command runs for one document at a time. Its standard error is discarded, since that
   could hold text. It's stopped if its item is recalled, or a new list arrives.
+- A process that the reading command leaves running is killed a second later, and the item gets
+  `unchecked_document`.
 - The listed accounts that a text showed are only kept if one was foreign, and are removed with the
   batch's documents. The five that a reason names stay in its record.

@@ -17,6 +17,7 @@ type Rows = List<Row> where 1 <= it.size <= 3
 type Step =
   | submit(Rows)
   | recall(Pick)
+  | postpone(Pick, Seconds)
   | review(Pick, is_whole_batch: Bool)
   | approve(Pick)
   | withdraw_address(Client)
@@ -29,6 +30,7 @@ data Note {
   letter: Letter,
   submitted: Int,
   is_recalled: Bool = false,
+  postponed_until: List<Int> = [],
   may_have_left: Bool = false,
   // How many items there had been when it was last approved, counted at the time of the review.
   approved_knowing: Int? = none,
@@ -49,6 +51,7 @@ fn Witness.take_step(edit self, step: Step) {
   match step {
     :submit(rows) => @submit(rows)
     :recall(pick) => @recall(@index(pick) else return)
+    :postpone(pick, seconds) => @postpone(@index(pick) else return, @now + seconds * 1000)
     :review(pick, is_whole_batch) => @review(@index(pick) else return, is_whole_batch)
     :approve(pick) => if not @reviews.is_empty() { @approve(@reviews[pick % @reviews.size]) }
     :withdraw_address(client) => {
@@ -100,6 +103,12 @@ fn Witness.recall(edit self, index: Int) {
   if is_acknowledged { note.is_recalled = true }
 }
 
+fn Witness.postpone(edit self, index: Int, until: Int) {
+  edit note = @notes[index]
+  _ = @state.postpone(Selection { batch: note.id.batch, items: [note.id.number] }, until)
+  note.postponed_until.push(until)
+}
+
 fn Witness.review(edit self, index: Int, is_whole_batch: Bool) {
   id = @notes[index].id
   shown = @state.select(Selection {
@@ -132,6 +141,7 @@ fn Witness.start_sending(edit self, index: Int) {
   parcel = @state.start_sending(note.id) else return
   expect parcel.letter == note.letter and not note.is_recalled and not note.may_have_left
   expect @now >= note.submitted + fixtures.hold.ms()
+  expect note.postponed_until.all(until => @now >= until)
 
   for position, other in @notes {
     is_twin = other.letter.document == note.letter.document

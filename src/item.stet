@@ -143,6 +143,12 @@ pub fn Item.recall(edit self, user: UserId) -> Bool {
   @stage is :recalled(_)
 }
 
+// This never brings an item forward. One that's being sent is postponed too, in case the command
+// puts it off.
+pub fn Item.postpone(edit self, until: Uptime) {
+  if @is_open() { @held_until = max(@held_until, until) }
+}
+
 pub fn Item.start_sending(edit self, now: Uptime) -> Bool {
   if @stage is not :waiting or @is_frozen() or now < @held_until { return false }
   @stage = :sending

@@ -20,7 +20,8 @@ pub data Entry {
   codes: Map<Int, Text> = Map(),  // by reviewer
   approved_by: Int? = none,
   was_recalled_late: Bool = false,
-  checked_against: Int = 0,  // the number of a list
+  seconds_if_put_off: Int = 0,  // what's left of postponements that came too late
+  checked_against: Int = 0,     // the number of a list
   counted_accounts: List<Text> = [],
 }
 
@@ -183,7 +184,10 @@ pub fn Model.check(edit self, index: Int, words: List<Text>?) {
 }
 
 pub fn Model.pass(edit self, seconds: Int) {
-  for edit entry in @entries { entry.seconds_left = max(entry.seconds_left - seconds, 0) }
+  for edit entry in @entries {
+    entry.seconds_left = max(entry.seconds_left - seconds, 0)
+    entry.seconds_if_put_off = max(entry.seconds_if_put_off - seconds, 0)
+  }
 }
 
 // Returns whether the recall is acknowledged.
@@ -191,6 +195,11 @@ pub fn Entry.recall(edit self) -> Bool {
   if @stage is :cooling { @stage = :recalled }
   if @stage is :sending { @was_recalled_late = true }
   @stage is :recalled
+}
+
+pub fn Entry.postpone(edit self, seconds: Int) {
+  if @stage is :cooling and seconds > @seconds_left { @seconds_left = seconds }
+  if @stage is :sending and seconds > @seconds_if_put_off { @seconds_if_put_off = seconds }
 }
 
 pub fn Entry.show(edit self, reviewer: Int, code: Str) {
@@ -212,5 +221,5 @@ pub fn Entry.finish_sending(edit self, outcome: Outcome) {
     :not_sent => if @was_recalled_late { :recalled } else { :cooling }
   }
 
-  if @stage is :cooling { @seconds_left = retry_seconds }
+  if @stage is :cooling { @seconds_left = max(retry_seconds, @seconds_if_put_off) }
 }

@@ -17,6 +17,7 @@ import ./views
 type Client = ann | bo | cy
 type Pick = Int where 0 <= it < 1000
 type Seconds = Int where 0 <= it <= 90
+type Delay = Int where 1 <= it <= 240  // in seconds
 type Hours = Int where -48 <= it <= 24 * 401
 type Reviewer = Int where 7 <= it <= 8
 
@@ -36,6 +37,7 @@ type Rows = List<Row> where 1 <= it.size <= 6
 type Step =
   | submit(Rows)
   | recall(Pick, is_whole_batch: Bool)
+  | postpone(Pick, is_whole_batch: Bool, Delay)
   | review(Pick, is_whole_batch: Bool, Reviewer)
   | approve(Pick, Reviewer)
   | settle(Pick)
@@ -60,6 +62,8 @@ fn play(steps: [Step]) -> Model {
   for client in Client.all { trial.play(:toggle_address(client, client)) }
   for step in steps { trial.play(step) }
 
+  trial.play(:finish_sending(:not_sent))
+  while trial.model.entries.any(entry => entry.seconds_left > 0) { trial.play(:pass(90)) }
   trial.play(:send_all)
   expect trial.model.entries.all(
     entry => trial.model.status(entry) is not :checking | :cooling | :sending
@@ -100,6 +104,8 @@ fn Trial.take_step(edit self, step: Step) {
   match step {
     :submit(rows) => @submit(rows)
     :recall(pick, is_whole_batch) => @recall(@selection(pick, is_whole_batch) else return)
+    :postpone(pick, is_whole_batch, seconds) =>
+      @postpone(@selection(pick, is_whole_batch) else return, seconds)
     :review(pick, is_whole_batch, reviewer) =>
       @review(@selection(pick, is_whole_batch) else return, reviewer)
     :approve(pick, reviewer) =>
@@ -172,6 +178,19 @@ fn Trial.recall(edit self, selection: Selection) {
 
   expect @state.recall(selection, 1)
     == protocol.Recalled { batch: selection.batch, recalled, too_late }
+}
+
+fn Trial.postpone(edit self, selection: Selection, seconds: Delay) {
+  var postponed = List<Int>(), too_late = List<Int>()
+  for edit entry in @model.entries {
+    if not is_selected(entry, selection) or entry.stage is :recalled { continue }
+    entry.postpone(seconds)
+    number = entry.id.number
+    if entry.stage is :cooling { postponed.push(number) } else { too_late.push(number) }
+  }
+
+  expect @state.postpone(selection, @state.uptime + seconds * 1000)
+    == protocol.Postponed { batch: selection.batch, postponed, too_late }
 }
 
 fn Trial.review(edit self, selection: Selection, reviewer: Reviewer) {
@@ -352,6 +371,27 @@ fn checked_weeks(seed: u64) -> List<Step> {
 test "a long history with accounts agrees with the model" (seed: u64) {
   set_time_limit(120s)
   _ = play(checked_weeks(seed))
+}
+
+// The weeks with accounts, and postponements between their steps. Some come too late.
+fn postponed_weeks(seed: u64) -> List<Step> {
+  var rng = random.new(seed), steps = List<Step>()
+  for step in checked_weeks(seed) {
+    steps.push(step)
+    postponement = Step.postpone(rng.below(6), rng.below(2) == 0, 1 + rng.below(240))
+    match rng.below(12) {
+      0 | 1 => steps.push(postponement)
+      2 => steps.append([:pass(60), :start_sending, postponement, :pass(rng.below(60))])
+      else => {}
+    }
+  }
+
+  steps
+}
+
+test "a long history with postponements agrees with the model" (seed: u64) {
+  set_time_limit(120s)
+  _ = play(postponed_weeks(seed))
 }
 
 const account_reasons: List<Concern> = [:unchecked_document, :foreign_account, :missing_account]

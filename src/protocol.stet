@@ -87,6 +87,9 @@ pub data Summary { batch: Name, counts: Map<Text, Int>, concerns: Map<Text, Int>
 // The items in `recalled` will never be sent. The others have reached the sending command.
 pub data Recalled { batch: Name, recalled: List<Int>, too_late: List<Int> }
 
+// The items in `too_late` have reached the sending command. A recalled item is in neither list.
+pub data Postponed { batch: Name, postponed: List<Int>, too_late: List<Int> }
+
 // A review that shows frozen items has a code, which approving them takes.
 pub data Listing { summary: Summary, items: List<ItemView>, code: Text? = none }
 

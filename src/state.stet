@@ -16,7 +16,7 @@ import ./floods { Scope, Volumes }
 import ./hold_clock { Uptime }
 import ./item { Digest, Item, ItemId, Letter, Outcome, Sighting }
 import ./names { Address, FileName, Name }
-import ./protocol { Recalled, refusal, Selection }
+import ./protocol { Postponed, Recalled, refusal, Selection }
 import ./reported { Reported }
 import ./screening
 import ./spool { UploadId }
@@ -709,6 +709,23 @@ spec fn are_recalled(state: State, batch: Name, numbers: [Int]) -> Bool {
   every number in numbers {
     state.items.row(ItemId { batch, number })?.stage is some(:recalled(_))
   }
+}
+
+// ## Postponing
+
+pub fn State.postpone(edit self, selection: Selection, until: Uptime) -> Postponed {
+  var postponed = List<Int>(), too_late = List<Int>()
+  for id in @select(selection) {
+    match @item(id).stage {
+      :waiting => postponed.push(id.number)
+      :sending | :sent | :unconfirmed | :settled(_) => too_late.push(id.number)
+      :recalled(_) => {}
+    }
+
+    _ = @items.update(id, item => item.postpone(until))
+  }
+
+  Postponed { batch: selection.batch, postponed, too_late }
 }
 
 // ## Sending

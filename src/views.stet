@@ -46,10 +46,12 @@ pub spec fn shows(shown: ItemView, id: ItemId, item: Item) -> Bool {
 }
 
 fn view(id: ItemId, item: Item, is_checking: Bool, now: Uptime) -> ItemView {
+  // A postponement that came too late doesn't hold an item that's being sent.
+  ms_left = if item.stage is :waiting { max(item.held_until - now, 0) } else { 0 }
   ItemView {
     number: id.number,
     status: status(item, is_checking),
-    seconds_left: if item.is_open() { max(item.held_until - now, 0).ceil_div(1000) } else { 0 },
+    seconds_left: ms_left.ceil_div(1000),
     client: item.letter.client,
     address: item.letter.address,
     document: item.letter.file_name,

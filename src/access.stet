@@ -24,6 +24,6 @@ pub fn Roles.allow(self, user: UserId, request: Request) -> Bool {
     :addresses(_) | :accounts(_) | :review(_) | :approve(_) | :document(_) | :settle(_) =>
       @reviewers.has(user)
     :submit(_) => @submitters.has(user)
-    :overview | :list(_) | :recall(_) => @knows(user)
+    :overview | :list(_) | :recall(_) | :postpone(_) => @knows(user)
   }
 }

@@ -108,12 +108,22 @@ fn print(reply: Reply) {
     :listing(listing) => Console.print(display.listing(listing))
     :recalled(result) => {
       for number in result.recalled { Console.print("{result.batch}/{number} recalled") }
-      if not result.too_late.is_empty() { fail failure(:refused, display.too_late(result)) }
+      fail_if_too_late("recall", result.batch, result.too_late)
+    }
+    :postponed(result) => {
+      for number in result.postponed { Console.print("{result.batch}/{number} postponed") }
+      fail_if_too_late("postpone", result.batch, result.too_late)
     }
     :document(document) => io.write_stdout(document.contents) catch e {
       fail failure(:failed, "{e}")
     }
     :refused(refused) => fail failure(:refused, refused.message)
     :uncertain(uncertain) => fail failure(:uncertain, uncertain.message)
+  }
+}
+
+fn fail_if_too_late(verb: Str, batch: Name, numbers: [Int]) {
+  if not numbers.is_empty() {
+    fail failure(:refused, display.too_late(verb, batch, numbers))
   }
 }

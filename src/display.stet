@@ -1,5 +1,5 @@
 // The daemon's replies, as text for people.
-import ./protocol { ItemView, Listing, Overview, Recalled, Summary }
+import ./protocol { ItemView, Listing, Overview, Summary }
 
 pub fn overview(shown: Overview) -> Text {
   if shown.batches.is_empty() { return "nothing is waiting" }
@@ -26,8 +26,8 @@ pub fn listing(shown: Listing) -> Text {
   lines.join("\n")
 }
 
-pub fn too_late(shown: Recalled) -> Text {
-  "too late to recall {shown.too_late.map(number => "{shown.batch}/{number}").join(", ")}"
+pub fn too_late(verb: Str, batch: Str, numbers: [Int]) -> Text {
+  "too late to {verb} {numbers.map(number => "{batch}/{number}").join(", ")}"
 }
 
 fn item_lines(batch: Str, item: ItemView) -> Text {

@@ -16,7 +16,7 @@ import ./dispatch { Dispatcher }
 import ./hold_clock { HoldClock }
 import ./item { Item }
 import ./names { Name }
-import ./protocol { Approve, OneItem, Selection }
+import ./protocol { Approve, OneItem, Postpone, Selection }
 import ./reader { Reader }
 import ./requests { Desk }
 import ./sender { Sender }
@@ -82,10 +82,15 @@ type Command =
   | submit(batch: Name, folder: cli.File)  // submit the documents that FOLDER/manifest.csv lists
   | status(batch: Name?)  // list the unfinished batches, or the items of one batch
   | recall(batch: Name, items: List<Int>)  // stop those items, or else the whole batch
+  | postpone(batch: Name, duration: Delay, items: List<Int>)  // hold them at least that long
   | review(batch: Name, items: List<Int>)  // show items, and a code with which to approve them
   | approve(batch: Name, code: Text, items: List<Int>)  // release items that a review showed
   | document(batch: Name, item: Int)  // write an item's document to standard output
   | settle(batch: Name, item: Int)  // mark an unconfirmed item as followed up
+
+type Delay = Duration
+  where 1 <= it.seconds() <= protocol.max_delay_seconds and it == it.round_down(1s),
+    "must be a whole number of seconds, from 1s to 720h"
 
 fn run(socket: Path, command: Command) {
   match command {
@@ -96,6 +101,8 @@ fn run(socket: Path, command: Command) {
     :status(none) => client.insist(socket, :overview)
     :status(some(batch)) => client.insist(socket, :list(Selection { batch }))
     :recall(batch, items) => client.insist(socket, :recall(Selection { batch, items }))
+    :postpone(batch, duration, items) =>
+      client.insist(socket, :postpone(Postpone { batch, seconds: duration.seconds(), items }))
     :review(batch, items) => client.ask(socket, :review(Selection { batch, items }))
     :approve(batch, code, items) => client.ask(socket, :approve(Approve { batch, code, items }))
     :document(batch, item) => client.ask(socket, :document(OneItem { batch, item }))

@@ -14,6 +14,8 @@ pub const max_batch_items = 20_000
 
 pub const max_document_bytes = 64 << 20
 
+pub const max_delay_seconds = 720 * 60 * 60
+
 pub type Request =
   | addresses(Addresses)
   | accounts(Accounts)
@@ -21,6 +23,7 @@ pub type Request =
   | overview
   | list(Selection)
   | recall(Selection)
+  | postpone(Postpone)
   | review(Selection)
   | approve(Approve)
   | document(OneItem)
@@ -39,6 +42,11 @@ pub data Selection { batch: Name, items: List<Int> = [] }
 pub spec fn Selection.names(self, id: ItemId) -> Bool {
   id.batch == @batch and (@items.is_empty() or @items.has(id.number))
 }
+
+pub data Postpone { batch: Name, seconds: Int, items: List<Int> = [] }
+  where 1 <= seconds <= max_delay_seconds, "a postponement must be from a second to 720 hours"
+
+pub fn Postpone.selection(self) -> Selection { Selection { batch: @batch, items: @items } }
 
 pub data OneItem { batch: Name, item: Int }
 
@@ -65,6 +73,7 @@ pub type Reply =
   | overview(Overview)
   | listing(Listing)
   | recalled(Recalled)
+  | postponed(Postponed)
   | document(Document)
   | refused(Message)
   | uncertain(Message)

@@ -13,8 +13,8 @@ import ./hold_clock { HoldClock, Uptime }
 import ./item { Digest, ItemId, Letter, Sighting }
 import ./names { Name }
 import ./protocol {
-  Addresses, Approve, Listing, Message, Refusal, refusal, Reply, Request, Selection, Submit,
-  Summary,
+  Addresses, Approve, Listing, Message, Postpone, Refusal, refusal, Reply, Request, Selection,
+  Submit, Summary,
 }
 import ./spool { Spool, UploadId }
 import ./state { Batch, database, Policy, State, urgent_change }
@@ -72,6 +72,7 @@ pub fn Desk.carry_out(
     :overview => :overview(views.overview(database.state()))
     :list(selection) => @list(selection)
     :recall(selection) => recall(user, selection)
+    :postpone(postponement) => @postpone(user, postponement)
     :review(selection) => @review(user, selection)
     :approve(approval) => approve(user, approval)
     :document(wanted) => @document(wanted.id())
@@ -200,6 +201,21 @@ fn recall(user: UserId, selection: Selection) -> Reply {
   outcome = urgent_change(state => state.recall(selection, user))
   Log.line("{outcome.batch}: user {user} recalled {outcome.recalled.size} of its items")
   :recalled(outcome)
+}
+
+fn Desk.postpone(self, user: UserId, request: Postpone) -> Reply {
+  served = @clock.served() else fail refusal("the daemon is shutting down")
+  outcome = database.change(rules.no_caller(), (state, tx) => {
+    tx.allow_when_full()      // Mail goes on leaving then.
+    state.advance_to(served)  // Or a restart would add all the time since the clock was saved.
+
+    // Time spent waiting for other changes mustn't count.
+    state.postpone(request.selection(), @clock.now() + request.seconds * 1000)
+  })
+
+  count = outcome.postponed.size
+  Log.line("{outcome.batch}: user {user} postponed {count} of its items for {request.seconds}s")
+  :postponed(outcome)
 }
 
 // The listing is made in the change that records it, so it's exactly what the code will cover.

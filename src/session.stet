@@ -78,7 +78,8 @@ fn respond(edit connection: listener.Connection, roles: Roles, desk: Desk) -> Re
 
 spec fn has_role_for(roles: Roles, user: UserId, request: Request) -> Bool {
   (roles.reviewers.has(user) and request is not :submit(_))
-    or (roles.submitters.has(user) and request is :submit(_) | :overview | :list(_) | :recall(_))
+    or (roles.submitters.has(user)
+      and request is :submit(_) | :overview | :list(_) | :recall(_) | :postpone(_))
 }
 
 fn user_at(connection: listener.Connection) -> UserId? {

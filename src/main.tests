@@ -593,6 +593,30 @@ test "it's too late to postpone an unconfirmed or a settled item" {
   })
 }
 
+test "a postponement outlasts a restart, which adds only the downtime" {
+  with_daemon(hold: 3s, () => {
+    // The clock isn't saved while nothing has time left.
+    is_overdue = each(false, true)
+    _ = submit("q4", ["ann ann a", if is_overdue { "bo other b" } else { "bo bo b" }, "cy cy c"])
+    if is_overdue { wait(10m) }
+    expect output("postpone q4 20s") == all_postponed
+    if is_overdue { _ = output("approve q4 {review("q4")}") }
+    match each(0..3) {
+      0 => main_host().kill()
+      1 => main_host().power_loss()
+      else => main_host().send_sigterm()
+    }
+
+    wait(5s)
+    main_host().move_clock(each(0s, 48h))
+    _ = start_daemon(hold: 1s)
+    wait(19s)
+    expect sent() == ""
+    wait(3s)
+    expect sent() == "q4/1 q4/2 q4/3"
+  })
+}
+
 const raw_postpone = `{"request":"postpone","batch":"q4","seconds":7200,"items":[2]}`
 
 test "a postponement with a bad duration, batch or item changes nothing" {
@@ -1186,6 +1210,19 @@ test "a submission that begins during a shutdown is refused" {
   })
 }
 
+test "a postponement that arrives during a shutdown is refused" {
+  with_q4(hold: 1m, () => {
+    (reply, _) = tasks.all(
+      () => talk([raw_postpone, "\n"], 2s),
+      () => {
+        wait(1s)
+        main_host().send_sigterm()
+      },
+    )
+    expect reply == `{"reply":"refused","message":"the daemon is shutting down"}`
+  })
+}
+
 type SecondsHeld = Int where 1 <= it <= 28
 type SecondsOfShutdown = Int where 0 <= it <= 12
 
@@ -1233,6 +1270,36 @@ test "a recall that races with the sending command is acknowledged only for what
     for index, result in results {
       expect (result.exit_code == 0) != sent().contains("q4/{index + 1}")
     }
+  })
+}
+
+test "a postponement that races with the sending command is acknowledged only for what stays" {
+  with_q4(() => {
+    wait(2s)
+    results = simulate(only: [], () => tasks.map_index(3, index => {
+      _ = tasks.sleep(Duration.from_ms(900 + Sim.below(1200)))
+      mailroom("postpone q4 1h {index + 1}")
+    }))
+
+    wait(10s)
+    for index, result in results {
+      label = "q4/{index + 1}"
+      expect result
+        == if sent().contains(label) {
+          refused("too late to postpone {label}")
+        } else {
+          CommandResult { stdout: "{label} postponed\n" }
+        }
+    }
+  })
+}
+
+test "of several requests at once, the recall and the longest postponement stand" {
+  with_q4(hold: 1m, () => {
+    commands: List<Text> = ["postpone q4 2m", "postpone q4 1h 2", "recall q4 3"]
+    _ = simulate(only: [], () => tasks.map(commands, command => output(command)))
+    wait(3m)
+    expect output("status") == "q4: 1 sent, 1 cooling, 1 recalled"
   })
 }
 
@@ -1307,6 +1374,23 @@ test "whatever fails, an acknowledged recall stands" {
     if first_try.exit_code != 0 { expect output("recall q4 1") == "q4/1 recalled" }
     wait(4m)
     expect sent() == "q4/2"
+  })
+}
+
+test "whatever fails, an acknowledged postponement stands" {
+  with_daemon(hold: 3m, () => {
+    _ = submit("q4", ["ann ann a", "bo bo b"])
+    asked = Clock.monotonic()
+    first_try = simulate(() => mailroom("postpone q4 6m 1"))
+    wait(1s)
+    main_host().power_loss()
+    main_host().start()
+    wait(1s)
+    if first_try.exit_code != 0 { expect output("postpone q4 6m 1") == "q4/1 postponed" }
+    wait(asked + 6m - Clock.monotonic())
+    expect sent() == "q4/2"
+    wait(3m)
+    expect sent() == "q4/2 q4/1"
   })
 }
 

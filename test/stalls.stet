@@ -26,7 +26,7 @@ fn prepare(batch: Str) {
   io.save("./{batch}/{batch}.pdf", batch.repeat(300_000))  // It's too large for a socket's buffer.
 }
 
-// The daemon starts with one batch, q.
+// The daemon starts with two batches, q and later.
 fn with_daemon<E>(open_files: Int, scene: fn() fails E) {
   for path in ["data", "mail.sock"] { io.remove_tree("./{path}") }
   limit = exec.ResourceLimit { resource: :files, soft: open_files, hard: open_files }
@@ -40,8 +40,9 @@ fn with_daemon<E>(open_files: Int, scene: fn() fails E) {
 
   io.save("addresses.csv", "client,address\nann,ann@example.ch\n")
   check("addresses addresses.csv", 0, "1 address approved")
-  for batch in ["q", "next"] { prepare(batch) }
+  for batch in ["q", "later", "next"] { prepare(batch) }
   check("submit q q", 0, "q: 1 cooling")
+  check("submit later later", 0, "later: 1 cooling")
   scene()
   if exec.stop(daemon, :term, 20s) is not :exited(0) { panic("the daemon didn't stop cleanly") }
 }
@@ -82,7 +83,12 @@ fn recall_among_stalls(open_files: Int, count: Int, stall: Stall) {
       stalled.push(connection)
     }
 
-    check("recall q", 0, "q/1 recalled")
+    // Both arrive with the crowd.
+    _ = tasks.all(
+      () => check("recall q", 0, "q/1 recalled"),
+      () => check("postpone later 2h", 0, "later/1 postponed"),
+    )
+    check("recall later", 0, "later/1 recalled")
     check("status", 0, "nothing is waiting")
 
     stalled.clear()

@@ -44,6 +44,19 @@ pub spec fn is_at_most_recalled(was: Item?, now: Item?) -> Bool {
     and (first.stage == second.stage or (first.stage is :waiting and second.stage is :recalled(_)))
 }
 
+// It may have longer to wait, but never less, and can be recalled if it could before.
+pub spec fn is_at_most_postponed(was: Item?, now: Item?) -> Bool {
+  (some(first), some(second)) = (was, now) else return was == now
+  first.letter == second.letter
+    and first.submitted_at == second.submitted_at
+    and first.stage == second.stage
+    and first.held_until <= second.held_until
+    and first.unsent_runs == second.unsent_runs
+    and first.clearance == second.clearance
+    and first.findings == second.findings
+    and first.needs_check == second.needs_check
+}
+
 pub spec fn is_open(row: Item?) -> Bool { row is some(item) and item.stage is :waiting | :sending }
 
 pub spec fn awaits_review(row: Item?) -> Bool {

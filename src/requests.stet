@@ -41,8 +41,9 @@ pub fn Desk.carry_out(
       and sighting.reviewer == user
   }
 
-  // The caller gets the very reply that the claims on `recall` and `review` are about.
+  // The caller gets the very reply that the claims on these three are about.
   claim if succeeds and request is :recall(asked) { recall(_, asked) returned result }
+  claim if succeeds and request is :postpone(asked) { Desk.postpone(_, _, asked) returned result }
   claim if succeeds and request is :review(asked) { Desk.review(_, _, asked) returned result }
 
   // What only a reviewer may do can't happen as part of another request.
@@ -204,6 +205,19 @@ fn recall(user: UserId, selection: Selection) -> Reply {
 }
 
 fn Desk.postpone(self, user: UserId, request: Postpone) -> Reply {
+  // It covers what was asked for, and runs from a new reading of the clock.
+  claim before State.postpone(_, selected, until) {
+    selected == Selection { batch: request.batch, items: request.items }
+      and any HoldClock.now returned now { until - now == request.seconds * 1000 }
+  }
+
+  // The acknowledgment is the answer of a change that has been saved.
+  claim if succeeds {
+    result is :postponed(answer)
+      and saved_state.Database.change returned _
+      and State.postpone returned answer
+  }
+
   served = @clock.served() else fail refusal("the daemon is shutting down")
   outcome = database.change(rules.no_caller(), (state, tx) => {
     tx.allow_when_full()      // Mail goes on leaving then.

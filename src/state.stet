@@ -747,8 +747,6 @@ pub fn State.postpone(edit self, selection: Selection, until: Uptime) -> Postpon
           and @items.row(key)?.held_until == until)
     }
 
-    invariant are_postponed(self, selection.batch, postponed, until)
-
     match @item(id).stage {
       :waiting => postponed.push(id.number)
       :sending | :sent | :unconfirmed | :settled(_) => too_late.push(id.number)

@@ -36,6 +36,7 @@ sleep 7 && cat sent-to-* && kill $!
 | `submit BATCH FOLDER` | submitters | Submits what FOLDER/manifest.csv lists. It's safe to repeat |
 | `status [BATCH]` | both | Lists the unfinished batches, or one batch's items. Watch this for frozen ones |
 | `recall BATCH [ITEM…]` | both | Stops those items, or the whole batch. This is also how to reject one |
+| `postpone BATCH DURATION [ITEM…]` | both | Holds those items, or the whole batch, for at least DURATION from now |
 | `review BATCH [ITEM…]` | reviewers | Shows items with their reasons, and ends with a code |
 | `document BATCH ITEM` | reviewers | Prints an item's document |
 | `approve BATCH CODE [ITEM…]` | reviewers | Releases the items which that review showed, or some of them |
@@ -44,12 +45,25 @@ sleep 7 && cat sent-to-* && kill $!
 | `accounts FILE` | reviewers | Replaces the list of accounts, from the columns `client` and `account` |
 
 A manifest may have a fourth column, `public`, which is `yes` for a circular that many clients get.
-Items are numbered from 1. A command exits with 1 if it's refused or any part of a recall is too
-late, with 2 for bad input or no daemon, and with 3 if it can't tell whether it took effect.
+Items are numbered from 1. A command exits with 1 if it's refused or any part of a recall or a
+postponement is too late, with 2 for bad input or no daemon, and with 3 if it can't tell whether it
+took effect.
 
 Name each role's users with `--submitter UID` and `--reviewer UID`. A role with none goes to the
 daemon's own user. **Run the scripts as a user who is neither a reviewer nor the daemon's,** and keep
 the socket in a folder that only the daemon can write, and that only users with a role can enter.
+
+### Postponing
+`postpone q4 2h` makes each cooling, checking or frozen item due two hours after the daemon takes the
+request, not counting downtime. DURATION is a whole number of seconds from `1s` to `720h`. An item can
+be recalled, or postponed again, for as long as it waits. Its reasons, reviews, approval and check stay
+as they are.
+
+**It never brings an item forward.** One that has longer left, of its holding period or an earlier
+postponement, keeps that time and is still printed as postponed. `status BATCH` shows what's left.
+
+Recalled items are passed over. It's too late for one that has reached the sending command, but if
+the command then puts it off, it's postponed too.
 
 ## What freezes a batch
 | Reason | Meaning |
@@ -125,6 +139,9 @@ A script can skip the commands. A connection carries one line of JSON each way, 
 `{"request":"recall","batch":"q4"}`. A submission's documents follow its line, each name's only once.
 src/protocol.stet defines the requests and replies.
 
+`{"request":"postpone","batch":"q4","seconds":7200,"items":[2]}`, where `items` is optional, gets
+`{"reply":"postponed","batch":"q4","postponed":[2],"too_late":[]}`.
+
 ### When the daemon is busy
 However many uploads stall, `recall` and `status` are answered within 10 seconds. To keep room for
 them, **at most 256 uploads are taken at once, or half of the daemon's connections** if that's fewer.
@@ -135,8 +152,8 @@ A long reply that's still being read counts as an upload. Past the limit, a call
 for 2 seconds is cut off. Once all the connections are taken, so is one that stalls in its request.
 
 A crowd that arrives at once can take all the connections until it's been turned away, and any
-request may be told "busy" meanwhile. `recall` and `status` then try again for 8 seconds. A script
-that uses the socket should do the same, and should read the reply even if its write fails.
+request may be told "busy" meanwhile. `recall`, `postpone` and `status` then try again for 8 seconds.
+A script that uses the socket should do the same, and should read the reply even if its write fails.
 
 Callers can still keep a recall out, while holding periods run on, in these ways:
 - By opening hundreds of connections a second without a pause, or holding them all with requests
@@ -174,6 +191,7 @@ These are proved of each job, up to the point where its tests take over:
 | Checking | An item only counts as checked after a check of its own against the current list. It then has the reason that the check calls for. A check that finds nothing saw nobody else's account. Neither a list nor a check unfreezes anything | That a further foreign account is a new finding and that nothing less is, a reason's words, taking turns, and that every item is checked in the end |
 | Holding | A batch gets its full period from a new reading of the daemon's clock, which resumes from its saved reading and never reads the date | That `--hold` sets the period, and that the clock is saved regularly |
 | Recalling | An item that the reply calls recalled has been saved as such. No waiting item that the request names is missed | Printing the reply, and honoring a late recall after an exit of 75 |
+| Postponing | An item that the reply calls postponed has been saved as waiting, for at least the seconds asked for from a new reading of the daemon's clock. No named item that could still leave is missed, even if the command has it, and none is moved further than was asked. No other item changes, nor any item's stage, reasons, reviews, approval or need for a check | Reading DURATION, that a valid request is accepted, that the reply lists all that it should, which items it calls too late, printing it, trying again when busy, and that a restart adds no more than it should |
 | Reviewing | A review records only its caller and its own code, and only for items that its reply lists as frozen, with their recipients and reasons. An approval only unfreezes items that it names and that have that record. `document` replies with bytes that have the item's SHA-256 | Printing the review, and that a valid approval is accepted |
 | Sending | The command runs once at most for each time that an item is saved as being sent. It's given that item's recipient and file, whose SHA-256 has just been checked. An item that fails that check is put off for a minute or frozen, unless that can't be saved | Hashing, that due items do leave whatever happens to others, when they're tried again, and that it's damage which freezes a batch |
 | Keeping documents | The cleanups at startup and each minute never pick the documents of an item that could still leave | Syncing them, and cleaning up after a refused or repeated submission |

@@ -166,46 +166,57 @@ Callers can still keep a recall out, while holding periods run on, in these ways
   of 1.9 million takes 15. Requests can also use up the daemon's memory or disk.
 
 ## What's proved, and what's only tested
-These are proved of the daemon's records, for every change that it can make to them:
-- An item that's recorded as recalled, sent or unconfirmed never goes to be sent again. No item is
-  removed, or has its document or recipient changed.
-- An item that's being sent only goes back to waiting, or counts as recalled, if its own run of the
-  command exited with 75 or never started.
-- If a private document is addressed to different clients, each copy that could still leave is frozen
-  or approved. So is each item that could still leave for an address that isn't approved.
-- Withdrawing an address freezes the items that could still leave for it, even approved ones.
-- A frozen item doesn't go to be sent. A new finding freezes all that's left of its batch, and voids
-  its reviews and approvals.
-- An item doesn't go to be sent while any of its batch that could still leave is unchecked. A new
-  list makes all that could still leave unchecked, and once there's a list, so is each new item.
-- The end of a holding period never moves earlier, and the item doesn't go to be sent before it.
-- The saved clock only moves to a reading of the daemon's own clock, taken before any shutdown began.
+The proofs are about what the daemon must never do. That it accepts a valid request, leaves an
+ordinary batch unfrozen, and checks and sends every item in the end is only tested. So are the
+commands and what they print, the protocol, signals, and keeping room for recalls while the daemon is
+busy or a document is being read.
 
-These are proved of each job, up to the point where its tests take over:
+Below, an item is *pending* if it could still leave: it's waiting, or the sending command has it and
+may put it off. An item that the command has can't be stopped, even if it's then frozen.
+
+These are proved of every change that the daemon can make to its records:
+- A recalled, sent or unconfirmed item is never sent afterward. No item is removed, or has its
+  document or recipient changed.
+- An item that the sending command has only waits again, or counts as recalled, if that run exited
+  with 75 or never started.
+- A frozen item isn't sent.
+- If a private document is addressed to different clients, each pending copy is frozen or approved.
+  So is each pending item whose address isn't approved.
+- Withdrawing an address freezes the pending items for it, even approved ones.
+- Nothing in a batch is sent while a pending item of it is unchecked. A new list of accounts makes
+  every pending item unchecked, and once there's a list, each new item starts unchecked.
+- The end of a holding period never moves earlier, and the item isn't sent before it.
+
+A new reason freezes every pending item of its batch, and voids their reviews and approvals. That's
+proved of the step that records reasons. For the daemon as a whole, it's checked on every change, and
+a change that breaks it is refused. The rules about stages, holding periods and approvals are checked
+that way too, as well as being proved.
+
+**Holding periods run on the daemon's own clock.** It's proved that this clock never reads the date,
+carries on after a restart from the time that was saved, and saves no time from after a shutdown
+began. It isn't proved that you could recall during all of that time. The clock runs on while the
+daemon is suspended or its socket's file is missing (see REVIEWS.md). Saving the clock regularly, and
+how much a restart adds to a wait, are only tested.
 
 | Job | Proved | Only tested |
 |-|-|-|
-| Submitting | Each row of a new batch is stored with its recipient, and is private unless it's marked public | Pairing the uploaded bytes with their rows, and lower-casing domains |
-| Screening | A new item whose address is unapproved or changed, or that's a duplicate by its bytes, freezes its whole batch. A new copy of a private document freezes the other clients' copies again. If a new item gets a flood's reason, so has each earlier one that counts with it and could still leave | Deciding that there's a flood, that further submissions leave its reviews alone, duplicates by file name, naming a shifted list, which other reason is given, and that an ordinary batch isn't frozen |
-| Reading | A text is the intact stored copy, or the whole output of a reading command that was given that copy and exited with 0. A document without one never passes. The search misses no account that it's given and that the text shows | Giving the search the whole list and the item's own text, passing its result on, which bytes are letters or digits, that it finds nothing more, the command's limits and restrictions, stopping it, and that recalls go on meanwhile |
-| Checking | An item only counts as checked after a check of its own against the current list. It then has the reason that the check calls for. A check that finds nothing saw nobody else's account. Neither a list nor a check unfreezes anything | That a further foreign account is a new finding and that nothing less is, a reason's words, taking turns, and that every item is checked in the end |
-| Holding | A batch gets its full period from a new reading of the daemon's clock, which resumes from its saved reading and never reads the date | That `--hold` sets the period, and that the clock is saved regularly |
-| Recalling | An item that the reply calls recalled has been saved as such. No waiting item that the request names is missed | Printing the reply, and honoring a late recall after an exit of 75 |
-| Postponing | An item that the reply calls postponed has been saved as waiting, for at least the seconds asked for from a new reading of the daemon's clock. No named item that could still leave is missed, even if the command has it, and none is moved further than was asked. No other item changes, nor any item's stage, reasons, reviews, approval or need for a check | Reading DURATION, that a valid request is accepted, that the reply lists all that it should, which items it calls too late, printing it, trying again when busy, and that a restart adds no more than it should |
-| Reviewing | A review records only its caller and its own code, and only for items that its reply lists as frozen, with their recipients and reasons. An approval only unfreezes items that it names and that have that record. `document` replies with bytes that have the item's SHA-256 | Printing the review, and that a valid approval is accepted |
-| Sending | The command runs once at most for each time that an item is saved as being sent. It's given that item's recipient and file, whose SHA-256 has just been checked. An item that fails that check is put off for a minute or frozen, unless that can't be saved | Hashing, that due items do leave whatever happens to others, when they're tried again, and that it's damage which freezes a batch |
-| Keeping documents | The cleanups at startup and each minute never pick the documents of an item that could still leave | Syncing them, and cleaning up after a refused or repeated submission |
-| Roles | A request is only carried out if the user that the kernel named has the role for it. Only a reviewer's can review, approve, settle, replace the addresses or accounts, or read a stored document | Taking the roles from the options, and the permissions of the socket and the data |
+| Submitting | Each row of a new batch is stored with its recipient, and is private unless it's marked public. It gets a full holding period, from when it's accepted | That each row gets its own document, lower-casing domains, and that `--hold` sets the period |
+| Screening | A new item freezes its whole batch if its address is unapproved or changed, or if it's a duplicate by its bytes. A new copy of a private document freezes the other clients' copies again. If a new item is flagged as part of a flood, so is each earlier pending item that counts toward it | Deciding that there's a flood, and that later submissions leave its reviews alone. Duplicates by file name, shifted lists, and which reason is given |
+| Reading | The text is the intact stored document, or all that the reading command printed for it before exiting with 0. A document with no text never passes. The search finds every account that it's given and that the text shows | That the search gets the whole list and the right text, knows which characters are letters or digits, and finds nothing extra, and that its answer is passed on. Limiting and stopping the reading command |
+| Checking | An item only counts as checked after its own check against the current list. If the search found someone else's account, or none in a private item, the item then has that reason. Neither a list nor a check unfreezes anything | That an item which already has `foreign_account` needs a new review if, and only if, a further such account is found. A reason's words, and taking turns |
+| Recalling | An item that the reply calls recalled has been saved as recalled. So has every waiting item that the request names | That no other item is recalled, and that a late recall stops the item after an exit of 75 |
+| Postponing | An item that the reply calls postponed has been saved as waiting, for at least the time asked for. Every pending item that the request names is held that long, and none is moved further. No other item changes, and neither does any item's stage, reasons, reviews, approval or need for a check | That the reply lists every postponed item, and which ones it calls too late |
+| Reviewing | An approval only unfreezes items that it names, and that a review with that code listed for that same reviewer as frozen, with their recipients and reasons. `document` gives the item's own document | That the printed review shows all that the daemon listed |
+| Sending | The command runs once at most for each try, and only after that try has been saved. It gets the item's recipient, and its stored document, which has just been found intact. Otherwise the item is frozen, or put off for at least a minute, unless that can't be saved | That one item's trouble doesn't stop the others for good, when an item is tried again, and that damage freezes a batch while a read error doesn't |
+| Keeping documents | The cleanups at startup and each minute never delete a pending item's document | That documents reach the disk, and cleaning up after a refused or repeated submission |
+| Roles | A request is only carried out if its caller, as the kernel names them, has the role for it. Only a reviewer can review, approve, settle, replace the addresses or accounts, or read a stored document | Taking the roles from the options, and the permissions of the socket and the data |
 
-The proofs assume that the store keeps what it has saved, that the system reports truly how the
-command ended, and that nobody changes a file between its check and the command. An item that the
-command already has can't be stopped, even if it's then frozen.
-
-As the daemon runs, it also checks each change against the rules about stages, holding periods,
-approvals and new findings, and refuses one that breaks them.
+Documents count as identical, or as intact, by their SHA-256, and computing that is only tested. The
+proofs assume that the system reports truly how a command ended, that nobody changes a document
+between its check and the command, and that the disk keeps what was saved. If the records lose their
+end after a crash, a recall can be lost with it.
 
 The tests compare generated histories with a plain model (src/model.tests), which says for every item
 whether it's frozen, for which reasons other than `shifted_list` and `damaged_document`, and whether
-it leaves. They also include simulated crashes, power cuts, disk faults and races. The protocol, the
-commands, signals and keeping room for recalls (test/stalls.stet) are only tested, and roles were
-tried with only one real user.
+it leaves. They also include simulated crashes, power cuts, disk faults and races, and stalled uploads
+(test/stalls.stet). Roles were tried with only one real user.

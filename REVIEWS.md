@@ -84,3 +84,80 @@ Others:
 
 README.md also says that callers who go on writing after a refusal can keep a recall out. My one try,
 with up to 470 such connections, didn't.
+
+## 2027-01-08, at 8aa0384
+A second look at the same code, where the review above didn't go. I ran the built program with failing
+writes, records that were missing or replaced while in use, memory limits, and a data folder from the
+first version (10fad10). I also tried commands that leave processes running or call the daemon, signals
+to its whole group, stops during the largest submission, 100 large stalled uploads, a flood of 420,000
+items, a 64 MiB text on one core, and extreme options, item numbers and shifted lists. Nothing was sent
+twice, while frozen or after an acknowledged recall. I too ran as one user and didn't change the date,
+and I didn't fill a real disk.
+
+### Bugs, worst first
+Each begins with an empty data folder and approved addresses, and `q4` is as above. To make *writes
+fail*, I started the daemon with SIGXFSZ ignored and its log on a pipe, set its RLIMIT_FSIZE to 0 while
+it ran, and later lifted that.
+
+**1. A holding period runs out while the daemon refuses every recall.** This breaks the same rule as
+bug 1 above, but here the daemon is running and reachable, and has been asked to stop the items.
+- Input: with `--hold 15s`, submit `q4`, and make writes fail for 16 seconds. Run `recall q4` every 4
+  seconds, and then `postpone q4 1h`.
+- Right: once it can save again, the items have about 15 seconds left. NOTES.md says "Only time in
+  which a recall was possible may move the saved clock".
+- Seen: all five commands exited with 1 ("the daemon can't save now"). All three items were sent about
+  a second after writes worked again, and the next `recall q4` was too late.
+
+**2. One start without the records deletes every waiting document.**
+- Input: submit `q4`, and stop the daemon. Move the data folder's store/ aside, as one might during a
+  repair or a restore. Start and stop the daemon, put the old store/ back, and start it again.
+- Right: `q4` is sent, since "an accepted item isn't lost". The records and the documents were both
+  intact until the daemon ran.
+- Seen: the start without records emptied spool/. It warned that it had no store, but logged nothing
+  about deleting. `q4` ended as `3 frozen (1 damaged_document)`, and `document q4 1` said "the daemon no
+  longer has that document". Submitting `q4` again was accepted, but restored nothing. With
+  `DATA_THERE=1` that start is refused and the documents stay, but README.md doesn't mention it.
+
+**3. A second of failing writes makes an item unconfirmed, though the command said how it ended.**
+- Input: with `--hold 1s`, submit one item. The sending command takes 2 seconds and exits with 75.
+  Make writes fail from its start until a second after its end.
+- Right: the item waits, can be recalled, and is tried again a minute later. README.md says so of an
+  exit with 75, and keeps *unconfirmed* for "any other ending, a timeout or a crash".
+- Seen: the log said `the sending command ended as exited(75)`, and then `may have been sent, and won't
+  be tried again`. The item was never sent. With 5 seconds of failure, a recall afterward was too late,
+  and an exit with 0 also ended as unconfirmed. With 0.3 seconds, the item was tried again properly.
+
+**4. A failed mail merge can fill the daemon's memory, and then good mail is refused.**
+- Input: under `--flood-floor 100000`, list an account for each of 4,000 clients. Submit a batch in
+  which each document has the line `Dear CLIENT, ACCOUNT` and then all 4,000 accounts (40 KB each).
+- Right: it's frozen, in about the memory that it takes with only `Dear CLIENT` as that line, which is
+  under 80 MB. The texts show the same accounts either way. NOTES.md gives about 1 KB for each item,
+  and src/reported.stet says that such a merge can't use up the memory.
+- Seen: 1,000 clients took 110 MB, 2,000 took 350 MB and 4,000 took 1.1 GB, even after a restart. With
+  `STET_MEMORY` at 1 GiB, the checks stopped for good at about 2,900 items, and a good batch of 4,000
+  was refused with "the daemon can't save now". Recalls still worked, and recalling the bad batch
+  freed the memory.
+
+**5. Some shifted lists aren't named as shifted.** They're still frozen, so only the reason is missing.
+- Input: submit rows for ann, bo and cy that have bo's, cy's and ann's addresses, while bo's address is
+  also approved for al, who isn't in the batch. Or submit two rows for ann at bo's address, and then
+  two for bo at cy's.
+- Right: `shifted_list`, since "two or more rows have the address of the client that's the same number
+  of rows away". The first batch does get it when al doesn't share the address.
+- Seen: both got only `unapproved_address`, and the first told the reviewer that bo's address "is
+  approved for al".
+
+### Known gaps, for the owner to decide
+I saw each of these happen, and each could hurt.
+
+- A reading command that prints nothing and exits with 0, as one may for a scanned PDF, counts as a
+  check. Ann's statement, marked public, then went to ann, bo and cy without a review. README.md allows
+  that under "What still gets through", but its table of proofs says "A document with no text never
+  passes", which only holds if the stored copy or the command failed.
+- On the socket, bytes after the last document are ignored. A script that gave the size in characters
+  instead of bytes was accepted, and `Zürich, Müller: Saldo CHF 12000` was sent ending in `CHF 120`.
+- Each list of accounts starts all checks again, even if it's unchanged. So a job that loads the list
+  more often than a batch takes to check keeps that batch from ever leaving. Fifty items that needed
+  about 10 seconds were still `checking` after a minute of lists 8 seconds apart.
+- A list of accounts that's cut short in its last row, as at `bo,2002-0`, is accepted. Bo's real account
+  is then not listed, so it isn't looked for in other clients' documents.

@@ -945,6 +945,10 @@ fn replace_with_folder(path: Str) {
   write_file("{path}/inside", "")
 }
 
+fn remove_tree(path: Str) {
+  main_host().run_function(() => io.remove_tree(system.any_path(path)) catch e { panic("{e}") })
+}
+
 fn start_daemon(hold: Duration, options: Str = "") -> HostProcess {
   daemon =
     start_command("--socket mail.sock serve --data data --send ./send --hold {hold} {options}")
@@ -1032,8 +1036,7 @@ test "an unreadable document holds up no other, and can be recalled or sent once
     is_recalled = each(true, false)
     if is_recalled { expect output("recall bad") == "bad/1 recalled" }
 
-    main_host()
-      .run_function(() => io.remove_tree(system.any_path(document)) catch e { panic("{e}") })
+    remove_tree(document)
     write_file(document, "contents of a")
     wait(50s)
     expect sent() == "good/1"
@@ -1252,6 +1255,62 @@ test "a restart leaves all the time for a recall that was left when the shutdown
     expect not sent().contains("q4/1")
     wait(25s)
     expect sent() == if is_accepted { "first/1 q4/1" } else { "first/1" }
+  })
+}
+
+// ## Spells in which nobody can recall
+
+const all_recalled = "q4/1 recalled\nq4/2 recalled\nq4/3 recalled"
+const cant_save = "the daemon can't save now, so nothing has changed"
+
+fn while_writes_fail(scene: fn()) {
+  main_host().edit_disk(disk => { disk.write_errors_one_in = 1 })
+  scene()
+  main_host().edit_disk(disk => { disk.write_errors_one_in = 0 })
+}
+
+test "a holding period doesn't run out while recalls can't be saved" {
+  with_q4(hold: 15s, () => {
+    while_writes_fail(() => {
+      for _ in 0..5 {
+        expect mailroom("recall q4") == refused(cant_save)
+        wait(4s)
+      }
+    })
+
+    wait(5s)
+    expect sent() == ""
+    if each(true, false) {
+      expect output("recall q4") == all_recalled
+      return
+    }
+
+    wait(7s)
+    expect sent() == ""
+    wait(6s)
+    expect sent() == "q4/1 q4/2 q4/3"
+  })
+}
+
+test "a postponement doesn't run out while the daemon is suspended" {
+  with_q4(() => {
+    _ = output("postpone q4 30s")
+    main_host().pause(35s)
+    wait(37s)
+    expect sent() == "" and output("status") == "q4: 3 cooling"
+    expect times_left().words().all(left => "0m25s" <= left <= "0m28s")
+    expect output("recall q4") == all_recalled
+  })
+}
+
+test "the daemon listens again when its socket's file is deleted" {
+  with_q4(hold: 15s, () => {
+    since = scenarios.checkpoint()
+    remove_tree("mail.sock")
+    expect mailroom("recall q4").exit_code == 2
+    wait(5s)
+    expect since.was_logged("the socket's file is gone")
+    expect sent() == "" and output("recall q4") == all_recalled
   })
 }
 

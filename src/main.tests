@@ -1314,6 +1314,95 @@ test "the daemon listens again when its socket's file is deleted" {
   })
 }
 
+type Outage =
+  | failing_writes(Attempt)
+  | failing_syncs(Attempt)
+  | full_disk(Attempt)
+  | suspension
+  | lost_socket
+  | shutdown
+  | crash
+
+// What the daemon is asked to save as its disk begins to fail.
+table Attempt | command: Str {
+  recall      | "recall q4"
+  postpone    | "postpone q4 1s"
+  review      | "review q4"
+  addresses   | "addresses addresses.csv"
+  submit      | "submit next next"
+}
+
+type SecondsBefore = Int where 3 <= it <= 12
+type SecondsOut = Int where 1 <= it <= 90
+type Spells = List<(SecondsBefore, Outage, SecondsOut)> where 1 <= it.size <= 3
+
+// Keeps recalls out for that long, unless the daemon finds a way to take them sooner.
+fn keep_recalls_out(outage: Outage, length: Duration) {
+  match outage {
+    :failing_writes(attempt) => while_writes_fail(() => fail_to_save(attempt, length))
+    :failing_syncs(attempt) | :full_disk(attempt) => {
+      main_host().set_disk_fault(if outage is :full_disk(_) { :full } else { :error })
+      fail_to_save(attempt, length)
+      main_host().set_disk_fault(:ok)
+    }
+    :suspension => {
+      main_host().pause(length)
+      wait(length)
+    }
+    :lost_socket => {
+      remove_tree("mail.sock")
+      scenarios.wait_for(length, () => mailroom("status").exit_code == 0)
+    }
+    :shutdown | :crash => {
+      if outage is :crash { main_host().kill() } else { main_host().send_sigterm() }
+      wait(length)
+      main_host().start()
+    }
+  }
+}
+
+fn fail_to_save(attempt: Attempt, length: Duration) {
+  expect mailroom(attempt.command).exit_code is 1 | 3
+  wait(length)
+}
+
+test "whatever keeps recalls out, a wait is neither used up nor made much longer" (
+  spells: Spells,
+  is_postponed: Bool,
+) {
+  with_q4(hold: if is_postponed { 3s } else { 50s }, () => {
+    if is_postponed { _ = output("postpone q4 50s") }
+    prepare("next", ["ann ann next"])
+    var left = 50s
+    for (before, outage, length) in spells {
+      wait(1s * before)
+      left -= 1s * before
+      keep_recalls_out(outage, 1s * length)
+    }
+
+    // Of each spell, 2 seconds may go unnoticed, and it may add 10 more.
+    wait(left - 2s * spells.size)
+    expect sent() == "" and output("recall q4 3") == "q4/3 recalled"
+    wait(12s * spells.size + 1s)
+    expect sent() == "q4/1 q4/2"
+  })
+}
+
+test "a holding period keeps its length while some requests can't be saved, if recalls can" {
+  with_q4(hold: 30s, () => {
+    prepare("next", ["ann ann next"])
+    main_host().edit_disk(disk => disk.denied.push("data/spool"))
+    for _ in 0..50 {
+      expect mailroom("submit next next").exit_code == 1
+      wait(500ms)
+    }
+
+    main_host().edit_disk(disk => disk.denied.clear())
+    wait(7s)
+    expect sent() == "q4/1 q4/2 q4/3"
+  })
+}
+
 // ## Races and failures
 
 test "a recall that races with the sending command is acknowledged only for what stays unsent" {

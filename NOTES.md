@@ -23,14 +23,20 @@
 11. A slow or broken reading command never costs me my chance to recall.
 12. Once a postponement is acknowledged, no crash or restart loses it.
 13. I can recall a postponed item for as long as it waits.
+14. Time in which the daemon can't take my recall doesn't use up my chance to recall, within the
+    limits that README.md gives.
 
 ## Other rules
 - A recalled copy still counts as an identical document. So after a statement was addressed to the
   wrong client and recalled, the corrected one needs a review too.
 - Every document is private unless its script marks it as public.
 - An address is one e-mail address.
-- Downtime doesn't count toward a holding period. Only time in which a recall was possible may move
-  the saved clock.
+- Only time in which a recall was possible may move the saved clock. Any save that fails, or failure
+  to use spool/, puts that in doubt until the daemon has saved the time, which it tries each second.
+  So holding periods run on while a nearly full disk or memory only lets recalls through.
+- Work that keeps the daemon from doing anything else for over a second counts as a suspension.
+- A submission or a postponement that's waiting behind other changes when a suspension begins may
+  also wait for as long as that lasts.
 - The holding period is 30 minutes unless `--hold` sets it. It starts when the daemon accepts the
   batch, runs while the batch is frozen, and keeps the length that it had then, unless it's postponed.
 - A restart adds the downtime to a holding period, from the start of the shutdown, and up to 10

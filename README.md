@@ -65,6 +65,12 @@ postponement, keeps that time and is still printed as postponed. `status BATCH` 
 Recalled items are passed over. It's too late for one that has reached the sending command, but if
 the command then puts it off, it's postponed too.
 
+### Downtime
+Holding periods and postponements stand still while the daemon is stopped or suspended, and from a
+failed save until it can save again. Up to 2 seconds of such a spell may go unnoticed, and it may add
+10 seconds more to a wait. A disk that's only slow doesn't count, and nor does the time before a
+failure shows, or a crowd of callers (see "When the daemon is busy").
+
 ## What freezes a batch
 | Reason | Meaning |
 |-|-|
@@ -194,9 +200,10 @@ that way too, as well as being proved.
 
 **Holding periods run on the daemon's own clock.** It's proved that this clock never reads the date,
 carries on after a restart from the time that was saved, and saves no time from after a shutdown
-began. It isn't proved that you could recall during all of that time. The clock runs on while the
-daemon is suspended or its socket's file is missing (see REVIEWS.md). Saving the clock regularly, and
-how much a restart adds to a wait, are only tested.
+began. It counts at most 2 seconds of a suspension. After a change that can't be saved, it counts at
+most 2 seconds until the time has been saved. It isn't proved that you could recall during all the
+time that it does count. That it otherwise keeps running and is saved regularly, and how much
+downtime adds to a wait, are only tested.
 
 | Job | Proved | Only tested |
 |-|-|-|

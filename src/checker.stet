@@ -2,7 +2,6 @@
 import cores
 import tasks
 import server/listener
-import server/rules
 import server/store
 import ./accounts { Edition }
 import ./checks { Check, Reading }
@@ -11,7 +10,7 @@ import ./item { Digest, ItemId }
 import ./names { Name }
 import ./reader { NoText, Reader }
 import ./spool { Spool, UploadId }
-import ./state { database }
+import ./state { database, save }
 
 // A turn's checks are saved together, in one change that recalls have to wait for.
 const turn_time = 100ms
@@ -75,7 +74,7 @@ fn Checker.take_turn(self, batch: Name, edition: Edition, finder: Finder) {
 
   // A shutdown's signal may have reached the command too.
   if ended.is_empty() or is_ending() { return }
-  database.change(rules.no_caller(), (state, _) => state.record_checks(edition, ended))
+  save((state, _) => state.record_checks(edition, ended))
 }
 
 fn wait_while_wanted(id: ItemId, edition: Edition) {

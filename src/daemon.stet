@@ -12,7 +12,7 @@ import ./access { Roles, UserId }
 import ./capacity
 import ./checker { Checker }
 import ./dispatch { Dispatcher }
-import ./hold_clock { HoldClock }
+import ./hold_clock { HoldClock, Stopwatch }
 import ./reader { Reader }
 import ./requests { Desk }
 import ./sender { Sender }
@@ -58,26 +58,24 @@ pub fn serve(socket_path: Path, options: Options) {
   folder = options.data.path()
   roles = Roles(options.submitters, options.reviewers, Process.user())
   with saved_state.Store = database.open_in("{folder}/store", options: store_options) {
-    desk = Desk {
-      spool: open_spool("{folder}/spool"),
-      clock: HoldClock.resume(database.state().uptime),
-      policy: Policy { hold: options.hold, flood_floor: options.flood_floor },
-    }
-
-    dispatcher = Dispatcher { spool: desk.spool, clock: desk.clock, sender }
+    spool = open_spool("{folder}/spool")
+    desk = Desk { spool, policy: Policy { hold: options.hold, flood_floor: options.flood_floor } }
+    dispatcher = Dispatcher { spool, sender }
     reader = options.reader.map(program => Reader { program, timeout: options.read_timeout })
-    checker = Checker { spool: desk.spool, reader }
+    checker = Checker { spool, reader }
     socket = listen(socket_path, roles)
-    database.upkeep().run(
-      () => listener.serve_on(
-        socket,
-        capacity.listener_options,
-        () => Net.accept(socket),
-        connection => session.serve(edit connection, roles, desk),
-        session.say_goodbye,
-        background: () => tasks.all(() => dispatcher.run(), () => checker.run()),
+    with HoldClock = Stopwatch.resume(database.state().uptime) {
+      database.upkeep().run(
+        () => listener.serve_on(
+          socket,
+          capacity.listener_options,
+          () => Net.accept(socket),
+          connection => session.serve(edit connection, roles, desk),
+          session.say_goodbye,
+          background: () => tasks.all(() => dispatcher.run(), () => checker.run()),
+        )
       )
-    )
+    }
   }
 }
 

@@ -3,14 +3,13 @@
 import backoff
 import tasks
 import server/listener
-import server/rules
 import server/saved_state
 import ./findings { Flag }
 import ./hold_clock { HoldClock, Uptime }
 import ./item { ItemId, Outcome }
 import ./sender { Sender }
 import ./spool { Spool }
-import ./state { database, Parcel, State, urgent_change }
+import ./state { database, Parcel, save, State, urgent_change }
 
 const poll_interval = 1s
 
@@ -19,7 +18,7 @@ const clock_save_interval = 10s
 
 const discard_interval = 1m
 
-pub data Dispatcher { spool: Spool, clock: HoldClock, sender: Sender }
+pub data Dispatcher { spool: Spool, sender: Sender }
 
 type Round = idle | progress | trouble
 
@@ -27,18 +26,37 @@ type Round = idle | progress | trouble
 pub fn Dispatcher.run(self) {
   tasks.all(
     () => @send_due_items(),
-    () => @keep_clock_saved(),
+    () => hold_clock.keep_wound(),
+    () => keep_clock_saved(),
     () => @discard_old_documents(),
     () => forget_old_reports(),
   )
 }
 
-fn Dispatcher.keep_clock_saved(self) {
-  while tasks.sleep(clock_save_interval) is :woke {
-    if not database.state().has_unexpired_hold() { continue }
-    now = @clock.served() else return
-    urgent_change(state => state.advance_to(now)) catch e { Log.line("can't save the time: {e}") }
+// Saving the time is also how the daemon finds out whether a recall could be saved again.
+fn keep_clock_saved() {
+  claim before HoldClock.trust_saves() { last save_time returned _ }
+
+  while tasks.sleep(poll_interval) is :woke {
+    now = hold_clock.served() else return
+    is_behind = now - database.state().uptime >= (clock_save_interval - poll_interval).ms()
+    is_due = HoldClock.doubts_saves() or (is_behind and database.state().has_unexpired_hold())
+    if not is_due { continue }
+    save_time(now) catch e {
+      Log.line("can't save the time, so holding periods stand still: {e}")
+      continue
+    }
+
+    HoldClock.trust_saves()
   }
+}
+
+fn save_time(now: Uptime) {
+  claim if succeeds {
+    saved_state.Database.change returned _ and State.save_time returned _
+  }
+
+  urgent_change(state => state.save_time(now))
 }
 
 // An upload that has no batch may still be arriving, so it's left alone.
@@ -67,7 +85,7 @@ fn forget_old_reports() {
   while tasks.sleep(discard_interval) is :woke {
     for batch in database.state().reported.batches() {
       if not database.state().is_finished(batch) { continue }
-      database.change(rules.no_caller(), (state, _) => state.forget_reported(batch)) catch e {
+      save((state, _) => state.forget_reported(batch)) catch e {
         Log.line("{batch}: can't forget the accounts that it showed: {e}")
       }
     }
@@ -111,20 +129,20 @@ fn Dispatcher.send_next(self) -> Round {
   claim Sender.send.calls.size <= 1
 
   // Only the command's own answer about an item can be saved as certain.
-  claim before record(finished, saved, _) {
+  claim before record(finished, saved) {
     saved is :unknown or (last Sender.send(_, finished, _, _) returned answer and answer == saved)
   }
 
   // Only this task sends, so these were interrupted by a crash or a failure to save.
-  for id in database.state().being_sent() { record(id, :unknown, @clock) }
+  for id in database.state().being_sent() { record(id, :unknown) }
 
-  now = @clock.served() else return :idle
+  now = hold_clock.served() else return :idle
   id = database.state().next_due(now) else return :idle
   if not @check_document(id, now) { return :idle }
 
   parcel = start_sending(id, now) else return :idle
   outcome = @sender.send(id, parcel.letter, @spool.file(parcel.upload, parcel.letter.document))
-  record(id, outcome, @clock)
+  record(id, outcome)
   match outcome {
     :sent => :progress
     :not_sent => :idle  // Nothing was lost, and the next item's mailbox may be fine.
@@ -177,10 +195,10 @@ fn start_sending(id: ItemId, now: Uptime) -> Parcel? {
   })
 }
 
-fn record(id: ItemId, outcome: Outcome, clock: HoldClock) {
+fn record(id: ItemId, outcome: Outcome) {
   claim before State.finish_sending(_, finished, saved) { finished == id and saved == outcome }
 
-  served = clock.served()
+  served = hold_clock.served()
   backoff.retry_any_failure(() => urgent_change(state => {
     if served is some(now) { state.advance_to(now) }  // The wait for another try starts here.
     state.finish_sending(id, outcome)

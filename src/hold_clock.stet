@@ -1,34 +1,111 @@
-// The clock that holding periods run on. It counts only the time for which the daemon has been
-// running, since nobody can recall an item while it's down. It never reads the date, so setting
-// that has no effect on it.
+// The clock that holding periods run on. It leaves out the time in which nobody can recall an item,
+// because the daemon is down, is suspended or can't save. It never reads the date, so setting that
+// has no effect on it.
+import tasks
 import server/listener
 
 // Milliseconds, added up over all of the daemon's runs.
 pub type Uptime = Int
 
-pub type HoldClock { saved: Uptime, started: MonotonicTime }
+// The clock has to be kept wound, and runs down this long after it last was. Nothing winds it while
+// the daemon is suspended, or while saves are in doubt.
+const run_time = 1500ms
+const winding_interval = 500ms
+
+pub shared port HoldClock = Stopwatch {
+  now,
+  forecast,
+  wind,
+  doubts_saves,
+  doubt_saves,
+  trust_saves,
+}
+
+pub type Stopwatch { counted: Duration, wound_at: MonotonicTime, is_in_doubt: Bool = false }
+  // Nothing makes it jump.
+  claim every method {
+    (@counted, @wound_at) == (old @counted, old @wound_at)
+      or @counted == (old self).counted_by(@wound_at)
+  }
+  // It runs down after a failed save, however many follow.
+  claim every method except [trust_saves] {
+    if old @is_in_doubt { self == old self }
+  }
 
 // Carries on from the last reading that was saved. Any time that the previous run counted after
 // that is lost, which can only make a holding period longer.
-pub fn HoldClock.resume(saved: Uptime) -> HoldClock {
-  claim result.saved == saved and last Clock.monotonic returned time and result.started == time
+pub fn Stopwatch.resume(saved: Uptime) -> Stopwatch {
+  claim result.counted == Duration.from_ms(saved)
+  claim last Clock.monotonic returned time and result.wound_at == time
 
-  HoldClock { saved, started: Clock.monotonic() }
+  Stopwatch { counted: Duration.from_ms(saved), wound_at: Clock.monotonic() }
 }
 
-pub fn HoldClock.now(self) -> Uptime {
+fn Stopwatch.now(self) -> Uptime {
   claim never uses Clock except [Clock.monotonic]
-  claim last Clock.monotonic returned time and result - @saved == (time - @started).ms()
+  claim last Clock.monotonic returned time and result == @counted_by(time).ms()
 
-  @saved + (Clock.monotonic() - @started).ms()
+  @counted_by(Clock.monotonic()).ms()
+}
+
+fn Stopwatch.counted_by(self, time: MonotonicTime) -> Duration {
+  // It never runs fast, or for over 2 seconds without being wound.
+  claim result <= @counted + min(time - @wound_at, 2s)
+
+  @counted + min(time - @wound_at, run_time)
+}
+
+fn Stopwatch.wind(edit self) {
+  if @is_in_doubt { return }
+  time = Clock.monotonic()
+  @counted = @counted_by(time)
+  @wound_at = time
+}
+
+fn Stopwatch.doubts_saves(self) -> Bool { @is_in_doubt }
+
+fn Stopwatch.doubt_saves(edit self) {
+  claim @is_in_doubt
+
+  @wind()
+  @is_in_doubt = true
+}
+
+fn Stopwatch.trust_saves(edit self) {
+  @is_in_doubt = false
+  @wind()
+}
+
+// Runs until the task is canceled.
+pub fn keep_wound() {
+  while tasks.sleep(winding_interval) is :woke { HoldClock.wind() }
 }
 
 // Returns a reading that may be saved as time served. There's none once a shutdown has begun, since
 // nobody can connect to recall an item then.
-pub fn HoldClock.served(self) -> Uptime? {
+pub fn served() -> Uptime? {
   claim if result is some(reading) {
     last listener.is_stopping returned false and HoldClock.now returned reading
   }
 
-  if listener.is_stopping() { none } else { @now() }
+  if listener.is_stopping() { none } else { HoldClock.now() }
+}
+
+// A change to the records can't call a port, so it's given one of these in place of the clock.
+pub type Forecast { counted: Duration, made_at: MonotonicTime }
+
+fn Stopwatch.forecast(self) -> Forecast {
+  claim last Clock.monotonic returned time
+    and (result.counted, result.made_at) == (@counted_by(time), time)
+
+  time = Clock.monotonic()
+  Forecast { counted: @counted_by(time), made_at: time }
+}
+
+// What the clock reads if it has run ever since. It can't be further on.
+pub fn Forecast.now(self) -> Uptime {
+  claim never uses Clock except [Clock.monotonic]
+  claim last Clock.monotonic returned time and result == (@counted + (time - @made_at)).ms()
+
+  (@counted + (Clock.monotonic() - @made_at)).ms()
 }

@@ -13,7 +13,7 @@ import ./checker { Checker }
 import ./client
 import ./daemon
 import ./dispatch { Dispatcher }
-import ./hold_clock { HoldClock }
+import ./hold_clock { HoldClock, Stopwatch }
 import ./item { Item }
 import ./names { Name }
 import ./protocol { Approve, OneItem, Postpone, Selection }
@@ -56,11 +56,15 @@ claim before Spool.discard(_, upload) { spool.is_upload_id(upload) }
 
 // The holding clock starts from its saved reading, and `advance_to` only gets readings that were
 // taken while a recall was possible.
-claim before HoldClock.resume(start) {
+claim before Stopwatch.resume(start) {
   any saved_state.Database<State>.state returned saved { saved.uptime == start }
 }
 
-claim before State.advance_to(_, now) { HoldClock.served returned some(now) }
+claim before State.advance_to(_, now) { hold_clock.served returned some(now) }
+
+// The clock hears of every change that can't be saved, and only a save of the time reassures it.
+claim never uses saved_state.Database.change except [state.save]
+claim never uses HoldClock.trust_saves except [dispatch.keep_clock_saved]
 
 // No change moves the saved clock by any other way. The store runs `rules` on each one.
 claim before State.rules(was, now, _) {

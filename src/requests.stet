@@ -3,13 +3,12 @@ import codec
 import error
 import system
 import server/listener
-import server/rules
 import server/saved_state
 import ./access { UserId }
 import ./accounts { Holding }
 import ./display
 import ./edits
-import ./hold_clock { HoldClock, Uptime }
+import ./hold_clock { Forecast, HoldClock, Uptime }
 import ./item { Digest, ItemId, Letter, Sighting }
 import ./names { Name }
 import ./protocol {
@@ -17,12 +16,12 @@ import ./protocol {
   Submit, Summary,
 }
 import ./spool { Spool, UploadId }
-import ./state { Batch, database, Policy, State, urgent_change }
+import ./state { Batch, database, Policy, save, State, urgent_change }
 import ./views
 
 const max_size_digits = 20
 
-pub data Desk { spool: Spool, clock: HoldClock, policy: Policy }
+pub data Desk { spool: Spool, policy: Policy }
 
 pub fn Desk.carry_out(
   self,
@@ -104,7 +103,7 @@ fn Desk.submit(self, edit connection: listener.Connection, user: UserId, submit:
     name == submit.batch and Desk.receive_letters(_, _, submit, folder) returned letters
   }
 
-  served = @clock.served() else fail refusal("the daemon is shutting down")
+  served = hold_clock.served() else fail refusal("the daemon is shutting down")
   upload = @spool.begin_upload()
   summary = @add_batch(
     user,
@@ -137,15 +136,16 @@ fn Desk.add_batch(
   claim before State.submit(_, named, record, rows, policy, start) {
     (named, record.upload, policy) == (name, upload, @policy)
       and rows == letters
-      and HoldClock.now returned start
+      and reads_afresh(start)
   }
 
   batch = Batch { submitter: user, submitted_at: Clock.now(), upload }
-  database.change(rules.no_caller(), (state, _) => {
+  clock = HoldClock.forecast()
+  save((state, _) => {
     state.advance_to(served)
 
     // Time spent uploading, or waiting for other changes, mustn't count as held.
-    state.submit(name, batch, letters, @policy, @clock.now())
+    state.submit(name, batch, letters, @policy, clock.now())
     views.summary(state, name)
   })
 }
@@ -188,7 +188,7 @@ fn Desk.receive_letters(
 
 fn Desk.list(self, selection: Selection) -> Reply {
   state = database.state()
-  :listing(views.listing(state, selection.batch, state.select(selection), @clock.now()))
+  :listing(views.listing(state, selection.batch, state.select(selection), HoldClock.now()))
 }
 
 fn recall(user: UserId, selection: Selection) -> Reply {
@@ -208,7 +208,7 @@ fn Desk.postpone(self, user: UserId, request: Postpone) -> Reply {
   // It covers what was asked for, and runs from a new reading of the clock.
   claim before State.postpone(_, selected, until) {
     selected == Selection { batch: request.batch, items: request.items }
-      and any HoldClock.now returned now { until - now == request.seconds * 1000 }
+      and reads_afresh(until - request.seconds * 1000)
   }
 
   // The acknowledgment is the answer of a change that has been saved.
@@ -218,13 +218,14 @@ fn Desk.postpone(self, user: UserId, request: Postpone) -> Reply {
       and State.postpone returned answer
   }
 
-  served = @clock.served() else fail refusal("the daemon is shutting down")
-  outcome = database.change(rules.no_caller(), (state, tx) => {
+  served = hold_clock.served() else fail refusal("the daemon is shutting down")
+  clock = HoldClock.forecast()
+  outcome = save((state, tx) => {
     tx.allow_when_full()      // Mail goes on leaving then.
     state.advance_to(served)  // Or a restart would add all the time since the clock was saved.
 
     // Time spent waiting for other changes mustn't count.
-    state.postpone(request.selection(), @clock.now() + request.seconds * 1000)
+    state.postpone(request.selection(), clock.now() + request.seconds * 1000)
   })
 
   count = outcome.postponed.size
@@ -243,7 +244,7 @@ fn Desk.review(self, user: UserId, selection: Selection) -> Reply {
   }
 
   sighting = Sighting { reviewer: user, code: codec.hex(Random.bytes(6)) }
-  now = @clock.now()
+  now = HoldClock.now()
   var listing = change(state => show_items(edit state, selection, sighting, now))
   if listing.items.any(item => item.status is :frozen) { listing.code = sighting.code }
   :listing(listing)
@@ -297,6 +298,11 @@ fn settle(user: UserId, id: ItemId) -> Reply {
   :done(Message { message: "{id.label()} settled" })
 }
 
+// This call has got that reading from a forecast of its own.
+spec fn reads_afresh(reading: Int) -> Bool {
+  any Forecast.now(clock) returned now { now == reading and HoldClock.forecast returned clock }
+}
+
 fn change<T: Copy + Owned>(apply: pure fn(edit State) -> T fails Refusal uses nothing) -> T {
-  database.change(rules.no_caller(), (state, _) => apply(edit state))
+  save((state, _) => apply(edit state))
 }

@@ -7,6 +7,7 @@ import sockets
 import server/listener
 import ./access { Roles, UserId }
 import ./capacity
+import ./hold_clock { HoldClock }
 import ./protocol { Message, Refusal, refusal, Reply, Request }
 import ./requests { Desk }
 
@@ -23,6 +24,7 @@ pub fn serve(edit connection: listener.Connection, roles: Roles, desk: Desk) {
       error.Error(failure) => reply_to_failure(failure)
       io.Error(failure) => {
         Log.line("can't use the spool: {failure}")
+        HoldClock.doubt_saves()  // The records may be on the same disk.
         Reply.refused(Message { message: "the daemon can't use its folder of documents" })
       }
     }

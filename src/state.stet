@@ -1,4 +1,5 @@
 // The saved data, and the rules that every change to it has to follow.
+import error
 import server/rules
 import server/saved_state
 import server/store
@@ -13,7 +14,7 @@ import ./edits {
   is_held, is_open, is_sending, is_unapproved, is_unchecked, is_withdrawn,
 }
 import ./floods { Scope, Volumes }
-import ./hold_clock { Uptime }
+import ./hold_clock { HoldClock, Uptime }
 import ./item { Digest, Item, ItemId, Letter, Outcome, Sighting }
 import ./names { Address, FileName, Name }
 import ./protocol { Postponed, Recalled, refusal, Selection }
@@ -81,6 +82,7 @@ pub ItemIndexes is store.Indexes<ItemId, Item> {
 
 pub type State {
   pub readonly uptime: Uptime = 0,
+  time_saves: Int = 0,
   pub readonly book: AddressBook = AddressBook(),
   pub readonly accounts: AccountList = AccountList(),
   pub readonly reported: Reported = Reported(),
@@ -251,11 +253,22 @@ fn is_fairly_cleared(was: Item, now: Item) -> Bool {
 
 fn is_leaving(was: Item, now: Item) -> Bool { was.stage is not :sending and now.stage is :sending }
 
+// Makes a change. If it can't be saved, a recall may not be either, so the holding clock runs down
+// unless a save is then seen to work.
+pub fn save<T: Copy + Owned, E: Copy + Owned>(apply: saved_state.Edit<State, T, E>) -> T {
+  claim if fails error.Error { HoldClock.doubt_saves called }
+
+  database.change(rules.no_caller(), apply) catch error.Error(failure) {
+    HoldClock.doubt_saves()
+    fail failure
+  }
+}
+
 // Makes a small change that has to be saved even if the disk or the memory is nearly full.
 pub fn urgent_change<T: Copy + Owned, E: Copy + Owned>(
   apply: pure fn(edit State) -> T fails E uses nothing,
 ) -> T {
-  database.change(rules.no_caller(), (state, tx) => {
+  save((state, tx) => {
     tx.allow_when_full()
     apply(edit state)
   })
@@ -266,6 +279,14 @@ pub fn State.advance_to(edit self, now: Uptime) {
   claim now <= @uptime <= max(old @uptime, now)
 
   @uptime = max(@uptime, now)
+}
+
+// This is written even if the clock has stood still, so it only succeeds if writes work.
+pub fn State.save_time(edit self, now: Uptime) {
+  claim @time_saves != old @time_saves
+
+  @advance_to(now)
+  @time_saves += 1
 }
 
 pub fn State.upload_of(self, batch: Name) -> UploadId {

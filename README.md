@@ -71,6 +71,10 @@ failed save until it can save again. Up to 2 seconds of such a spell may go unno
 10 seconds more to a wait. A disk that's only slow doesn't count, and nor does the time before a
 failure shows, or a crowd of callers (see "When the daemon is busy").
 
+If its socket's file is deleted or replaced, the daemon logs that within a second, and listens there
+again. If it can't, as when the folder is gone too, it exits with 1 once any running sending command
+has ended.
+
 ## What freezes a batch
 | Reason | Meaning |
 |-|-|
@@ -202,8 +206,8 @@ that way too, as well as being proved.
 carries on after a restart from the time that was saved, and saves no time from after a shutdown
 began. It counts at most 2 seconds of a suspension. After a change that can't be saved, it counts at
 most 2 seconds until the time has been saved. It isn't proved that you could recall during all the
-time that it does count. That it otherwise keeps running and is saved regularly, and how much
-downtime adds to a wait, are only tested.
+time that it does count. That it otherwise keeps running and is saved regularly, how much downtime
+adds to a wait, and noticing a lost socket are only tested.
 
 | Job | Proved | Only tested |
 |-|-|-|

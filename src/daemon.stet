@@ -1,17 +1,13 @@
 // Opens the store and the socket, and serves until SIGTERM.
 import cli
-import error
-import net
-import sockets
 import system
 import tasks
 import unix
-import server/listener
 import server/saved_state
 import ./access { Roles, UserId }
-import ./capacity
 import ./checker { Checker }
 import ./dispatch { Dispatcher }
+import ./doorway
 import ./hold_clock { HoldClock, Stopwatch }
 import ./reader { Reader }
 import ./requests { Desk }
@@ -63,13 +59,14 @@ pub fn serve(socket_path: Path, options: Options) {
     dispatcher = Dispatcher { spool, sender }
     reader = options.reader.map(program => Reader { program, timeout: options.read_timeout })
     checker = Checker { spool, reader }
-    socket = listen(socket_path, roles)
+
+    // If other users have roles, anyone may connect, and each session checks who has.
+    mode = if roles.belong_only_to(Process.user()) { 0o600 } else { 0o666 }
     with HoldClock = Stopwatch.resume(database.state().uptime) {
       database.upkeep().run(
-        () => listener.serve_on(
-          socket,
-          capacity.listener_options,
-          () => Net.accept(socket),
+        () => doorway.serve(
+          socket_path,
+          mode,
           connection => session.serve(edit connection, roles, desk),
           session.say_goodbye,
           background: () => tasks.all(() => dispatcher.run(), () => checker.run()),
@@ -91,15 +88,4 @@ fn open_spool(folder: Path) -> Spool {
   }
 
   spool
-}
-
-// If other users have roles, anyone may connect, and each session checks who has.
-fn listen(path: Path, roles: Roles) -> net.Conn {
-  socket = net.listen_at(path)
-  mode = if roles.belong_only_to(Process.user()) { 0o600 } else { 0o666 }
-  if Sockets.set_permissions(socket, mode, none, none) is :failed(cause) {
-    fail error.other("can't set the socket's permissions: {cause}")
-  }
-
-  socket
 }

@@ -1314,6 +1314,47 @@ test "the daemon listens again when its socket's file is deleted" {
   })
 }
 
+test "a new socket disturbs neither a send nor an upload, and closes at a shutdown" {
+  with_daemon(() => {
+    Post.plan(Run { takes: 30s })
+    main_host().kill()
+    daemon = start_daemon(hold: 1s)
+    _ = submit("first", ["bo bo b"])
+    (reply, _) = tasks.all(
+      () => talk(["{raw_submit}\n5\nhe", "llo"], 10s),
+      () => for _ in 0..2 {
+        wait(3s)
+        remove_tree("mail.sock")
+        wait(1s)
+        expect output("status") == "first: 1 sending"
+      },
+    )
+
+    expect reply.starts_with(`{"reply":"accepted"`)
+    daemon.signal(:term)
+    wait(1s)
+    expect mailroom("status").exit_code == 2 and daemon.wait_for_exit(1m) == 0
+    _ = start_daemon(hold: 1s)
+    expect output("status first").starts_with("first: 1 sent")
+  })
+}
+
+test "the daemon exits with an error if it can't listen again, and the wait stands still" {
+  with_q4(hold: 15s, () => {
+    main_host().kill()
+    daemon = start_daemon(hold: 15s)
+    remove_tree("mail.sock")
+    write_file("mail.sock", "someone else's")
+    expect daemon.wait_for_exit(5s) == 1 and daemon.stderr().contains("the socket's file is gone")
+    expect main_host().read_file("mail.sock") == "someone else's"
+    wait(15s)
+    remove_file("mail.sock")
+    main_host().start()
+    wait(13s)
+    expect sent() == "" and output("recall q4") == all_recalled
+  })
+}
+
 type Outage =
   | failing_writes(Attempt)
   | failing_syncs(Attempt)

@@ -22,7 +22,7 @@ prints() {
 }
 
 start_daemon() {
-  "$PROGRAM" --socket mail.sock serve --data data --send ./send "$@" 2>> daemon.log &
+  "$PROGRAM" --socket mail.sock serve --data data --send ./send "$@" 2>> "${log:-daemon.log}" &
   daemon=$!
   trap 'kill -KILL $daemon 2> /dev/null || true' EXIT
   wait_for mailroom status

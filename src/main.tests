@@ -43,6 +43,11 @@ fn reading_command() -> u8 {
     and Env.get("MAILROOM_ADDRESS") is none
     and Env.get("MAILROOM_FILE_NAME") is none
   contents = io.read_stdin() catch _ { return 2 }
+  if contents.strip_prefix("SCAN:") is some(text) {
+    io.write_stdout(text) catch _ { return 2 }
+    return 0
+  }
+
   if contents.contains("SLOW") and tasks.sleep(4s) is not :woke { return 2 }
   io.write_stdout(contents.replace("o", "0")) catch _ { return 2 }
   if contents.contains("HANG") { _ = tasks.sleep(24h) }
@@ -1794,6 +1799,33 @@ test "a document that the command fails on needs a review, whatever it printed" 
     expect sent() == "" and output("approve q {review("q")}") == "1 item approved"
     wait(2s)
     expect sent() == "q/1"
+  })
+}
+
+test "a scan in which the command finds no text needs a review, even if it's public" {
+  with_accounts("--read ./read", hold: 1s, () => {
+    scan = each("SCAN:", "SCAN:\u{c}\n")
+    _ = submit_texts("scan", ["ann {scan}", "bo {scan}", "cy {scan}"], is_public: true)
+    wait(5s)
+    expect output("status") == "scan: 3 frozen (3 unchecked_document)" and sent() == ""
+    expect output("status scan").ends_with("unchecked_document: the text is empty or blank")
+  })
+}
+
+test "a public scan in which the command finds some text is sent" {
+  with_accounts("--read ./read", hold: 1s, () => {
+    scan = "SCAN:Our office moves in May"
+    _ = submit_texts("scan", ["ann {scan}", "bo {scan}", "cy {scan}"], is_public: true)
+    wait(5s)
+    expect sent() == "scan/1 scan/2 scan/3"
+  })
+}
+
+test "a private statement with no text is unchecked, and isn't said to lack an account" {
+  with_accounts("--read ./read", hold: 1s, () => {
+    _ = submit_texts("q4", ["ann SCAN:", "bo SCAN:\u{c}\n", "cy SCAN: "])
+    wait(5s)
+    expect output("status") == "q4: 3 frozen (3 unchecked_document)" and sent() == ""
   })
 }
 

@@ -86,7 +86,10 @@ fn wait_while_wanted(id: ItemId, edition: Edition) {
 // Returns none if it's cut short.
 fn Checker.read(self, upload: UploadId, document: Digest, finder: Finder) -> Reading? {
   // A document that has no text is never taken for one that shows no account.
-  claim if result is some(:shown(_)) { Checker.text_of(_, upload, document) returned _ }
+  claim if result is some(:shown(_)) {
+    last Checker.text_of(_, upload, document) returned found
+      and any byte in found { byte is not ' ' | '\t' | '\n' | '\r' | 0x0b | 0x0c }
+  }
 
   text = @text_of(upload, document) catch NoText { why } {
     return if tasks.is_canceled() { none } else { :failed(why) }

@@ -1829,6 +1829,35 @@ test "a private statement with no text is unchecked, and isn't said to lack an a
   })
 }
 
+table Mark        | text: Str {
+  space           | " "
+  tab             | "\t"
+  line_feed       | "\n"
+  carriage_return | "\r"
+  vertical_tab    | "\u{b}"
+  form_feed       | "\u{c}"
+  dot             | "."
+  umlaut          | "ü"
+}
+
+type Marks = List<Mark> where 1 <= it.size <= 5
+
+test "a document is unchecked if, and only if, its text is blank" (
+  marks: Marks,
+  is_public: Bool,
+  has_reader: Bool,
+) {
+  with_accounts(if has_reader { "--read ./read" } else { "" }, () => {
+    _ = submit_texts("q", ["ann {marks.map(mark => mark.text).join("")}"], is_public)
+    wait(5s)
+    expect output("status") == match (marks.any(mark => mark is :dot | :umlaut), is_public) {
+      (false, _) => "q: 1 frozen (1 unchecked_document)"
+      (true, false) => "q: 1 frozen (1 missing_account)"
+      (true, true) => "nothing is waiting"
+    }
+  })
+}
+
 test "the reading command has a minute by default" {
   with_accounts("--read ./read", () => {
     _ = submit_texts("q", ["cy 3003-01 HANG"])

@@ -25,6 +25,7 @@
 13. I can recall a postponed item for as long as it waits.
 14. Time in which the daemon can't take my recall doesn't use up my chance to recall, within the
     limits that README.md gives.
+15. Once I've listed the accounts, a document with no text never leaves without a review.
 
 ## Other rules
 - A recalled copy still counts as an identical document. So after a statement was addressed to the
@@ -84,6 +85,8 @@
   uploads are.
 - Accounts are compared exactly, capitals included. They may overlap in a text, so `1001-01-5` also
   shows `1001-01`. Of two that begin at the same place, the shorter comes first.
+- A vertical tab counts as blank. Characters outside ASCII don't, such as a no-break space.
+- An item whose blank text was checked by an earlier version stays as it is until the next list.
 - Every list that's accepted has the waiting items checked again, even if it's the same as the last.
   That's also how to try a document again after the reading command has been mended.
 - An item keeps its reasons, whatever later checks find. A further foreign account is one that its

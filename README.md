@@ -86,7 +86,7 @@ has ended.
 | `flood` | Over 100 items within a day (`--flood-floor`), and over twice the busiest earlier day |
 | `client_flood` | The same for one client, with a floor of 5 |
 | `damaged_document` | The stored copy is missing, or has been changed |
-| `unchecked_document` | There's no text to check. The stored copy is damaged or unreadable, or the reading command failed |
+| `unchecked_document` | There's no text to check. The stored copy is damaged or unreadable, the reading command failed, or the text is empty or blank. That goes for public items too |
 | `foreign_account` | The text shows a listed account that isn't listed for this client, even if the item is public |
 | `missing_account` | The item isn't public, and its text shows no listed account |
 
@@ -105,6 +105,8 @@ Once there's a list of accounts, each item's text is checked against it. An acco
 letters, digits, spaces, dots, dashes or slashes, with a letter or digit at each end. A client may
 have several, and clients may share one. A list with a bad row, or with no rows, is refused. A text
 *shows* an account if it has exactly those characters, with no ASCII letter or digit on either side.
+
+A text is *blank* if it has only ASCII spaces, tabs, line breaks and form feeds, as a scan's may.
 
 Nothing in a batch leaves until all that's left of it has been checked against the current list.
 Until then its items are `checking` instead of `cooling`, and their holding periods run. Batches take
@@ -129,6 +131,8 @@ for each of their items, until that batch is recalled.
   spaces, dashes or capitals, masked digits, a line break), is shown only in a picture, is left out by
   the reading command, or isn't listed. That passes if the item is public, or also shows one of its
   own client's accounts. Otherwise it gets `missing_account`.
+- A public scan whose text has anything at all in it, such as a page number. Without a reading
+  command, that's any public scan.
 - A statement for the wrong holder of a shared account, if it shows no other account.
 - A mistake in the list itself, and anything that a reviewer approves.
 - An item that the sending command already has when a list arrives.
@@ -213,7 +217,7 @@ adds to a wait, and noticing a lost socket are only tested.
 |-|-|-|
 | Submitting | Each row of a new batch is stored with its recipient, and is private unless it's marked public. It gets a full holding period, from when it's accepted | That each row gets its own document, lower-casing domains, and that `--hold` sets the period |
 | Screening | A new item freezes its whole batch if its address is unapproved or changed, or if it's a duplicate by its bytes. A new copy of a private document freezes the other clients' copies again. If a new item is flagged as part of a flood, so is each earlier pending item that counts toward it | Deciding that there's a flood, and that later submissions leave its reviews alone. Duplicates by file name, shifted lists, and which reason is given |
-| Reading | The text is the intact stored document, or all that the reading command printed for it before exiting with 0. A document with no text never passes. The search finds every account that it's given and that the text shows | That the search gets the whole list and the right text, knows which characters are letters or digits, and finds nothing extra, and that its answer is passed on. Limiting and stopping the reading command |
+| Reading | The text is the intact stored document, or all that the reading command printed for it before exiting with 0. A document that gave no text, or an empty or blank one, never passes its check. The search finds every account that it's given and that the text shows | That the search gets the whole list and the right text, knows which characters are letters or digits, and finds nothing extra, and that its answer is passed on. Limiting and stopping the reading command |
 | Checking | An item only counts as checked after its own check against the current list. If the search found someone else's account, or none in a private item, the item then has that reason. Neither a list nor a check unfreezes anything | That an item which already has `foreign_account` needs a new review if, and only if, a further such account is found. A reason's words, and taking turns |
 | Recalling | An item that the reply calls recalled has been saved as recalled. So has every waiting item that the request names | That no other item is recalled, and that a late recall stops the item after an exit of 75 |
 | Postponing | An item that the reply calls postponed has been saved as waiting, for at least the time asked for. Every pending item that the request names is held that long, and none is moved further. No other item changes, and neither does any item's stage, reasons, reviews, approval or need for a check | That the reply lists every postponed item, and which ones it calls too late |

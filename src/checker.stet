@@ -95,6 +95,7 @@ fn Checker.read(self, upload: UploadId, document: Digest, finder: Finder) -> Rea
     return if tasks.is_canceled() { none } else { :failed(why) }
   }
 
+  if text.all(byte => byte is ' ' | '\t'..='\r') { return :failed("the text is empty or blank") }
   :shown(try cores.compute(() => finder.shown_in(text)))
 }
 

@@ -936,6 +936,43 @@ test "the daemon leaves other people's files alone if its data folder already ha
   })
 }
 
+// ## Missing records
+
+fn rename(from: Str, to: Str) {
+  main_host().run_function(() => io.rename(system.any_path(from), system.any_path(to)) catch e {
+    panic("{e}")
+  })
+}
+
+fn make_folder(path: Str) {
+  main_host().run_function(() => io.make_folders(system.any_path(path)) catch e { panic("{e}") })
+}
+
+fn expect_start_is_refused() {
+  daemon = start_daemon(hold: 15s)
+  expect daemon.wait_for_exit(5s) == 1 and daemon.stderr().contains("the records are missing")
+}
+
+test "the daemon won't start without its records, and sends everything once they're back" {
+  with_q4(hold: 15s, () => {
+    main_host().send_sigterm()
+    rename("data/store", "aside")
+    for _ in 0..2 { expect_start_is_refused() }
+    make_folder("data/store")
+    expect_start_is_refused()
+
+    remove_tree("data/store")
+    rename("aside", "data/store")
+    main_host().start()
+    wait(30s)
+    expect Post.delivered() == [
+      "q4/1 ann ann@example.ch a.pdf: contents of a",
+      "q4/2 bo bo@example.ch b.pdf: contents of b",
+      "q4/3 cy cy@example.ch c.pdf: contents of c",
+    ]
+  })
+}
+
 // ## Trouble with another item
 
 // Submits the batch `bad` as the only one, and returns the path of its stored document.

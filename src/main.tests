@@ -973,6 +973,81 @@ test "the daemon won't start without its records, and sends everything once they
   })
 }
 
+type Loss = folder | files | contents | journals | files_but_a_note
+
+fn lose_records(loss: Loss) {
+  for path in data_files().keys().filter(path => path.starts_with("data/store/")) {
+    match loss {
+      :contents => write_file(path, "")
+      :journals => if path.ends_with(".0") or path.ends_with(".1") { remove_file(path) }
+      :folder | :files | :files_but_a_note => remove_file(path)
+    }
+  }
+
+  if loss is :folder { remove_tree("data/store") }
+  if loss is :files_but_a_note { write_file("data/store/README", "being restored") }
+}
+
+fn data_files() -> Map<Text, List<u8>> {
+  main_host().edit_disk(disk => disk.files.filter((path, _) => path.starts_with("data/")))
+}
+
+test "however the records are lost, starting the daemon leaves every file as it was" {
+  with_daemon(() => {
+    is_frozen = each(false, true)
+    _ = submit("q4", ["ann ann a", if is_frozen { "bo other b" } else { "bo bo b" }])
+    if each(false, true) { main_host().kill() } else { main_host().send_sigterm() }
+    lose_records(each(Loss.all))
+
+    files = data_files()
+    for _ in 0..2 {
+      daemon = start_daemon(hold: 1m)
+      wait(2m)
+      expect spooled_files().size == 2 and data_files() == files and daemon.exit_code() == 1
+    }
+  })
+}
+
+test "the daemon starts without records if it has no documents, or once they're moved away" {
+  with_q4(hold: 1m, () => {
+    main_host().send_sigterm()
+    lose_records(each(:folder, :files))
+    match each(0..3) {
+      0 => rename("data/spool", "aside")
+      1 => for path in spooled_files() { remove_file(path) }
+      else => {
+        remove_tree("data/spool")
+        write_file("data/spool/mail/ann", "not the daemon's")
+      }
+    }
+
+    main_host().start()
+    expect output("status") == "nothing is waiting"
+  })
+}
+
+test "a crash during the very first upload doesn't keep the daemon from starting" {
+  with_daemon("--reviewer 7", () => {
+    main_host().power_loss()
+    write_file("data/spool/0123456789abcdef0123456789abcdef/document", "private")
+    main_host().start()
+    expect output("status") == "nothing is waiting" and spooled_files() == []
+  })
+}
+
+test "older records keep their own documents, and the newer ones are deleted" {
+  with_q4(hold: 1m, () => {
+    main_host().send_sigterm()
+    backup = data_files().filter((path, _) => path.starts_with("data/store/"))
+    main_host().start()
+    _ = submit("newer", ["ann ann d"])
+    main_host().send_sigterm()
+    for path, contents in backup { write_file(path, contents) }
+    main_host().start()
+    expect output("status") == "q4: 3 cooling" and spooled_files().size == 3
+  })
+}
+
 // ## Trouble with another item
 
 // Submits the batch `bad` as the only one, and returns the path of its stored document.

@@ -26,6 +26,7 @@
 14. Time in which the daemon can't take my recall doesn't use up my chance to recall, within the
     limits that README.md gives.
 15. Once I've listed the accounts, a document with no text never leaves without a review.
+16. Starting the daemon without its records never deletes a document.
 
 ## Other rules
 - A recalled copy still counts as an identical document. So after a statement was addressed to the
@@ -83,6 +84,7 @@
   good, and take about 1 KB of memory for each item.
 - The daemon only deletes from the data folder's spool/ what's named with 32 hex digits, as its own
   uploads are.
+- The records count as missing if store/ has no journal, whatever else is in it.
 - Accounts are compared exactly, capitals included. They may overlap in a text, so `1001-01-5` also
   shows `1001-01`. Of two that begin at the same place, the shorter comes first.
 - A vertical tab counts as blank. Characters outside ASCII don't, such as a no-break space.

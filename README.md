@@ -148,6 +148,19 @@ daemon ignores SIGHUP.
 The command can't gain privileges, so sudo and a `sendmail` that relies on a set-id program won't
 work. Use one that speaks SMTP.
 
+## The data folder
+The records are in store/, and the documents in spool/. Stop the daemon to copy them, and back them up
+and restore them together.
+
+If there are documents but no records, the daemon exits with 1 and changes nothing. Put store/ back,
+or move spool/ away to start afresh.
+
+**If you restore older records, the next start deletes the documents of every newer batch,** since it
+takes them for broken uploads. So copy spool/ first, and submit those batches again. Older records
+also don't know of later recalls, postponements and sends. An item that they list as waiting is sent
+when its time is up, even if it was recalled or sent since, or is frozen with `damaged_document` if
+its document is gone. Recall those as soon as the daemon is back.
+
 ## The socket
 A script can skip the commands. A connection carries one line of JSON each way, as in
 `{"request":"recall","batch":"q4"}`. A submission's documents follow its line, each name's only once.
@@ -223,7 +236,7 @@ adds to a wait, and noticing a lost socket are only tested.
 | Postponing | An item that the reply calls postponed has been saved as waiting, for at least the time asked for. Every pending item that the request names is held that long, and none is moved further. No other item changes, and neither does any item's stage, reasons, reviews, approval or need for a check | That the reply lists every postponed item, and which ones it calls too late |
 | Reviewing | An approval only unfreezes items that it names, and that a review with that code listed for that same reviewer as frozen, with their recipients and reasons. `document` gives the item's own document | That the printed review shows all that the daemon listed |
 | Sending | The command runs once at most for each try, and only after that try has been saved. It gets the item's recipient, and its stored document, which has just been found intact. Otherwise the item is frozen, or put off for at least a minute, unless that can't be saved | That one item's trouble doesn't stop the others for good, when an item is tried again, and that damage freezes a batch while a read error doesn't |
-| Keeping documents | The cleanups at startup and each minute never delete a pending item's document | That documents reach the disk, and cleaning up after a refused or repeated submission |
+| Keeping documents | The cleanups at startup and each minute never delete the document of an item that the records list as pending | Refusing to start without the records, that documents reach the disk, and cleaning up after a refused or repeated submission |
 | Roles | A request is only carried out if its caller, as the kernel names them, has the role for it. Only a reviewer can review, approve, settle, replace the addresses or accounts, or read a stored document | Taking the roles from the options, and the permissions of the socket and the data |
 
 Documents count as identical, or as intact, by their SHA-256, and computing that is only tested. The

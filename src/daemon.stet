@@ -1,5 +1,7 @@
 // Opens the store and the socket, and serves until SIGTERM.
 import cli
+import error
+import io
 import system
 import tasks
 import unix
@@ -52,6 +54,7 @@ pub fn serve(socket_path: Path, options: Options) {
   sender.check()
 
   folder = options.data.path()
+  check_records(folder)
   roles = Roles(options.submitters, options.reviewers, Process.user())
   with saved_state.Store = database.open_in("{folder}/store", options: store_options) {
     spool = open_spool("{folder}/spool")
@@ -74,6 +77,21 @@ pub fn serve(socket_path: Path, options: Options) {
       )
     }
   }
+}
+
+// Opening the store would make new records, by which every document would look like a leftover.
+fn check_records(folder: Path) {
+  if has_records(folder) or not spool.has_documents("{folder}/spool") { return }
+  fail error.other(
+    "the records are missing from the data folder, which still has documents. Put its store/ back, or move its spool/ away to start afresh"
+  )
+}
+
+// The store keeps its journal in these two files, and takes a folder without it for a new one.
+fn has_records(folder: Path) -> Bool {
+  ["state.0", "state.1"].any(
+    name => io.stat("{folder}/store/{name}") is some(file) and file.size > 0
+  )
 }
 
 // Removes the uploads that an earlier run was in the middle of.

@@ -21,6 +21,12 @@ pub fn Spool.open(top: Path) -> Spool {
   Spool { top }
 }
 
+// Unlike `Spool.open`, this doesn't make the folder.
+pub fn has_documents(top: Path) -> Bool {
+  io.exists(top)
+    and Spool { top }.uploads().any(upload => not io.list_names("{top}/{upload}").is_empty())
+}
+
 pub fn Spool.begin_upload(self) -> UploadId {
   claim if succeeds { is_upload_id(result) }
 

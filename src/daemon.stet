@@ -87,10 +87,13 @@ fn check_records(folder: Path) {
   )
 }
 
-// The store keeps its journal in these two files, and takes a folder without it for a new one.
+const journal_header_bytes = 64
+
+// The store keeps its journal in one of these two files, and takes a folder without it for a new
+// one.
 fn has_records(folder: Path) -> Bool {
   ["state.0", "state.1"].any(
-    name => io.stat("{folder}/store/{name}") is some(file) and file.size > 0
+    name => io.stat("{folder}/store/{name}") is some(file) and file.size > journal_header_bytes
   )
 }
 

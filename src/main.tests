@@ -973,12 +973,13 @@ test "the daemon won't start without its records, and sends everything once they
   })
 }
 
-type Loss = folder | files | contents | journals | files_but_a_note
+type Loss = folder | files | contents | all_but_a_byte | journals | files_but_a_note
 
 fn lose_records(loss: Loss) {
-  for path in data_files().keys().filter(path => path.starts_with("data/store/")) {
+  for path, contents in data_files().filter((path, _) => path.starts_with("data/store/")) {
     match loss {
       :contents => write_file(path, "")
+      :all_but_a_byte => write_file(path, contents.first_items(1))
       :journals => if path.ends_with(".0") or path.ends_with(".1") { remove_file(path) }
       :folder | :files | :files_but_a_note => remove_file(path)
     }

@@ -1562,6 +1562,51 @@ test "a holding period keeps its length while some requests can't be saved, if r
   })
 }
 
+// ## Endings that can't be saved
+
+// Returns just after the command has begun a run of 2 seconds, for the batch `one`.
+fn start_one(exit_code: u8) -> HostProcess {
+  Post.plan(Run { takes: 2s, exit_code })
+  main_host().kill()
+  daemon = start_daemon(hold: 1s)
+  _ = submit("one", ["ann ann a"])
+  expect scenarios.becomes_true(3s, () => sent() == "one/1")
+  daemon
+}
+
+test "an ending that couldn't be saved counts once writes work" {
+  with_daemon(() => {
+    (exit_code, status) = each((75, "cooling"), (0, "sent"))
+    _ = start_one(u8(exit_code))
+    while_writes_fail(() => wait(7s))
+    wait(5s)
+    expect output("status one").starts_with("one: 1 {status}\n") and sent() == "one/1"
+    if exit_code == 75 { expect output("recall one") == "one/1 recalled" }
+  })
+}
+
+test "a shutdown doesn't wait until an ending can be saved" {
+  with_daemon(() => {
+    daemon = start_one(75)
+    while_writes_fail(() => {
+      wait(4s)
+      if each(true, false) {
+        daemon.signal(:term)
+      } else {
+        remove_tree("mail.sock")
+        write_file("mail.sock", "someone else's")
+      }
+
+      expect daemon.wait_for_exit(5s) is not none
+    })
+
+    remove_tree("mail.sock")
+    main_host().start()
+    wait(1s)
+    expect output("status one").starts_with("one: 1 unconfirmed\n") and sent() == "one/1"
+  })
+}
+
 // ## Races and failures
 
 test "a recall that races with the sending command is acknowledged only for what stays unsent" {

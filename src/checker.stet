@@ -1,10 +1,10 @@
 // Checks the waiting items against the list of accounts, between requests.
 import cores
 import tasks
-import server/listener
 import server/store
 import ./accounts { Edition }
 import ./checks { Check, Reading }
+import ./doorway { is_ending }
 import ./finder { Finder }
 import ./item { Digest, ItemId }
 import ./names { Name }
@@ -33,8 +33,6 @@ fn wait_for_work() -> Bool {
   store.on_sync.wait_until(forever, () => database.state().has_unchecked_items())
     and not is_ending()
 }
-
-fn is_ending() -> Bool { listener.is_stopping() or tasks.is_canceled() }
 
 fn is_current(edition: Edition) -> Bool {
   database.state().accounts.edition == edition and not is_ending()

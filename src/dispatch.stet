@@ -2,8 +2,8 @@
 // work that goes on between requests.
 import backoff
 import tasks
-import server/listener
 import server/saved_state
+import ./doorway { is_ending }
 import ./findings { Flag }
 import ./hold_clock { HoldClock, Uptime }
 import ./item { ItemId, Outcome }
@@ -97,7 +97,7 @@ fn Dispatcher.send_due_items(self) {
   var pause = backoff.Backoff.new(max_attempts: Int.max_value(), first_delay: 2s, max_delay: 5m)
 
   // Once a shutdown has begun, nobody can connect to recall an item, so no more may leave.
-  while not tasks.is_canceled() and not listener.is_stopping() {
+  while not is_ending() {
     // A shutdown waits for the item that's being sent, which the command's own timeout limits.
     round = tasks.uncanceled(forever, () => @send_next()) catch e {
       Log.line("can't send now: {e}")
@@ -197,6 +197,13 @@ fn start_sending(id: ItemId, now: Uptime) -> Parcel? {
 
 fn record(id: ItemId, outcome: Outcome) {
   claim before State.finish_sending(_, finished, saved) { finished == id and saved == outcome }
+
+  // Only the daemon's own end can make it forget how a run ended.
+  claim if succeeds {
+    saved_state.Database.change returned _ and State.finish_sending returned _
+  }
+
+  claim if fails { is_ending returned true }
 
   served = hold_clock.served()
   backoff.retry_any_failure(() => urgent_change(state => {

@@ -48,6 +48,9 @@ pub fn serve(
   }
 }
 
+// Whether a shutdown has begun, or the daemon has given up on its socket.
+pub fn is_ending() -> Bool { listener.is_stopping() or tasks.is_canceled() }
+
 type Opening { socket: net.Conn, file: unix.Metadata }
 
 fn listen(path: Path, mode: Int) -> Opening {

@@ -1473,14 +1473,16 @@ test "the daemon exits with an error if it can't listen again, and the wait stan
   })
 }
 
-type Outage =
-  | failing_writes(Attempt)
-  | failing_syncs(Attempt)
-  | full_disk(Attempt)
-  | suspension
-  | lost_socket
-  | shutdown
-  | crash
+type DiskTrouble = failing_writes | failing_syncs | full_disk
+
+fn while_saves_fail(trouble: DiskTrouble, scene: fn()) {
+  if trouble is :failing_writes { return while_writes_fail(scene) }
+  main_host().set_disk_fault(if trouble is :full_disk { :full } else { :error })
+  scene()
+  main_host().set_disk_fault(:ok)
+}
+
+type Outage = failing_saves(DiskTrouble, Attempt) | suspension | lost_socket | shutdown | crash
 
 // What the daemon is asked to save as its disk begins to fail.
 table Attempt | command: Str {
@@ -1498,12 +1500,10 @@ type Spells = List<(SecondsBefore, Outage, SecondsOut)> where 1 <= it.size <= 3
 // Keeps recalls out for that long, unless the daemon finds a way to take them sooner.
 fn keep_recalls_out(outage: Outage, length: Duration) {
   match outage {
-    :failing_writes(attempt) => while_writes_fail(() => fail_to_save(attempt, length))
-    :failing_syncs(attempt) | :full_disk(attempt) => {
-      main_host().set_disk_fault(if outage is :full_disk(_) { :full } else { :error })
-      fail_to_save(attempt, length)
-      main_host().set_disk_fault(:ok)
-    }
+    :failing_saves(trouble, attempt) => while_saves_fail(trouble, () => {
+      expect mailroom(attempt.command).exit_code is 1 | 3
+      wait(length)
+    })
     :suspension => {
       main_host().pause(length)
       wait(length)
@@ -1518,11 +1518,6 @@ fn keep_recalls_out(outage: Outage, length: Duration) {
       main_host().start()
     }
   }
-}
-
-fn fail_to_save(attempt: Attempt, length: Duration) {
-  expect mailroom(attempt.command).exit_code is 1 | 3
-  wait(length)
 }
 
 test "whatever keeps recalls out, a wait is neither used up nor made much longer" (
@@ -1582,6 +1577,41 @@ test "an ending that couldn't be saved counts once writes work" {
     wait(5s)
     expect output("status one").starts_with("one: 1 {status}\n") and sent() == "one/1"
     if exit_code == 75 { expect output("recall one") == "one/1 recalled" }
+  })
+}
+
+type Ending = sent | put_off | failed
+type LateRequest = nothing | recall | postpone
+
+test "however long saves fail, an ending and a late request count as usual, and nothing else leaves" (
+  ending: Ending,
+  late: LateRequest,
+  trouble: DiskTrouble,
+  seconds: SecondsOut,
+) {
+  with_daemon(hold: 1s, () => {
+    Post.plan(Run { takes: 4s, exit_code: [u8(0), 75, 1][Int(ending)] })
+    _ = submit("q4", ["ann ann a", "bo bo b"])
+    wait(3s)
+    match late {
+      :nothing => {}
+      :recall => expect mailroom("recall q4 1") == refused("too late to recall q4/1")
+      :postpone => expect mailroom("postpone q4 1h 1") == refused("too late to postpone q4/1")
+    }
+
+    while_saves_fail(trouble, () => wait(3s + 1s * seconds))
+    expect sent() == "q4/1" and output("status") == "q4: 1 sending, 1 cooling"
+    wait(5s)
+    expect sent() == "q4/1 q4/2"
+    wait(1m)
+    expect output("status q4").lines()[0] == match (ending, late) {
+      (:sent, _) | (:put_off, :nothing) => "q4: 2 sent"
+      (:put_off, :recall) => "q4: 1 recalled, 1 sent"
+      (:put_off, :postpone) => "q4: 1 cooling, 1 sent"
+      (:failed, _) => "q4: 1 unconfirmed, 1 sent"
+    }
+
+    expect sent().count("q4/1") == if (ending, late) == (:put_off, :nothing) { 2 } else { 1 }
   })
 }
 

@@ -145,6 +145,9 @@ the item is *unconfirmed*: it may have gone, so it's neither tried again nor rec
 waits for the running command, so send it to the daemon alone (`KillMode=mixed` in systemd). The
 daemon ignores SIGHUP.
 
+If the daemon can't save how a run ended, it keeps trying, and sends nothing else meanwhile. The item
+stays `sending`. A shutdown doesn't wait for that, and leaves it unconfirmed.
+
 The command can't gain privileges, so sudo and a `sendmail` that relies on a set-id program won't
 work. Use one that speaks SMTP.
 
@@ -235,7 +238,7 @@ adds to a wait, and noticing a lost socket are only tested.
 | Recalling | An item that the reply calls recalled has been saved as recalled. So has every waiting item that the request names | That no other item is recalled, and that a late recall stops the item after an exit of 75 |
 | Postponing | An item that the reply calls postponed has been saved as waiting, for at least the time asked for. Every pending item that the request names is held that long, and none is moved further. No other item changes, and neither does any item's stage, reasons, reviews, approval or need for a check | That the reply lists every postponed item, and which ones it calls too late |
 | Reviewing | An approval only unfreezes items that it names, and that a review with that code listed for that same reviewer as frozen, with their recipients and reasons. `document` gives the item's own document | That the printed review shows all that the daemon listed |
-| Sending | The command runs once at most for each try, and only after that try has been saved. It gets the item's recipient, and its stored document, which has just been found intact. Otherwise the item is frozen, or put off for at least a minute, unless that can't be saved | That one item's trouble doesn't stop the others for good, when an item is tried again, and that damage freezes a batch while a read error doesn't |
+| Sending | The command runs once at most for each try, and only after that try has been saved. It gets the item's recipient, and its stored document, which has just been found intact. Otherwise the item is frozen, or put off for at least a minute, unless that can't be saved. The daemon only gives up saving how a run ended when it's shutting down | That one item's trouble doesn't stop the others for good, when an item is tried again, and that damage freezes a batch while a read error doesn't |
 | Keeping documents | The cleanups at startup and each minute never delete the document of an item that the records list as pending | Refusing to start without the records, that documents reach the disk, and cleaning up after a refused or repeated submission |
 | Roles | A request is only carried out if its caller, as the kernel names them, has the role for it. Only a reviewer can review, approve, settle, replace the addresses or accounts, or read a stored document | Taking the roles from the options, and the permissions of the socket and the data |
 

@@ -98,8 +98,7 @@ fn Dispatcher.send_due_items(self) {
 
   // Once a shutdown has begun, nobody can connect to recall an item, so no more may leave.
   while not is_ending() {
-    // A shutdown waits for the item that's being sent, which the command's own timeout limits.
-    round = tasks.uncanceled(forever, () => @send_next()) catch e {
+    round = @send_next() catch e {
       Log.line("can't send now: {e}")
       Round.trouble
     }
@@ -133,15 +132,19 @@ fn Dispatcher.send_next(self) -> Round {
     saved is :unknown or (last Sender.send(_, finished, _, _) returned answer and answer == saved)
   }
 
-  // Only this task sends, so these were interrupted by a crash or a failure to save.
+  // Only this task sends, so these were interrupted by a crash or a shutdown.
   for id in database.state().being_sent() { record(id, :unknown) }
 
   now = hold_clock.served() else return :idle
   id = database.state().next_due(now) else return :idle
-  if not @check_document(id, now) { return :idle }
 
-  parcel = start_sending(id, now) else return :idle
-  outcome = @sender.send(id, parcel.letter, @spool.file(parcel.upload, parcel.letter.document))
+  // A shutdown waits for the item that's being sent, which the command's own timeout limits.
+  outcome = tasks.uncanceled(forever, () => {
+    if not @check_document(id, now) { return none }
+    parcel = try start_sending(id, now)
+    some(@sender.send(id, parcel.letter, @spool.file(parcel.upload, parcel.letter.document)))
+  }) else return :idle
+
   record(id, outcome)
   match outcome {
     :sent => :progress
@@ -206,10 +209,19 @@ fn record(id: ItemId, outcome: Outcome) {
   claim if fails { is_ending returned true }
 
   served = hold_clock.served()
-  backoff.retry_any_failure(() => urgent_change(state => {
-    if served is some(now) { state.advance_to(now) }  // The wait for another try starts here.
-    state.finish_sending(id, outcome)
-  }))
+  loop {
+    tasks.uncanceled(forever, () => backoff.retry_any_failure(() => urgent_change(state => {
+      if served is some(now) { state.advance_to(now) }  // The wait for another try starts here.
+      state.finish_sending(id, outcome)
+    }))) catch e {
+      if is_ending() { fail e }
+      Log.line("{id.label()}: can't save how its run ended, so nothing else is sent: {e}")
+      _ = tasks.sleep(poll_interval)
+      continue
+    }
+
+    break
+  }
 
   match outcome {
     :sent => Log.line("{id.label()}: sent")

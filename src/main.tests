@@ -1542,6 +1542,18 @@ test "whatever keeps recalls out, a wait is neither used up nor made much longer
   })
 }
 
+test "an item that's due when saves fail leaves soon after they work, however long that takes" (
+  trouble: DiskTrouble,
+  seconds: SecondsOut,
+) {
+  with_q4(() => {
+    while_saves_fail(trouble, () => wait(5s * seconds))
+    expect sent() == ""
+    wait(5s)
+    expect sent() == "q4/1 q4/2 q4/3"
+  })
+}
+
 test "a holding period keeps its length while some requests can't be saved, if recalls can" {
   with_q4(hold: 30s, () => {
     prepare("next", ["ann ann next"])

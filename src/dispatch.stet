@@ -100,7 +100,7 @@ fn Dispatcher.send_due_items(self) {
   while not is_ending() {
     round = @send_next() catch e {
       Log.line("can't send now: {e}")
-      Round.trouble
+      Round.idle  // Nothing was lost, and mail should leave as soon as saves work again.
     }
 
     match round {

@@ -8,16 +8,18 @@ import server/scenarios {
   CommandResult, HostProcess, main_host, remove_file, run_command, start_command, wait, write_file,
 }
 
-// What the sending command has sent, and how its next runs will go.
-shared port Post = PostOffice { next_run, plan, deliver, delivered }
+// What the sending command has sent, how its next runs will go, and what the reading command got.
+shared port Post = PostOffice { next_run, plan, deliver, delivered, note_reading, readings }
 
-type PostOffice { runs: Deque<Run> = Deque(), letters: List<Text> = [] }
+type PostOffice { runs: Deque<Run> = Deque(), letters: List<Text> = [], read: List<Text> = [] }
 data Run { takes: Duration = 0s, delivers: Bool = true, exit_code: u8 = 0 }
 
 fn PostOffice.plan(edit self, run: Run) { @runs.push_back(run) }
 fn PostOffice.next_run(edit self) -> Run { @runs.pop_front() else Run {} }
 fn PostOffice.deliver(edit self, letter: Text) { @letters.push(letter) }
 fn PostOffice.delivered(self) -> List<Text> { @letters }
+fn PostOffice.note_reading(edit self, document: Text) { @read.push(document) }
+fn PostOffice.readings(self) -> List<Text> { @read }
 
 with scenarios, Post = PostOffice {}
 
@@ -43,6 +45,7 @@ fn reading_command() -> u8 {
     and Env.get("MAILROOM_ADDRESS") is none
     and Env.get("MAILROOM_FILE_NAME") is none
   contents = io.read_stdin() catch _ { return 2 }
+  Post.note_reading(contents.utf8_lossy())
   if contents.strip_prefix("SCAN:") is some(text) {
     io.write_stdout(text) catch _ { return 2 }
     return 0
@@ -2151,6 +2154,32 @@ test "batches take turns, and mail leaves while others are being checked" {
     expect sent() == "{small}/1" and output("status") == "big: 10 checking"
     wait(38s)
     expect Post.delivered().size == 11
+  })
+}
+
+// ## Documents that several items name
+
+fn submit_circular(text: Str) {
+  _ = submit_texts("news", ["ann {text}", "bo {text}", "cy {text}"], is_public: true)
+}
+
+test "a circular is read once for each list, and each item gets its own client's reasons" {
+  with_accounts("--read ./read", () => {
+    submit_circular("Account 1001-01")
+    wait(1s)
+    expect output("status") == "news: 3 frozen (2 foreign_account)" and Post.readings().size == 1
+    expect output("status news").contains("for ann at ann@example.ch, 0m01s left\nnews/2")
+    _ = list_accounts(usual_accounts)
+    wait(1s)
+    expect Post.readings().size == 2
+  })
+}
+
+test "a circular that the command fails on is read once, and each item is unchecked" {
+  with_accounts("--read ./read", () => {
+    submit_circular("Account 1001-01 FAIL")
+    wait(1s)
+    expect output("status") == "news: 3 frozen (3 unchecked_document)" and Post.readings().size == 1
   })
 }
 

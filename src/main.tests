@@ -2183,6 +2183,56 @@ test "a circular that the command fails on is read once, and each item is unchec
   })
 }
 
+// `holder` is the client whose account it shows.
+table Notice | text: Str      | holder: Str {
+  outlook    | "Market view"  | ""
+  anns       | "1001-01"      | "ann"
+  bos        | "2002-01 SLOW" | "bo"
+  unreadable | "FAIL"         | ""
+  blank      | " "            | ""
+}
+
+type Mailing = List<(Client, Notice)> where 1 <= it.size <= 10
+
+test "a batch's documents are each read once, and each item is judged by its own" (rows: Mailing) {
+  with_accounts("--read ./read", hold: 1h, () => {
+    lines = rows.map(((client, notice)) => "{client.name} {notice.text}")
+    _ = submit_texts("q", lines.map(line => line[..]), is_public: true)
+    wait(6s)
+    expect Post.readings().sorted()
+      == Set.of(rows.map(((_, notice)) => copy notice.text)).keys().sorted()
+    for index, (client, notice) in rows {
+      shown = output("review q {index + 1}")
+      expect not shown.contains("checking")
+      expect shown.contains("unchecked_document:") == (notice is :unreadable | :blank)
+      expect shown.contains("foreign_account:")
+        == (notice.holder != "" and notice.holder != client.name)
+    }
+  })
+}
+
+test "a reading is only stopped once all the items that name its document are recalled" {
+  with_accounts("--read ./read --read-timeout 10s", () => {
+    _ = submit_texts("q", ["ann HANG", "bo Market view", "cy HANG"], is_public: true)
+    wait(1s)
+    _ = output("recall q 1")
+    wait(2s)
+    expect Post.readings() == ["HANG"] and output("status") == "q: 1 recalled, 2 checking"
+    _ = output("recall q 3")
+    wait(2s)
+    expect Post.readings() == ["HANG", "Market view"] and sent() == "q/2"
+  })
+}
+
+test "a circular isn't read again because its checks couldn't be saved" {
+  with_accounts("--read ./read", hold: 1h, () => {
+    submit_circular("SLOW news")
+    while_writes_fail(() => wait(20s))
+    wait(2s)
+    expect output("status") == "news: 3 cooling" and Post.readings().size == 1
+  })
+}
+
 // ## A new list
 
 test "a new list has older items checked, and only voids a review if it finds more" {

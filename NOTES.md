@@ -98,7 +98,8 @@
   it's checked before it's tried again.
 - The daemon starts even if the reading command is missing, so that items can still be recalled.
 - The reading command runs for one document at a time. Its standard error is discarded, since that
-  could hold text. It's stopped if its item is recalled, or a new list arrives.
+  could hold text. It's stopped if all the batch's items that name the document are recalled, or a
+  new list arrives.
 - A process that the reading command leaves running is killed a second later, and the item gets
   `unchecked_document`.
 - The listed accounts that a text showed are only kept if one was foreign, and are removed with the

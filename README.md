@@ -112,6 +112,10 @@ Nothing in a batch leaves until all that's left of it has been checked against t
 Until then its items are `checking` instead of `cooling`, and their holding periods run. Batches take
 turns. A check that a shutdown or a crash cuts short is done again.
 
+A document that several items of a batch name is read once for each list, unless that's cut short.
+Each item still gets the reasons for its own client, and if the reading fails, each gets
+`unchecked_document`.
+
 A new list has each item that could still leave checked again, even an approved one. Reviews and
 approvals stand unless that finds a new reason or a further foreign account. A list unfreezes nothing.
 
@@ -123,7 +127,7 @@ names a program that gets a document as its input and prints its text, such as a
 client, address or file name. The text needn't be UTF-8, and is neither logged nor stored.
 
 It reads one document of each batch in turn. So a batch on which it hangs costs the others a timeout
-for each of their items, until that batch is recalled.
+for each of their documents, until that batch is recalled.
 
 ### What still gets through
 - Anything in a document, until there's a list. Two swapped statements then pass without a review.
@@ -233,7 +237,7 @@ adds to a wait, and noticing a lost socket are only tested.
 |-|-|-|
 | Submitting | Each row of a new batch is stored with its recipient, and is private unless it's marked public. It gets a full holding period, from when it's accepted | That each row gets its own document, lower-casing domains, and that `--hold` sets the period |
 | Screening | A new item freezes its whole batch if its address is unapproved or changed, or if it's a duplicate by its bytes. A new copy of a private document freezes the other clients' copies again. If a new item is flagged as part of a flood, so is each earlier pending item that counts toward it | Deciding that there's a flood, and that later submissions leave its reviews alone. Duplicates by file name, shifted lists, and which reason is given |
-| Reading | The text is the intact stored document, or all that the reading command printed for it before exiting with 0. A document that gave no text, or an empty or blank one, never passes its check. The search finds every account that it's given and that the text shows | That the search gets the whole list and the right text, knows which characters are letters or digits, and finds nothing extra, and that its answer is passed on. Limiting and stopping the reading command |
+| Reading | The text is the intact stored document, or all that the reading command printed for it before exiting with 0. A document that gave no text, or an empty or blank one, never passes its check. The search finds every account that it's given and that the text shows | That the search gets the whole list and the right text, knows which characters are letters or digits, and finds nothing extra, and that its answer is passed on. Limiting and stopping the reading command, and reading a shared document only once |
 | Checking | An item only counts as checked after its own check against the current list. If the search found someone else's account, or none in a private item, the item then has that reason. Neither a list nor a check unfreezes anything | That an item which already has `foreign_account` needs a new review if, and only if, a further such account is found. A reason's words, and taking turns |
 | Recalling | An item that the reply calls recalled has been saved as recalled. So has every waiting item that the request names | That no other item is recalled, and that a late recall stops the item after an exit of 75 |
 | Postponing | An item that the reply calls postponed has been saved as waiting, for at least the time asked for. Every pending item that the request names is held that long, and none is moved further. No other item changes, and neither does any item's stage, reasons, reviews, approval or need for a check | That the reply lists every postponed item, and which ones it calls too late |

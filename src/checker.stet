@@ -12,9 +12,12 @@ import ./reader { NoText, Reader }
 import ./spool { Spool, UploadId }
 import ./state { database, save }
 
-// A turn's checks are saved together, in one change that recalls have to wait for.
 const turn_time = 100ms
 const max_turn_items = 500
+
+// A turn's checks are saved together, in one change that recalls have to wait for. Each check
+// counts as one toward this limit, and so does each account that it found.
+const max_turn_work = 50_000
 
 const retry_delay = 1s
 const watch_interval = 100ms
@@ -40,44 +43,76 @@ fn is_current(edition: Edition) -> Bool {
 
 // Gives each batch a turn in each round, until that list is replaced.
 fn Checker.check_against(self, edition: Edition, finder: Finder) {
-  var last_round = Set<Name>()
+  var last_round = Set<Name>(), unsaved = Map<Name, List<Check>>()
   while wait_for_work() {
     newcomers_first = database.state().unchecked_batches().sorted_by(batch => last_round.has(batch))
     for batch in newcomers_first {
       if not is_current(edition) { return }
-      @take_turn(batch, edition, finder) catch e {
+      @take_turn(batch, edition, finder, edit unsaved.get_or_insert(batch, [])) catch e {
         Log.line("{batch}: can't save its checks: {e}")
         _ = tasks.sleep(retry_delay)
       }
     }
 
     last_round = Set.of(newcomers_first)
+    unsaved.retain((batch, _) => database.state().is_checking(batch))
   }
 }
 
-fn Checker.take_turn(self, batch: Name, edition: Edition, finder: Finder) {
+// Checks that this turn doesn't save are left in `unsaved`, so their documents aren't read again.
+fn Checker.take_turn(
+  self,
+  batch: Name,
+  edition: Edition,
+  finder: Finder,
+  edit unsaved: List<Check>,
+) {
+  if unsaved.is_empty() { unsaved = @read_next(batch, edition, finder) }
+
+  // A shutdown's signal may have reached the command too.
+  if unsaved.is_empty() or is_ending() { return }
+  count = count_for_turn(unsaved)
+  save((state, _) => state.record_checks(edition, unsaved[..count]))
+  unsaved.remove_range(0, count)
+}
+
+fn count_for_turn(ended: [Check]) -> Size {
+  var work = 0
+  for index, check in ended {
+    if work >= max_turn_work { return index }
+    work += 1 + if check.reading is :shown(accounts) { accounts.size } else { 0 }
+  }
+
+  ended.size
+}
+
+// Reads some of a batch's documents, and returns a check for each unchecked item that names one.
+fn Checker.read_next(self, batch: Name, edition: Edition, finder: Finder) -> List<Check> {
   upload = database.state().upload_of(batch)
   deadline = Clock.monotonic() + turn_time
+  next_items = database.state().unchecked_items(batch, max_turn_items)
   var ended = List<Check>()
-  for (id, item) in database.state().unchecked_items(batch, max_turn_items) {
+  for document in Set.of(next_items.map(((_, item)) => item.letter.document)) {
+    ids = database.state().unchecked_copies(batch, document)
     reading = tasks.cancel_when(
-      () => @read(upload, item.letter.document, finder),
-      () => wait_while_wanted(id, edition),
+      () => @read(upload, document, finder),
+      () => wait_while_wanted(ids, edition),
     ) else break
-    ended.push(Check { id, reading })
+    shared_reading = Frozen.of(reading)
+    for id in ids { ended.push(Check { id, reading: shared_reading }) }
 
     // The command's next run may be long, and this result shouldn't wait for it.
     if @reader is not none or Clock.monotonic() >= deadline { break }
   }
 
-  // A shutdown's signal may have reached the command too.
-  if ended.is_empty() or is_ending() { return }
-  save((state, _) => state.record_checks(edition, ended))
+  ended
 }
 
-fn wait_while_wanted(id: ItemId, edition: Edition) {
-  while tasks.sleep(watch_interval) is :woke {
-    if not is_current(edition) or not database.state().item(id).is_open() { return }
+fn wait_while_wanted(ids: [ItemId], edition: Edition) {
+  for id in ids {
+    while database.state().item(id).is_open() {
+      if tasks.sleep(watch_interval) is not :woke or not is_current(edition) { return }
+    }
   }
 }
 

@@ -10,7 +10,8 @@ const max_named_accounts = 5
 // The listed accounts that a document's text shows, in its order, or why there's no text.
 pub type Reading = shown(Set<Account>) | failed(why: Text)
 
-pub data Check { id: ItemId, reading: Reading }
+// Items that name the same document share one reading.
+pub data Check { id: ItemId, reading: Frozen<Reading> }
 
 pub spec fn calls_for(list: AccountList, letter: Letter, reading: Reading) -> Concern? {
   :shown(shown) = reading else return :unchecked_document

@@ -18,7 +18,7 @@ fn listed_state() -> State {
 }
 
 fn check(edit state: State, batch: Name, number: Int, shown: [Account]) {
-  reading = Reading.shown(Set.of(shown))
+  reading = Frozen.of(Reading.shown(Set.of(shown)))
   state.record_checks(state.accounts.edition, [Check { id: ItemId { batch, number }, reading }])
 }
 
@@ -56,7 +56,11 @@ test "an item that's recalled before its check ends gets no reason from it" {
 test "a check that began under an earlier list counts for nothing" {
   var state = listed_state()
   submit(edit state, "q", ["ann ann a"])
-  passed = Check { id: ItemId { batch: "q", number: 1 }, reading: :shown(Set.of(["1001-01"])) }
+  passed = Check {
+    id: ItemId { batch: "q", number: 1 },
+    reading: Frozen.of(Reading.shown(Set.of(["1001-01"]))),
+  }
+
   list_accounts(edit state, ["ann 1001-01", "bo 4004-01"])
   state.record_checks(1, [passed])
   expect send_all(edit state) == ""

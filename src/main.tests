@@ -2211,6 +2211,18 @@ test "a batch's documents are each read once, and each item is judged by its own
   })
 }
 
+test "each batch's own copy of a document is read" {
+  with_daemon("--read ./read", () => {
+    for (batch, client) in [("a", "ann"), ("b", "bo"), ("c", "cy")] {
+      _ = submit_texts(batch, ["{client} Market view"], is_public: true)
+    }
+
+    _ = list_accounts(usual_accounts)
+    wait(1s)
+    expect Post.readings().size == 3
+  })
+}
+
 test "a reading is only stopped once all the items that name its document are recalled" {
   with_accounts("--read ./read --read-timeout 10s", () => {
     _ = submit_texts("q", ["ann HANG", "bo Market view", "cy HANG"], is_public: true)

@@ -273,7 +273,7 @@ fn Trial.check(edit self, pick: Pick, is_readable: Bool) {
     Reading.failed("it can't be read")
   }
 
-  @state.record_checks(@model.lists, [Check { id, reading }])
+  @state.record_checks(@model.lists, [Check { id, reading: Frozen.of(reading) }])
   index = @model.entries.find_where(entry => entry.id == id) else panic("it was submitted")
   @model.check(index, if is_readable { words } else { none })
 }

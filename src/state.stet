@@ -587,6 +587,15 @@ pub fn State.unchecked_items(self, batch: Name, limit: Int) -> List<(ItemId, Ite
   @items.all_with_key(it => it.unchecked, batch).limit(limit).to_list()
 }
 
+// Returns the batch's unchecked items that name this document.
+pub fn State.unchecked_copies(self, batch: Name, document: Digest) -> List<ItemId> {
+  claim every id in result { @items.row(id)?.letter.document == document }
+
+  (first, last) = (ItemId { batch, number: 1 }, ItemId { batch, number: Int.max_value() })
+  copies = @items.all_with_key(it => it.document, document).from(first).through(last).keys()
+  copies.filter(id => @item(id).awaits_check())
+}
+
 // The texts were searched for the accounts of that edition, so they say nothing of a later one's.
 pub fn State.record_checks(edit self, edition: Edition, ended: [Check]) {
   // An item stays unchecked until it has a check of its own, against the current list.

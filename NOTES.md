@@ -1,11 +1,7 @@
 # Notes
 
 ## Open questions about the spec
-- Should `postpone` ever bring an item forward? The ticket makes it due DURATION after the request,
-  but then `postpone q4 1s` would end a 30-minute holding period, against rule 4. So for now a
-  postponement only lengthens the period. An item that has longer left keeps that time, and is still
-  reported as postponed. That goes for time from an earlier postponement too, so a script can't undo
-  a reviewer's, but a mistaken `720h` can only be ended by a recall.
+None.
 
 ## Rules that must always hold
 1. Once my recall is acknowledged, the item is never sent.

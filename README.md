@@ -61,6 +61,7 @@ as they are.
 
 **It never brings an item forward.** One that has longer left, of its holding period or an earlier
 postponement, keeps that time and is still printed as postponed. `status BATCH` shows what's left.
+So only a recall ends a mistaken `720h`.
 
 Recalled items are passed over. It's too late for one that has reached the sending command, but if
 the command then puts it off, it's postponed too.
@@ -68,8 +69,11 @@ the command then puts it off, it's postponed too.
 ### Downtime
 Holding periods and postponements stand still while the daemon is stopped or suspended, and from a
 failed save until it can save again. Up to 2 seconds of such a spell may go unnoticed, and it may add
-10 seconds more to a wait. A disk that's only slow doesn't count, and nor does the time before a
-failure shows, or a crowd of callers (see "When the daemon is busy").
+10 seconds more to a wait.
+
+They run on before a save has failed, while the disk is only slow, or has room to save the time but
+not a large recall, while the socket's permissions keep you out, and while other callers do (see
+"When the daemon is busy").
 
 If its socket's file is deleted or replaced, the daemon logs that within a second, and listens there
 again. If it can't, as when the folder is gone too, it exits with 1 once any running sending command

@@ -33,8 +33,8 @@ None.
   to use spool/, puts that in doubt until the daemon has saved the time, which it tries each second.
   So holding periods run on while a nearly full disk or memory only lets recalls through.
 - Work that keeps the daemon from doing anything else for over a second counts as a suspension.
-- A daemon that can't listen again lets the running sending command end before it exits, even if that
-  takes over 5 seconds, since the item could otherwise be lost. Uploads are cut off.
+- A daemon that can't listen again lets the running sending command end before it exits, even if
+  that takes over 5 seconds, since the item could otherwise be lost. Uploads are cut off.
 - A submission or a postponement that's waiting behind other changes when a suspension begins may
   also wait for as long as that lasts.
 - The holding period is 30 minutes unless `--hold` sets it. It starts when the daemon accepts the

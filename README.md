@@ -71,13 +71,14 @@ Holding periods and postponements stand still while the daemon is stopped or sus
 failed save until it can save again. Up to 2 seconds of such a spell may go unnoticed, and it may add
 10 seconds more to a wait.
 
-They run on before a save has failed, while the disk is only slow, or has room to save the time but
-not a large recall, while the socket's permissions keep you out, and while other callers do (see
-"When the daemon is busy").
-
 If its socket's file is deleted or replaced, the daemon logs that within a second, and listens there
 again. If it can't, as when the folder is gone too, it exits with 1 once any running sending command
 has ended.
+
+Waits still run on:
+- Until a save has failed. While any item has time left, the daemon tries one every 10 seconds.
+- While the disk is only slow, or has room to save the clock but not a large recall.
+- While the socket's permissions keep you out, or other callers do (see "When the daemon is busy").
 
 ## What freezes a batch
 | Reason | Meaning |
@@ -160,8 +161,8 @@ The command can't gain privileges, so sudo and a `sendmail` that relies on a set
 work. Use one that speaks SMTP.
 
 ## The data folder
-The records are in store/, and the documents in spool/. Stop the daemon to copy them, and back them up
-and restore them together.
+The records are in store/, and the documents in spool/. Stop the daemon to copy them, and back them
+up and restore them together.
 
 If there are documents but no records, the daemon exits with 1 and changes nothing. Put store/ back,
 or move spool/ away to start afresh.
@@ -170,7 +171,7 @@ or move spool/ away to start afresh.
 takes them for broken uploads. So copy spool/ first, and submit those batches again. Older records
 also don't know of later recalls, postponements and sends. An item that they list as waiting is sent
 when its time is up, even if it was recalled or sent since, or is frozen with `damaged_document` if
-its document is gone. Recall those as soon as the daemon is back.
+its document is gone. So start with a sending command that exits with 75, and recall those first.
 
 ## The socket
 A script can skip the commands. A connection carries one line of JSON each way, as in
@@ -232,10 +233,10 @@ that way too, as well as being proved.
 
 **Holding periods run on the daemon's own clock.** It's proved that this clock never reads the date,
 carries on after a restart from the time that was saved, and saves no time from after a shutdown
-began. It counts at most 2 seconds of a suspension. After a change that can't be saved, it counts at
-most 2 seconds until the time has been saved. It isn't proved that you could recall during all the
-time that it does count. That it otherwise keeps running and is saved regularly, how much downtime
-adds to a wait, and noticing a lost socket are only tested.
+began. It's also proved to count at most 2 seconds of a suspension, or of the time from a change that
+can't be saved until the clock has been saved again. It isn't proved that you could recall during
+all the time that it does count. That it otherwise keeps running and is saved regularly, how much
+downtime adds to a wait, and noticing a lost socket are only tested.
 
 | Job | Proved | Only tested |
 |-|-|-|
@@ -244,7 +245,7 @@ adds to a wait, and noticing a lost socket are only tested.
 | Reading | The text is the intact stored document, or all that the reading command printed for it before exiting with 0. A document that gave no text, or an empty or blank one, never passes its check. The search finds every account that it's given and that the text shows | That the search gets the whole list and the right text, knows which characters are letters or digits, and finds nothing extra, and that its answer is passed on. Limiting and stopping the reading command, and reading a shared document only once |
 | Checking | An item only counts as checked after its own check against the current list. If the search found someone else's account, or none in a private item, the item then has that reason. Neither a list nor a check unfreezes anything | That an item which already has `foreign_account` needs a new review if, and only if, a further such account is found. A reason's words, and taking turns |
 | Recalling | An item that the reply calls recalled has been saved as recalled. So has every waiting item that the request names | That no other item is recalled, and that a late recall stops the item after an exit of 75 |
-| Postponing | An item that the reply calls postponed has been saved as waiting, for at least the time asked for. Every pending item that the request names is held that long, and none is moved further. No other item changes, and neither does any item's stage, reasons, reviews, approval or need for a check | That the reply lists every postponed item, and which ones it calls too late |
+| Postponing | An item that the reply calls postponed has been saved as waiting, for at least the time asked for. Every pending item that the request names is held that long, and none is moved further, unless the daemon is suspended while the request waits its turn. No other item changes, and neither does any item's stage, reasons, reviews, approval or need for a check | That the reply lists every postponed item, and which ones it calls too late |
 | Reviewing | An approval only unfreezes items that it names, and that a review with that code listed for that same reviewer as frozen, with their recipients and reasons. `document` gives the item's own document | That the printed review shows all that the daemon listed |
 | Sending | The command runs once at most for each try, and only after that try has been saved. It gets the item's recipient, and its stored document, which has just been found intact. Otherwise the item is frozen, or put off for at least a minute, unless that can't be saved. The daemon only gives up saving how a run ended when it's shutting down | That one item's trouble doesn't stop the others for good, when an item is tried again, and that damage freezes a batch while a read error doesn't |
 | Keeping documents | The cleanups at startup and each minute never delete the document of an item that the records list as pending | Refusing to start without the records, that documents reach the disk, and cleaning up after a refused or repeated submission |

@@ -52,10 +52,16 @@ fn Stopwatch.counted_by(self, time: MonotonicTime) -> Duration {
   // It never runs fast, or for over 2 seconds without being wound.
   claim result <= @counted + min(time - @wound_at, 2s)
 
+  // It loses no time if it's wound at least once a second.
+  claim if time - @wound_at <= 1s { result == @counted + (time - @wound_at) }
+
   @counted + min(time - @wound_at, run_time)
 }
 
 fn Stopwatch.wind(edit self) {
+  claim never uses Clock except [Clock.monotonic]
+  claim @is_in_doubt or (last Clock.monotonic returned present and @wound_at == present)
+
   if @is_in_doubt { return }
   time = Clock.monotonic()
   @counted = @counted_by(time)

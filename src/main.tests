@@ -1655,9 +1655,8 @@ test "a shutdown doesn't wait until an ending can be saved" {
 // ## Races and failures
 
 test "a recall that races with the sending command is acknowledged only for what stays unsent" {
-  with_daemon(() => {
-    _ = submit("q4", ["ann ann a", "bo bo b", "cy cy c"])
-    wait(59s)
+  with_q4(() => {
+    wait(2s)
     results = simulate(only: [], () => tasks.map_index(3, index => {
       _ = tasks.sleep(Duration.from_ms(900 + Sim.below(1200)))
       mailroom("recall q4 {index + 1}")

@@ -7,22 +7,18 @@ None.
 1. Once my recall is acknowledged, the item is never sent.
 2. A private document that's addressed to different clients never leaves without a review.
 3. My approval covers only the items that I was shown, with the reasons that I was shown.
-4. Nothing leaves before its holding period is over, whatever restarts or clock changes happen, and
-   whatever goes wrong with another item.
-5. Nothing in a suspicious batch leaves until a reviewer approves it.
-6. An accepted item isn't lost, and isn't sent twice.
-7. A stalled script never costs me my chance to recall.
-8. Once a flood is seen, nothing that was counted in it and is still waiting leaves without a review.
-9. Once I've listed the accounts, a document whose text shows someone else's account never leaves
-   without a review that showed that reason.
-10. A document that couldn't be checked is never taken for a good one.
-11. A slow or broken reading command never costs me my chance to recall.
-12. Once a postponement is acknowledged, no crash or restart loses it.
-13. I can recall a postponed item for as long as it waits.
-14. Time in which the daemon can't take my recall doesn't use up my chance to recall, within the
-    limits that README.md gives.
-15. Once I've listed the accounts, a document with no text never leaves without a review.
-16. Starting the daemon without its records never deletes a document.
+4. Nothing leaves before its holding period, or a postponement that was acknowledged, is over. That
+   holds whatever crashes, restarts or clock changes happen, and whatever goes wrong with another item.
+5. Nothing in a suspicious batch leaves until a reviewer approves it. Once a flood is seen, that goes
+   for everything that was counted in it and is still waiting.
+6. An accepted item isn't lost, and isn't sent twice. Starting the daemon without its records never
+   deletes a document.
+7. I can recall an item for as long as it waits, even if it's postponed. A stalled script, or a slow
+   or broken reading command, never costs me that chance. Nor does time in which the daemon can't
+   take my recall, within the limits that README.md gives.
+8. Once I've listed the accounts, a document whose text shows someone else's account never leaves
+   without a review that showed that reason. One that couldn't be checked, or has no text, is never
+   taken for a good one, and never leaves without a review.
 
 ## Other rules
 - A recalled copy still counts as an identical document. So after a statement was addressed to the
@@ -84,7 +80,6 @@ None.
 - Accounts are compared exactly, capitals included. They may overlap in a text, so `1001-01-5` also
   shows `1001-01`. Of two that begin at the same place, the shorter comes first.
 - A vertical tab counts as blank. Characters outside ASCII don't, such as a no-break space.
-- An item whose blank text was checked by an earlier version stays as it is until the next list.
 - Every list that's accepted has the waiting items checked again, even if it's the same as the last.
   That's also how to try a document again after the reading command has been mended.
 - An item keeps its reasons, whatever later checks find. A further foreign account is one that its

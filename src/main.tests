@@ -1,117 +1,21 @@
 // These tests run the real daemon and its commands on a simulated machine.
 import io
-import net
 import sim
 import system
 import tasks
 import server/scenarios {
   CommandResult, HostProcess, main_host, remove_file, run_command, start_command, wait, write_file,
 }
-
-// What the sending command has sent, how its next runs will go, and what the reading command got.
-shared port Post = PostOffice { next_run, plan, deliver, delivered, note_reading, readings }
-
-type PostOffice { runs: Deque<Run> = Deque(), letters: List<Text> = [], read: List<Text> = [] }
-data Run { takes: Duration = 0s, delivers: Bool = true, exit_code: u8 = 0 }
-
-fn PostOffice.plan(edit self, run: Run) { @runs.push_back(run) }
-fn PostOffice.next_run(edit self) -> Run { @runs.pop_front() else Run {} }
-fn PostOffice.deliver(edit self, letter: Text) { @letters.push(letter) }
-fn PostOffice.delivered(self) -> List<Text> { @letters }
-fn PostOffice.note_reading(edit self, document: Text) { @read.push(document) }
-fn PostOffice.readings(self) -> List<Text> { @read }
-
-with scenarios, Post = PostOffice {}
-
-fn sending_command() -> u8 {
-  run = Post.next_run()
-  contents = io.read_stdin() catch _ { return 75 }
-  if contents.contains("always-put-off") { return 75 }
-  fields = [
-    Env.get("MAILROOM_ITEM"),
-    Env.get("MAILROOM_CLIENT"),
-    Env.get("MAILROOM_ADDRESS"),
-    Env.get("MAILROOM_FILE_NAME"),
-  ]
-  envelope = fields.map(field => "{field else panic("the variable is set")}").join(" ")
-  if run.delivers { Post.deliver("{envelope}: {contents.utf8_lossy()}") }
-  _ = tasks.sleep(run.takes)
-  run.exit_code
+import ./scenes/helpers {
+  all_recalled, approved_addresses, cant_save, cause, Client, DiskTrouble, list_accounts, mailroom,
+  Mishap, output, prepare, prepare_texts, raw_submit, refused, remove_tree, replace_with_folder,
+  review, SecondsOut, spooled_files, start_daemon, start_slow_checks, stop, submit, submit_texts,
+  talk, times_left, usual_accounts, while_saves_fail, while_writes_fail, with_accounts, with_daemon,
+  with_q4,
 }
+import ./scenes/programs { Post, PostOffice, Run, sent }
 
-// A document's words say what this does, besides printing it. Its text has a 0 for each `o`.
-fn reading_command() -> u8 {
-  expect Env.get("MAILROOM_CLIENT") is none
-    and Env.get("MAILROOM_ADDRESS") is none
-    and Env.get("MAILROOM_FILE_NAME") is none
-  contents = io.read_stdin() catch _ { return 2 }
-  Post.note_reading(contents.utf8_lossy())
-  if contents.strip_prefix("SCAN:") is some(text) {
-    io.write_stdout(text) catch _ { return 2 }
-    return 0
-  }
-
-  if contents.contains("SLOW") and tasks.sleep(4s) is not :woke { return 2 }
-  io.write_stdout(contents.replace("o", "0")) catch _ { return 2 }
-  if contents.contains("HANG") { _ = tasks.sleep(24h) }
-  if contents.contains("FAIL") { 1 } else { 0 }
-}
-
-fn other_program() -> u8 {
-  if Env.get("MAILROOM_ITEM") is none { reading_command() } else { sending_command() }
-}
-
-// Returns the items that have been sent, such as "q4/1 q4/2".
-fn sent() -> Text { Post.delivered().map(letter => letter.cut(' ').0).join(" ") }
-
-const approved_addresses = """
-  client,address
-  ann,ann@example.ch
-  bo,bo@example.ch
-  cy,cy@example.ch
-  """
-
-fn with_daemon(options: Str = "", hold: Duration = 1m, scene: fn()) {
-  scenarios.run(main, autostart: false, other_programs: _ => other_program(), () => {
-    write_file("addresses.csv", approved_addresses)
-    main_host()
-      .start_service("--socket mail.sock serve --data data --send ./send --hold {hold} {options}")
-    wait(1s)
-    _ = mailroom("addresses addresses.csv")  // The tests of roles look at whether this works.
-    scene()
-  })
-}
-
-fn mailroom(arguments: Str) -> CommandResult { run_command("--socket mail.sock {arguments}") }
-
-// Returns what a command printed, which has to succeed.
-fn output(arguments: Str) -> Text {
-  result = mailroom(arguments)
-  expect result.stderr == "" and result.exit_code == 0
-  result.stdout.trim_end()
-}
-
-fn refused(message: Str) -> CommandResult {
-  CommandResult { exit_code: 1, stderr: "mailroom: {message}\n" }
-}
-
-// Makes a batch's folder. A row such as "ann bo q4" addresses the document q4.pdf to the client ann
-// at bo@example.ch, and may end in "public". A document's name decides its contents.
-fn prepare(folder: Str, rows: [Str]) {
-  var manifest = "client,address,document,public\n"
-  for row in rows {
-    [client, mailbox, document, ..] = row.words().list() else panic("a row has three words")
-    manifest.add("{client},{mailbox}@example.ch,{document}.pdf,{row.ends_with("public")}\n")
-    write_file("{folder}/{document}.pdf", "contents of {document}")
-  }
-
-  write_file("{folder}/manifest.csv", manifest)
-}
-
-fn submit(batch: Str, rows: [Str]) -> Text {
-  prepare(batch, rows)
-  output("submit {batch} {batch}")
-}
+with scenarios, Post = PostOffice()
 
 test "a list of addresses replaces the last one" {
   with_daemon(() => {
@@ -222,7 +126,6 @@ test "each client gets its own document when batches share file names, or rows s
   })
 }
 
-type Client = ann | bo | cy
 type FileNumber = Int where 0 <= it < 6
 type Manifest = List<(Client, FileNumber)> where 1 <= it.size <= 10
 
@@ -473,23 +376,7 @@ test "a recall that came too late still stops the item if the command puts it of
 
 // ## Postponing
 
-fn with_q4(options: Str = "", hold: Duration = 3s, scene: fn()) {
-  with_daemon(options, hold, () => {
-    _ = submit("q4", ["ann ann a", "bo bo b", "cy cy c"])
-    scene()
-  })
-}
-
 const all_postponed = "q4/1 postponed\nq4/2 postponed\nq4/3 postponed"
-
-// Returns the time that each item of q4 has left, such as "1m00s - 0m03s", with a dash for none.
-fn times_left() -> Text {
-  output("status q4")
-    .lines()[1..]
-    .filter(line => line.starts_with("q4/"))
-    .map(line => "{line.strip_suffix(" left")?.words().last() else "-"}")
-    .join(" ")
-}
 
 test "each postponement counts from its own request" {
   with_q4(() => {
@@ -669,11 +556,6 @@ test "a batch with an unapproved address is frozen, and its listing says why" {
         unapproved_address: cy@example.ch is approved for cy, and not for bo
       """
   })
-}
-
-// Returns the code at the end of a review.
-fn review(arguments: Str) -> Text {
-  output("review {arguments}").words().last() else panic("a review prints something")
 }
 
 test "an approved batch is sent, but not before its holding period is over" {
@@ -858,10 +740,6 @@ test "a mailing may be run again once it's been recalled, or a day later" {
 }
 
 // ## Stored documents
-
-fn spooled_files() -> List<Text> {
-  main_host().edit_disk(disk => disk.files.keys().filter(path => path.contains("data/spool/")))
-}
 
 test "the reviewer and the client get the document as it was submitted" {
   with_daemon(() => {
@@ -1061,27 +939,6 @@ fn submit_bad() -> Text {
   path
 }
 
-fn replace_with_folder(path: Str) {
-  remove_file(path)
-  write_file("{path}/inside", "")
-}
-
-fn remove_tree(path: Str) {
-  main_host().run_function(() => io.remove_tree(system.any_path(path)) catch e { panic("{e}") })
-}
-
-fn start_daemon(hold: Duration, options: Str = "") -> HostProcess {
-  daemon =
-    start_command("--socket mail.sock serve --data data --send ./send --hold {hold} {options}")
-  wait(100ms)
-  daemon
-}
-
-fn stop(daemon: HostProcess, is_crash: Bool = false) {
-  daemon.signal(if is_crash { :kill } else { :term })
-  expect daemon.wait_for_exit(2m) == 0 or is_crash
-}
-
 test "an unreadable document and a restart don't shorten another item's holding period" {
   with_daemon(hold: 3s, () => {
     replace_with_folder(submit_bad())
@@ -1097,34 +954,6 @@ test "an unreadable document and a restart don't shorten another item's holding 
     wait(10s)
     expect sent() == "good/1"
   })
-}
-
-type Mishap =
-  | unreadable
-  | missing
-  | changed
-  | put_off
-  | failed
-  | hung
-  | recalled
-  | withdrawn
-  | twinned
-
-fn cause(mishap: Mishap, document: Str) {
-  match mishap {
-    :unreadable => replace_with_folder(document)
-    :missing => remove_file(document)
-    :changed => write_file(document, "someone else's")
-    :put_off => Post.plan(Run { delivers: false, exit_code: 75 })
-    :failed => Post.plan(Run { delivers: false, exit_code: 1 })
-    :hung => Post.plan(Run { delivers: false, takes: 1h })
-    :recalled => _ = output("recall bad")
-    :withdrawn => {
-      write_file("addresses.csv", "client,address\nbo,bo@example.ch\n")
-      _ = output("addresses addresses.csv")
-    }
-    :twinned => _ = submit("twin", ["cy cy a"])
-  }
 }
 
 test "an item can be recalled for its whole period, whatever happens to another" {
@@ -1204,26 +1033,6 @@ test "mail goes on leaving, whatever happens to an earlier item" {
 }
 
 // ## The socket
-
-// Sends the pieces as a script of one's own would, with a pause after each, and returns the reply.
-fn talk(pieces: [Str], pause: Duration = 0s) -> Text {
-  main_host()
-    .run_function(
-      () => {
-        connection = net.connect_at("mail.sock")
-        for piece in pieces {
-          connection.add(piece)
-          _ = tasks.sleep(pause)
-        }
-
-        (connection.next() else []).utf8_lossy().trim_end()
-      } catch e {
-        "{e}"
-      }
-    )
-}
-
-const raw_submit = `{"request":"submit","batch":"q4","items":[{"client":"ann","address":"ann@example.ch","document":"a.pdf"}]}`
 
 test "a script can speak the protocol itself" {
   with_daemon(() => {
@@ -1381,15 +1190,6 @@ test "a restart leaves all the time for a recall that was left when the shutdown
 
 // ## Spells in which nobody can recall
 
-const all_recalled = "q4/1 recalled\nq4/2 recalled\nq4/3 recalled"
-const cant_save = "the daemon can't save now, so nothing has changed"
-
-fn while_writes_fail(scene: fn()) {
-  main_host().edit_disk(disk => { disk.write_errors_one_in = 1 })
-  scene()
-  main_host().edit_disk(disk => { disk.write_errors_one_in = 0 })
-}
-
 test "a holding period doesn't run out while recalls can't be saved" {
   with_q4(hold: 15s, () => {
     while_writes_fail(() => {
@@ -1476,15 +1276,6 @@ test "the daemon exits with an error if it can't listen again, and the wait stan
   })
 }
 
-type DiskTrouble = failing_writes | failing_syncs | full_disk
-
-fn while_saves_fail(trouble: DiskTrouble, scene: fn()) {
-  if trouble is :failing_writes { return while_writes_fail(scene) }
-  main_host().set_disk_fault(if trouble is :full_disk { :full } else { :error })
-  scene()
-  main_host().set_disk_fault(:ok)
-}
-
 type Outage = failing_saves(DiskTrouble, Attempt) | suspension | lost_socket | shutdown | crash
 
 // What the daemon is asked to save as its disk begins to fail.
@@ -1497,7 +1288,6 @@ table Attempt | command: Str {
 }
 
 type SecondsBefore = Int where 3 <= it <= 12
-type SecondsOut = Int where 1 <= it <= 90
 type Spells = List<(SecondsBefore, Outage, SecondsOut)> where 1 <= it.size <= 3
 
 // Keeps recalls out for that long, unless the daemon finds a way to take them sooner.
@@ -1810,28 +1600,6 @@ test "whatever fails while sending, an item is sent once or is listed as unconfi
 
 // ## The list of accounts
 
-const usual_accounts = """
-  client,account
-  ann,1001-01
-  ann,1001-02
-  bo,2002-01
-  cy,3003-01
-  ann,9009-01
-  bo,9009-01
-  """
-
-fn list_accounts(file: Str) -> CommandResult {
-  write_file("accounts.csv", file)
-  mailroom("accounts accounts.csv")
-}
-
-fn with_accounts(options: Str = "", hold: Duration = 2s, scene: fn()) {
-  with_daemon(options, hold, () => {
-    expect list_accounts(usual_accounts) == CommandResult { stdout: "5 accounts listed\n" }
-    scene()
-  })
-}
-
 const raw_holding = `{"client":"ann","account":"1001-01"}`
 
 fn talk_accounts(rows: Str) -> Text { talk([`{"request":"accounts","accounts":[`, rows, "]}\n"]) }
@@ -1872,23 +1640,6 @@ test "a bad or empty list, or a submitter's, is refused, and the last one outlas
 }
 
 // ## Checking accounts
-
-// A row such as "ann Account 1001-01" is a client, and then the text of a document.
-fn prepare_texts(batch: Str, rows: [Str], is_public: Bool = false) {
-  var manifest = "client,address,document,public\n"
-  for index, row in rows {
-    (client, some(text)) = row.cut(' ') else panic("a row has a text")
-    manifest.add("{client},{client}@example.ch,{batch}-{index}.pdf,{is_public}\n")
-    write_file("{batch}/{batch}-{index}.pdf", text)
-  }
-
-  write_file("{batch}/manifest.csv", manifest)
-}
-
-fn submit_texts(batch: Str, rows: [Str], is_public: Bool = false) -> Text {
-  prepare_texts(batch, rows, is_public)
-  output("submit {batch} {batch}")
-}
 
 test "swapped statements freeze their batch, and the rest can be approved" {
   with_accounts(() => {
@@ -2083,16 +1834,6 @@ test "a stored copy that's damaged or unreadable isn't checked" {
     expect output("status") == "q: 2 frozen (1 unchecked_document)"
     expect output("status q").contains("unchecked_document: the stored document {why}")
   })
-}
-
-// Starts the daemon again, and leaves it two seconds into a batch's first check.
-fn start_slow_checks() -> HostProcess {
-  main_host().kill()
-  daemon = start_daemon(1s, "--read ./read")
-  _ = submit_texts("q", ["ann Account 1001-01 SLOW", "bo Account 1001-02 SLOW"])
-  wait(2s)
-  expect output("status") == "q: 2 checking"
-  daemon
 }
 
 test "an item that's been checked waits for the rest of its batch" {

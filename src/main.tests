@@ -4,14 +4,13 @@ import sim
 import system
 import tasks
 import server/scenarios {
-  CommandResult, HostProcess, main_host, remove_file, run_command, start_command, wait, write_file,
+  CommandResult, HostProcess, main_host, remove_file, run_command, wait, write_file,
 }
 import ./scenes/helpers {
   all_recalled, approved_addresses, cant_save, cause, Client, DiskTrouble, list_accounts, mailroom,
   Mishap, output, prepare, prepare_texts, raw_submit, refused, remove_tree, replace_with_folder,
   review, SecondsOut, spooled_files, start_daemon, start_slow_checks, stop, submit, submit_texts,
-  talk, times_left, usual_accounts, while_saves_fail, while_writes_fail, with_accounts, with_daemon,
-  with_q4,
+  talk, times_left, usual_accounts, while_saves_fail, with_accounts, with_daemon, with_q4,
 }
 import ./scenes/programs { Post, PostOffice, Run, sent }
 
@@ -196,10 +195,9 @@ test "a restart with a shorter --hold only affects new batches" {
   with_daemon(() => {
     _ = submit("first", ["ann ann a"])
     main_host().kill()
-    _ = start_command("--socket mail.sock serve --data data --send ./send --hold 1s")
-    wait(1s)
+    _ = start_daemon(hold: 1s)
     _ = submit("second", ["bo bo b"])
-    wait(55s)
+    wait(56s)
     expect sent() == "second/1"
   })
 }
@@ -292,7 +290,7 @@ test "SIGTERM lets the item that's being sent finish, and starts no other" {
 
     // The machine's own `send_sigterm` would signal the sending command as well.
     main_host().kill()
-    daemon = start_command("--socket mail.sock serve --data data --send ./send")
+    daemon = start_daemon()
     wait(70s)
     daemon.signal(:term)
     expect daemon.wait_for_exit(1m) == 0 and sent() == "q4/1"
@@ -306,8 +304,7 @@ test "SIGHUP changes nothing, whether items are cooling or being sent" {
   with_daemon(() => {
     for _ in 0..2 { Post.plan(Run { takes: 2s }) }
     main_host().kill()
-    daemon = start_command("--socket mail.sock serve --data data --send ./send --hold 1m")
-    wait(1s)
+    daemon = start_daemon(hold: 1m)
     _ = submit("q", ["ann ann a", "bo bo b"])
     for _ in 0..70 {
       wait(1s)
@@ -1192,7 +1189,7 @@ test "a restart leaves all the time for a recall that was left when the shutdown
 
 test "a holding period doesn't run out while recalls can't be saved" {
   with_q4(hold: 15s, () => {
-    while_writes_fail(() => {
+    while_saves_fail(:failing_writes, () => {
       for _ in 0..5 {
         expect mailroom("recall q4") == refused(cant_save)
         wait(4s)
@@ -1378,7 +1375,7 @@ test "an ending that couldn't be saved counts once writes work" {
   with_daemon(() => {
     (exit_code, status) = each((75, "cooling"), (0, "sent"))
     _ = start_one(u8(exit_code))
-    while_writes_fail(() => wait(7s))
+    while_saves_fail(:failing_writes, () => wait(7s))
     wait(5s)
     expect output("status one").starts_with("one: 1 {status}\n") and sent() == "one/1"
     if exit_code == 75 { expect output("recall one") == "one/1 recalled" }
@@ -1423,7 +1420,7 @@ test "however long saves fail, an ending and a late request count as usual, and 
 test "a shutdown doesn't wait until an ending can be saved" {
   with_daemon(() => {
     daemon = start_one(75)
-    while_writes_fail(() => {
+    while_saves_fail(:failing_writes, () => {
       wait(4s)
       if each(true, false) {
         daemon.signal(:term)
@@ -1629,8 +1626,7 @@ test "a bad or empty list, or a submitter's, is refused, and the last one outlas
     }
 
     main_host().power_loss()
-    _ = start_command("--socket mail.sock serve --data data --send ./send --reviewer 7")
-    wait(1s)
+    _ = start_daemon(options: "--reviewer 7")
     expect list_accounts("client,account\nann,2002-01\n")
       == refused("user 0 isn't allowed to do that")
     _ = submit_texts("q", ["ann Account 2002-01"])
@@ -1979,7 +1975,7 @@ test "a reading is only stopped once all the items that name its document are re
 test "a circular isn't read again because its checks couldn't be saved" {
   with_accounts("--read ./read", hold: 1h, () => {
     submit_circular("SLOW news")
-    while_writes_fail(() => wait(20s))
+    while_saves_fail(:failing_writes, () => wait(20s))
     wait(2s)
     expect output("status") == "news: 3 cooling" and Post.readings().size == 1
   })

@@ -19,17 +19,25 @@ pub const approved_addresses = """
   cy,cy@example.ch
   """
 
-pub fn with_daemon(options: Str = "", hold: Duration = 1m, scene: fn()) {
+// With no `hold`, the daemon has its default.
+fn serve_arguments(hold: Duration?, options: Str) -> Text {
+  hold_option = hold.map(period => "--hold {period}") else ""
+  "--socket mail.sock serve --data data --send ./send {hold_option} {options}"
+}
+
+// Runs a scene on a new machine, with the usual addresses approved. `main_host()` stops and starts
+// this daemon, and its signals reach the daemon's commands too.
+pub fn with_daemon(options: Str = "", hold: Duration? = 1m, scene: fn()) {
   scenarios.run(main.main, autostart: false, other_programs: _ => other_program(), () => {
     write_file("addresses.csv", approved_addresses)
-    main_host()
-      .start_service("--socket mail.sock serve --data data --send ./send --hold {hold} {options}")
+    main_host().start_service(serve_arguments(hold, options))
     wait(1s)
     _ = mailroom("addresses addresses.csv")  // The tests of roles look at whether this works.
     scene()
   })
 }
 
+// The batch q4 has a statement for each of ann, bo and cy.
 pub fn with_q4(options: Str = "", hold: Duration = 3s, scene: fn()) {
   with_daemon(options, hold, () => {
     _ = submit("q4", ["ann ann a", "bo bo b", "cy cy c"])
@@ -54,9 +62,10 @@ pub fn with_accounts(options: Str = "", hold: Duration = 2s, scene: fn()) {
   })
 }
 
-pub fn start_daemon(hold: Duration, options: Str = "") -> HostProcess {
-  daemon =
-    start_command("--socket mail.sock serve --data data --send ./send --hold {hold} {options}")
+// Starts another daemon once the first has stopped, for a scene that needs other options, or that
+// signals the daemon alone or reads its exit code.
+pub fn start_daemon(hold: Duration? = none, options: Str = "") -> HostProcess {
+  daemon = start_command(serve_arguments(hold, options))
   wait(100ms)
   daemon
 }
@@ -137,17 +146,26 @@ pub const raw_submit = `{"request":"submit","batch":"q4","items":[{"client":"ann
 
 pub type Client = ann | bo | cy
 
-// Makes a batch's folder. A row such as "ann bo q4" addresses the document q4.pdf to the client ann
-// at bo@example.ch, and may end in "public". A document's name decides its contents.
-pub fn prepare(folder: Str, rows: [Str]) {
+data Row { client: Text, mailbox: Text, file_name: Text, contents: Text, is_public: Bool }
+
+fn write_batch(folder: Str, rows: [Row]) {
   var manifest = "client,address,document,public\n"
   for row in rows {
-    [client, mailbox, document, ..] = row.words().list() else panic("a row has three words")
-    manifest.add("{client},{mailbox}@example.ch,{document}.pdf,{row.ends_with("public")}\n")
-    write_file("{folder}/{document}.pdf", "contents of {document}")
+    manifest.add("{row.client},{row.mailbox}@example.ch,{row.file_name},{row.is_public}\n")
+    write_file("{folder}/{row.file_name}", row.contents)
   }
 
   write_file("{folder}/manifest.csv", manifest)
+}
+
+// Makes a batch's folder. A row such as "ann bo q4" addresses the document q4.pdf to the client ann
+// at bo@example.ch, and may end in "public". A document's name decides its contents.
+pub fn prepare(folder: Str, rows: [Str]) {
+  write_batch(folder, rows.map(row => {
+    [client, mailbox, name, ..] = row.words().list() else panic("a row has three words")
+    is_public = row.ends_with("public")
+    Row { client, mailbox, file_name: "{name}.pdf", contents: "contents of {name}", is_public }
+  }))
 }
 
 pub fn submit(batch: Str, rows: [Str]) -> Text {
@@ -157,14 +175,10 @@ pub fn submit(batch: Str, rows: [Str]) -> Text {
 
 // A row such as "ann Account 1001-01" is a client, and then the text of a document.
 pub fn prepare_texts(batch: Str, rows: [Str], is_public: Bool = false) {
-  var manifest = "client,address,document,public\n"
-  for index, row in rows {
-    (client, some(text)) = row.cut(' ') else panic("a row has a text")
-    manifest.add("{client},{client}@example.ch,{batch}-{index}.pdf,{is_public}\n")
-    write_file("{batch}/{batch}-{index}.pdf", text)
-  }
-
-  write_file("{batch}/manifest.csv", manifest)
+  write_batch(batch, List.filled_by(rows.size, index => {
+    (client, some(contents)) = rows[index].cut(' ') else panic("a row has a text")
+    Row { client, mailbox: client, file_name: "{batch}-{index}.pdf", contents, is_public }
+  }))
 }
 
 pub fn submit_texts(batch: Str, rows: [Str], is_public: Bool = false) -> Text {
@@ -218,15 +232,14 @@ pub fn cause(mishap: Mishap, document: Str) {
 pub type DiskTrouble = failing_writes | failing_syncs | full_disk
 pub type SecondsOut = Int where 1 <= it <= 90
 
-pub fn while_writes_fail(scene: fn()) {
-  main_host().edit_disk(disk => { disk.write_errors_one_in = 1 })
+pub fn while_saves_fail(trouble: DiskTrouble, scene: fn()) {
+  match trouble {
+    :failing_writes => main_host().edit_disk(disk => { disk.write_errors_one_in = 1 })
+    :failing_syncs => main_host().set_disk_fault(:error)
+    :full_disk => main_host().set_disk_fault(:full)
+  }
+
   scene()
   main_host().edit_disk(disk => { disk.write_errors_one_in = 0 })
-}
-
-pub fn while_saves_fail(trouble: DiskTrouble, scene: fn()) {
-  if trouble is :failing_writes { return while_writes_fail(scene) }
-  main_host().set_disk_fault(if trouble is :full_disk { :full } else { :error })
-  scene()
   main_host().set_disk_fault(:ok)
 }

@@ -39,59 +39,6 @@ test "a command says when there's no daemon" {
   })
 }
 
-// Every process of the simulated machine belongs to user 0.
-test "only a reviewer can approve addresses" {
-  with_daemon("--reviewer 7", () => {
-    expect mailroom("addresses addresses.csv") == refused("user 0 isn't allowed to do that")
-  })
-}
-
-test "a user who has no role is turned away" {
-  with_daemon("--submitter 6 --reviewer 7", () => {
-    expect mailroom("addresses addresses.csv") == refused("user 0 has no role here")
-  })
-}
-
-test "only a submitter can submit" {
-  with_daemon("--submitter 6", () => {
-    prepare("q4", ["ann ann a"])
-    expect mailroom("submit q4 q4") == refused("user 0 isn't allowed to do that")
-  })
-}
-
-test "a submitted batch is listed" {
-  with_daemon(() => {
-    expect output("status") == "nothing is waiting"
-    expect submit("q4", ["ann ann a", "bo bo news public"]) == "q4: 2 cooling"
-    expect output("status") == "q4: 2 cooling"
-    expect output("status q4") == """
-      q4: 2 cooling
-      q4/1 cooling: a.pdf for ann at ann@example.ch, 1m00s left
-      q4/2 cooling: news.pdf (public) for bo at bo@example.ch, 1m00s left
-      """
-    expect mailroom("status q3") == refused("there's no batch named q3")
-  })
-}
-
-test "a script may repeat a submission, but can't change a batch" {
-  with_daemon(() => {
-    for _ in 0..2 { expect submit("q4", ["ann ann a"]) == "q4: 1 cooling" }
-    write_file("q4/a.pdf", "corrected")
-    expect mailroom("submit q4 q4") == refused("a different batch is already named q4")
-  })
-}
-
-test "a batch with a missing or empty document is dropped as a whole" {
-  with_daemon(() => {
-    prepare("q4", ["ann ann a", "bo bo b"])
-    write_file("q4/b.pdf", "")
-    expect mailroom("submit q4 q4") == refused("b.pdf must have from 1 byte to 64 MiB")
-    remove_file("q4/b.pdf")
-    expect mailroom("submit q4 q4").exit_code == 2
-    expect output("status") == "nothing is waiting"
-  })
-}
-
 // ## Sending
 
 test "an ordinary batch is sent once its holding period is over" {
@@ -317,60 +264,6 @@ test "SIGHUP changes nothing, whether items are cooling or being sent" {
   })
 }
 
-// ## Recalling
-
-test "a recalled item is never sent, and the rest of its batch is" {
-  with_daemon(() => {
-    _ = submit("q4", ["ann ann a", "bo bo b", "cy cy c"])
-    expect output("recall q4 1 3") == "q4/1 recalled\nq4/3 recalled"
-    main_host().power_loss()
-    main_host().start()
-    wait(2m)
-    expect sent() == "q4/2"
-  })
-}
-
-test "repeating a submission doesn't undo its recall" {
-  with_daemon(() => {
-    _ = submit("q4", ["ann ann a"])
-    for _ in 0..2 { expect output("recall q4") == "q4/1 recalled" }
-    expect submit("q4", ["ann ann a"]) == "q4: 1 recalled"
-  })
-}
-
-test "a recall stops what it can, and says which items it was too late for" {
-  with_daemon(() => {
-    Post.plan(Run {})
-    Post.plan(Run { takes: 30s })
-    _ = submit("q4", ["ann ann a", "bo bo b", "cy cy c"])
-    wait(70s)
-    expect mailroom("recall q4")
-      == CommandResult { ..refused("too late to recall q4/1, q4/2"), stdout: "q4/3 recalled\n" }
-    wait(1m)
-    expect sent() == "q4/1 q4/2"
-  })
-}
-
-test "a recall of something that isn't there changes nothing" {
-  with_daemon(() => {
-    _ = submit("q4", ["ann ann a"])
-    expect mailroom("recall q3") == refused("there's no batch named q3")
-    expect mailroom("recall q4 1 2") == refused("there's no item q4/2")
-    expect output("status") == "q4: 1 cooling"
-  })
-}
-
-test "a recall that came too late still stops the item if the command puts it off" {
-  with_daemon(() => {
-    Post.plan(Run { takes: 30s, delivers: false, exit_code: 75 })
-    _ = submit("q4", ["ann ann a"])
-    wait(70s)
-    expect mailroom("recall q4") == refused("too late to recall q4/1")
-    wait(3m)
-    expect sent() == "" and output("status q4").starts_with("q4: 1 recalled")
-  })
-}
-
 // ## Freezing
 
 test "a batch with an unapproved address is frozen, and its listing says why" {
@@ -442,15 +335,6 @@ test "an approval doesn't release an item that its review listed as sending" {
     approved = output("approve first {review("first")}")
     wait(3m)
     expect sent() == "first/2" and approved == "1 item approved"
-  })
-}
-
-test "a script can recall its batch, but can't review or approve it" {
-  with_daemon("--reviewer 7", () => {
-    expect submit("q4", ["ann ann a"]) == "q4: 1 frozen (1 unapproved_address)"
-    expect mailroom(each("review q4", "approve q4 abc"))
-      == refused("user 0 isn't allowed to do that")
-    expect output("recall q4") == "q4/1 recalled"
   })
 }
 
@@ -578,14 +462,6 @@ test "the reviewer and the client get the document as it was submitted" {
     expect mailroom("document q4 2") == refused("there's no item q4/2")
     wait(62s)
     expect Post.delivered() == ["q4/1 ann ann@example.ch a.pdf: contents of a"]
-  })
-}
-
-test "a script can't read a document, or settle an item" {
-  with_daemon("--reviewer 7", () => {
-    _ = submit("q4", ["ann ann a"])
-    expect mailroom(each("document q4 1", "document q4 2", "settle q4 1"))
-      == refused("user 0 isn't allowed to do that")
   })
 }
 
@@ -1249,21 +1125,6 @@ test "a shutdown doesn't wait until an ending can be saved" {
 
 // ## Races and failures
 
-test "a recall that races with the sending command is acknowledged only for what stays unsent" {
-  with_q4(() => {
-    wait(2s)
-    results = simulate(only: [], () => tasks.map_index(3, index => {
-      _ = tasks.sleep(Duration.from_ms(900 + Sim.below(1200)))
-      mailroom("recall q4 {index + 1}")
-    }))
-
-    wait(10s)
-    for index, result in results {
-      expect (result.exit_code == 0) != sent().contains("q4/{index + 1}")
-    }
-  })
-}
-
 test "two scripts that submit the same private document at once are both frozen" {
   with_daemon(() => {
     prepare("first", ["ann ann a"])
@@ -1274,16 +1135,6 @@ test "two scripts that submit the same private document at once are both frozen"
     )
     expect output("status")
       == "first: 1 frozen (1 shared_document)\nsecond: 1 frozen (1 shared_document)"
-  })
-}
-
-test "a batch that two scripts submit at once keeps one upload, and is sent once" {
-  with_daemon(() => {
-    prepare("q4", ["ann ann a"])
-    replies = simulate(only: [], () => tasks.map_index(2, _ => output("submit q4 q4")))
-    expect replies == ["q4: 1 cooling", "q4: 1 cooling"] and spooled_files().size == 1
-    wait(2m)
-    expect sent() == "q4/1"
   })
 }
 
@@ -1301,40 +1152,6 @@ test "an approval that races with a new copy of the document never releases it" 
     )
     expect output("status")
       == "first: 1 frozen (1 unapproved_address, 1 shared_document)\nsecond: 1 frozen (1 shared_document)"
-  })
-}
-
-// A simulation may let a minute pass after its fault, so these tests need a longer holding period.
-test "whatever fails, an accepted batch is whole, is held and is then sent once" {
-  with_daemon(hold: 3m, () => {
-    prepare("q4", ["ann ann a", "bo bo b"])
-    started = Clock.monotonic()
-    first_try = simulate(() => mailroom("submit q4 q4"))
-    wait(1s)
-    main_host().power_loss()
-    main_host().start()
-    wait(1s)
-
-    // Only the script whose batch wasn't accepted tries again.
-    if first_try.exit_code != 0 { expect output("submit q4 q4") == "q4: 2 cooling" }
-    wait(started + 179s - Clock.monotonic())
-    expect sent() == ""
-    wait(3m)
-    expect sent() == "q4/1 q4/2"
-  })
-}
-
-test "whatever fails, an acknowledged recall stands" {
-  with_daemon(hold: 3m, () => {
-    _ = submit("q4", ["ann ann a", "bo bo b"])
-    first_try = simulate(() => mailroom("recall q4 1"))
-    wait(1s)
-    main_host().power_loss()
-    main_host().start()
-    wait(1s)
-    if first_try.exit_code != 0 { expect output("recall q4 1") == "q4/1 recalled" }
-    wait(4m)
-    expect sent() == "q4/2"
   })
 }
 

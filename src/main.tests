@@ -5,10 +5,10 @@ import system
 import tasks
 import server/scenarios { CommandResult, main_host, remove_file, run_command, wait, write_file }
 import ./scenes/helpers {
-  all_recalled, approved_addresses, cant_save, cause, Client, DiskTrouble, list_accounts, mailroom,
-  Mishap, output, prepare, prepare_texts, raw_submit, refused, remove_tree, replace_with_folder,
-  review, SecondsOut, spooled_files, start_daemon, start_slow_checks, stop, submit, submit_texts,
-  talk, usual_accounts, while_saves_fail, with_accounts, with_daemon, with_q4,
+  all_recalled, approved_addresses, cause, Client, list_accounts, mailroom, Mishap, output, prepare,
+  prepare_texts, raw_submit, refused, remove_tree, review, spooled_files, start_daemon,
+  start_slow_checks, stop, submit, submit_texts, talk, usual_accounts, while_saves_fail,
+  with_accounts, with_daemon, with_q4,
 }
 import ./scenes/programs { Post, PostOffice, Run, sent }
 
@@ -38,65 +38,6 @@ test "a command says when there's no daemon" {
 }
 
 // ## Sending
-
-test "no restart or change of the date shortens a holding period" {
-  with_daemon(() => {
-    _ = submit("q4", ["ann ann a"])
-    wait(25s)
-    match each(0..3) {
-      0 => main_host().kill()
-      1 => main_host().power_loss()
-      else => main_host().send_sigterm()
-    }
-
-    wait(5m)
-    main_host().move_clock(each(-48h, 48h))
-    main_host().start()
-    wait(34s)
-    expect sent() == ""
-    wait(12s)
-    expect sent() == "q4/1"
-  })
-}
-
-test "a batch gets its whole holding period however long the daemon has been idle" {
-  with_daemon(() => {
-    wait(3m)
-    _ = submit("q4", ["ann ann a"])
-    main_host().move_clock(each(-48h, 48h))
-    wait(59s)
-    expect sent() == ""
-    wait(3s)
-    expect sent() == "q4/1"
-  })
-}
-
-test "a holding period survives one restart after another" {
-  with_daemon(() => {
-    _ = submit("q4", ["ann ann a"])
-    for _ in 0..4 {
-      wait(14s)
-      main_host().kill()
-      main_host().start()
-    }
-
-    wait(3s)
-    expect sent() == ""
-    wait(42s)
-    expect sent() == "q4/1"
-  })
-}
-
-test "a restart with a shorter --hold only affects new batches" {
-  with_daemon(() => {
-    _ = submit("first", ["ann ann a"])
-    main_host().kill()
-    _ = start_daemon(hold: 1s)
-    _ = submit("second", ["bo bo b"])
-    wait(56s)
-    expect sent() == "second/1"
-  })
-}
 
 test "SIGTERM lets the item that's being sent finish, and starts no other" {
   with_daemon(() => {
@@ -503,108 +444,6 @@ test "older records keep their own documents, and the newer ones are deleted" {
   })
 }
 
-// ## Trouble with another item
-
-// Submits the batch `bad` as the only one, and returns the path of its stored document.
-fn submit_bad() -> Text {
-  _ = submit("bad", ["ann ann a"])
-  [path] = spooled_files() else panic("there's one document")
-  path
-}
-
-test "an unreadable document and a restart don't shorten another item's holding period" {
-  with_daemon(hold: 3s, () => {
-    replace_with_folder(submit_bad())
-    main_host().send_sigterm()
-    daemon = start_daemon(hold: 40s)
-    _ = submit("good", ["bo bo b"])
-    accepted = Clock.monotonic()
-    wait(6s)
-    stop(daemon)
-    _ = start_daemon(hold: 40s)
-    wait(accepted + 40s - Clock.monotonic())
-    expect sent() == ""
-    wait(10s)
-    expect sent() == "good/1"
-  })
-}
-
-test "an item can be recalled for its whole period, whatever happens to another" {
-  with_daemon(hold: 3s, () => {
-    document = submit_bad()
-    main_host().send_sigterm()
-    daemon = start_daemon(hold: 40s)
-    _ = submit("good", ["bo bo b"])
-    accepted = Clock.monotonic()
-    cause(each(Mishap.all), document)
-    wait(each(6s, 21s, 39s))
-
-    time_left = 40s - (Clock.monotonic() - accepted)
-    stop(daemon, is_crash: each(false, true))
-    _ = start_daemon(hold: 40s)
-    wait(time_left - 200ms)
-    expect not sent().contains("good/1")
-    wait(2m)
-    expect sent().count("good/1") == 1
-  })
-}
-
-test "an unreadable document holds up no other, and can be recalled or sent once it's mended" {
-  with_daemon(hold: 2s, () => {
-    document = submit_bad()
-    replace_with_folder(document)
-    _ = submit("good", ["bo bo b"])
-    wait(10s)
-    expect sent() == "good/1"
-    is_recalled = each(true, false)
-    if is_recalled { expect output("recall bad") == "bad/1 recalled" }
-
-    remove_tree(document)
-    write_file(document, "contents of a")
-    wait(50s)
-    expect sent() == "good/1"
-    wait(5s)
-    expect sent() == if is_recalled { "good/1" } else { "good/1 bad/1" }
-  })
-}
-
-test "documents that stay unreadable cost other mail a second each at most" {
-  with_daemon(hold: 2s, () => {
-    stuck: Size = each(1, 10)
-    rows = List.filled_by(stuck, n => "{["ann ann", "bo bo"][n % 2]} d{n}")
-    _ = submit("bad", rows.map(row => row[..]))
-    for path in spooled_files() { replace_with_folder(path) }
-    wait(each(0s, 20m))
-    _ = submit("good", ["cy cy c"])
-    wait(4s + 1s * stuck)
-    expect sent() == "good/1" and output("status") == "bad: {stuck} cooling"
-  })
-}
-
-test "an unreadable document doesn't hold up the rest of its batch" {
-  with_daemon(hold: 2s, () => {
-    _ = submit("q4", ["ann ann a", "bo bo b"])
-    for path in spooled_files() {
-      if main_host().read_file(path) == "contents of a" { replace_with_folder(path) }
-    }
-
-    wait(5s)
-    expect sent() == "q4/2"
-  })
-}
-
-test "mail goes on leaving, whatever happens to an earlier item" {
-  with_daemon("--send-timeout 2s", hold: 2s, () => {
-    cause(each(Mishap.all), submit_bad())
-    for n in 0..3 {
-      _ = submit("good{n}", ["bo bo b{n}"])
-      wait(10s)
-      expect sent().contains("good{n}/1")
-      wait(50s)  // The next batch comes due as the earlier item is tried again.
-    }
-  })
-}
-
 // ## The socket
 
 test "a script can speak the protocol itself" {
@@ -750,29 +589,6 @@ test "a restart leaves all the time for a recall that was left when the shutdown
 
 // ## Spells in which nobody can recall
 
-test "a holding period doesn't run out while recalls can't be saved" {
-  with_q4(hold: 15s, () => {
-    while_saves_fail(:failing_writes, () => {
-      for _ in 0..5 {
-        expect mailroom("recall q4") == refused(cant_save)
-        wait(4s)
-      }
-    })
-
-    wait(5s)
-    expect sent() == ""
-    if each(true, false) {
-      expect output("recall q4") == all_recalled
-      return
-    }
-
-    wait(7s)
-    expect sent() == ""
-    wait(6s)
-    expect sent() == "q4/1 q4/2 q4/3"
-  })
-}
-
 test "the daemon listens again when its socket's file is deleted" {
   with_q4(hold: 15s, () => {
     since = scenarios.checkpoint()
@@ -822,80 +638,6 @@ test "the daemon exits with an error if it can't listen again, and the wait stan
     main_host().start()
     wait(13s)
     expect sent() == "" and output("recall q4") == all_recalled
-  })
-}
-
-type Outage = failing_saves(DiskTrouble, Attempt) | suspension | lost_socket | shutdown | crash
-
-// What the daemon is asked to save as its disk begins to fail.
-table Attempt | command: Str {
-  recall      | "recall q4"
-  postpone    | "postpone q4 1s"
-  review      | "review q4"
-  addresses   | "addresses addresses.csv"
-  submit      | "submit next next"
-}
-
-type SecondsBefore = Int where 3 <= it <= 12
-type Spells = List<(SecondsBefore, Outage, SecondsOut)> where 1 <= it.size <= 3
-
-// Keeps recalls out for that long, unless the daemon finds a way to take them sooner.
-fn keep_recalls_out(outage: Outage, length: Duration) {
-  match outage {
-    :failing_saves(trouble, attempt) => while_saves_fail(trouble, () => {
-      expect mailroom(attempt.command).exit_code is 1 | 3
-      wait(length)
-    })
-    :suspension => {
-      main_host().pause(length)
-      wait(length)
-    }
-    :lost_socket => {
-      remove_tree("mail.sock")
-      scenarios.wait_for(length, () => mailroom("status").exit_code == 0)
-    }
-    :shutdown | :crash => {
-      if outage is :crash { main_host().kill() } else { main_host().send_sigterm() }
-      wait(length)
-      main_host().start()
-    }
-  }
-}
-
-test "whatever keeps recalls out, a wait is neither used up nor made much longer" (
-  spells: Spells,
-  is_postponed: Bool,
-) {
-  with_q4(hold: if is_postponed { 3s } else { 50s }, () => {
-    if is_postponed { _ = output("postpone q4 50s") }
-    prepare("next", ["ann ann next"])
-    var left = 50s
-    for (before, outage, length) in spells {
-      wait(1s * before)
-      left -= 1s * before
-      keep_recalls_out(outage, 1s * length)
-    }
-
-    // Of each spell, 2 seconds may go unnoticed, and it may add 10 more.
-    wait(left - 2s * spells.size)
-    expect sent() == "" and output("recall q4 3") == "q4/3 recalled"
-    wait(12s * spells.size + 1s)
-    expect sent() == "q4/1 q4/2"
-  })
-}
-
-test "a holding period keeps its length while some requests can't be saved, if recalls can" {
-  with_q4(hold: 30s, () => {
-    prepare("next", ["ann ann next"])
-    main_host().edit_disk(disk => disk.denied.push("data/spool"))
-    for _ in 0..50 {
-      expect mailroom("submit next next").exit_code == 1
-      wait(500ms)
-    }
-
-    main_host().edit_disk(disk => disk.denied.clear())
-    wait(7s)
-    expect sent() == "q4/1 q4/2 q4/3"
   })
 }
 

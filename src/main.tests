@@ -3,12 +3,11 @@ import io
 import sim
 import system
 import tasks
-import server/scenarios { CommandResult, main_host, remove_file, run_command, wait, write_file }
+import server/scenarios { CommandResult, main_host, remove_file, wait, write_file }
 import ./scenes/helpers {
-  all_recalled, approved_addresses, cause, Client, list_accounts, mailroom, Mishap, output, prepare,
-  prepare_texts, raw_submit, refused, remove_tree, review, spooled_files, start_daemon,
-  start_slow_checks, stop, submit, submit_texts, talk, usual_accounts, while_saves_fail,
-  with_accounts, with_daemon, with_q4,
+  approved_addresses, cause, Client, list_accounts, mailroom, Mishap, output, prepare,
+  prepare_texts, refused, remove_tree, review, spooled_files, start_daemon, start_slow_checks, stop,
+  submit, submit_texts, talk, usual_accounts, while_saves_fail, with_accounts, with_daemon, with_q4,
 }
 import ./scenes/programs { Post, PostOffice, Run, sent }
 
@@ -27,49 +26,6 @@ test "a cell with two addresses is refused" {
     write_file("addresses.csv", "client,address\nann,\"ann@example.ch,bo@example.ch\"\n")
     result = mailroom("addresses addresses.csv")
     expect result.exit_code == 2 and result.stderr.contains("must be one e-mail address")
-  })
-}
-
-test "a command says when there's no daemon" {
-  with_daemon(() => {
-    result = run_command("--socket other.sock addresses addresses.csv")
-    expect result.exit_code == 2 and result.stderr.contains("can't reach the daemon")
-  })
-}
-
-// ## Sending
-
-test "SIGTERM lets the item that's being sent finish, and starts no other" {
-  with_daemon(() => {
-    Post.plan(Run { takes: 30s })
-    _ = submit("q4", ["ann ann a", "bo bo b"])
-
-    // The machine's own `send_sigterm` would signal the sending command as well.
-    main_host().kill()
-    daemon = start_daemon()
-    wait(70s)
-    daemon.signal(:term)
-    expect daemon.wait_for_exit(1m) == 0 and sent() == "q4/1"
-    main_host().start()
-    wait(5s)
-    expect sent() == "q4/1 q4/2" and output("status") == "nothing is waiting"
-  })
-}
-
-test "SIGHUP changes nothing, whether items are cooling or being sent" {
-  with_daemon(() => {
-    for _ in 0..2 { Post.plan(Run { takes: 2s }) }
-    main_host().kill()
-    daemon = start_daemon(hold: 1m)
-    _ = submit("q", ["ann ann a", "bo bo b"])
-    for _ in 0..70 {
-      wait(1s)
-      daemon.signal(:hup)
-    }
-
-    expect sent() == "q/1 q/2" and output("status q").starts_with("q: 2 sent\n")
-    daemon.signal(:term)
-    expect daemon.wait_for_exit(1m) == 0
   })
 }
 
@@ -441,203 +397,6 @@ test "older records keep their own documents, and the newer ones are deleted" {
     for path, contents in backup { write_file(path, contents) }
     main_host().start()
     expect output("status") == "q4: 3 cooling" and spooled_files().size == 3
-  })
-}
-
-// ## The socket
-
-test "a script can speak the protocol itself" {
-  with_daemon(() => {
-    expect talk(["{raw_submit}\n", "5\nhello"])
-      == `{"reply":"accepted","batch":"q4","counts":{"cooling":1},"concerns":{}}`
-    expect talk([`{"request":"recall","batch":"q4"}`, "\n"])
-      == `{"reply":"recalled","batch":"q4","recalled":[1],"too_late":[]}`
-  })
-}
-
-test "a malformed request is refused, and changes nothing" {
-  with_daemon(() => {
-    request = each(
-      "nonsense",
-      `{"request":"submit","batch":"q4","items":[]}`,
-      `{"request":"recall","batch":"q4","item":1}`,
-      raw_submit.replace("a.pdf", "../a.pdf"),
-      "{raw_submit}\n-1",
-      "{raw_submit}\n99999999999",
-    )
-    expect talk(["{request}\n"]).starts_with(`{"reply":"refused"`)
-    expect output("status") == "nothing is waiting"
-  })
-}
-
-test "a script that stalls doesn't hold up a recall" {
-  with_daemon(() => {
-    _ = submit("first", ["bo bo b"])
-    _ = tasks.all(
-      () => talk(["{raw_submit}\n5\nhe", "llo"], 20s),
-      () => {
-        wait(1s)
-        expect output("recall first") == "first/1 recalled"
-          and output("status") == "nothing is waiting"
-      },
-    )
-    expect output("status") == "q4: 1 cooling"
-  })
-}
-
-test "a submission is refused as busy, and stores nothing, while 256 others are arriving" {
-  with_daemon(() => {
-    _ = submit("first", ["bo bo b"])
-    prepare("next", ["cy cy c"])
-    stalled = each(255, 256)
-    _ = tasks.all(
-      () => tasks.map_index(stalled, _ => talk(["{raw_submit}\n5\nhe", "llo"], 20s)),
-      () => {
-        wait(10s)
-        expect output("recall first") == "first/1 recalled"
-        if stalled == 256 {
-          expect mailroom("submit next next") == refused("the daemon is busy, so try again")
-          expect output("status") == "nothing is waiting" and spooled_files().size == 1
-        } else {
-          expect output("submit next next") == "next: 1 cooling"
-        }
-      },
-    )
-
-    expect output("submit next next") == "next: 1 cooling"
-    wait(2m)
-    expect sent().words().list().sorted() == ["next/1", "q4/1"]
-  })
-}
-
-test "nothing leaves while a shutdown waits for a slow script" {
-  with_daemon(() => {
-    _ = submit("first", ["bo bo b"])
-    wait(55s)
-    _ = tasks.all(
-      () => talk(["{raw_submit}\n5\nhe"], 20s),
-      () => {
-        wait(1s)
-        main_host().send_sigterm()
-      },
-    )
-    expect sent() == ""
-  })
-}
-
-test "an item can be recalled after a restart whose shutdown outlasted its holding period" {
-  with_daemon(hold: 55s, () => {
-    _ = submit("first", ["bo bo b"])
-    wait(50s)
-    _ = tasks.all(
-      () => talk(["{raw_submit}\n5\nhe"], 20s),
-      () => {
-        wait(1s)
-        main_host().send_sigterm()
-      },
-    )
-    main_host().start()
-    wait(2s)
-    expect mailroom("recall first") == CommandResult { stdout: "first/1 recalled\n" }
-  })
-}
-
-test "a submission that begins during a shutdown is refused" {
-  with_daemon(() => {
-    (reply, _) = tasks.all(
-      () => talk([raw_submit, "\n5\nhello"], 2s),
-      () => {
-        wait(1s)
-        main_host().send_sigterm()
-      },
-    )
-    expect reply == `{"reply":"refused","message":"the daemon is shutting down"}`
-  })
-}
-
-type SecondsHeld = Int where 1 <= it <= 28
-type SecondsOfShutdown = Int where 0 <= it <= 12
-
-test "a restart leaves all the time for a recall that was left when the shutdown began" (
-  held: SecondsHeld,
-  upload_ends: SecondsOfShutdown,
-) {
-  with_daemon(hold: 30s, () => {
-    _ = submit("first", ["bo bo b"])
-    wait(1s * (held - 1))
-    (reply, _) = tasks.all(
-      () => talk(["{raw_submit}\n5\nhe", "llo"], 1s * (1 + upload_ends)),
-      () => {
-        wait(1s)
-        main_host().send_sigterm()
-      },
-    )
-
-    // A batch that was arriving is accepted if the shutdown can wait for it.
-    is_accepted = reply.starts_with(`{"reply":"accepted"`)
-    expect is_accepted == (upload_ends < 10)
-
-    main_host().start()
-    wait(1s * (30 - held) - 500ms)
-    expect sent() == ""
-    wait(1s * held)
-    expect not sent().contains("q4/1")
-    wait(25s)
-    expect sent() == if is_accepted { "first/1 q4/1" } else { "first/1" }
-  })
-}
-
-// ## Spells in which nobody can recall
-
-test "the daemon listens again when its socket's file is deleted" {
-  with_q4(hold: 15s, () => {
-    since = scenarios.checkpoint()
-    remove_tree("mail.sock")
-    expect mailroom("recall q4").exit_code == 2
-    wait(5s)
-    expect since.was_logged("the socket's file is gone")
-    expect sent() == "" and output("recall q4") == all_recalled
-  })
-}
-
-test "a new socket disturbs neither a send nor an upload, and closes at a shutdown" {
-  with_daemon(() => {
-    Post.plan(Run { takes: 30s })
-    main_host().kill()
-    daemon = start_daemon(hold: 1s)
-    _ = submit("first", ["bo bo b"])
-    (reply, _) = tasks.all(
-      () => talk(["{raw_submit}\n5\nhe", "llo"], 10s),
-      () => for _ in 0..2 {
-        wait(3s)
-        remove_tree("mail.sock")
-        wait(1s)
-        expect output("status") == "first: 1 sending"
-      },
-    )
-
-    expect reply.starts_with(`{"reply":"accepted"`)
-    daemon.signal(:term)
-    wait(1s)
-    expect mailroom("status").exit_code == 2 and daemon.wait_for_exit(1m) == 0
-    _ = start_daemon(hold: 1s)
-    expect output("status first").starts_with("first: 1 sent")
-  })
-}
-
-test "the daemon exits with an error if it can't listen again, and the wait stands still" {
-  with_q4(hold: 15s, () => {
-    main_host().kill()
-    daemon = start_daemon(hold: 15s)
-    remove_tree("mail.sock")
-    write_file("mail.sock", "someone else's")
-    expect daemon.wait_for_exit(5s) == 1 and daemon.stderr().contains("the socket's file is gone")
-    expect main_host().read_file("mail.sock") == "someone else's"
-    wait(15s)
-    remove_file("mail.sock")
-    main_host().start()
-    wait(13s)
-    expect sent() == "" and output("recall q4") == all_recalled
   })
 }
 

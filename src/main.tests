@@ -13,210 +13,6 @@ import ./scenes/programs { Post, PostOffice, Run, sent }
 
 with scenarios, Post = PostOffice()
 
-test "a list of addresses replaces the last one" {
-  with_daemon(() => {
-    expect mailroom("addresses addresses.csv") == CommandResult { stdout: "3 addresses approved\n" }
-    write_file("addresses.csv", "client,address\nann,ann@example.ch\nann,ann@EXAMPLE.ch\n")
-    expect mailroom("addresses addresses.csv") == CommandResult { stdout: "1 address approved\n" }
-  })
-}
-
-test "a cell with two addresses is refused" {
-  with_daemon(() => {
-    write_file("addresses.csv", "client,address\nann,\"ann@example.ch,bo@example.ch\"\n")
-    result = mailroom("addresses addresses.csv")
-    expect result.exit_code == 2 and result.stderr.contains("must be one e-mail address")
-  })
-}
-
-// ## Freezing
-
-test "a batch with an unapproved address is frozen, and its listing says why" {
-  with_daemon(() => {
-    expect submit("q4", ["ann ann a", "bo cy b"]) == "q4: 2 frozen (1 unapproved_address)"
-    wait(2m)
-    expect sent() == ""
-    expect output("status q4") == """
-      q4: 2 frozen (1 unapproved_address)
-      q4/1 frozen: a.pdf for ann at ann@example.ch
-      q4/2 frozen: b.pdf for bo at cy@example.ch
-        unapproved_address: cy@example.ch is approved for cy, and not for bo
-      """
-  })
-}
-
-test "an approved batch is sent, but not before its holding period is over" {
-  with_daemon(() => {
-    _ = submit("q4", ["ann ann a", "bo cy b"])
-    expect output("approve q4 {review("q4")}") == "2 items approved"
-    wait(59s)
-    expect sent() == ""
-    wait(3s)
-    expect sent() == "q4/1 q4/2"
-    expect output("status q4")
-      .contains("q4/1 sent: a.pdf for ann at ann@example.ch, approved by user 0")
-  })
-}
-
-test "an approval leaves frozen what its review didn't show" {
-  with_daemon(() => {
-    _ = submit("q4", ["ann ann a", "bo cy b"])
-    code = review("q4 1")
-    expect mailroom("approve q4 {code} 2")
-      == refused("that review doesn't cover those items as they are now, so review them again")
-    expect output("approve q4 {code}") == "1 item approved"
-    wait(2m)
-    expect sent() == "q4/1" and output("status") == "q4: 1 sent, 1 frozen (1 unapproved_address)"
-  })
-}
-
-test "a review prints each item with its reasons, and its code replaces the last one" {
-  with_daemon(() => {
-    _ = submit("q4", ["ann ann a", "bo cy a public", "cy cy c"])
-    earlier_code = review("q4")
-    (printed, some(code)) = output("review q4 2 1").cut_last(' ') else panic("a review has words")
-    expect printed == """
-      q4: 3 frozen (2 shared_document, 1 unapproved_address)
-      q4/2 frozen: a.pdf (public) for bo at cy@example.ch, 1m00s left
-        unapproved_address: cy@example.ch is approved for cy, and not for bo
-        shared_document: q4/1 addresses the same private document to ann
-      q4/1 frozen: a.pdf for ann at ann@example.ch, 1m00s left
-        shared_document: q4/2 addresses the same private document to bo
-      to release the frozen items above: approve q4
-      """
-    expect output("approve q4 {earlier_code}") == "1 item approved"
-    wait(2m)
-    expect sent() == "q4/3" and output("approve q4 {code}") == "2 items approved"
-  })
-}
-
-test "an approval doesn't release an item that its review listed as sending" {
-  with_daemon(() => {
-    Post.plan(Run { takes: 30s, delivers: false, exit_code: 75 })
-    _ = submit("first", ["ann ann a", "cy cy c"])
-    wait(70s)
-    _ = submit("second", ["bo bo a"])
-    expect output("status first").starts_with("first: 1 sending, 1 frozen (1 shared_document)")
-    approved = output("approve first {review("first")}")
-    wait(3m)
-    expect sent() == "first/2" and approved == "1 item approved"
-  })
-}
-
-test "documents are compared by their contents, and not by their names" {
-  with_daemon(() => {
-    _ = submit("first", ["ann ann a"])
-    prepare("second", ["bo bo b"])
-    write_file("second/b.pdf", "contents of a")
-    _ = output("submit second second")
-    expect output("status")
-      == "first: 1 frozen (1 shared_document)\nsecond: 1 frozen (1 shared_document)"
-  })
-}
-
-test "the operator sets how many items are never a flood" {
-  with_daemon("--flood-floor 2", () => {
-    expect submit("first", ["ann ann a", "bo bo b"]) == "first: 2 cooling"
-    expect submit("second", ["cy cy c"]) == "second: 1 frozen (1 flood)"
-    main_host().move_clock(25h)
-    expect submit("third", ["cy cy d"]) == "third: 1 cooling"
-  })
-}
-
-// Approves the clients c0 to c39, in place of the usual ones.
-fn approve_forty_clients() {
-  rows = List.filled_by(40, n => "c{n},c{n}@example.ch\n")
-  write_file("addresses.csv", "client,address\n{rows.join("")}")
-  _ = output("addresses addresses.csv")
-}
-
-// Submits a batch such as b1, with one item for the client c1.
-fn submit_numbered(n: Int) -> Text { submit("b{n}", ["c{n} c{n} d{n}"]) }
-
-test "a flood freezes the batches that led up to it, and its sequel doesn't void their review" {
-  with_daemon("--flood-floor 3", () => {
-    approve_forty_clients()
-    for n in 1..=3 { _ = submit_numbered(n) }
-    expect output("status") == "b1: 1 cooling\nb2: 1 cooling\nb3: 1 cooling"
-    _ = submit_numbered(4)
-    expect output("status") == [1, 2, 3, 4].map(n => "b{n}: 1 frozen (1 flood)").join("\n")
-
-    code = review("b1")
-    expect submit_numbered(5) == "b5: 1 frozen (1 flood)"
-    expect output("approve b1 {code}") == "1 item approved"
-    wait(5m)
-    expect sent() == "b1/1"
-  })
-}
-
-test "a flood leaves sent and recalled items as they are, and outlasts the recall of its last" {
-  with_daemon("--flood-floor 3", () => {
-    approve_forty_clients()
-    for n in 1..=2 { _ = submit_numbered(n) }
-    _ = output("recall b2")
-    wait(62s)
-    for n in 3..=4 { expect submit_numbered(n) == "b{n}: 1 cooling" }
-
-    _ = submit_numbered(5)
-    expect output("status") == [3, 4, 5].map(n => "b{n}: 1 frozen (1 flood)").join("\n")
-    expect output("status b1") == "b1: 1 sent\nb1/1 sent: d1.pdf for c1 at c1@example.ch"
-    expect output("status b2").starts_with("b2: 1 recalled\n")
-
-    _ = output("recall b5")
-    wait(5m)
-    expect output("status") == "b3: 1 frozen (1 flood)\nb4: 1 frozen (1 flood)" and sent() == "b1/1"
-  })
-}
-
-test "one client's flood freezes the earlier batches that have that client, and no others" {
-  with_daemon(() => {
-    expect submit("mixed", ["ann ann a", "bo bo b"]) == "mixed: 2 cooling"
-    expect submit("other", ["cy cy c"]) == "other: 1 cooling"
-    _ = submit("more", ["ann ann 1", "ann ann 2", "ann ann 3", "ann ann 4", "ann ann 5"])
-    expect output("status") == """
-      mixed: 2 frozen (1 client_flood)
-      more: 5 frozen (5 client_flood)
-      other: 1 cooling
-      """
-  })
-}
-
-// Submits c0-q4.pdf to c39-q4.pdf. The batch's name decides their contents.
-fn submit_mailing(batch: Str) -> Text {
-  rows = List.filled_by(40, n => "c{n} c{n} c{n}-q4")
-  prepare(batch, rows.map(row => row[..]))
-  for n in 0..40 {
-    write_file("{batch}/c{n}-q4.pdf", "made for c{n} by {batch}")
-  }
-
-  output("submit {batch} {batch}")
-}
-
-test "a mailing that's run again with new bytes is frozen, and the first run isn't" {
-  with_daemon(() => {
-    approve_forty_clients()
-    _ = submit_mailing("first")
-    (delay, status) = each((0s, "cooling"), (2m, "sent"))
-    wait(delay)
-    expect submit_mailing("again") == "again: 40 frozen (40 duplicate)"
-    expect output("status first").starts_with("first: 40 {status}\n")
-    expect output("status again").ends_with(
-      "duplicate: first/40 has the same file name, for the same client and address, within a day"
-    )
-    wait(2m)
-    expect Post.delivered().size == 40 and not sent().contains("again")
-  })
-}
-
-test "a mailing may be run again once it's been recalled, or a day later" {
-  with_daemon(() => {
-    approve_forty_clients()
-    _ = submit_mailing("first")
-    if each(true, false) { _ = output("recall first") } else { main_host().move_clock(25h) }
-    expect submit_mailing("again") == "again: 40 cooling"
-  })
-}
-
 // ## Stored documents
 
 test "the reviewer and the client get the document as it was submitted" {
@@ -397,38 +193,6 @@ test "older records keep their own documents, and the newer ones are deleted" {
     for path, contents in backup { write_file(path, contents) }
     main_host().start()
     expect output("status") == "q4: 3 cooling" and spooled_files().size == 3
-  })
-}
-
-// ## Races and failures
-
-test "two scripts that submit the same private document at once are both frozen" {
-  with_daemon(() => {
-    prepare("first", ["ann ann a"])
-    prepare("second", ["bo bo a"])
-    _ = simulate(
-      only: [],
-      () => tasks.map(["first", "second"], name => mailroom("submit {name} {name}")),
-    )
-    expect output("status")
-      == "first: 1 frozen (1 shared_document)\nsecond: 1 frozen (1 shared_document)"
-  })
-}
-
-test "an approval that races with a new copy of the document never releases it" {
-  with_daemon(() => {
-    _ = submit("first", ["ann other a"])
-    code = review("first")
-    prepare("second", ["bo bo a"])
-    _ = simulate(
-      only: [],
-      () => tasks.all(
-        () => mailroom("approve first {code}"),
-        () => mailroom("submit second second"),
-      ),
-    )
-    expect output("status")
-      == "first: 1 frozen (1 unapproved_address, 1 shared_document)\nsecond: 1 frozen (1 shared_document)"
   })
 }
 

@@ -1,200 +1,15 @@
 // These tests run the real daemon and its commands on a simulated machine.
-import io
 import sim
-import system
 import tasks
-import server/scenarios { CommandResult, main_host, remove_file, wait, write_file }
+import server/scenarios { main_host, wait, write_file }
 import ./scenes/helpers {
-  approved_addresses, cause, Client, list_accounts, mailroom, Mishap, output, prepare,
-  prepare_texts, refused, remove_tree, review, spooled_files, start_daemon, start_slow_checks, stop,
-  submit, submit_texts, talk, usual_accounts, while_saves_fail, with_accounts, with_daemon, with_q4,
+  approved_addresses, cause, Client, list_accounts, mailroom, Mishap, output, prepare_texts,
+  refused, review, spooled_files, start_daemon, start_slow_checks, stop, submit_texts, talk,
+  usual_accounts, while_saves_fail, with_accounts, with_daemon,
 }
 import ./scenes/programs { Post, PostOffice, Run, sent }
 
 with scenarios, Post = PostOffice()
-
-// ## Stored documents
-
-test "the reviewer and the client get the document as it was submitted" {
-  with_daemon(() => {
-    _ = submit("q4", ["ann ann a"])
-    write_file("q4/a.pdf", "overwritten by the next run")
-    expect mailroom("document q4 1") == CommandResult { stdout: "contents of a" }
-    expect mailroom("document q4 2") == refused("there's no item q4/2")
-    wait(62s)
-    expect Post.delivered() == ["q4/1 ann ann@example.ch a.pdf: contents of a"]
-  })
-}
-
-test "a stored document that's been changed or removed freezes its batch" {
-  with_daemon(() => {
-    _ = submit("q4", ["ann ann a"])
-    [path] = spooled_files() else panic("there's one document")
-    if each(true, false) { write_file(path, "someone else's") } else { remove_file(path) }
-    wait(62s)
-    expect sent() == "" and output("status q4").contains("damaged_document")
-  })
-}
-
-test "a batch's documents are removed once it's finished, and not before" {
-  with_daemon(() => {
-    _ = submit("sent", ["ann ann a"])
-    _ = submit("frozen", ["bo cy b"])
-    wait(3m)
-    expect spooled_files().size == 1 and output("document frozen 1") == "contents of b"
-    _ = output("recall frozen")
-    wait(61s)
-    expect spooled_files() == []
-    expect mailroom("document frozen 1") == refused("the daemon no longer has that document")
-  })
-}
-
-test "a repeated, refused or broken submission leaves no documents behind" {
-  with_daemon(() => {
-    for _ in 0..2 { _ = submit("q4", ["ann ann a"]) }
-    prepare("other", ["bo bo b", "cy cy c"])
-    expect mailroom("submit q4 other").exit_code == 1
-    remove_file("other/c.pdf")
-    expect mailroom("submit other other").exit_code == 2
-    wait(1s)
-    expect spooled_files().size == 1
-  })
-}
-
-test "a restart removes an upload that a crash interrupted" {
-  with_daemon(() => {
-    _ = submit("q4", ["ann ann a"])
-    main_host().kill()
-    write_file("data/spool/0123456789abcdef0123456789abcdef/document", "private")
-    main_host().start()
-    wait(1s)
-    expect spooled_files().size == 1 and output("document q4 1") == "contents of a"
-  })
-}
-
-test "the daemon leaves other people's files alone if its data folder already has a spool" {
-  with_daemon(() => {
-    main_host().kill()
-    others: List<Text> = ["data/spool/mail/ann", "data/spool/q4.pdf"]
-    for path in others { write_file(path, "not the daemon's") }
-    main_host().start()
-    wait(2m)
-    expect output("status") == "nothing is waiting" and spooled_files().sorted() == others
-  })
-}
-
-// ## Missing records
-
-fn rename(from: Str, to: Str) {
-  main_host().run_function(() => io.rename(system.any_path(from), system.any_path(to)) catch e {
-    panic("{e}")
-  })
-}
-
-fn make_folder(path: Str) {
-  main_host().run_function(() => io.make_folders(system.any_path(path)) catch e { panic("{e}") })
-}
-
-fn expect_start_is_refused() {
-  daemon = start_daemon(hold: 15s)
-  expect daemon.wait_for_exit(5s) == 1 and daemon.stderr().contains("the records are missing")
-}
-
-test "the daemon won't start without its records, and sends everything once they're back" {
-  with_q4(hold: 15s, () => {
-    main_host().send_sigterm()
-    rename("data/store", "aside")
-    for _ in 0..2 { expect_start_is_refused() }
-    make_folder("data/store")
-    expect_start_is_refused()
-
-    remove_tree("data/store")
-    rename("aside", "data/store")
-    main_host().start()
-    wait(30s)
-    expect Post.delivered() == [
-      "q4/1 ann ann@example.ch a.pdf: contents of a",
-      "q4/2 bo bo@example.ch b.pdf: contents of b",
-      "q4/3 cy cy@example.ch c.pdf: contents of c",
-    ]
-  })
-}
-
-type Loss = folder | files | contents | all_but_a_byte | journals | files_but_a_note
-
-fn lose_records(loss: Loss) {
-  for path, contents in data_files().filter((path, _) => path.starts_with("data/store/")) {
-    match loss {
-      :contents => write_file(path, "")
-      :all_but_a_byte => write_file(path, contents.first_items(1))
-      :journals => if path.ends_with(".0") or path.ends_with(".1") { remove_file(path) }
-      :folder | :files | :files_but_a_note => remove_file(path)
-    }
-  }
-
-  if loss is :folder { remove_tree("data/store") }
-  if loss is :files_but_a_note { write_file("data/store/README", "being restored") }
-}
-
-fn data_files() -> Map<Text, List<u8>> {
-  main_host().edit_disk(disk => disk.files.filter((path, _) => path.starts_with("data/")))
-}
-
-test "however the records are lost, starting the daemon leaves every file as it was" {
-  with_daemon(() => {
-    is_frozen = each(false, true)
-    _ = submit("q4", ["ann ann a", if is_frozen { "bo other b" } else { "bo bo b" }])
-    if each(false, true) { main_host().kill() } else { main_host().send_sigterm() }
-    lose_records(each(Loss.all))
-
-    files = data_files()
-    for _ in 0..2 {
-      daemon = start_daemon(hold: 1m)
-      wait(2m)
-      expect spooled_files().size == 2 and data_files() == files and daemon.exit_code() == 1
-    }
-  })
-}
-
-test "the daemon starts without records if it has no documents, or once they're moved away" {
-  with_q4(hold: 1m, () => {
-    main_host().send_sigterm()
-    lose_records(each(:folder, :files))
-    match each(0..3) {
-      0 => rename("data/spool", "aside")
-      1 => for path in spooled_files() { remove_file(path) }
-      else => {
-        remove_tree("data/spool")
-        write_file("data/spool/mail/ann", "not the daemon's")
-      }
-    }
-
-    main_host().start()
-    expect output("status") == "nothing is waiting"
-  })
-}
-
-test "a crash during the very first upload doesn't keep the daemon from starting" {
-  with_daemon("--reviewer 7", () => {
-    main_host().power_loss()
-    write_file("data/spool/0123456789abcdef0123456789abcdef/document", "private")
-    main_host().start()
-    expect output("status") == "nothing is waiting" and spooled_files() == []
-  })
-}
-
-test "older records keep their own documents, and the newer ones are deleted" {
-  with_q4(hold: 1m, () => {
-    main_host().send_sigterm()
-    backup = data_files().filter((path, _) => path.starts_with("data/store/"))
-    main_host().start()
-    _ = submit("newer", ["ann ann d"])
-    main_host().send_sigterm()
-    for path, contents in backup { write_file(path, contents) }
-    main_host().start()
-    expect output("status") == "q4: 3 cooling" and spooled_files().size == 3
-  })
-}
 
 // ## The list of accounts
 

@@ -1,20 +1,20 @@
-// These tests run the real daemon and its commands on a simulated machine.
+// The list of accounts, and checking items against it.
 import sim
 import tasks
 import server/scenarios { main_host, wait, write_file }
-import ./scenes/helpers {
+import ./helpers {
   approved_addresses, list_accounts, mailroom, output, prepare_texts, refused, review, start_daemon,
   submit_texts, talk, usual_accounts, with_accounts, with_daemon,
 }
-import ./scenes/programs { Post, PostOffice, Run, sent }
+import ./programs { Post, PostOffice, Run, sent }
 
 with scenarios, Post = PostOffice()
-
-// ## The list of accounts
 
 const raw_holding = `{"client":"ann","account":"1001-01"}`
 
 fn talk_accounts(rows: Str) -> Text { talk([`{"request":"accounts","accounts":[`, rows, "]}\n"]) }
+
+// ## The list
 
 test "a script can list the accounts on the socket" {
   with_daemon(() => {
@@ -50,7 +50,7 @@ test "a bad or empty list, or a submitter's, is refused, and the last one outlas
   })
 }
 
-// ## Checking accounts
+// ## Checking
 
 test "swapped statements freeze their batch, and the rest can be approved" {
   with_accounts(() => {

@@ -118,6 +118,7 @@ test "a public document needs no account, but can't show another's" {
   })
 }
 
+// A simulation may let a minute pass after its fault, so this needs a longer holding period.
 test "whatever fails, swapped statements are frozen and good ones are sent" {
   with_accounts(hold: 3m, () => {
     prepare_texts("bad", ["ann 1001-01", "bo 1001-02"])

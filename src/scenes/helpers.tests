@@ -101,7 +101,6 @@ pub fn refused(message: Str) -> CommandResult {
 }
 
 pub const all_recalled = "q4/1 recalled\nq4/2 recalled\nq4/3 recalled"
-pub const cant_save = "the daemon can't save now, so nothing has changed"
 
 // Returns the code at the end of a review.
 pub fn review(arguments: Str) -> Text {
@@ -212,6 +211,7 @@ pub type Mishap =
   | withdrawn
   | twinned
 
+// The mishap befalls the batch `bad`, whose one document is stored at that path.
 pub fn cause(mishap: Mishap, document: Str) {
   match mishap {
     :unreadable => replace_with_folder(document)

@@ -1,8 +1,8 @@
 // Holding periods, which no restart or outage may use up.
 import server/scenarios { main_host, wait }
 import ./helpers {
-  all_recalled, cant_save, DiskTrouble, mailroom, output, prepare, refused, remove_tree, review,
-  SecondsOut, start_daemon, submit, while_saves_fail, with_daemon, with_q4,
+  all_recalled, DiskTrouble, mailroom, output, prepare, refused, remove_tree, review, SecondsOut,
+  start_daemon, submit, while_saves_fail, with_daemon, with_q4,
 }
 import ./programs { Post, PostOffice, sent }
 
@@ -73,7 +73,7 @@ test "a holding period doesn't run out while recalls can't be saved" {
   with_q4(hold: 15s, () => {
     while_saves_fail(:failing_writes, () => {
       for _ in 0..5 {
-        expect mailroom("recall q4") == refused(cant_save)
+        expect mailroom("recall q4") == refused("the daemon can't save now, so nothing has changed")
         wait(4s)
       }
     })

@@ -234,6 +234,7 @@ test "of several requests at once, the recall and the longest postponement stand
   })
 }
 
+// A simulation may let a minute pass after its fault, so this needs a longer holding period.
 test "whatever fails, an acknowledged postponement stands" {
   with_daemon(hold: 3m, () => {
     _ = submit("q4", ["ann ann a", "bo bo b"])

@@ -76,6 +76,7 @@ test "a recall that races with the sending command is acknowledged only for what
   })
 }
 
+// A simulation may let a minute pass after its fault, so this needs a longer holding period.
 test "whatever fails, an acknowledged recall stands" {
   with_daemon(hold: 3m, () => {
     _ = submit("q4", ["ann ann a", "bo bo b"])

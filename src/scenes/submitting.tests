@@ -52,7 +52,7 @@ test "a batch that two scripts submit at once keeps one upload, and is sent once
   })
 }
 
-// A simulation may let a minute pass after its fault, so these tests need a longer holding period.
+// A simulation may let a minute pass after its fault, so this needs a longer holding period.
 test "whatever fails, an accepted batch is whole, is held and is then sent once" {
   with_daemon(hold: 3m, () => {
     prepare("q4", ["ann ann a", "bo bo b"])

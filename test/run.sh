@@ -94,3 +94,18 @@ start_daemon --reviewer $(($(id -u) + 1))
 if mailroom review q4 2> error; then exit 1; fi
 grep -q "user $(id -u) isn't allowed to do that" error
 stop_daemon
+
+# A socket that takes the place of a lost one is just as open, and checks roles in the same way.
+rm -r data q4
+batch q4 ann,ann@example.ch,a.pdf bo,bo@example.ch,b.pdf cy,cy@example.ch,c.pdf
+start_daemon --hold 1m --reviewer $(($(id -u) + 1))
+prints 'q4: 3 frozen (3 unapproved_address)' submit q4 q4
+rm mail.sock
+sleep 2
+[ "$(stat -c %a mail.sock)" = 666 ]
+status=0
+mailroom review q4 2> error || status=$?
+[ $status = 1 ]
+grep -q "user $(id -u) isn't allowed to do that" error
+prints "$(seq -f 'q4/%g recalled' 3)" recall q4
+stop_daemon

@@ -7,9 +7,9 @@ import ./programs { Post, PostOffice, sent }
 
 with scenarios, Post = PostOffice()
 
-// Approves the clients c0 to c39, in place of the usual ones.
-fn approve_forty_clients() {
-  rows = List.filled_by(40, n => "c{n},c{n}@example.ch\n")
+// Approves that many clients, from c0 up, in place of the usual ones.
+fn approve_clients(count: Size) {
+  rows = List.filled_by(count, n => "c{n},c{n}@example.ch\n")
   write_file("addresses.csv", "client,address\n{rows.join("")}")
   _ = output("addresses addresses.csv")
 }
@@ -60,6 +60,20 @@ test "a batch with an unapproved address is frozen, and its listing says why" {
   })
 }
 
+test "a manifest may come from a spreadsheet, and only an address's domain may differ in case" {
+  with_daemon(hold: 1s, () => {
+    for (batch, row) in [("a", "ann,ann@EXAMPLE.CH"), ("b", "bo,Bo@example.ch")] {
+      write_file("{batch}/manifest.csv", "\u{feff}client,address,document\r\n{row},{batch}.pdf\r\n")
+      write_file("{batch}/{batch}.pdf", "contents of {batch}")
+    }
+
+    expect output("submit a a") == "a: 1 cooling"
+    expect output("submit b b") == "b: 1 frozen (1 unapproved_address)"
+    wait(1m)
+    expect Post.delivered() == ["a/1 ann ann@example.ch a.pdf: contents of a"]
+  })
+}
+
 // ## Shared documents
 
 test "documents are compared by their contents, and not by their names" {
@@ -88,6 +102,18 @@ test "two scripts that submit the same private document at once are both frozen"
 
 // ## Floods
 
+test "by default, items wait 30 minutes, and it takes 101 of them to make a flood" {
+  with_daemon(hold: none, () => {
+    approve_clients(101)
+    rows = List.filled_by(100, n => "c{n} c{n} d{n}")
+    _ = submit("first", rows.map(row => row[..]))
+    expect output("status") == "first: 100 cooling"
+    expect output("status first").count(", 30m00s left") == 100
+    _ = submit("last", ["c100 c100 d100"])
+    expect output("status") == "first: 100 frozen (100 flood)\nlast: 1 frozen (1 flood)"
+  })
+}
+
 test "the operator sets how many items are never a flood" {
   with_daemon("--flood-floor 2", () => {
     expect submit("first", ["ann ann a", "bo bo b"]) == "first: 2 cooling"
@@ -99,7 +125,7 @@ test "the operator sets how many items are never a flood" {
 
 test "a flood freezes the batches that led up to it, and its sequel doesn't void their review" {
   with_daemon("--flood-floor 3", () => {
-    approve_forty_clients()
+    approve_clients(40)
     for n in 1..=3 { _ = submit_numbered(n) }
     expect output("status") == "b1: 1 cooling\nb2: 1 cooling\nb3: 1 cooling"
     _ = submit_numbered(4)
@@ -115,7 +141,7 @@ test "a flood freezes the batches that led up to it, and its sequel doesn't void
 
 test "a flood leaves sent and recalled items as they are, and outlasts the recall of its last" {
   with_daemon("--flood-floor 3", () => {
-    approve_forty_clients()
+    approve_clients(40)
     for n in 1..=2 { _ = submit_numbered(n) }
     _ = output("recall b2")
     wait(62s)
@@ -149,7 +175,7 @@ test "one client's flood freezes the earlier batches that have that client, and 
 
 test "a mailing that's run again with new bytes is frozen, and the first run isn't" {
   with_daemon(() => {
-    approve_forty_clients()
+    approve_clients(40)
     _ = submit_mailing("first")
     (delay, status) = each((0s, "cooling"), (2m, "sent"))
     wait(delay)
@@ -165,7 +191,7 @@ test "a mailing that's run again with new bytes is frozen, and the first run isn
 
 test "a mailing may be run again once it's been recalled, or a day later" {
   with_daemon(() => {
-    approve_forty_clients()
+    approve_clients(40)
     _ = submit_mailing("first")
     if each(true, false) { _ = output("recall first") } else { main_host().move_clock(25h) }
     expect submit_mailing("again") == "again: 40 cooling"

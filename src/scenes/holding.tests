@@ -2,7 +2,7 @@
 import server/scenarios { main_host, wait }
 import ./helpers {
   all_recalled, DiskTrouble, mailroom, output, prepare, refused, remove_tree, review, SecondsOut,
-  start_daemon, submit, while_saves_fail, with_daemon, with_q4,
+  start_daemon, submit, times_left, while_saves_fail, with_daemon, with_q4,
 }
 import ./programs { Post, PostOffice, sent }
 
@@ -89,6 +89,15 @@ test "a holding period doesn't run out while recalls can't be saved" {
     expect sent() == ""
     wait(6s)
     expect sent() == "q4/1 q4/2 q4/3"
+  })
+}
+
+test "the daemon finds out by itself that it can't save, and the wait stands still" {
+  with_q4(hold: 30s, () => {
+    while_saves_fail(:failing_writes, () => wait(40s))
+    wait(2s)
+    expect sent() == "" and times_left().words().all(left => "0m15s" <= left <= "0m30s")
+    expect output("recall q4") == all_recalled
   })
 }
 

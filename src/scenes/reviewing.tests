@@ -1,11 +1,13 @@
 // Reviewing and approving frozen items.
 import sim
 import tasks
-import server/scenarios { wait }
+import server/scenarios { wait, write_file }
 import ./helpers { mailroom, output, prepare, refused, review, submit, with_daemon }
 import ./programs { Post, PostOffice, Run, sent }
 
 with scenarios, Post = PostOffice()
+
+const not_covered = "that review doesn't cover those items as they are now, so review them again"
 
 test "an approved batch is sent, but not before its holding period is over" {
   with_daemon(() => {
@@ -24,11 +26,24 @@ test "an approval leaves frozen what its review didn't show" {
   with_daemon(() => {
     _ = submit("q4", ["ann ann a", "bo cy b"])
     code = review("q4 1")
-    expect mailroom("approve q4 {code} 2")
-      == refused("that review doesn't cover those items as they are now, so review them again")
+    expect mailroom("approve q4 {code} 2") == refused(not_covered)
     expect output("approve q4 {code}") == "1 item approved"
     wait(2m)
     expect sent() == "q4/1" and output("status") == "q4: 1 sent, 1 frozen (1 unapproved_address)"
+  })
+}
+
+test "a code approves each item once, however often it's named" {
+  with_daemon(() => {
+    write_file("addresses.csv", "client,address\nann,ann@example.ch\nbo,bo@example.ch\n")
+    _ = output("addresses addresses.csv")
+    _ = submit("q4", ["ann ann a", "bo bo b", "cy cy c"])
+    code = review("q4")
+    expect output("approve q4 {code} 2 2") == "1 item approved"
+    expect mailroom("approve q4 {code} 1 2") == refused(not_covered)
+    expect output("status") == "q4: 2 frozen, 1 cooling (1 unapproved_address)"
+    expect output("approve q4 {code}") == "2 items approved"
+    expect mailroom("approve q4 {code}") == refused(not_covered)
   })
 }
 

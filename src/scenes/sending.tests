@@ -149,6 +149,18 @@ test "an unconfirmed item can't be recalled, and is listed until a reviewer sett
   })
 }
 
+test "only an item that's there can be settled or recalled, and settling can be repeated" {
+  with_daemon(hold: 1s, () => {
+    Post.plan(Run { exit_code: 1 })
+    _ = submit("one", ["ann ann a"])
+    wait(4s)
+    expect mailroom("settle one 2") == refused("there's no item one/2")
+    expect mailroom("recall one 0") == refused("there's no item one/0")
+    for _ in 0..2 { expect output("settle one 1") == "one/1 settled" }
+    expect output("status") == "nothing is waiting"
+  })
+}
+
 // ## When saves fail
 
 test "an item that's due when saves fail leaves soon after they work, however long that takes" (

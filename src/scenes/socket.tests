@@ -25,6 +25,15 @@ test "a script can speak the protocol itself" {
   })
 }
 
+test "an empty list of items means the whole batch" {
+  with_q4(hold: 1m, () => {
+    expect talk([`{"request":"postpone","batch":"q4","seconds":7200,"items":[]}`, "\n"])
+      == `{"reply":"postponed","batch":"q4","postponed":[1,2,3],"too_late":[]}`
+    expect talk([`{"request":"recall","batch":"q4","items":[]}`, "\n"])
+      == `{"reply":"recalled","batch":"q4","recalled":[1,2,3],"too_late":[]}`
+  })
+}
+
 test "a malformed request is refused, and changes nothing" {
   with_daemon(() => {
     request = each(

@@ -59,10 +59,6 @@ pub spec fn is_at_most_postponed(was: Item?, now: Item?) -> Bool {
 
 pub spec fn is_open(row: Item?) -> Bool { row is some(item) and item.stage is :waiting | :sending }
 
-pub spec fn awaits_review(row: Item?) -> Bool {
-  is_open(row) and row?.clearance is some(:frozen(_))
-}
-
 pub spec fn is_sending(row: Item?) -> Bool { row is some(item) and item.stage is :sending }
 
 // The item can't leave without a review that begins from now on.

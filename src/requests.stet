@@ -286,7 +286,7 @@ fn Desk.document(self, id: ItemId) -> Reply {
   }
 
   state = database.state()
-  item = state.items.get(id) else fail refusal("there's no item {id.label()}")
+  item = state.requested_item(id)
   contents = @spool.read(state.upload_of(id.batch), item.letter.document)
     else fail refusal("the daemon no longer has that document")
   :document(protocol.Document { contents })

@@ -9,15 +9,15 @@ import ./address_book { AddressBook, Recipient }
 import ./checks { calls_for, Check }
 import ./findings { Concern, Flag }
 import ./edits {
-  are_twins, awaits_review, has_reason, has_sighting, is_at_most_approved, is_at_most_checked,
-  is_at_most_frozen, is_at_most_postponed, is_at_most_recalled, is_at_most_shown, is_counted_with,
-  is_held, is_open, is_sending, is_unapproved, is_unchecked, is_withdrawn,
+  are_twins, has_reason, has_sighting, is_at_most_approved, is_at_most_checked, is_at_most_frozen,
+  is_at_most_postponed, is_at_most_recalled, is_at_most_shown, is_counted_with, is_held, is_open,
+  is_sending, is_unapproved, is_unchecked, is_withdrawn,
 }
 import ./floods { Scope, Volumes }
 import ./hold_clock { HoldClock, Uptime }
 import ./item { Digest, Item, ItemId, Letter, Outcome, Sighting }
 import ./names { Address, FileName, Name }
-import ./protocol { Postponed, Recalled, refusal, Selection }
+import ./protocol { Postponed, Recalled, Refusal, refusal, Selection }
 import ./reported { Reported }
 import ./screening
 import ./spool { UploadId }
@@ -295,6 +295,21 @@ pub fn State.upload_of(self, batch: Name) -> UploadId {
 
 pub fn State.item(self, id: ItemId) -> Item { @items.get(id) else panic("no item is ever removed") }
 
+// Returns an item that a caller has named, and so may not be there.
+pub fn State.requested_item(self, id: ItemId) -> Item {
+  claim succeeds == (@items.row(id) is not none)
+  claim if succeeds { @items.row(id) == result }
+
+  @items.get(id) else fail no_such_item(id)
+}
+
+fn no_such_item(id: ItemId) -> Refusal { refusal("there's no item {id.label()}") }
+
+// The lowest and the highest id that an item of the batch can have.
+fn id_range(batch: Name) -> (ItemId, ItemId) {
+  (ItemId { batch, number: 1 }, ItemId { batch, number: Int.max_value() })
+}
+
 pub fn State.items_in(self, batch: Name) -> List<(ItemId, Item)> {
   claim every row in result { row.0.batch == batch and @items.row(row.0) == row.1 }
   claim every id: ItemId {
@@ -303,7 +318,7 @@ pub fn State.items_in(self, batch: Name) -> List<(ItemId, Item)> {
     }
   }
 
-  (first, last) = (ItemId { batch, number: 1 }, ItemId { batch, number: Int.max_value() })
+  (first, last) = id_range(batch)
   @items.all().from(first).through(last).to_list()
 }
 
@@ -342,9 +357,7 @@ pub fn State.select(self, selection: Selection) -> List<ItemId> {
   if numbers.is_empty() { return @items_in(batch).map(((id, _)) => id) }
 
   ids = Set.of(numbers).keys().map(number => ItemId { batch, number })
-  if ids.first_where(id => not @items.has(id)) is some(missing) {
-    fail refusal("there's no item {missing.label()}")
-  }
+  if ids.first_where(id => not @items.has(id)) is some(missing) { fail no_such_item(missing) }
 
   ids
 }
@@ -591,7 +604,7 @@ pub fn State.unchecked_items(self, batch: Name, limit: Int) -> List<(ItemId, Ite
 pub fn State.unchecked_copies(self, batch: Name, document: Digest) -> List<ItemId> {
   claim every id in result { @items.row(id)?.letter.document == document }
 
-  (first, last) = (ItemId { batch, number: 1 }, ItemId { batch, number: Int.max_value() })
+  (first, last) = id_range(batch)
   copies = @items.all_with_key(it => it.document, document).from(first).through(last).keys()
   copies.filter(id => @item(id).awaits_check())
 }
@@ -878,7 +891,7 @@ pub fn State.finish_sending(edit self, id: ItemId, outcome: Outcome) {
 }
 
 pub fn State.settle(edit self, id: ItemId, user: UserId) {
-  var item = @items.get(id) else fail refusal("there's no item {id.label()}")
+  var item = @requested_item(id)
   if not item.settle(user) { fail refusal("{id.label()} isn't unconfirmed") }
   @items.put(id, item)
 }

@@ -1,5 +1,4 @@
 import ./fixtures { recipient, send_all, state_with, submit }
-import ./protocol { Refusal }
 
 const ann = Sighting { reviewer: 7, code: "ann's code" }
 

@@ -3,104 +3,119 @@ part of state
 
 pub State is saved_state.Stored {
   fn rules(before: State, after: State, edit tx: saved_state.Tx) {
+    // These are proved, and a change that broke one would be refused too.
     kept_clock = tx.keeps_rule("the holding clock never goes back", after.uptime >= before.uptime)
     proved require kept_clock
 
-    batches_are_kept = after.batches.all_old_rows(before.batches, _ => false)
-    kept_batches_are_kept = tx.keeps_rule("a batch keeps its documents' folder", batches_are_kept)
-    proved require kept_batches_are_kept
+    kept_batches = tx.keeps_rule("a batch keeps its documents' folder", after.keeps_batches(before))
+    proved require kept_batches
 
-    items_are_kept = after.items.all_changes(before.items, (_, was, now) => match (was, now) {
-      (none, some(added)) => added.stage is :waiting
-      (some(first), some(second)) => first.letter == second.letter
-        and second.unsent_runs >= first.unsent_runs
-        and may_follow(first, second)
-      (_, none) => false
-    })
-
-    kept_items_are_kept = tx.keeps_rule(
+    kept_items = tx.keeps_rule(
       "an item keeps its letter, and goes through its stages in order",
-      items_are_kept,
+      after.keeps_items(before),
     )
-    proved require kept_items_are_kept
+    proved require kept_items
 
-    holds_are_served = after.items.all_changes(before.items, (_, was, now) => match (was, now) {
-      (some(first), some(second)) => second.held_until >= first.held_until
-        and (not is_leaving(first, second) or second.held_until <= after.uptime)
-      else => true
-    })
+    kept_holds = tx.keeps_rule("no holding period is cut short", after.serves_holds(before))
+    proved require kept_holds
 
-    kept_holds_are_served = tx.keeps_rule("no holding period is cut short", holds_are_served)
-    proved require kept_holds_are_served
+    kept_frozen = tx.keeps_rule("a frozen item isn't sent", after.sends_nothing_frozen(before))
+    proved require kept_frozen
 
-    frozen_items_stay = after.items.all_changes(before.items, (_, was, now) => match (was, now) {
-      (some(first), some(second)) =>
-        not (first.clearance is :frozen(_) and is_leaving(first, second))
-      else => true
-    })
+    // This one is only checked as the daemon runs.
+    tx.guard_rule(
+      "a new finding freezes all that's left of its batch",
+      after.freezes_for_findings(before),
+    )
 
-    kept_frozen_items_stay = tx.keeps_rule("a frozen item isn't sent", frozen_items_stay)
-    proved require kept_frozen_items_stay
+    kept_approvals = tx.keeps_rule(
+      "only a reviewer who was shown an item can unfreeze it",
+      after.clears_fairly(before),
+    )
+    proved require kept_approvals
 
-    findings_freeze = after.items.all_changes(before.items, (id, was, now) => {
-      (was?.findings else []) == (now?.findings else [])
-        or after.items.count_by(it => it.freezable, id.batch) == 0
-    })
-
-    tx.guard_rule("a new finding freezes all that's left of its batch", findings_freeze)
-
-    approvals_were_seen = after.items.all_changes(before.items, (_, was, now) => match (was, now) {
-      (some(first), some(second)) => is_fairly_cleared(first, second)
-      (none, some(added)) => added.clearance is not :approved(_)
-      (_, none) => true
-    })
-
-    kept_approvals_were_seen =
-      tx.keeps_rule("only a reviewer who was shown an item can unfreeze it", approvals_were_seen)
-    proved require kept_approvals_were_seen
-
+    // These are only proved.
     if not tx.skips_proof {
       proved require if before.reviews_all_twins() { after.reviews_all_twins() }
       proved require if before.reviews_all_unapproved() { after.reviews_all_unapproved() }
-
-      // A new finding freezes its batch, as is guarded above, and voids the batch's reviews.
       proved require after.holds_new_findings(before)
-
-      // The book learns where each item was sent, and never forgets.
-      proved require every id: ItemId {
-        if is_sending(before.items.row(id))
-            and after.items.row(id) is some(item)
-            and item.stage is :sent {
-          after.book.was_used(item.letter.client, item.letter.address)
-        }
-      }
-
+      proved require after.learns_used_addresses(before)
       proved require after.book.remembers(before.book)
-
-      // Withdrawing an address voids an approval that was given before.
-      proved require every id: ItemId {
-        if is_withdrawn(before.book, after.book, after.items.row(id)) {
-          is_held(after.items.row(id))
-        }
-      }
-
-      // Nothing leaves while an item of its batch is unchecked.
-      proved require every id: ItemId, other: ItemId {
-        if is_sending(after.items.row(id)) and not is_sending(before.items.row(id)) {
-          other.batch != id.batch or not is_unchecked(before.items.row(other))
-        }
-      }
-
-      // A new list leaves every open item unchecked. Once there's a list, so is each new item.
-      proved require every id: ItemId {
-        if after.accounts.edition != before.accounts.edition
-            or (after.accounts.edition != 0 and before.items.row(id) is none) {
-          is_unchecked(after.items.row(id)) == is_open(after.items.row(id))
-        }
-      }
+      proved require after.holds_withdrawn(before)
+      proved require after.sends_only_checked_batches(before)
+      proved require after.checks_against_new_list(before)
     }
   }
 }
+
+// ## The rules that run
+
+fn State.keeps_batches(self, before: State) -> Bool {
+  @batches.all_old_rows(before.batches, _ => false)
+}
+
+fn State.keeps_items(self, before: State) -> Bool {
+  @items.all_changes(before.items, (_, was, now) => match (was, now) {
+    (none, some(added)) => added.stage is :waiting
+    (some(first), some(second)) => first.letter == second.letter
+      and second.unsent_runs >= first.unsent_runs
+      and may_follow(first, second)
+    (_, none) => false
+  })
+}
+
+fn may_follow(was: Item, now: Item) -> Bool {
+  match was.stage {
+    :waiting => now.stage is :waiting | :sending | :recalled(_)
+    :sending => now.stage is :sending | :sent | :unconfirmed
+      or (now.stage is :waiting | :recalled(_) and now.unsent_runs > was.unsent_runs)
+    :unconfirmed => now.stage is :unconfirmed | :settled(_)
+    :sent | :settled(_) | :recalled(_) => now.stage == was.stage
+  }
+}
+
+fn State.serves_holds(self, before: State) -> Bool {
+  @items.all_changes(before.items, (_, was, now) => match (was, now) {
+    (some(first), some(second)) => second.held_until >= first.held_until
+      and (not is_leaving(first, second) or second.held_until <= @uptime)
+    else => true
+  })
+}
+
+fn State.sends_nothing_frozen(self, before: State) -> Bool {
+  @items.all_changes(before.items, (_, was, now) => match (was, now) {
+    (some(first), some(second)) => not (first.clearance is :frozen(_) and is_leaving(first, second))
+    else => true
+  })
+}
+
+fn is_leaving(was: Item, now: Item) -> Bool { was.stage is not :sending and now.stage is :sending }
+
+fn State.freezes_for_findings(self, before: State) -> Bool {
+  @items.all_changes(before.items, (id, was, now) => {
+    (was?.findings else []) == (now?.findings else [])
+      or @items.count_by(it => it.freezable, id.batch) == 0
+  })
+}
+
+fn State.clears_fairly(self, before: State) -> Bool {
+  @items.all_changes(before.items, (_, was, now) => match (was, now) {
+    (some(first), some(second)) => is_fairly_cleared(first, second)
+    (none, some(added)) => added.clearance is not :approved(_)
+    (_, none) => true
+  })
+}
+
+fn is_fairly_cleared(was: Item, now: Item) -> Bool {
+  if now.findings != was.findings { return now.clearance == :frozen([]) }
+  match (was.clearance, now.clearance) {
+    (_, :frozen(_)) => true
+    (:frozen(sightings), :approved(user)) => sightings.any(sighting => sighting.reviewer == user)
+    (first, second) => first == second
+  }
+}
+
+// ## The rules that are only proved
 
 // No private document that's addressed to different clients is on its way out unreviewed.
 spec fn State.reviews_all_twins(self) -> Bool {
@@ -129,6 +144,7 @@ spec fn State.holds_batch(self, batch: Name) -> Bool {
   every id: ItemId { id.batch != batch or is_held(@items.row(id)) }
 }
 
+// A new finding freezes its batch, and voids the batch's reviews.
 spec fn State.holds_new_findings(self, before: State) -> Bool {
   every id: ItemId {
     (@items.row(id)?.findings else []) == (before.items.row(id)?.findings else [])
@@ -136,23 +152,37 @@ spec fn State.holds_new_findings(self, before: State) -> Bool {
   }
 }
 
-fn may_follow(was: Item, now: Item) -> Bool {
-  match was.stage {
-    :waiting => now.stage is :waiting | :sending | :recalled(_)
-    :sending => now.stage is :sending | :sent | :unconfirmed
-      or (now.stage is :waiting | :recalled(_) and now.unsent_runs > was.unsent_runs)
-    :unconfirmed => now.stage is :unconfirmed | :settled(_)
-    :sent | :settled(_) | :recalled(_) => now.stage == was.stage
+// The book learns where each item was sent.
+spec fn State.learns_used_addresses(self, before: State) -> Bool {
+  every id: ItemId {
+    if is_sending(before.items.row(id)) and @items.row(id) is some(item) and item.stage is :sent {
+      @book.was_used(item.letter.client, item.letter.address)
+    }
   }
 }
 
-fn is_fairly_cleared(was: Item, now: Item) -> Bool {
-  if now.findings != was.findings { return now.clearance == :frozen([]) }
-  match (was.clearance, now.clearance) {
-    (_, :frozen(_)) => true
-    (:frozen(sightings), :approved(user)) => sightings.any(sighting => sighting.reviewer == user)
-    (first, second) => first == second
+// Withdrawing an address voids an approval that was given before.
+spec fn State.holds_withdrawn(self, before: State) -> Bool {
+  every id: ItemId {
+    if is_withdrawn(before.book, @book, @items.row(id)) { is_held(@items.row(id)) }
   }
 }
 
-fn is_leaving(was: Item, now: Item) -> Bool { was.stage is not :sending and now.stage is :sending }
+// Nothing leaves while an item of its batch is unchecked.
+spec fn State.sends_only_checked_batches(self, before: State) -> Bool {
+  every id: ItemId, other: ItemId {
+    if is_sending(@items.row(id)) and not is_sending(before.items.row(id)) {
+      other.batch != id.batch or not is_unchecked(before.items.row(other))
+    }
+  }
+}
+
+// A new list leaves every open item unchecked. Once there's a list, so is each new item.
+spec fn State.checks_against_new_list(self, before: State) -> Bool {
+  every id: ItemId {
+    if @accounts.edition != before.accounts.edition
+        or (@accounts.edition != 0 and before.items.row(id) is none) {
+      is_unchecked(@items.row(id)) == is_open(@items.row(id))
+    }
+  }
+}

@@ -24,6 +24,9 @@ import ./spool { UploadId }
 
 part state/indexes
 part state/rules
+part state/submitting
+part state/freezing
+part state/checking
 
 pub data Batch { submitter: UserId, submitted_at: Moment, upload: UploadId }
 
@@ -155,326 +158,6 @@ pub fn State.select(self, selection: Selection) -> List<ItemId> {
 
   ids
 }
-
-// Adds a batch, unless it's here already because its script is trying again. Its holding period
-// runs from `start`.
-pub fn State.submit(
-  edit self,
-  name: Name,
-  batch: Batch,
-  letters: [Letter],
-  policy: Policy,
-  start: Uptime,
-) {
-  require start >= @uptime
-
-  claim every id: ItemId {
-    match ((old @items).row(id), @items.row(id)) {
-      (none, some(added)) => added.stage is :waiting
-        and added.clearance is not :approved(_)
-        and added.held_until == start + policy.hold.ms()
-        and added.needs_check == @accounts.exists()
-      (was, now) => is_at_most_frozen(was, now)
-    }
-  }
-
-  // Each row of a new batch becomes the item with that number.
-  claim if succeeds and (old @batches).row(name) is none {
-    @batches.row(name) == batch and has_letters(self, name, letters)
-  }
-
-  // A new item and its twin, whether that's new or old, are both held.
-  claim every id: ItemId, other: ItemId {
-    if (old @items).row(id) is none and are_twins(@items.row(id), @items.row(other)) {
-      is_held(@items.row(id)) and is_held(@items.row(other))
-    }
-  }
-
-  // One suspect item holds its whole batch.
-  claim every id: ItemId {
-    if (old @items).row(id) is none
-        and @items.row(id) is some(added)
-        and screening.is_suspect(self, id, added.letter) {
-      @holds_batch(id.batch)
-    }
-  }
-
-  // If a new item is part of a flood, so is each one that was counted with it and could still
-  // leave.
-  claim every id: ItemId, other: ItemId, concern: Concern {
-    if (old @items).row(id) is none
-        and has_reason(@items.row(id), concern)
-        and is_counted_with(@items.row(id), (old @items).row(other), concern)
-        and is_open(@items.row(other)) {
-      has_reason(@items.row(other), concern)
-    }
-  }
-
-  if @batches.has(name) {
-    if @items_in(name).map(((_, item)) => item.letter) == letters { return }
-    fail refusal("a different batch is already named {name}")
-  }
-
-  held_until = start + policy.hold.ms()
-  @batches.insert(name, batch)
-  for index, letter in letters {
-    invariant every id: ItemId {
-      match ((old @items).row(id), @items.row(id)) {
-        (none, some(added)) => added.stage is :waiting
-          and added.clearance is :ordinary
-          and added.held_until == held_until
-          and added.needs_check == @accounts.exists()
-          and added.submitted_at == batch.submitted_at
-          and added.findings.is_empty()
-          and letters.has(added.letter)
-          and id.batch == name
-          and id.number >= 1
-        (was, now) => was == now
-      }
-    }
-
-    // The rows so far are stored under their own numbers.
-    invariant has_letters(self, name, letters[..index])
-
-    @items.insert(
-      ItemId { batch: name, number: index + 1 },
-      Item(letter, batch.submitted_at, held_until, needs_check: @accounts.exists()),
-    )
-  }
-
-  @raise(screening.screen(self, name, letters, batch.submitted_at, policy.flood_floor))
-}
-
-spec fn has_letters(state: State, batch: Name, letters: [Letter]) -> Bool {
-  every id: ItemId {
-    if id.batch == batch and 1 <= id.number <= letters.size {
-      state.items.row(id)?.letter == letters[id.number - 1]
-    }
-  }
-}
-
-pub fn State.approve_addresses(edit self, recipients: [Recipient]) {
-  claim every id: ItemId { is_at_most_frozen((old @items).row(id), @items.row(id)) }
-  claim every id: ItemId {
-    if is_withdrawn(old @book, @book, @items.row(id)) { @holds_batch(id.batch) }
-  }
-
-  earlier = copy @book
-  @book.replace_approved(recipients)
-  @raise(screening.withdrawn_addresses(self, earlier))
-}
-
-// Records findings about open items, and freezes their batches.
-pub fn State.raise(edit self, flags: [Flag]) {
-  claim only_freezes(old self, self)
-  claim every flag in flags { is_held(@items.row(flag.id)) }
-  claim @holds_new_findings(old self)
-  claim adds_reasons(old self, self, flags)
-  claim every flag in flags {
-    if is_open((old @items).row(flag.id)) { @holds_batch(flag.id.batch) }
-  }
-
-  // All the reading comes first, since a walk makes the store's later edits in this change slower.
-  to_freeze = @batch_mates(flags)
-  @flag_items(flags)
-  @freeze_items(to_freeze)
-}
-
-fn State.flag_items(edit self, flags: [Flag]) {
-  claim only_freezes(old self, self)
-  claim adds_reasons(old self, self, flags)
-  claim every id: ItemId {
-    @items.row(id) == (old @items).row(id)
-      or (is_open((old @items).row(id)) and flags.any(raised => raised.id == id))
-  }
-
-  for done, flag in flags {
-    invariant only_freezes(old self, self)
-    invariant adds_reasons(old self, self, flags[..done])
-    invariant every id: ItemId {
-      @items.row(id) == (old @items).row(id)
-        or (is_open((old @items).row(id)) and flags.any(raised => raised.id == id))
-    }
-
-    _ = @items.update(flag.id, item => item.flag(flag.finding))
-  }
-}
-
-fn State.freeze_items(edit self, ids: [ItemId]) {
-  claim only_freezes(old self, self)
-  claim every id in ids { is_held(@items.row(id)) }
-  claim every id: ItemId { @items.row(id)?.findings == (old @items).row(id)?.findings }
-
-  for done, id in ids {
-    invariant every i in 0..done { is_held(@items.row(ids[i])) }
-
-    _ = @items.update(id, item => item.freeze())
-  }
-}
-
-spec fn only_freezes(before: State, after: State) -> Bool {
-  every id: ItemId {
-    is_at_most_frozen(before.items.row(id), after.items.row(id))
-      and before.items.row(id)?.needs_check == after.items.row(id)?.needs_check
-  }
-}
-
-// Each open item has gained the reasons that it's flagged for, and no item has gained or lost
-// others.
-spec fn adds_reasons(before: State, after: State, flags: [Flag]) -> Bool {
-  every id: ItemId, concern: Concern {
-    has_reason(after.items.row(id), concern)
-      == (has_reason(before.items.row(id), concern)
-        or (is_open(before.items.row(id)) and screening.is_flagged_for(flags, id, concern)))
-  }
-}
-
-// Returns what's left to freeze of each batch in which an open item is flagged.
-fn State.batch_mates(self, flags: [Flag]) -> List<ItemId> {
-  claim every flag in flags {
-    if is_open(@items.row(flag.id)) { has_unheld_items(result, self, flag.id.batch) }
-  }
-
-  var batches = Set<Name>(), ids = List<ItemId>()
-  for done, flag in flags {
-    invariant every batch in batches { has_unheld_items(ids, self, batch) }
-    invariant every i in 0..done {
-      not is_open(@items.row(flags[i].id)) or batches.has(flags[i].id.batch)
-    }
-
-    if @item(flag.id).is_open() and batches.add(flag.id.batch) {
-      ids.append(@items.all_with_key(it => it.freezable, flag.id.batch).keys())
-    }
-  }
-
-  ids
-}
-
-spec fn has_unheld_items(ids: [ItemId], state: State, batch: Name) -> Bool {
-  every id: ItemId {
-    if id.batch == batch and not is_held(state.items.row(id)) { ids.has(id) }
-  }
-}
-
-// ## Checking accounts
-
-pub fn State.list_accounts(edit self, holdings: [Holding]) {
-  claim @accounts.edition > old @accounts.edition
-  claim every id: ItemId { is_unchecked(@items.row(id)) == is_open(@items.row(id)) }
-
-  // A list never unfreezes anything, or voids a review by itself.
-  claim every id: ItemId { is_at_most_checked((old @items).row(id), @items.row(id)) }
-
-  open = @items.all_by(it => it.open).keys()
-  @accounts.replace(holdings)
-  for done, id in open {
-    invariant every key: ItemId { is_at_most_checked((old @items).row(key), @items.row(key)) }
-    invariant every i in 0..done { @items.row(open[i])?.needs_check != false }
-
-    _ = @items.update(id, item => item.require_check())
-  }
-}
-
-pub fn State.is_checking(self, batch: Name) -> Bool {
-  @items.count_by(it => it.unchecked, batch) > 0
-}
-
-pub fn State.has_unchecked_items(self) -> Bool { @items.all_by(it => it.unchecked).count() > 0 }
-
-pub fn State.unchecked_batches(self) -> List<Name> {
-  var batches = List<Name>()
-  while @items.all_by(it => it.unchecked).after(batches.last()).limit(1).keys().pop() is some(id) {
-    batches.push(id.batch)
-  }
-
-  batches
-}
-
-pub fn State.unchecked_items(self, batch: Name, limit: Int) -> List<(ItemId, Item)> {
-  @items.all_with_key(it => it.unchecked, batch).limit(limit).to_list()
-}
-
-// Returns the batch's unchecked items that name this document.
-pub fn State.unchecked_copies(self, batch: Name, document: Digest) -> List<ItemId> {
-  claim every id in result { @items.row(id)?.letter.document == document }
-
-  (first, last) = id_range(batch)
-  copies = @items.all_with_key(it => it.document, document).from(first).through(last).keys()
-  copies.filter(id => @item(id).awaits_check())
-}
-
-// The texts were searched for the accounts of that edition, so they say nothing of a later one's.
-pub fn State.record_checks(edit self, edition: Edition, ended: [Check]) {
-  // An item stays unchecked until it has a check of its own, against the current list.
-  claim every id: ItemId {
-    if is_unchecked((old @items).row(id)) and not is_unchecked(@items.row(id)) {
-      edition == @accounts.edition and ended.any(check => check.id == id)
-    }
-  }
-
-  // It then has the reason that its check calls for.
-  claim if edition == @accounts.edition {
-    every check in ended {
-      every concern: Concern {
-        if needs_reason(old self, check, concern) { has_reason(@items.row(check.id), concern) }
-      }
-    }
-  }
-
-  // It can only freeze, and never unfreeze.
-  claim every id: ItemId {
-    is_at_most_checked((old @items).row(id), @items.row(id))
-      or is_at_most_frozen((old @items).row(id), @items.row(id))
-  }
-
-  claim @holds_new_findings(old self)
-
-  if edition != @accounts.edition { return }
-
-  flags = @note_findings(ended)
-  @raise(flags)
-  @finish_checks(ended.map(check => check.id))
-}
-
-fn State.finish_checks(edit self, ids: [ItemId]) {
-  claim every id: ItemId { is_at_most_checked((old @items).row(id), @items.row(id)) }
-  claim every id: ItemId { ids.has(id) or @items.row(id) == (old @items).row(id) }
-
-  for id in ids { _ = @items.update(id, item => item.finish_check()) }
-}
-
-fn State.note_findings(edit self, ended: [Check]) -> List<Flag> {
-  claim covers_checks(result, old self, ended)
-
-  var flags = List<Flag>()
-  for check in ended {
-    if checks.note_finding(edit @reported, @accounts, @item(check.id), check) is some(finding) {
-      flags.push(Flag { id: check.id, finding })
-    }
-  }
-
-  flags
-}
-
-// Each reason that a check calls for is flagged, unless its item has it already.
-spec fn covers_checks(flags: [Flag], state: State, ended: [Check]) -> Bool {
-  every check in ended {
-    every concern: Concern {
-      if needs_reason(state, check, concern) {
-        has_reason(state.items.row(check.id), concern)
-          or screening.is_flagged_for(flags, check.id, concern)
-      }
-    }
-  }
-}
-
-spec fn needs_reason(state: State, check: Check, concern: Concern) -> Bool {
-  state.items.row(check.id) is some(item)
-    and is_open(item)
-    and calls_for(state.accounts, item.letter, check.reading) == concern
-}
-
-pub fn State.forget_reported(edit self, batch: Name) { @reported.forget(batch) }
 
 // ## Reviewing
 

@@ -1,4 +1,5 @@
-// The saved data, and the rules that every change to it has to follow.
+// The saved data, and the ways to look things up in it. Its indexes, its rules and each kind of
+// change to it have a part in state/.
 import error
 import server/rules
 import server/saved_state
@@ -27,6 +28,10 @@ part state/rules
 part state/submitting
 part state/freezing
 part state/checking
+part state/reviewing
+part state/recalling
+part state/postponing
+part state/sending
 
 pub data Batch { submitter: UserId, submitted_at: Moment, upload: UploadId }
 
@@ -157,218 +162,4 @@ pub fn State.select(self, selection: Selection) -> List<ItemId> {
   if ids.first_where(id => not @items.has(id)) is some(missing) { fail no_such_item(missing) }
 
   ids
-}
-
-// ## Reviewing
-
-pub fn State.show(edit self, ids: [ItemId], sighting: Sighting) {
-  claim every id: ItemId {
-    is_at_most_shown((old @items).row(id), @items.row(id), sighting)
-  }
-
-  claim every id: ItemId { ids.has(id) or @items.row(id) == (old @items).row(id) }
-
-  for id in ids { _ = @items.update(id, item => item.show(sighting)) }
-}
-
-// Approves the selected items that a review showed, and returns how many there were.
-pub fn State.approve(edit self, selection: Selection, sighting: Sighting) -> Size {
-  claim every id: ItemId {
-    is_at_most_approved((old @items).row(id), @items.row(id), sighting)
-  }
-
-  claim every id: ItemId {
-    selection.names(id) or @items.row(id) == (old @items).row(id)
-  }
-
-  selected = @select(selection)
-  seen = selected.filter(id => @item(id).awaits_approval(sighting))
-  if seen.is_empty() or (not selection.items.is_empty() and seen.size < selected.size) {
-    fail refusal("that review doesn't cover those items as they are now, so review them again")
-  }
-
-  prove every id in seen { selection.names(id) }
-  for id in seen { _ = @items.update(id, item => item.approve(sighting)) }
-
-  seen.size
-}
-
-// ## Recalling
-
-pub fn State.recall(edit self, selection: Selection, user: UserId) -> Recalled {
-  claim every id: ItemId { is_at_most_recalled((old @items).row(id), @items.row(id)) }
-  claim if succeeds {
-    result.batch == selection.batch and are_recalled(self, result.batch, result.recalled)
-  }
-
-  // It misses nothing that could be stopped.
-  claim if succeeds {
-    every id: ItemId {
-      if selection.names(id) and id.number >= 1 { @items.row(id)?.stage is not some(:waiting) }
-    }
-  }
-
-  batch = selection.batch
-  var recalled = List<Int>(), too_late = List<Int>()
-  numbers = @select(selection).map(id => id.number)
-  for done, number in numbers {
-    invariant every i in 0..done {
-      @items.row(ItemId { batch, number: numbers[i] })?.stage is not some(:waiting)
-    }
-
-    id = ItemId { batch, number }
-    var item = @item(id)
-    if item.recall(user) { recalled.push(number) } else { too_late.push(number) }
-    @items.put(id, item)
-  }
-
-  Recalled { batch, recalled, too_late }
-}
-
-spec fn are_recalled(state: State, batch: Name, numbers: [Int]) -> Bool {
-  every number in numbers {
-    state.items.row(ItemId { batch, number })?.stage is some(:recalled(_))
-  }
-}
-
-// ## Postponing
-
-pub fn State.postpone(edit self, selection: Selection, until: Uptime) -> Postponed {
-  claim every id: ItemId { is_at_most_postponed((old @items).row(id), @items.row(id)) }
-
-  // It only changes the open items that it names, and holds them no longer than was asked.
-  claim every id: ItemId {
-    @items.row(id) == (old @items).row(id)
-      or (succeeds
-        and selection.names(id)
-        and is_open(@items.row(id))
-        and @items.row(id)?.held_until == until)
-  }
-
-  // It misses nothing that could still leave, even if the sending command has it.
-  claim if succeeds {
-    every id: ItemId {
-      if selection.names(id) and id.number >= 1 { stays_until(@items.row(id), until) }
-    }
-  }
-
-  claim if succeeds {
-    result.batch == selection.batch and are_postponed(self, result.batch, result.postponed, until)
-  }
-
-  var postponed = List<Int>(), too_late = List<Int>()
-  ids = @select(selection)
-  for done, id in ids {
-    invariant every i in 0..done { stays_until(@items.row(ids[i]), until) }
-    invariant every key: ItemId {
-      @items.row(key) == (old @items).row(key)
-        or (selection.names(key)
-          and is_open(@items.row(key))
-          and @items.row(key)?.held_until == until)
-    }
-
-    match @item(id).stage {
-      :waiting => postponed.push(id.number)
-      :sending | :sent | :unconfirmed | :settled(_) => too_late.push(id.number)
-      :recalled(_) => {}
-    }
-
-    _ = @items.update(id, item => item.postpone(until))
-  }
-
-  Postponed { batch: selection.batch, postponed, too_late }
-}
-
-spec fn stays_until(row: Item?, until: Uptime) -> Bool {
-  not is_open(row) or (row is some(item) and item.held_until >= until)
-}
-
-spec fn are_postponed(state: State, batch: Name, numbers: [Int], until: Uptime) -> Bool {
-  every number in numbers {
-    state.items.row(ItemId { batch, number }) is some(item)
-      and item.stage is :waiting
-      and item.held_until >= until
-  }
-}
-
-// ## Sending
-
-// What the sending command needs.
-pub data Parcel { letter: Letter, upload: UploadId }
-
-pub fn State.has_unexpired_hold(self) -> Bool {
-  @items.all_by(it => it.open).after(@uptime).count() > 0
-}
-
-pub fn State.being_sent(self) -> List<ItemId> { @items.all_by(it => it.being_sent).keys() }
-
-// This steps over a batch that's being checked without visiting each of its items.
-pub fn State.next_due(self, now: Uptime) -> ItemId? {
-  var due = @items.all_by(it => it.sendable).through(now).limit(1).to_list()
-  while due.pop() is some((id, item)) {
-    if not @is_checking(id.batch) { return id }
-    skipped = (item.held_until, id.batch)
-    due = @items.all_by(it => it.sendable).after(skipped).through(now).limit(1).to_list()
-  }
-
-  none
-}
-
-// Returns none if the item can't go, as when something has happened to it since it was chosen.
-pub fn State.start_sending(edit self, id: ItemId) -> Parcel? {
-  claim (result is not none)
-    == ((old @items).row(id) is some(was)
-      and was.stage is :waiting
-      and was.clearance is not :frozen(_)
-      and was.held_until <= @uptime
-      and not (old self).is_checking(id.batch))
-  claim if result is some(parcel) {
-    @items.row(id) is some(now)
-      and now.stage is :sending
-      and now.letter == parcel.letter
-      and @batches.row(id.batch)?.upload == parcel.upload
-  }
-
-  var item = try @items.get(id)
-  if @is_checking(id.batch) or not item.start_sending(@uptime) { return none }
-  @items.put(id, item)
-  Parcel { letter: item.letter, upload: @upload_of(id.batch) }
-}
-
-pub fn State.put_off(edit self, id: ItemId, now: Uptime) {
-  claim @items.differs_only_at(old @items, id)
-  claim if @items.row(id) is some(item) { item.held_until >= now + 60_000 }
-
-  _ = @items.update(id, item => item.put_off(now))
-}
-
-pub fn State.finish_sending(edit self, id: ItemId, outcome: Outcome) {
-  claim @items.differs_only_at(old @items, id)
-
-  // An item can only wait again, or count as recalled, if the command certainly didn't send it.
-  claim if is_sending((old @items).row(id)) {
-    @items.row(id) is some(now) and match outcome {
-      :sent => now.stage is :sent
-      :unknown => now.stage is :unconfirmed
-      :not_sent => now.stage is :waiting | :recalled(_)
-    }
-  } else {
-    @items.row(id) == (old @items).row(id)
-  }
-
-  var item = @item(id)
-  if item.stage is not :sending { return }  // An earlier try was saved after all.
-  item.finish_sending(outcome, @uptime)
-  if outcome is :sent {
-    @book.record_use(item.letter.client, item.letter.address)
-    @volumes.record_sent(item.letter.client, item.submitted_at)
-  }
-
-  @items.put(id, item)
-}
-
-pub fn State.settle(edit self, id: ItemId, user: UserId) {
-  var item = @requested_item(id)
-  if not item.settle(user) { fail refusal("{id.label()} isn't unconfirmed") }
-  @items.put(id, item)
 }

@@ -9,8 +9,9 @@ import ./finder { Finder }
 import ./item { Digest, ItemId }
 import ./names { Name }
 import ./reader { NoText, Reader }
+import ./saving { save }
 import ./spool { Spool, UploadId }
-import ./state { database, save }
+import ./state { database }
 
 const turn_time = 100ms
 const max_turn_items = 500
@@ -72,7 +73,7 @@ fn Checker.take_turn(
   // A shutdown's signal may have reached the command too.
   if unsaved.is_empty() or is_ending() { return }
   count = count_for_turn(unsaved)
-  save((state, _) => state.record_checks(edition, unsaved[..count]))
+  save(:routine, state => state.record_checks(edition, unsaved[..count]))
   unsaved.remove_range(0, count)
 }
 

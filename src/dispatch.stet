@@ -7,9 +7,10 @@ import ./doorway { is_ending }
 import ./findings { Flag }
 import ./hold_clock { HoldClock, Uptime }
 import ./item { ItemId, Outcome }
+import ./saving { save }
 import ./sender { Sender }
 import ./spool { Spool }
-import ./state { database, Parcel, save, State, urgent_change }
+import ./state { database, Parcel, State }
 
 const poll_interval = 1s
 
@@ -56,7 +57,7 @@ fn save_time(now: Uptime) {
     saved_state.Database.change returned _ and State.save_time returned _
   }
 
-  urgent_change(state => state.save_time(now))
+  save(:urgent, state => state.save_time(now))
 }
 
 // An upload that has no batch may still be arriving, so it's left alone.
@@ -85,7 +86,7 @@ fn forget_old_reports() {
   while tasks.sleep(discard_interval) is :woke {
     for batch in database.state().reported.batches() {
       if not database.state().is_finished(batch) { continue }
-      save((state, _) => state.forget_reported(batch)) catch e {
+      save(:routine, state => state.forget_reported(batch)) catch e {
         Log.line("{batch}: can't forget the accounts that it showed: {e}")
       }
     }
@@ -174,14 +175,14 @@ fn Dispatcher.check_document(self, id: ItemId, now: Uptime) -> Bool {
   state = database.state()
   contents = @spool.read(state.upload_of(id.batch), state.item(id).letter.document) catch e {
     Log.line("{id.label()}: can't read its document: {e}")
-    urgent_change(draft => draft.put_off(id, now))
+    save(:urgent, draft => draft.put_off(id, now))
     return false
   }
 
   if contents is not none { return true }
   Log.line("{id.label()}: frozen, since its document is damaged")
   flag = Flag(id, :damaged_document, "the stored document is missing, or has been changed")
-  urgent_change(draft => draft.raise([flag]))
+  save(:urgent, draft => draft.raise([flag]))
   false
 }
 
@@ -192,7 +193,7 @@ fn start_sending(id: ItemId, now: Uptime) -> Parcel? {
       and any State.start_sending(_, started) returned saved { started == id and saved == result }
   }
 
-  urgent_change(state => {
+  save(:urgent, state => {
     state.advance_to(now)
     state.start_sending(id)
   })
@@ -210,7 +211,7 @@ fn record(id: ItemId, outcome: Outcome) {
 
   served = hold_clock.served()
   loop {
-    tasks.uncanceled(forever, () => backoff.retry_any_failure(() => urgent_change(state => {
+    tasks.uncanceled(forever, () => backoff.retry_any_failure(() => save(:urgent, state => {
       if served is some(now) { state.advance_to(now) }  // The wait for another try starts here.
       state.finish_sending(id, outcome)
     }))) catch e {

@@ -19,6 +19,7 @@ import ./names { Name }
 import ./protocol { Approve, OneItem, Postpone, Selection }
 import ./reader { Reader }
 import ./requests { Desk }
+import ./saving
 import ./sender { Sender }
 import ./session
 import ./spool { Spool }
@@ -63,7 +64,7 @@ claim before Stopwatch.resume(start) {
 claim before State.advance_to(_, now) { hold_clock.served returned some(now) }
 
 // The clock hears of every change that can't be saved, and only a save of the time reassures it.
-claim never uses saved_state.Database.change except [state.save]
+claim never uses saved_state.Database.change except [saving.save]
 claim never uses HoldClock.trust_saves except [dispatch.keep_clock_saved]
 
 // No change moves the saved clock by any other way. The store runs `rules` on each one.

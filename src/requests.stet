@@ -12,11 +12,12 @@ import ./hold_clock { Forecast, HoldClock, Uptime }
 import ./item { Digest, ItemId, Letter, Sighting }
 import ./names { Name }
 import ./protocol {
-  Addresses, Approve, Listing, Message, Postpone, Refusal, refusal, Reply, Request, Selection,
-  Submit, Summary,
+  Addresses, Approve, Listing, Message, Postpone, refusal, Reply, Request, Selection, Submit,
+  Summary,
 }
+import ./saving { save }
 import ./spool { Spool, UploadId }
-import ./state { Batch, database, Policy, save, State, urgent_change }
+import ./state { Batch, database, Policy, State }
 import ./views
 
 const max_size_digits = 20
@@ -81,7 +82,7 @@ pub fn Desk.carry_out(
 }
 
 fn approve_addresses(user: UserId, addresses: Addresses) -> Reply {
-  count = change(state => {
+  count = save(:routine, state => {
     state.approve_addresses(addresses.approved)
     state.book.size()
   })
@@ -92,7 +93,7 @@ fn approve_addresses(user: UserId, addresses: Addresses) -> Reply {
 
 fn list_accounts(user: UserId, holdings: [Holding]) -> Reply {
   count = Set.of(holdings.map(holding => holding.account)).size
-  change(state => state.list_accounts(holdings))
+  save(:routine, state => state.list_accounts(holdings))
   Log.line("user {user} replaced the accounts with a list of {count}")
   :done(Message { message: "{count.with_noun("account", "accounts")} listed" })
 }
@@ -141,7 +142,7 @@ fn Desk.add_batch(
 
   batch = Batch { submitter: user, submitted_at: Clock.now(), upload }
   clock = HoldClock.forecast()
-  save((state, _) => {
+  save(:routine, state => {
     state.advance_to(served)
 
     // Time spent uploading, or waiting for other changes, mustn't count as held.
@@ -199,7 +200,7 @@ fn recall(user: UserId, selection: Selection) -> Reply {
       and any State.recall(_, asked, _) returned saved { asked == selection and saved == answer }
   }
 
-  outcome = urgent_change(state => state.recall(selection, user))
+  outcome = save(:urgent, state => state.recall(selection, user))
   Log.line("{outcome.batch}: user {user} recalled {outcome.recalled.size} of its items")
   :recalled(outcome)
 }
@@ -220,8 +221,7 @@ fn Desk.postpone(self, user: UserId, request: Postpone) -> Reply {
 
   served = hold_clock.served() else fail refusal("the daemon is shutting down")
   clock = HoldClock.forecast()
-  outcome = save((state, tx) => {
-    tx.allow_when_full()      // Mail goes on leaving then.
+  outcome = save(:urgent, state => {
     state.advance_to(served)  // Or a restart would add all the time since the clock was saved.
 
     // Time spent waiting for other changes mustn't count.
@@ -245,7 +245,7 @@ fn Desk.review(self, user: UserId, selection: Selection) -> Reply {
 
   sighting = Sighting { reviewer: user, code: codec.hex(Random.bytes(6)) }
   now = HoldClock.now()
-  var listing = change(state => show_items(edit state, selection, sighting, now))
+  var listing = save(:routine, state => show_items(edit state, selection, sighting, now))
   if listing.items.any(item => item.status is :frozen) { listing.code = sighting.code }
   :listing(listing)
 }
@@ -271,8 +271,10 @@ fn show_items(edit state: State, selection: Selection, sighting: Sighting, now: 
 
 fn approve(user: UserId, approval: Approve) -> Reply {
   Approve { batch, code, items } = approval
-  count =
-    change(state => state.approve(Selection { batch, items }, Sighting { reviewer: user, code }))
+  count = save(
+    :routine,
+    state => state.approve(Selection { batch, items }, Sighting { reviewer: user, code }),
+  )
   Log.line("{batch}: user {user} approved {count} of its items")
   :done(Message { message: "{count.with_noun("item", "items")} approved" })
 }
@@ -293,7 +295,7 @@ fn Desk.document(self, id: ItemId) -> Reply {
 }
 
 fn settle(user: UserId, id: ItemId) -> Reply {
-  change(state => state.settle(id, user))
+  save(:routine, state => state.settle(id, user))
   Log.line("{id.label()}: settled by user {user}")
   :done(Message { message: "{id.label()} settled" })
 }
@@ -301,8 +303,4 @@ fn settle(user: UserId, id: ItemId) -> Reply {
 // This call has got that reading from a forecast of its own.
 spec fn reads_afresh(reading: Int) -> Bool {
   any Forecast.now(clock) returned now { now == reading and HoldClock.forecast returned clock }
-}
-
-fn change<T: Copy + Owned>(apply: pure fn(edit State) -> T fails Refusal uses nothing) -> T {
-  save((state, _) => apply(edit state))
 }

@@ -1,7 +1,5 @@
 // The saved data, and the ways to look things up in it. Its indexes, its rules and each kind of
 // change to it have a part in state/.
-import error
-import server/rules
 import server/saved_state
 import server/store
 import ./access { UserId }
@@ -15,7 +13,7 @@ import ./edits {
   is_sending, is_unapproved, is_unchecked, is_withdrawn,
 }
 import ./floods { Scope, Volumes }
-import ./hold_clock { HoldClock, Uptime }
+import ./hold_clock { Uptime }
 import ./item { Digest, Item, ItemId, Letter, Outcome, Sighting }
 import ./names { Address, FileName, Name }
 import ./protocol { Postponed, Recalled, Refusal, refusal, Selection }
@@ -54,27 +52,6 @@ pub State is store.Tables
 pub fn State.new() -> State { State {} }
 
 pub const database = saved_state.Database<State>.new()
-
-// Makes a change. If it can't be saved, a recall may not be either, so the holding clock runs down
-// unless a save is then seen to work.
-pub fn save<T: Copy + Owned, E: Copy + Owned>(apply: saved_state.Edit<State, T, E>) -> T {
-  claim if fails error.Error { HoldClock.doubt_saves called }
-
-  database.change(rules.no_caller(), apply) catch error.Error(failure) {
-    HoldClock.doubt_saves()
-    fail failure
-  }
-}
-
-// Makes a small change that has to be saved even if the disk or the memory is nearly full.
-pub fn urgent_change<T: Copy + Owned, E: Copy + Owned>(
-  apply: pure fn(edit State) -> T fails E uses nothing,
-) -> T {
-  save((state, tx) => {
-    tx.allow_when_full()
-    apply(edit state)
-  })
-}
 
 // Changes may be saved in another order than they read the clock in.
 pub fn State.advance_to(edit self, now: Uptime) {

@@ -115,3 +115,8 @@ pub fn Forecast.now(self) -> Uptime {
 
   (@counted + (Clock.monotonic() - @made_at)).ms()
 }
+
+// This call has got that reading from a forecast of its own.
+pub spec fn reads_afresh(reading: Int) -> Bool {
+  any Forecast.now(clock) returned now { now == reading and HoldClock.forecast returned clock }
+}

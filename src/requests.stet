@@ -8,14 +8,14 @@ import ./access { UserId }
 import ./accounts { Holding }
 import ./display
 import ./edits
-import ./hold_clock { Forecast, HoldClock, Uptime }
+import ./hold_clock { HoldClock, reads_afresh, Uptime }
 import ./item { Digest, ItemId, Letter, Sighting }
 import ./names { Name }
 import ./protocol {
   Addresses, Approve, Listing, Message, Postpone, refusal, Reply, Request, Selection, Submit,
   Summary,
 }
-import ./saving { save }
+import ./saving { save, save_wait }
 import ./spool { Spool, UploadId }
 import ./state { Batch, database, Policy, State }
 import ./views
@@ -104,7 +104,7 @@ fn Desk.submit(self, edit connection: listener.Connection, user: UserId, submit:
     name == submit.batch and Desk.receive_letters(_, _, submit, folder) returned letters
   }
 
-  served = hold_clock.served() else fail refusal("the daemon is shutting down")
+  served = served_on_arrival()
   upload = @spool.begin_upload()
   summary = @add_batch(
     user,
@@ -141,12 +141,8 @@ fn Desk.add_batch(
   }
 
   batch = Batch { submitter: user, submitted_at: Clock.now(), upload }
-  clock = HoldClock.forecast()
-  save(:routine, state => {
-    state.advance_to(served)
-
-    // Time spent uploading, or waiting for other changes, mustn't count as held.
-    state.submit(name, batch, letters, @policy, clock.now())
+  save_wait(:routine, served, (state, start) => {
+    state.submit(name, batch, letters, @policy, start)
     views.summary(state, name)
   })
 }
@@ -219,13 +215,8 @@ fn Desk.postpone(self, user: UserId, request: Postpone) -> Reply {
       and State.postpone returned answer
   }
 
-  served = hold_clock.served() else fail refusal("the daemon is shutting down")
-  clock = HoldClock.forecast()
-  outcome = save(:urgent, state => {
-    state.advance_to(served)  // Or a restart would add all the time since the clock was saved.
-
-    // Time spent waiting for other changes mustn't count.
-    state.postpone(request.selection(), clock.now() + request.seconds * 1000)
+  outcome = save_wait(:urgent, served_on_arrival(), (state, start) => {
+    state.postpone(request.selection(), start + request.seconds * 1000)
   })
 
   count = outcome.postponed.size
@@ -271,10 +262,8 @@ fn show_items(edit state: State, selection: Selection, sighting: Sighting, now: 
 
 fn approve(user: UserId, approval: Approve) -> Reply {
   Approve { batch, code, items } = approval
-  count = save(
-    :routine,
-    state => state.approve(Selection { batch, items }, Sighting { reviewer: user, code }),
-  )
+  sighting = Sighting { reviewer: user, code }
+  count = save(:routine, state => state.approve(Selection { batch, items }, sighting))
   Log.line("{batch}: user {user} approved {count} of its items")
   :done(Message { message: "{count.with_noun("item", "items")} approved" })
 }
@@ -300,7 +289,8 @@ fn settle(user: UserId, id: ItemId) -> Reply {
   :done(Message { message: "{id.label()} settled" })
 }
 
-// This call has got that reading from a forecast of its own.
-spec fn reads_afresh(reading: Int) -> Bool {
-  any Forecast.now(clock) returned now { now == reading and HoldClock.forecast returned clock }
+// Returns the clock's reading for `save_wait`. A request that would start a wait is refused once a
+// shutdown has begun, but an upload that's under way by then may finish.
+fn served_on_arrival() -> Uptime {
+  hold_clock.served() else fail refusal("the daemon is shutting down")
 }

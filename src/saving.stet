@@ -1,8 +1,9 @@
-// Every change to the records is made by `save`.
+// Every change to the records is made by `save`. A request calls it directly, unless it starts a
+// wait on the holding clock, as a submission or a postponement does. Then it calls `save_wait`.
 import error
 import server/marks
 import server/rules
-import ./hold_clock { HoldClock }
+import ./hold_clock { HoldClock, Uptime }
 import ./state { database, State }
 
 // When the disk or the memory is nearly full, routine changes are refused, which leaves room for
@@ -25,4 +26,23 @@ pub fn save<T: Copy + Owned, E: Copy + Owned>(
     HoldClock.doubt_saves()
     fail failure
   }
+}
+
+// Saves a change that starts a wait. That takes two readings of the clock, since one mustn't be too
+// late and the other mustn't be too early:
+// - `served`, from `hold_clock.served`, is saved as time that has passed. The saved clock may be
+//   far behind, and a restart would add all of that to the wait. It's read when the request
+//   arrives, because no time from after the start of a shutdown may be saved.
+// - `apply` is given the time at which the wait starts. That's read inside the change, so that time
+//   spent uploading, or waiting for other changes, doesn't count as held.
+pub fn save_wait<T: Copy + Owned, E: Copy + Owned>(
+  urgency: Urgency,
+  served: Uptime,
+  apply: pure fn(edit State, Uptime) -> T fails E uses nothing,
+) -> T {
+  clock = HoldClock.forecast()
+  save(urgency, state => {
+    state.advance_to(served)
+    apply(edit state, clock.now())
+  })
 }

@@ -72,7 +72,11 @@ pub fn serve(socket_path: Path, options: Options) {
           mode,
           connection => session.serve(edit connection, roles, desk),
           session.say_goodbye,
-          background: () => tasks.all(() => dispatcher.run(), () => checker.run()),
+          background: () => tasks.all(
+            () => dispatcher.run(),
+            () => hold_clock.run(),
+            () => checker.run(),
+          ),
         )
       )
     }

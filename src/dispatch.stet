@@ -5,7 +5,7 @@ import tasks
 import server/saved_state
 import ./doorway { is_ending }
 import ./findings { Flag }
-import ./hold_clock { HoldClock, Uptime }
+import ./hold_clock { Uptime }
 import ./item { ItemId, Outcome }
 import ./saving { save }
 import ./sender { Sender }
@@ -13,9 +13,6 @@ import ./spool { Spool }
 import ./state { database, Parcel, State }
 
 const poll_interval = 1s
-
-// A restart makes a holding period longer by up to this much, on top of the downtime.
-const clock_save_interval = 10s
 
 const discard_interval = 1m
 
@@ -25,39 +22,7 @@ type Round = idle | progress | trouble
 
 // Runs until the task is canceled.
 pub fn Dispatcher.run(self) {
-  tasks.all(
-    () => @send_due_items(),
-    () => hold_clock.keep_wound(),
-    () => keep_clock_saved(),
-    () => @discard_old_documents(),
-    () => forget_old_reports(),
-  )
-}
-
-// Saving the time is also how the daemon finds out whether a recall could be saved again.
-fn keep_clock_saved() {
-  claim before HoldClock.trust_saves() { last save_time returned _ }
-
-  while tasks.sleep(poll_interval) is :woke {
-    now = hold_clock.served() else return
-    is_behind = now - database.state().uptime >= (clock_save_interval - poll_interval).ms()
-    is_due = HoldClock.doubts_saves() or (is_behind and database.state().has_unexpired_hold())
-    if not is_due { continue }
-    save_time(now) catch e {
-      Log.line("can't save the time, so holding periods stand still: {e}")
-      continue
-    }
-
-    HoldClock.trust_saves()
-  }
-}
-
-fn save_time(now: Uptime) {
-  claim if succeeds {
-    saved_state.Database.change returned _ and State.save_time returned _
-  }
-
-  save(:urgent, state => state.save_time(now))
+  tasks.all(() => @send_due_items(), () => @discard_old_documents(), () => forget_old_reports())
 }
 
 // An upload that has no batch may still be arriving, so it's left alone.

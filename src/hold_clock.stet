@@ -1,8 +1,16 @@
 // The clock that holding periods run on. It leaves out the time in which nobody can recall an item,
 // because the daemon is down, is suspended or can't save. It never reads the date, so setting that
 // has no effect on it.
+//
+// - While the daemon runs, the time is counted by a Stopwatch, which stops unless it's kept wound.
+// - The records hold an earlier reading, `State.uptime`, from which the next run carries on. `run`
+//   saves one regularly, and so does each change that starts a wait, or that starts or ends a send.
+// - Any save that fails puts saves in doubt, which stops the winding until the time has been saved.
 import tasks
 import server/listener
+import server/saved_state
+import ./saving { save }
+import ./state { database, State }
 
 // Milliseconds, added up over all of the daemon's runs.
 pub type Uptime = Int
@@ -11,6 +19,14 @@ pub type Uptime = Int
 // the daemon is suspended, or while saves are in doubt.
 const run_time = 1500ms
 const winding_interval = 500ms
+
+// While any item has time left, the clock is saved this often. A restart adds the downtime to each
+// wait, and also the time since the last save. That can be longer than this just after an item with
+// an unreadable document is put off, since that starts a wait without saving the clock.
+const save_interval = 10s
+
+// How often to see whether a save is due, and so how often one is tried while saves are in doubt.
+const save_check_interval = 1s
 
 pub shared port HoldClock = Stopwatch {
   now,
@@ -82,10 +98,42 @@ fn Stopwatch.trust_saves(edit self) {
   @wind()
 }
 
+// ## Keeping it going
+
 // Runs until the task is canceled.
-pub fn keep_wound() {
+pub fn run() { tasks.all(() => keep_wound(), () => keep_saved()) }
+
+fn keep_wound() {
   while tasks.sleep(winding_interval) is :woke { HoldClock.wind() }
 }
+
+// Saving the time is also how the daemon finds out whether a recall could be saved again.
+fn keep_saved() {
+  claim before HoldClock.trust_saves() { last save_time returned _ }
+
+  while tasks.sleep(save_check_interval) is :woke {
+    now = served() else return
+    is_behind = now - database.state().uptime >= (save_interval - save_check_interval).ms()
+    is_due = HoldClock.doubts_saves() or (is_behind and database.state().has_unexpired_hold())
+    if not is_due { continue }
+    save_time(now) catch e {
+      Log.line("can't save the time, so holding periods stand still: {e}")
+      continue
+    }
+
+    HoldClock.trust_saves()
+  }
+}
+
+fn save_time(now: Uptime) {
+  claim if succeeds {
+    saved_state.Database.change returned _ and State.save_time returned _
+  }
+
+  save(:urgent, state => state.save_time(now))
+}
+
+// ## Readings for changes to the records
 
 // Returns a reading that may be saved as time served. There's none once a shutdown has begun, since
 // nobody can connect to recall an item then.

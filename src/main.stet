@@ -65,7 +65,7 @@ claim before State.advance_to(_, now) { hold_clock.served returned some(now) }
 
 // The clock hears of every change that can't be saved, and only a save of the time reassures it.
 claim never uses saved_state.Database.change except [saving.save]
-claim never uses HoldClock.trust_saves except [dispatch.keep_clock_saved]
+claim never uses HoldClock.trust_saves except [hold_clock.keep_saved]
 
 // No change moves the saved clock by any other way. The store runs `rules` on each one.
 claim before State.rules(was, now, _) {

@@ -8,6 +8,7 @@ import unix
 import server/saved_state
 import ./access { Roles, UserId }
 import ./checker { Checker }
+import ./cleanup
 import ./dispatch { Dispatcher }
 import ./doorway
 import ./hold_clock { HoldClock, Stopwatch }
@@ -75,6 +76,7 @@ pub fn serve(socket_path: Path, options: Options) {
           background: () => tasks.all(
             () => dispatcher.run(),
             () => hold_clock.run(),
+            () => cleanup.run(spool),
             () => checker.run(),
           ),
         )

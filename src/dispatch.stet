@@ -1,5 +1,4 @@
-// Passes items to the sending command once they're due, one at a time, and does the other
-// work that goes on between requests.
+// Passes items to the sending command once they're due, one at a time.
 import backoff
 import tasks
 import server/saved_state
@@ -14,51 +13,12 @@ import ./state { database, Parcel, State }
 
 const poll_interval = 1s
 
-const discard_interval = 1m
-
 pub data Dispatcher { spool: Spool, sender: Sender }
 
 type Round = idle | progress | trouble
 
-// Runs until the task is canceled.
+// Runs until the daemon is ending.
 pub fn Dispatcher.run(self) {
-  tasks.all(() => @send_due_items(), () => @discard_old_documents(), () => forget_old_reports())
-}
-
-// An upload that has no batch may still be arriving, so it's left alone.
-fn Dispatcher.discard_old_documents(self) {
-  claim before Spool.discard(_, discarded) {
-    last saved_state.Database<State>.state returned saved and saved.has_no_use_for(discarded)
-  }
-
-  while tasks.sleep(discard_interval) is :woke {
-    uploads = @spool.uploads() catch e {
-      Log.line("can't list the documents: {e}")
-      continue
-    }
-
-    for upload in uploads {
-      state = database.state()
-      if state.batch_with(upload) is some(batch) and state.is_finished(batch) {
-        @spool.discard(upload)
-      }
-    }
-  }
-}
-
-// A finished batch is never checked again.
-fn forget_old_reports() {
-  while tasks.sleep(discard_interval) is :woke {
-    for batch in database.state().reported.batches() {
-      if not database.state().is_finished(batch) { continue }
-      save(:routine, state => state.forget_reported(batch)) catch e {
-        Log.line("{batch}: can't forget the accounts that it showed: {e}")
-      }
-    }
-  }
-}
-
-fn Dispatcher.send_due_items(self) {
   // Without a pause, a broken command would soon leave every item unconfirmed.
   var pause = backoff.Backoff.new(max_attempts: Int.max_value(), first_delay: 2s, max_delay: 5m)
 

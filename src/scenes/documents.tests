@@ -1,6 +1,9 @@
 // The stored documents, and when they're removed.
 import server/scenarios { CommandResult, main_host, remove_file, wait, write_file }
-import ./helpers { mailroom, output, prepare, refused, spooled_files, submit, with_daemon }
+import ./helpers {
+  mailroom, output, prepare, refused, spooled_files, submit, submit_texts, with_accounts,
+  with_daemon,
+}
 import ./programs { Post, PostOffice, sent }
 
 with scenarios, Post = PostOffice()
@@ -36,6 +39,24 @@ test "a batch's documents are removed once it's finished, and not before" {
     wait(61s)
     expect spooled_files() == []
     expect mailroom("document frozen 1") == refused("the daemon no longer has that document")
+  })
+}
+
+test "the accounts that a finished batch showed are forgotten, even if its documents are stuck" {
+  with_accounts(() => {
+    _ = submit_texts("kept", ["ann 2002-01"])
+    _ = submit_texts("gone", ["bo 1001-01"])
+    wait(1s)
+    expect scenarios.stored_rows("reported.shown").size == 2
+    _ = output("recall gone")
+    is_stuck = each(false, true)
+    if is_stuck {
+      main_host().edit_disk(disk => disk.denied.push("data/spool"))
+    }
+
+    wait(61s)
+    expect scenarios.stored_rows("reported.shown").size == 1
+    expect spooled_files().size == if is_stuck { 2 } else { 1 }
   })
 }
 

@@ -11,7 +11,11 @@ import ./sender { Sender }
 import ./spool { Spool }
 import ./state { database, Parcel, State }
 
-const poll_interval = 1s
+// How long to wait before looking for a due item again, after a round that sent nothing.
+const idle_delay = 1s
+
+// How long to wait after `try_to_record` has failed.
+const record_retry_delay = 1s
 
 pub data Dispatcher { spool: Spool, sender: Sender }
 
@@ -30,7 +34,7 @@ pub fn Dispatcher.run(self) {
     }
 
     match round {
-      :idle => _ = tasks.sleep(poll_interval)
+      :idle => _ = tasks.sleep(idle_delay)
       :progress => pause.reset()
       :trouble => _ = pause.wait()
     }
@@ -48,7 +52,7 @@ fn Dispatcher.send_next(self) -> Round {
 
   // That file has just been found intact.
   claim before Sender.send(_, sent, _, _) {
-    last Dispatcher.check_document(_, sent, _) returned true
+    last Dispatcher.verify_stored_copy(_, sent, _) returned true
   }
 
   claim Sender.send.calls.size <= 1
@@ -66,7 +70,7 @@ fn Dispatcher.send_next(self) -> Round {
 
   // A shutdown waits for the item that's being sent, which the command's own timeout limits.
   outcome = tasks.uncanceled(forever, () => {
-    if not @check_document(id, now) { return none }
+    if not @verify_stored_copy(id, now) { return none }
     parcel = try start_sending(id, now)
     some(@sender.send(id, parcel.letter, @spool.file(parcel.upload, parcel.letter.document)))
   }) else return :idle
@@ -79,8 +83,9 @@ fn Dispatcher.send_next(self) -> Round {
   }
 }
 
-// Damage freezes the batch. A disk that's failing doesn't, since that may pass.
-fn Dispatcher.check_document(self, id: ItemId, now: Uptime) -> Bool {
+// Returns whether the item's stored document is intact. Damage freezes the batch. A disk that's
+// failing only puts the item off, since that may pass.
+fn Dispatcher.verify_stored_copy(self, id: ItemId, now: Uptime) -> Bool {
   claim if succeeds and result {
     last saved_state.Database<State>.state returned saved
       and last Spool.read(source, upload, document) returned some(_)
@@ -124,6 +129,7 @@ fn start_sending(id: ItemId, now: Uptime) -> Parcel? {
   })
 }
 
+// Keeps trying to save how a run ended, but doesn't hold up a shutdown for that.
 fn record(id: ItemId, outcome: Outcome) {
   claim before State.finish_sending(_, finished, saved) { finished == id and saved == outcome }
 
@@ -136,13 +142,10 @@ fn record(id: ItemId, outcome: Outcome) {
 
   served = hold_clock.served()
   loop {
-    tasks.uncanceled(forever, () => backoff.retry_any_failure(() => save(:urgent, state => {
-      if served is some(now) { state.advance_to(now) }  // The wait for another try starts here.
-      state.finish_sending(id, outcome)
-    }))) catch e {
+    try_to_record(id, outcome, served) catch e {
       if is_ending() { fail e }
       Log.line("{id.label()}: can't save how its run ended, so nothing else is sent: {e}")
-      _ = tasks.sleep(poll_interval)
+      _ = tasks.sleep(record_retry_delay)
       continue
     }
 
@@ -154,4 +157,13 @@ fn record(id: ItemId, outcome: Outcome) {
     :not_sent => Log.line("{id.label()}: not sent this time")
     :unknown => Log.line("{id.label()}: may have been sent, and won't be tried again")
   }
+}
+
+// A shutdown does wait for these few tries, which pause for under a second in all. With only one, a
+// passing fault at that moment would leave the item unconfirmed, though its ending was known.
+fn try_to_record(id: ItemId, outcome: Outcome, served: Uptime?) {
+  tasks.uncanceled(forever, () => backoff.retry_any_failure(() => save(:urgent, state => {
+    if served is some(now) { state.advance_to(now) }  // The wait for another run starts here.
+    state.finish_sending(id, outcome)
+  })))
 }

@@ -45,7 +45,7 @@ claim never uses State.list_accounts except [Desk.carry_out]
 claim never uses AccountList.replace except [State.list_accounts]
 claim never uses State.settle except [Desk.carry_out]
 claim never uses Item.settle except [State.settle]
-claim never uses Spool.read except [Desk.carry_out, Dispatcher.check_document, Checker.text_of]
+claim never uses Spool.read except [Desk.carry_out, Dispatcher.verify_stored_copy, Checker.text_of]
 
 // Only the checker can have an item count as checked.
 claim never uses State.record_checks except [Checker.take_turn]

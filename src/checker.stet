@@ -4,12 +4,12 @@ import tasks
 import server/store
 import ./accounts { Edition }
 import ./checks { Check, Reading }
-import ./doorway { is_ending }
 import ./finder { Finder }
 import ./item { Digest, ItemId }
 import ./names { Name }
 import ./reader { NoText, Reader }
 import ./saving { save }
+import ./shutdown { is_ending }
 import ./spool { Spool, UploadId }
 import ./state { database }
 

@@ -2,12 +2,12 @@
 import backoff
 import tasks
 import server/saved_state
-import ./doorway { is_ending }
 import ./findings { Flag }
 import ./hold_clock { Uptime }
 import ./item { ItemId, Outcome }
 import ./saving { save }
 import ./sender { Sender }
+import ./shutdown { is_ending }
 import ./spool { Spool }
 import ./state { database, Parcel, State }
 

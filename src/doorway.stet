@@ -8,6 +8,7 @@ import tasks
 import unix
 import server/listener
 import ./capacity
+import ./shutdown
 
 // Holding periods run on until a loss is noticed.
 const watch_interval = 500ms
@@ -48,9 +49,6 @@ pub fn serve(
   }
 }
 
-// Whether a shutdown has begun, or the daemon has given up on its socket.
-pub fn is_ending() -> Bool { listener.is_stopping() or tasks.is_canceled() }
-
 type Opening { socket: net.Conn, file: unix.Metadata }
 
 fn listen(path: Path, mode: Int) -> Opening {
@@ -75,7 +73,7 @@ fn accept() -> Net.accept {
 fn watch(path: Path, mode: Int, first_file: unix.Metadata) {
   var file = first_file, replacement: net.Conn? = none
   while tasks.sleep(watch_interval) is :woke {
-    if listener.is_draining() {
+    if shutdown.has_closed_socket() {
       replacement = none  // The listener only closes the socket that it began with.
     } else if not leads_to(path, file) {
       Log.line("the socket's file is gone, so the daemon will try to listen there again")

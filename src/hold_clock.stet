@@ -10,6 +10,7 @@ import tasks
 import server/listener
 import server/saved_state
 import ./saving { save }
+import ./shutdown
 import ./state { database, State }
 
 // Milliseconds, added up over all of the daemon's runs.
@@ -142,7 +143,7 @@ pub fn served() -> Uptime? {
     last listener.is_stopping returned false and HoldClock.now returned reading
   }
 
-  if listener.is_stopping() { none } else { HoldClock.now() }
+  if shutdown.has_begun() { none } else { HoldClock.now() }
 }
 
 // A change to the records can't call a port, so it's given one of these in place of the clock.

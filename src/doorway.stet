@@ -13,12 +13,15 @@ import ./shutdown
 // Holding periods run on until a loss is noticed.
 const watch_interval = 500ms
 
+// Tells `accept` which socket `watch` opened last. It only refers to that socket. The listener owns
+// the first one, and `watch` owns each replacement.
 shared port Doorway = Latest { socket, replace }
 
 type Latest { socket: net.ConnId }
 
 fn Latest.socket(self) -> net.ConnId { @socket }
 
+// Closing the old socket wakes `accept`.
 fn Latest.replace(edit self, socket: net.ConnId) {
   Net.close(@socket)
   @socket = socket
@@ -62,19 +65,25 @@ fn listen(path: Path, mode: Int) -> Opening {
   Opening { socket, file }
 }
 
+// The listener stops as soon as this returns :closed. So if the socket was only closed to make way
+// for a new one, this goes on to wait at that one.
 fn accept() -> Net.accept {
   loop {
     socket = Doorway.socket()
     accepted = Net.accept(socket)
-    if accepted is not :closed or Doorway.socket().key() == socket.key() { return accepted }
+    was_replaced = accepted is :closed and Doorway.socket().key() != socket.key()
+    if not was_replaced { return accepted }
   }
 }
 
+// Listens again whenever the file is lost, and fails if it can't.
 fn watch(path: Path, mode: Int, first_file: unix.Metadata) {
-  var file = first_file, replacement: net.Conn? = none
+  var file = first_file
+  var replacement: net.Conn? = none  // A socket only stays open for as long as it has an owner.
   while tasks.sleep(watch_interval) is :woke {
     if shutdown.has_closed_socket() {
-      replacement = none  // The listener only closes the socket that it began with.
+      // The listener only closes the socket that it began with.
+      if replacement.take() is some(socket) { Net.close(socket) }
     } else if not leads_to(path, file) {
       Log.line("the socket's file is gone, so the daemon will try to listen there again")
       opening = listen(path, mode)

@@ -1,7 +1,6 @@
 // Opens the store and the socket, and serves until SIGTERM.
 import cli
 import error
-import io
 import system
 import tasks
 import unix
@@ -12,6 +11,7 @@ import ./cleanup
 import ./dispatch { Dispatcher }
 import ./doorway
 import ./hold_clock { HoldClock, Stopwatch }
+import ./journal
 import ./reader { Reader }
 import ./requests { Desk }
 import ./sender { Sender }
@@ -87,19 +87,9 @@ pub fn serve(socket_path: Path, options: Options) {
 
 // Opening the store would make new records, by which every document would look like a leftover.
 fn check_records(folder: Path) {
-  if has_records(folder) or not spool.has_documents("{folder}/spool") { return }
+  if journal.exists("{folder}/store") or not spool.has_documents("{folder}/spool") { return }
   fail error.other(
     "the records are missing from the data folder, which still has documents. Put its store/ back, or move its spool/ away to start afresh"
-  )
-}
-
-const journal_header_bytes = 64
-
-// The store keeps its journal in one of these two files, and takes a folder without it for a new
-// one.
-fn has_records(folder: Path) -> Bool {
-  ["state.0", "state.1"].any(
-    name => io.stat("{folder}/store/{name}") is some(file) and file.size > journal_header_bytes
   )
 }
 

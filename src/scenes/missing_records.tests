@@ -2,6 +2,7 @@
 import io
 import system
 import server/scenarios { main_host, remove_file, wait, write_file }
+import /src/journal
 import ./helpers { output, remove_tree, spooled_files, start_daemon, submit, with_daemon, with_q4 }
 import ./programs { Post, PostOffice }
 
@@ -75,6 +76,29 @@ test "however the records are lost, starting the daemon leaves every file as it 
       wait(2m)
       expect spooled_files().size == 2 and data_files() == files and daemon.exit_code() == 1
     }
+  })
+}
+
+test "the store's files are as journal.stet assumes, so a journal that's cut short loses nothing" {
+  with_q4(hold: 1m, () => {
+    main_host().send_sigterm()
+    files = data_files()
+    paths = journal.file_names.map(name => "data/store/{name}")
+    [spare, in_use] = paths.sorted_by(path => files[path].size) else panic("there are two files")
+    expect files[spare].size == journal.header_bytes and files[in_use].size > journal.header_bytes
+
+    if each(false, true) { remove_file(spare) }
+    size = each(journal.header_bytes, journal.header_bytes + 1)
+    write_file(in_use, files[in_use].first_items(size))
+    daemon = start_daemon()
+    expect daemon.wait_for_exit(5s) is some(code) and code != 0 and spooled_files().size == 3
+    expect daemon.stderr().contains(
+      if size == journal.header_bytes {
+        "the records are missing"
+      } else {
+        "the journal is damaged"
+      }
+    )
   })
 }
 

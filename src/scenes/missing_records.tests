@@ -88,17 +88,14 @@ test "the store's files are as journal.stet assumes, so a journal that's cut sho
     expect files[spare].size == journal.header_bytes and files[in_use].size > journal.header_bytes
 
     if each(false, true) { remove_file(spare) }
-    size = each(journal.header_bytes, journal.header_bytes + 1)
+    (size, exit_code, message) = each(
+      (journal.header_bytes, 1, "the records are missing"),
+      (journal.header_bytes + 1, 4, "the journal is damaged"),
+    )
     write_file(in_use, files[in_use].first_items(size))
     daemon = start_daemon()
-    expect daemon.wait_for_exit(5s) is some(code) and code != 0 and spooled_files().size == 3
-    expect daemon.stderr().contains(
-      if size == journal.header_bytes {
-        "the records are missing"
-      } else {
-        "the journal is damaged"
-      }
-    )
+    expect daemon.wait_for_exit(5s) == exit_code and daemon.stderr().contains(message)
+    expect spooled_files().size == 3
   })
 }
 

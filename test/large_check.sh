@@ -3,11 +3,11 @@ set -eu
 # Checks the largest batch against 50,000 accounts, while a small one goes past it.
 . "$(dirname "$0")/helpers.sh"
 
-awk 'BEGIN { print "client,address"; for (i = 0; i <= 20000; i++) print "c" i ",c" i "@example.ch" }' > addresses.csv
-awk 'BEGIN { print "client,account"; for (i = 0; i < 50000; i++) printf "c%d,%06d-01\n", i, i }' > accounts.csv
+write_addresses 20001
+write_accounts 50000
 
 # Each statement has 10 KB, and the last two are swapped.
-mkdir big small
+mkdir big
 awk 'BEGIN {
   while (length(rows) < 10000) rows = rows "2026-12-31 Buy 120 NESN at 98.40 CHF 11808.00\n"
   print "client,address,document"
@@ -18,7 +18,7 @@ awk 'BEGIN {
     close(file)
   }
 }' > big/manifest.csv
-printf '%s\n' client,address,document c20000,c20000@example.ch,a.pdf > small/manifest.csv
+prepare small c20000,c20000@example.ch,a.pdf
 echo Account 020000-01 > small/a.pdf
 
 start_daemon --hold 2s --flood-floor 100000

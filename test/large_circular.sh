@@ -3,14 +3,12 @@ set -eu
 # Checks circulars to 600 and to 20,000 clients, each of which has to be read only once.
 . "$(dirname "$0")/helpers.sh"
 
-awk 'BEGIN { print "client,address"; for (i = 0; i < 20000; i++) print "c" i ",c" i "@example.ch" }' > addresses.csv
-awk 'BEGIN { print "client,account"; for (i = 0; i < 20000; i++) printf "c%d,%06d-01\n", i, i }' > accounts.csv
+write_addresses 20000
+write_accounts 20000
 
 # check BATCH CLIENTS SECONDS: sends standard input to that many clients, and times its check.
 check() {
-  mkdir "$1"
-  cat > "$1/$1.pdf"
-  head -n $(($2 + 1)) addresses.csv | sed "1s/\$/,document,public/; 2,\$s/\$/,$1.pdf,yes/" > "$1/manifest.csv"
+  prepare_circular "$1" "$1.pdf" "$2"
   prints "$1: $2 checking" submit "$1" "$1"
   accepted=$(date +%s)
   until mailroom status | grep -qx "$1: $2 cooling"; do

@@ -4,10 +4,10 @@ set -eu
 . "$(dirname "$0")/helpers.sh"
 
 mkdir big
-awk 'BEGIN { print "client,address"; for (i = 1; i <= 20000; i++) print "c" i ",c" i "@example.ch" }' > addresses.csv
+write_addresses 20000
 awk 'BEGIN {
   print "client,address,document"
-  for (i = 1; i <= 20000; i++) {
+  for (i = 0; i < 20000; i++) {
     print "c" i ",c" i "@example.ch," i ".pdf"
     file = "big/" i ".pdf"
     print "Statement " i > file

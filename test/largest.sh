@@ -4,10 +4,10 @@ set -eu
 . "$(dirname "$0")/helpers.sh"
 
 items=20000
-mkdir shifted large
+write_addresses $items
+mkdir shifted
 
 # Every row has the next client's address, and the same private document.
-awk -v n=$items 'BEGIN { print "client,address"; for (i = 0; i < n; i++) print "c" i ",c" i "@example.ch" }' > addresses.csv
 awk -v n=$items 'BEGIN { print "client,address,document"; for (i = 0; i < n; i++) print "c" i ",c" i + 1 "@example.ch,a.pdf" }' > shifted/manifest.csv
 echo statement > shifted/a.pdf
 
@@ -17,14 +17,12 @@ mailroom submit shifted shifted | grep -q "^shifted: $items frozen ("
 mailroom review shifted > review
 [ "$(grep -c '^  shared_document' review)" = $items ]
 [ "$(grep -c '^  shifted_list' review)" = $((items - 1)) ]
-prints '20,000 items approved' approve shifted "$(awk 'END { print $NF }' review)"
+prints '20,000 items approved' approve shifted "$(review_code review)"
 [ "$(mailroom recall shifted | wc -l)" = $items ]
 stop_daemon
 
 start_daemon --hold 1s
-printf '%s\n' client,address,document c0,c0@example.ch,large.pdf > large/manifest.csv
-head -c $((64 * 1024 * 1024)) /dev/urandom > large/large.pdf
-prints 'large: 1 cooling' submit large large
+head -c $((64 * 1024 * 1024)) /dev/urandom | submit large c0 cooling
 wait_for prints 'nothing is waiting' status
 [ "$(ls outbox)" = c0@example.ch ]
 cmp large/large.pdf outbox/c0@example.ch

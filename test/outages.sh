@@ -13,19 +13,10 @@ log=log.pipe
 mkfifo $log
 cat $log > daemon.log &
 
-# submit BATCH: submits one statement for ann.
-submit() {
-  mkdir "$1"
-  echo "$1" > "$1/$1.pdf"
-  printf '%s\n' client,address,document "ann,ann@example.ch,$1.pdf" > "$1/manifest.csv"
-  prints "$1: 1 cooling" submit "$1" "$1"
-}
-
 printf '%s\n' client,address ann,ann@example.ch > addresses.csv
 start_daemon --hold 12s
 prints '1 address approved' addresses addresses.csv
-submit kept
-submit sent
+for batch in kept sent; do echo $batch | submit $batch ann cooling; done
 
 # Each of these spells outlasts the holding period.
 fail_writes

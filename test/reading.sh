@@ -3,14 +3,6 @@ set -eu
 # Tests the built program with real reading commands.
 . "$(dirname "$0")/helpers.sh"
 
-# submit BATCH CLIENT: submits standard input as that client's statement.
-submit() {
-  mkdir "$1"
-  cat > "$1/$1.pdf"
-  printf '%s\n' client,address,document "$2,$2@example.ch,$1.pdf" > "$1/manifest.csv"
-  prints "$1: 1 checking" submit "$1" "$1"
-}
-
 # reader LINE...: replaces the reading command.
 reader() {
   printf '%s\n' '#!/bin/sh' "$@" > reader.new
@@ -20,7 +12,7 @@ reader() {
 
 # is_unchecked BATCH WHY: submits a good statement, which has to get that reason.
 is_unchecked() {
-  echo "Account 3003-01 SECRET $1" | submit "$1" cy
+  echo "Account 3003-01 SECRET $1" | submit "$1" cy checking
   wait_for prints "$1: 1 frozen (1 unchecked_document)" status
   mailroom status "$1" | grep -q "unchecked_document: the reading command $2"
   prints "$1/1 recalled" recall "$1"
@@ -38,15 +30,15 @@ prints '3 accounts listed' accounts accounts.csv
 is_unchecked missing "can't start"
 
 reader 'env > variables' 'grep NoNewPrivs /proc/self/status > privileges' 'exec gzip -d'
-echo Account 1001-01 | gzip | submit packed ann
+echo Account 1001-01 | gzip | submit packed ann checking
 wait_for prints 'nothing is waiting' status
 cmp packed/packed.pdf outbox/ann@example.ch
 if grep -E '^(MAILROOM|PRIVATE)' variables; then exit 1; fi
 grep -q 1 privileges
 
-echo Account 2002-01 | submit plain bo
+echo Account 2002-01 | submit plain bo checking
 wait_for prints 'plain: 1 frozen (1 unchecked_document)' status
-prints '1 item approved' approve plain "$(mailroom review plain | awk 'END { print $NF }')"
+prints '1 item approved' approve plain "$(mailroom review plain | review_code)"
 wait_for prints 'nothing is waiting' status
 cmp plain/plain.pdf outbox/bo@example.ch
 
@@ -60,7 +52,7 @@ has_ended
 
 # The account is in the last bytes of the longest text.
 reader "head -c $((64 * 1024 * 1024 - 8)) /dev/zero" cat
-echo 1001-01 | submit longest ann
+echo 1001-01 | submit longest ann checking
 wait_for prints 'nothing is waiting' status
 reader "head -c $((64 * 1024 * 1024 + 1)) /dev/zero"
 is_unchecked longer 'printed over 64 MiB'
@@ -69,7 +61,7 @@ is_unchecked longer 'printed over 64 MiB'
 for signal in TERM KILL; do
   rm pid
   reader 'sleep 100 &' 'echo $! > pid' wait
-  echo "Account 1001-01 $signal" | submit $signal bo
+  echo "Account 1001-01 $signal" | submit $signal bo checking
   wait_for test -s pid
   kill -$signal $daemon
   wait $daemon 2> /dev/null || [ $signal = KILL ]

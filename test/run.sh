@@ -3,18 +3,9 @@ set -eu
 # Tests the built program with a real socket, sending command and signals.
 . "$(dirname "$0")/helpers.sh"
 
-# batch NAME ROW...: makes a batch's folder. Each document holds its own name.
-batch() {
-  name=$1
-  shift
-  mkdir "$name"
-  printf '%s\n' client,address,document "$@" > "$name/manifest.csv"
-  for row in "$@"; do echo "${row##*,}" > "$name/${row##*,}"; done
-}
-
 printf '%s\n' client,address ann,ann@example.ch bo,bo@example.ch cy,cy@example.ch > addresses.csv
-batch q4 ann,ann@example.ch,a.pdf bo,bo@example.ch,b.pdf
-batch odd cy,new@example.ch,c.pdf
+prepare q4 ann,ann@example.ch,a.pdf bo,bo@example.ch,b.pdf
+prepare odd cy,new@example.ch,c.pdf
 
 # The first run's batch has an hour to wait, so the recall can't be too late on a slow machine.
 start_daemon --hold 1h
@@ -46,14 +37,14 @@ prints 'odd: 1 frozen (1 unapproved_address)' submit odd odd
 mailroom review odd > review
 grep -q "new@example.ch isn't one of cy's approved addresses" review
 prints c.pdf document odd 1
-prints '1 item approved' approve odd "$(awk 'END { print $NF }' review)"
+prints '1 item approved' approve odd "$(review_code review)"
 wait_for prints 'q4: 1 cooling, 1 recalled' status
 [ "$(ls outbox)" = new@example.ch ]
 cmp odd/c.pdf outbox/new@example.ch
 
 # An item goes back to waiting if the command can't be started.
 chmod -x send
-batch later ann,ann@example.ch,later.pdf
+prepare later ann,ann@example.ch,later.pdf
 prints 'later: 1 cooling' submit later later
 wait_for grep -q 'later/1.*not sent this time' daemon.log
 prints 'later/1 recalled' recall later
@@ -62,7 +53,7 @@ chmod +x send
 # That holds for any reason, such as a link that leads to itself.
 mv send send.good
 ln -s send send
-batch looped bo,bo@example.ch,looped.pdf
+prepare looped bo,bo@example.ch,looped.pdf
 prints 'looped: 1 cooling' submit looped looped
 wait_for grep -q 'looped/1.*\(not sent this time\|may have been sent\)' daemon.log
 prints 'looped/1 recalled' recall looped
@@ -71,14 +62,14 @@ rm send
 # SIGHUP changes nothing, even while the command has an item, or a shutdown waits for it.
 printf '#!/bin/sh\ntouch "started-$MAILROOM_FILE_NAME"\nsleep 2\ncat >> delivered\n' > send
 chmod +x send
-batch q ann,ann@example.ch,q1.pdf bo,bo@example.ch,q2.pdf
+prepare q ann,ann@example.ch,q1.pdf bo,bo@example.ch,q2.pdf
 prints 'q: 2 cooling' submit q q
 wait_for test -e started-q1.pdf
 kill -HUP $daemon
 wait_for grep -q 'q/2.*sent' daemon.log
 [ "$(mailroom status q | sed -n 1p)" = 'q: 2 sent' ]
 
-batch last ann,ann@example.ch,last.pdf
+prepare last ann,ann@example.ch,last.pdf
 prints 'last: 1 cooling' submit last last
 wait_for test -e started-last.pdf
 kill -TERM $daemon
@@ -97,7 +88,7 @@ stop_daemon
 
 # A socket that takes the place of a lost one is just as open, and checks roles in the same way.
 rm -r data q4
-batch q4 ann,ann@example.ch,a.pdf bo,bo@example.ch,b.pdf cy,cy@example.ch,c.pdf
+prepare q4 ann,ann@example.ch,a.pdf bo,bo@example.ch,b.pdf cy,cy@example.ch,c.pdf
 start_daemon --hold 1m --reviewer $(($(id -u) + 1))
 prints 'q4: 3 frozen (3 unapproved_address)' submit q4 q4
 rm mail.sock

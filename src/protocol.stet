@@ -55,7 +55,8 @@ pub fn OneItem.id(self) -> ItemId { ItemId { batch: @batch, number: @item } }
 // If `items` is empty, this approves all that the review showed.
 pub data Approve { batch: Name, code: Text, items: List<Int> = [] }
 
-// The documents follow the request. Each is a line with its size, and then that many bytes.
+// The documents follow the request. Each is a line with its size in bytes, and then those bytes.
+// Any that are left after the last one are ignored.
 pub data Submit { batch: Name, items: List<Entry> }
   where 1 <= items.size <= max_batch_items, "a batch must have from 1 to 20,000 items"
 

@@ -8,8 +8,9 @@ import ./spool
 // All that a text showed, apart from those that were the client's own.
 data Report { shown: Digest, own: Set<Account> }
 
-// A failed mail merge may give each client everyone's statement. So that this can't use up the
-// memory, items whose texts show the same accounts share one copy of them.
+// A failed mail merge may give each client everyone's statement. To save memory, items whose texts
+// show the same accounts in the same order share one copy of them. If the orders differ, each has a
+// copy of its own, and such a merge can use up the memory.
 pub type Reported {
   reports: store.Table<(Name, Int), Report> = store.Table(),
   shown: store.Table<(Name, Digest), Set<Account>> = store.Table(),

@@ -221,7 +221,8 @@ fn same_file_name(state: State, id: ItemId, item: Item) -> Flag? {
 }
 
 // Flags every copy of a private document that's addressed to more than one client, including those
-// of earlier batches. A document is private if any of its copies is.
+// of earlier batches. A document is private if any of its copies is. Each batch that has it visits
+// all the earlier copies, so many such batches get ever slower.
 fn shared_document(state: State, batch: Name, document: Digest) -> List<Flag> {
   claim flags_twins(result, state, document)
   claim names_no_flood(result)

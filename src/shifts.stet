@@ -8,7 +8,8 @@ pub data Row { client: Name, owner: Name? }
 // The row at `index` has the address of the client that's `distance` rows further down.
 pub data Shift { index: Int, distance: Int }
 
-// One wrong address is a slip. It takes two at the same distance to make a shift.
+// One wrong address is a slip. It takes two at the same distance to make a shift. Only one owner of
+// an address is tried, and only that client's nearest row, so a shift can be missed.
 pub fn find(rows: [Row]) -> List<Shift> {
   var indexes_by_client = Map<Name, List<Int>>()
   for index, row in rows { indexes_by_client.get_or_insert(row.client, []).push(index) }

@@ -21,72 +21,75 @@ None.
    taken for a good one, and never leaves without a review.
 
 ## Other rules
-- A recalled copy still counts as an identical document. So after a statement was addressed to the
-  wrong client and recalled, the corrected one needs a review too.
-- Every document is private unless its script marks it as public.
-- An address is one e-mail address.
 - Only time in which a recall was possible may move the saved clock. Any save that fails, or failure
   to use spool/, puts that in doubt until the daemon has saved the time, which it tries each second.
   So holding periods run on while a nearly full disk or memory only lets recalls through.
 - Work that keeps the daemon from doing anything else for over a second counts as a suspension.
-- A daemon that can't listen again lets the running sending command end before it exits, even if
-  that takes over 5 seconds, since the item could otherwise be lost. Uploads are cut off.
+- A daemon that can't listen again cuts off its uploads. It lets the running sending command end even
+  if that takes over 5 seconds, since the item could otherwise be lost.
+- The daemon ignores SIGHUP.
 - A submission or a postponement that's waiting behind other changes when a suspension begins may
   also wait for as long as that lasts.
-- The holding period is 30 minutes unless `--hold` sets it. It starts when the daemon accepts the
-  batch, runs while the batch is frozen, and keeps the length that it had then, unless it's postponed.
-- A restart adds the downtime to a holding period, from the start of the shutdown, and up to 10
-  seconds more. A batch that was accepted in those seconds, or during the shutdown, may also wait for
-  as long as its upload took. An upload or a postponement that begins during a shutdown is refused.
+- A holding period starts when the daemon accepts the batch, runs while the batch is frozen, and keeps
+  the length that it had then, unless it's postponed.
+- A postponement counts from when the daemon takes the request. It can be repeated, covers checking
+  and frozen items too, and passes over recalled ones.
+- Downtime counts from the start of a shutdown. A batch that was accepted during the shutdown, or in
+  the 10 seconds before it, may also wait for as long as its upload took. An upload or a postponement
+  that begins during a shutdown is refused.
 - A batch's name is used once. Submitting the same rows and documents under it changes nothing, even
   after a recall, and anything else is refused.
-- A batch has up to 20,000 items, a document from 1 byte to 64 MiB, and a request up to 64 MiB.
+- A request's line has up to 64 MiB.
 - Names of clients and batches are 1 to 64 letters, digits, dots, dashes or underscores, and their
   case matters. A document's name has no folder, and doesn't begin with a dot or a dash.
-- An address's domain is compared and sent in lower case. The part before the @ keeps its case, and
-  has to be approved in that spelling. Its case is ignored in looking for another client's address.
+- An address is one e-mail address. Its domain is compared and sent in lower case. The part before the
+  @ keeps its case, and has to be approved in that spelling. Its case is ignored in looking for another
+  client's address.
 - A client may have several addresses, and clients may share one. A new client at a new, approved
   address is ordinary.
 - Only an item that's confirmed as sent counts as earlier mail, for addresses and the busiest day.
   An unconfirmed or settled one still makes a repeat of it a duplicate.
 - A repeated file name is a duplicate up to exactly 24 hours before or after, by the date. If the
   bytes are repeated too, the reason says that instead.
-- A document is private if any of its copies is. Documents are identical if their bytes are.
-- Only a reviewer's approval unfreezes an item. Recalling the suspicious item, or approving its
-  address afterward, leaves the rest of the batch frozen.
-- A new finding in a batch voids its reviews, and the approvals of items that haven't left.
+- A document is private if any of its copies is, and a recalled copy counts. So after a statement was
+  addressed to the wrong client and recalled, the corrected one needs a review too.
+- Recalling a suspicious item, or approving its address afterward, leaves the rest of its batch frozen.
 - A reviewer's new review of an item replaces that reviewer's earlier code for it.
-- An item that's frozen while the command has it is listed as sending, with its reasons. If the
-  command puts it off, it needs a review after that.
+- An item is listed as sending until the end of its run is saved, with its reasons if it was frozen
+  meanwhile.
 - A flood is counted over 24 hours, without recalled or approved items. The busiest day is a UTC day
   of the past 400, before that time. Items dated up to 24 hours ahead count too, in case the date was
-  set back. A client's flood is only looked for when a new batch has an item for that client.
+  set back. A client's flood is only looked for when a new batch has an item for that client. An item
+  that already has a flood's reason is left alone, so its review stands.
 - Any submitter or reviewer may recall any batch.
-- A recall that's too late still stops the item if the sending command then exits with 75.
-- An item that's put off after a postponement came too late waits for that postponement, counted from
-  its request, or for the usual minute, whichever ends later.
+- If the sending command puts an item off, a recall that came too late still stops it. After a
+  postponement that came too late, it waits for that, counted from its request, or for the usual minute,
+  whichever ends later. It also needs a review if it was frozen meanwhile, and a check if a list arrived.
 - An item is tried again a minute later if the command exits with 75 or can't start, or if its
   document can't be read. Other items then wait a second for each. After each run that leaves an
   item unconfirmed, all sending pauses for a time that grows to 5 minutes, until an item is sent.
 - If the system says that it was too busy to start the command, as when that file is being written,
   the command may have run, so the item is unconfirmed.
-- The sending command gains no privileges, and gets only HOME, PATH, the locale and the time zone from
-  the daemon's variables.
+- The sending and reading commands get only HOME, PATH, the locale and the time zone from the daemon's
+  variables. The reading command isn't told the client, the address or the file name.
 - A batch's documents are deleted within a minute of its being finished. Its records are kept for
-  good, and take about 1 KB of memory for each item.
+  good, and then take about 1 KB of memory for each item.
 - The daemon only deletes from the data folder's spool/ what's named with 32 hex digits, as its own
   uploads are.
-- The records count as missing if store/ has no journal, whatever else is in it.
-- Accounts are compared exactly, capitals included. They may overlap in a text, so `1001-01-5` also
-  shows `1001-01`. Of two that begin at the same place, the shorter comes first.
-- A vertical tab counts as blank. Characters outside ASCII don't, such as a no-break space.
-- Every list that's accepted has the waiting items checked again, even if it's the same as the last.
-  That's also how to try a document again after the reading command has been mended.
+- The records count as missing if store/ has no journal that's longer than its header, whatever else
+  is in it.
+- Accounts may overlap in a text, so `1001-01-5` also shows `1001-01`. Of two that begin at the same
+  place, the shorter comes first.
+- A text is blank if it has only ASCII spaces, tabs, vertical tabs, line breaks and form feeds. It
+  needn't be UTF-8, and is neither logged nor stored.
+- A list that's the same as the last has the items checked again too. That's how to try a document
+  again after the reading command has been mended.
+- Batches take turns to be checked. A document that several items of a batch name is read once for
+  each list, and each item gets the reasons for its own client. A check that a shutdown or a crash cuts
+  short is done again.
 - An item keeps its reasons, whatever later checks find. A further foreign account is one that its
   present `foreign_account` reason didn't count, and the reason is only rewritten then. An item that
   can't be checked a second time, even for another cause, has no new reason.
-- An item that the sending command has when a list arrives isn't stopped. If the command puts it off,
-  it's checked before it's tried again.
 - The daemon starts even if the reading command is missing, so that items can still be recalled.
 - The reading command runs for one document at a time. Its standard error is discarded, since that
   could hold text. It's stopped if all the batch's items that name the document are recalled, or a
